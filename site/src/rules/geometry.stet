@@ -1,0 +1,67 @@
+// Points on the map, and the facts about circles that the proofs of gliding rest on.
+// Everything is in whole centimeters, so that no rule depends on how a float is rounded.
+
+pub const kilometer = 100_000
+
+// A position or a displacement. x grows eastward, and y southward.
+pub data Point { x: Int = 0, y: Int = 0 }
+
+// Whether the displacement (x, y) is no longer than `length`.
+pub spec fn is_within(x: Int, y: Int, length: Int) -> Bool {
+  length >= 0 and x * x + y * y <= length * length
+}
+
+pub fn Point.is_near(self, other: Point, distance: Int) -> Bool {
+  claim result == is_within(other.x - @x, other.y - @y, distance)
+
+  (x, y) = (other.x - @x, other.y - @y)
+  distance >= 0 and x * x + y * y <= distance * distance
+}
+
+// The triangle inequality: two displacements in a row go no further than their lengths added up.
+pub proof fn lengths_add(ax: Int, ay: Int, a: Int, bx: Int, by: Int, b: Int) {
+  require is_within(ax, ay, a) and is_within(bx, by, b)
+  claim is_within(ax + bx, ay + by, a + b)
+
+  spec dot = ax * bx + ay * by
+  spec cross = ax * by - ay * bx
+  prove dot * dot + cross * cross == (ax * ax + ay * ay) * (bx * bx + by * by)
+  products_grow(ax * ax + ay * ay, a * a, bx * bx + by * by, b * b)
+  prove (a * a) * (b * b) == (a * b) * (a * b)
+  roots_grow(dot, cross, a * b)
+}
+
+// If a displacement shrinks to `part / whole` of itself or less, so does its length.
+pub proof fn lengths_scale(x: Int, y: Int, unit: Int, u: Int, v: Int, part: Int, whole: Int) {
+  require whole >= 1 and part >= 0 and is_within(x, y, whole * unit)
+  require u.abs() * whole <= x.abs() * part and v.abs() * whole <= y.abs() * part
+  claim is_within(u, v, part * unit)
+
+  squares_scale(u, whole, x, part)
+  squares_scale(v, whole, y, part)
+  products_grow(x * x + y * y, (whole * unit) * (whole * unit), part * part, part * part)
+  prove (u * u + v * v) * (whole * whole) <= (x * x + y * y) * (part * part)
+  factors_cancel(u * u + v * v, (part * unit) * (part * unit), whole * whole)
+}
+
+proof fn squares_scale(u: Int, whole: Int, x: Int, part: Int) {
+  require whole >= 1 and part >= 0 and u.abs() * whole <= x.abs() * part
+  claim (u * u) * (whole * whole) <= (x * x) * (part * part)
+
+  products_grow(u.abs() * whole, x.abs() * part, u.abs() * whole, x.abs() * part)
+}
+
+proof fn products_grow(a: Int, larger_a: Int, b: Int, larger_b: Int) {
+  require 0 <= a <= larger_a and 0 <= b <= larger_b
+  claim a * b <= larger_a * larger_b
+}
+
+proof fn factors_cancel(a: Int, b: Int, factor: Int) {
+  require factor >= 1 and a * factor <= b * factor
+  claim a <= b
+}
+
+proof fn roots_grow(x: Int, y: Int, length: Int) {
+  require is_within(x, y, length)
+  claim x <= length
+}

@@ -1,0 +1,159 @@
+// How far a glider gets in a steady wind.
+//
+// Time passes in ticks, and a glider sinks a meter in each. So a height in meters is also the
+// number of ticks that she can stay up.
+import ./geometry { Point, is_within, lengths_add, lengths_scale }
+
+// Centimeters through the air in a tick, which is a glide of 25 to 1.
+pub const cruising_speed = 2500
+
+// A step ends on a whole centimeter, which can make it a little longer than cruising would. What
+// the map promises is worked out at cruising speed, and what it gives up on at this one.
+pub const top_speed = 2502
+
+pub const strongest_wind = 1500
+
+pub type Drift = Int where -strongest_wind <= it <= strongest_wind
+
+// How far the air moves in a tick. It's slower than the glider, so she can always make headway.
+pub data Wind { x: Drift = 0, y: Drift = 0 } where x * x + y * y <= strongest_wind * strongest_wind
+
+pub type Speed = Int where cruising_speed <= it <= top_speed
+
+// Whether `to` is in the circle that she can cross in so many ticks, once the wind has carried it.
+pub spec fn spans(wind: Wind, speed: Int, from: Point, to: Point, ticks: Int) -> Bool {
+  is_within(to.x - from.x - ticks * wind.x, to.y - from.y - ticks * wind.y, ticks * speed)
+}
+
+// Where the air that's at `from` will be after so many ticks.
+pub fn Wind.carries(self, from: Point, ticks: Int) -> Point {
+  Point { x: from.x + ticks * @x, y: from.y + ticks * @y }
+}
+
+pub fn Wind.allows(self, speed: Speed, from: Point, to: Point, ticks: Int) -> Bool {
+  claim result == spans(self, speed, from, to, ticks)
+
+  @carries(from, ticks).is_near(to, ticks * speed)
+}
+
+// The fewest ticks that take her from one point to another.
+pub fn Wind.ticks_between(self, speed: Speed, from: Point, to: Point) -> Int {
+  claim result >= 0
+  claim every ticks: Int { spans(self, speed, from, to, ticks) == (ticks >= result) }
+
+  var too_few = -1, enough = 1
+  while not @allows(speed, from, to, enough) {
+    invariant enough >= 1
+
+    enough *= 2
+  }
+
+  while enough - too_few > 1 {
+    invariant -1 <= too_few < enough
+    invariant spans(self, speed, from, to, enough) and not spans(self, speed, from, to, too_few)
+
+    middle = (too_few + enough) / 2
+    if @allows(speed, from, to, middle) { enough = middle } else { too_few = middle }
+  }
+
+  prove every ticks: Int { spans(self, speed, from, to, ticks) == (ticks >= enough) } by {
+    if ticks >= enough {
+      longer_is_enough(self, speed, from, to, enough, ticks)
+    } else if spans(self, speed, from, to, ticks) {
+      longer_is_enough(self, speed, from, to, ticks, too_few)
+    }
+  }
+
+  enough
+}
+
+// Where she is after one tick of the quickest glide to `to`, crabbing into the wind as needed.
+pub fn Wind.step_toward(self, from: Point, to: Point) -> Point {
+  // She can really fly this step.
+  claim spans(self, top_speed, from, result, 1)
+
+  // It leaves at least one tick less to go.
+  claim every ticks: Int {
+    if ticks >= 1 and spans(self, cruising_speed, from, to, ticks) {
+      spans(self, cruising_speed, result, to, ticks - 1)
+    }
+  }
+
+  ticks = max(@ticks_between(cruising_speed, from, to), 1)
+  drifted = @carries(from, ticks)
+  (x, y) = (to.x - drifted.x, to.y - drifted.y)
+  next = Point { x: from.x + @x + first_share(x, ticks), y: from.y + @y + first_share(y, ticks) }
+
+  proof shares_fit(x, y, ticks, first_share(x, ticks), first_share(y, ticks))
+  prove spans(self, cruising_speed, next, to, ticks - 1)
+  prove every more: Int {
+    if more >= ticks { spans(self, cruising_speed, next, to, more - 1) }
+  } by {
+    longer_is_enough(self, cruising_speed, next, to, ticks - 1, more - 1)
+  }
+
+  next
+}
+
+spec fn is_share(share: Int, whole: Int, parts: Int) -> Bool {
+  if whole >= 0 {
+    (share - 1) * parts < whole <= share * parts
+  } else {
+    share * parts <= whole < (share + 1) * parts
+  }
+}
+
+// One of `parts` equal shares, rounded away from zero so that the rest never has to make up for it.
+fn first_share(whole: Int, parts: Int) -> Int {
+  require parts >= 1
+  claim is_share(result, whole, parts)
+
+  if whole >= 0 { whole.ceil_div(parts) } else { whole.floor_div(parts) }
+}
+
+proof fn shares_fit(x: Int, y: Int, ticks: Int, step_x: Int, step_y: Int) {
+  require ticks >= 1 and is_within(x, y, ticks * cruising_speed)
+  require is_share(step_x, x, ticks) and is_share(step_y, y, ticks)
+  claim is_within(step_x, step_y, top_speed)
+  claim is_within(x - step_x, y - step_y, (ticks - 1) * cruising_speed)
+
+  // Without its rounding, which is at most a centimeter each way, the step is at cruising speed.
+  spec extra_x = step_x.clamp(-1, 1)
+  spec extra_y = step_y.clamp(-1, 1)
+  share_sizes(step_x, x, ticks)
+  share_sizes(step_y, y, ticks)
+  lengths_scale(x, y, cruising_speed, step_x - extra_x, step_y - extra_y, 1, ticks)
+  lengths_add(step_x - extra_x, step_y - extra_y, cruising_speed, extra_x, extra_y, 2)
+  lengths_scale(x, y, cruising_speed, x - step_x, y - step_y, ticks - 1, ticks)
+}
+
+proof fn share_sizes(share: Int, whole: Int, parts: Int) {
+  require parts >= 1 and is_share(share, whole, parts)
+  claim (share - share.clamp(-1, 1)).abs() * parts <= whole.abs()
+  claim (whole - share).abs() * parts <= whole.abs() * (parts - 1)
+}
+
+// One glide after another goes no further than a single glide of the same time.
+pub proof fn glides_join(wind: Wind, speed: Speed, a: Point, b: Point, c: Point, m: Int, n: Int) {
+  require spans(wind, speed, a, b, m) and spans(wind, speed, b, c, n)
+  claim spans(wind, speed, a, c, m + n)
+
+  lengths_add(
+    b.x - a.x - m * wind.x,
+    b.y - a.y - m * wind.y,
+    m * speed,
+    c.x - b.x - n * wind.x,
+    c.y - b.y - n * wind.y,
+    n * speed,
+  )
+}
+
+// She can wait over a place by flying into the wind, so spare time never puts it out of reach.
+pub proof fn longer_is_enough(wind: Wind, speed: Speed, from: Point, to: Point, m: Int, n: Int) {
+  require spans(wind, speed, from, to, m) and m <= n
+  claim spans(wind, speed, from, to, n)
+
+  prove spans(wind, speed, to, to, n - m)
+
+  glides_join(wind, speed, from, to, to, m, n - m)
+}
