@@ -1,0 +1,158 @@
+// One flight, and all that the pilot will remember of it.
+import ./atlas { Caller, Place, Village, all_places }
+import ./geometry { Point, is_within, kilometer }
+import ./hope { Lifelines, are_generous, is_cut_off, stays_cut_off }
+import ./sky { Glider, Move, Sky, is_lawful, reaches }
+
+// The radio's battery lasts for this many calls.
+pub const most_calls = 3
+
+pub data Loss { village: Village, tick: Int }
+
+pub type Prospect = in_reach | too_low | lost
+
+pub type Journey {
+  pub readonly sky: Sky,
+  pub readonly glider: Glider,
+  pub readonly seen: List<Place> = [],
+  pub readonly called: List<Caller> = [],
+  pub readonly losses: List<Loss> = [],
+  lifelines: List<Lifelines>,
+}
+  claim @glider.height >= 0 and @called.size <= most_calls
+  claim has_lifelines(@sky, @lifelines)
+  // A village has been mourned once if she's cut off from it, and otherwise never.
+  claim every village: Village {
+    times_mourned(@losses, village)
+      == if is_cut_off(@sky, @lifelines[Int(village)], @glider) { 1 } else { 0 }
+  }
+
+spec fn has_lifelines(sky: Sky, lifelines: [Lifelines]) -> Bool {
+  lifelines.size == Village.all.size and every village: Village {
+    lifelines[Int(village)].goal == village.at() and are_generous(sky, lifelines[Int(village)])
+  }
+}
+
+pub spec fn times_mourned(losses: [Loss], village: Village) -> Int {
+  losses.count(loss => loss.village == village)
+}
+
+// How far she can make things out through the haze: 4 km, and 7 more for each kilometer of height.
+pub fn sight_range(height: Int) -> Int { 4 * kilometer + 700 * height }
+
+pub spec fn can_see(glider: Glider, point: Point) -> Bool {
+  is_within(point.x - glider.at.x, point.y - glider.at.y, 4 * kilometer + 700 * glider.height)
+}
+
+pub fn Journey.new(sky: Sky, at: Point, height: Size) -> Journey {
+  claim result.sky == sky and result.glider == Glider { at, height }
+  claim every place: Place { result.seen.has(place) == can_see(result.glider, place.at()) }
+
+  glider = Glider { at, height }
+  lifelines = Village.all.map(village => Lifelines(sky, village.at()))
+  var seen = List<Place>(), losses = List<Loss>()
+  look_around(edit seen, glider)
+  mourn(edit losses, sky, lifelines, glider)
+  Journey { sky, glider, seen, losses, lifelines }
+}
+
+// Flies for one tick.
+pub fn Journey.advance(edit self, move: Move) {
+  claim @sky == old @sky and @called == old @called
+  claim @glider == @sky.fly(old @glider, move)
+  claim (old @losses).is_prefix_of(@losses)
+  claim every place: Place {
+    @seen.has(place) == ((old @seen).has(place) or can_see(@glider, place.at()))
+  }
+
+  spec before = @glider
+  @glider = @sky.fly(@glider, move)
+  prove every village: Village {
+    if is_cut_off(@sky, @lifelines[Int(village)], before) {
+      is_cut_off(@sky, @lifelines[Int(village)], @glider)
+    }
+  } by {
+    if before.height > 0 {
+      stays_cut_off(@sky, @lifelines[Int(village)], before, @glider)
+    }
+  }
+
+  look_around(edit @seen, @glider)
+  mourn(edit @losses, @sky, @lifelines, @glider)
+}
+
+fn look_around(edit seen: List<Place>, glider: Glider) {
+  claim every place: Place {
+    seen.has(place) == ((old seen).has(place) or can_see(glider, place.at()))
+  }
+
+  range = sight_range(glider.height)
+  seen.append(
+    all_places().filter(place => not seen.has(place) and glider.at.is_near(place.at(), range))
+  )
+}
+
+fn mourn(edit losses: List<Loss>, sky: Sky, lifelines: [Lifelines], glider: Glider) {
+  proved require has_lifelines(sky, lifelines)
+  claim (old losses).is_prefix_of(losses)
+  claim every village: Village {
+    spec before = times_mourned(old losses, village)
+    times_mourned(losses, village)
+      == if before == 0 and is_cut_off(sky, lifelines[Int(village)], glider) { 1 } else { before }
+  }
+
+  for done, village in Village.all {
+    invariant (old losses).is_prefix_of(losses)
+    invariant every other: Village {
+      spec before = times_mourned(old losses, other)
+      spec is_new = before == 0 and is_cut_off(sky, lifelines[Int(other)], glider)
+      times_mourned(losses, other) == if is_new and Int(other) < done { 1 } else { before }
+    }
+
+    if losses.any(loss => loss.village == village) { continue }
+    if lifelines[Int(village)].is_lost(sky, glider) {
+      losses.push(Loss { village, tick: glider.tick })
+    }
+  }
+}
+
+// What the map and the notebook say about a village.
+pub fn Journey.prospect(self, village: Village) -> Prospect {
+  claim (result == :in_reach) == reaches(@sky, @glider, village.at())
+
+  // A village that's been mourned is never in reach, so she can never settle there.
+  claim (result == :lost) == (times_mourned(@losses, village) > 0)
+
+  // Once she's down, every village but the one that she's in has had its one line.
+  claim if @glider.height == 0 {
+    times_mourned(@losses, village) == if @glider.at == village.at() { 0 } else { 1 }
+  }
+
+  if @sky.is_in_reach(@glider, village.at()) { return :in_reach }
+  if @losses.any(loss => loss.village == village) { :lost } else { :too_low }
+}
+
+pub fn Journey.has_seen(self, place: Place) -> Bool { @seen.has(place) }
+
+// The village that she has come down in. It's none in the air, and in open country.
+pub fn Journey.settled_in(self) -> Village? {
+  if @glider.is_flying() { return none }
+  Village.all.first_where(village => village.at() == @glider.at)
+}
+
+pub fn Journey.can_call(self, caller: Caller) -> Bool {
+  @glider.is_flying()
+    and @called.size < most_calls
+    and not @called.has(caller)
+    and caller.is_heard_at(@glider.at)
+}
+
+// Returns false if the call can't be made.
+pub fn Journey.call(edit self, caller: Caller) -> Bool {
+  claim @glider == old @glider and @seen == old @seen and @losses == old @losses
+  claim @called == if result { old @called + [caller] } else { old @called }
+
+  if not @can_call(caller) { return false }
+  @called.push(caller)
+  true
+}
