@@ -1,0 +1,103 @@
+// A day's weather and storks, which follow from its number.
+import math
+import random
+import ./atlas { all_places, home, point_at }
+import ./geometry { Point, kilometer }
+import ./glide { Wind }
+import ./journey { Journey }
+import ./sky { Sky, Thermal }
+import ./storks { Flock, plan_flock }
+
+const release_height = 600
+const seconds_per_tick = 2
+const start_hour = 14
+
+// The thermal at the edge of the home airfield, where the first flock is waiting.
+const first_thermal = Thermal { at: point_at(16, 39), top: 1050, dies: 3300 }
+
+pub data Day {
+  number: Int,
+  sky: Sky,
+  flocks: List<Flock>,
+  // The thermals that have a cloud on top. The rest can't be seen until something gives them away.
+  clouds: List<Point>,
+}
+
+// Weather is drawn until it's fair: the storks get to the coast, and every ending is possible.
+pub fn Day.new(number: Int) -> Day {
+  var rng = random.new(number)
+  loop {
+    sky = Sky { wind: draw_wind(edit rng), thermals: draw_thermals(edit rng) }
+    clouds = sky.thermals.filter(it => it == first_thermal or rng.chance(0.55)).map(it => it.at)
+    day = Day { number, sky, flocks: plan_flocks(edit rng, sky), clouds }
+    if day.flocks.all(reaches_coast) and day.take_off().losses.is_empty() { return day }
+  }
+}
+
+pub fn Day.take_off(self) -> Journey {
+  Journey(
+    @sky,
+    Point { x: home.at().x + 2 * kilometer, y: home.at().y + kilometer },
+    release_height,
+  )
+}
+
+// The wind is always somewhat westerly, so it's easier to leave than to go back.
+fn draw_wind(edit rng: random.Rng) -> Wind {
+  Wind { x: rng.between(250, 750), y: rng.between(-600, 600) }
+}
+
+// Thermals stand on a loose grid with gaps in it, and keep clear of the places on the map.
+fn draw_thermals(edit rng: random.Rng) -> List<Thermal> {
+  var thermals: List<Thermal> = [first_thermal]
+  for column in 0..7 {
+    for row in 0..5 {
+      thermal = draw_thermal(edit rng, 26 + 15 * column, 9 + 15 * row)
+      is_clear = not all_places().any(place => place.at().is_near(thermal.at, 5 * kilometer))
+      if is_clear and rng.chance(0.9) { thermals.push(thermal) }
+    }
+  }
+
+  thermals
+}
+
+// The day dies from the west, at about the pace of the storks.
+fn draw_thermal(edit rng: random.Rng, east: Int, south: Int) -> Thermal {
+  at = point_at(east + rng.between(-4, 4), south + rng.between(-4, 4))
+  Thermal { at, top: 50 * rng.between(14, 23), dies: 2200 + 58 * east + rng.between(-700, 700) }
+}
+
+// One flock sets out with her, and two more join from the north and the south.
+fn plan_flocks(edit rng: random.Rng, sky: Sky) -> List<Flock> {
+  starts = [(first_thermal.at, 330), (point_at(30, 10), 1500), (point_at(30, 70), 1700)]
+  starts.map(((near, leaves)) => {
+    first = sky.thermals.min_by(thermal => sky.cost(near, thermal.at)) else first_thermal
+    plan_flock(sky, first, leaves, near.y + rng.between(-8, 8) * kilometer)
+  })
+}
+
+fn reaches_coast(flock: Flock) -> Bool { flock.last_stop().thermal.at.x >= 108 * kilometer }
+
+// The tick at which the clock shows this time.
+pub fn tick_at(hour: Int, minute: Int) -> Int {
+  ((hour - start_hour) * 60 + minute) * 60 / seconds_per_tick
+}
+
+// The time of day at a tick, such as "3:05 pm".
+pub fn clock(tick: Int) -> Text {
+  minutes = start_hour * 60 + tick * seconds_per_tick / 60
+  "{minutes / 60 - 12}:{(minutes % 60).zero_pad(2)} pm"
+}
+
+// The wind as a forecast gives it, such as "11 km/h from the north-west".
+pub fn describe_wind(wind: Wind) -> Text {
+  (x, y) = (F64(wind.x), F64(wind.y))
+  speed = x.hypot(y) / F64(kilometer) * 3600.0 / F64(seconds_per_tick)
+  eighths = (y.atan2(x) / math.tau * 8.0).round().to_int_clamped(-4, 4)
+  "{speed.to_fixed(0)} km/h from the {wind_sources[eighths.floor_mod(8)]}"
+}
+
+// Clockwise, from a wind that blows toward the east.
+const wind_sources: List<Text> = [
+  "west", "north-west", "north", "north-east", "east", "south-east", "south", "south-west",
+]

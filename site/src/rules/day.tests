@@ -1,0 +1,21 @@
+expect clock(0) == "2:00 pm"
+expect clock(1799) == "2:59 pm"
+expect clock(1950) == "3:05 pm"
+expect tick_at(15, 5) == 1950
+
+// Ten meters in a tick of two seconds is 18 km/h.
+expect describe_wind(Wind { x: 1000 }) == "18 km/h from the west"
+expect describe_wind(Wind { x: 600, y: 800 }) == "18 km/h from the north-west"
+expect describe_wind(Wind { y: -500 }) == "9 km/h from the south"
+
+test "a day's number decides its weather" {
+  expect Day(7) == Day(7)
+  expect Day(7).sky != Day(8).sky
+}
+
+test "every day starts with all twelve endings possible, and only home in sight" {
+  journey = Day(each(1..=40)).take_off()
+  expect journey.losses.is_empty()
+  expect journey.prospect(home) == :in_reach
+  expect journey.seen == [:village(home)]
+}
