@@ -1,0 +1,144 @@
+// The pilot's choices, and how each turns into a move for every tick.
+import ./atlas { Caller, Village, map_height, map_width }
+import ./day { Day }
+import ./geometry { Point, kilometer }
+import ./journey { Journey }
+import ./sky { Glider, Move, Thermal, braking_rate, climb_rate, reaches }
+
+// She can feel a thermal from this far away, and find its core.
+const feeling_range = 3 * kilometer
+
+// Her track is kept as one point for so many ticks.
+const track_spacing = 8
+
+pub type Course = press_on(Point) | circle(Point) | follow(flock: Int) | land(Village)
+
+pub type Flight {
+  pub readonly day: Day,
+  pub readonly journey: Journey,
+  pub readonly course: Course,
+  // The direction that she last moved in over the ground, in radians clockwise from east.
+  pub readonly bearing: F64 = 0.0,
+  pub readonly track: List<Point>,
+}
+  claim @journey.sky == @day.sky
+
+// She starts out behind the first flock.
+pub fn Flight.new(take day: Day) -> Flight {
+  journey = day.take_off()
+  Flight { track: [journey.glider.at], day, journey, course: :follow(0) }
+}
+
+pub fn Flight.glider(self) -> Glider { @journey.glider }
+
+pub fn Flight.tick(edit self) {
+  // If she makes for a village that's in reach, it stays in reach while her height runs out. With
+  // no height left, the only place in reach is the one that she's standing in.
+  claim if old @course is :land(village)
+      and reaches(old @journey.sky, old @journey.glider, village.at()) {
+    reaches(@journey.sky, @journey.glider, village.at())
+      and @journey.glider.height <= max(old @journey.glider.height - 1, 0)
+  }
+
+  claim @course == old @course and @journey.sky == old @journey.sky
+
+  before = @glider()
+  if not before.is_flying() { return }
+  @journey.advance(@next_move())
+
+  now = @glider()
+  if now.at != before.at { @bearing = bearing_to(before.at, now.at) }
+  if now.tick % track_spacing == 0 and @track.last() != now.at { @track.push(now.at) }
+}
+
+pub fn Flight.next_move(self) -> Move {
+  match @course {
+    :land(village) => if @glider().at == village.at() { :descend } else { :toward(village.at()) }
+    else => if @glider().at == @destination() { :circle } else { :toward(@destination()) }
+  }
+}
+
+// The point that she's making for, or circling over.
+pub fn Flight.destination(self) -> Point {
+  match @course {
+    :press_on(point) | :circle(point) => point
+    :land(village) => village.at()
+    :follow(flock) => @lead_of(flock)?.at else @glider().at
+  }
+}
+
+pub fn Flight.lead_of(self, flock: Int) -> Thermal? { @day.flocks[flock].lead(@day.sky, @glider()) }
+
+// The nearest flock that she could follow from here.
+pub fn Flight.flock_to_follow(self) -> Int? {
+  glider = @glider()
+  List
+    .filled_by(@day.flocks.size, flock => Int(flock))
+    .filter(flock => not @day.flocks[flock].has_gone(glider.tick) and @lead_of(flock) is not none)
+    .min_by(flock => @day.sky.cost(glider.at, @day.flocks[flock].at(glider.tick)))
+}
+
+pub fn Flight.follow_storks(edit self) {
+  if @flock_to_follow() is some(flock) { @course = :follow(flock) }
+}
+
+// Circles in the thermal that she can feel, or else where she is.
+pub fn Flight.circle(edit self) { @course = :circle(@felt_thermal()?.at else @glider().at) }
+
+pub fn Flight.circle_at(edit self, point: Point) { @course = :circle(point) }
+
+pub fn Flight.land_at(edit self, village: Village) { @course = :land(village) }
+
+// Flies straight on in a direction, as far as the edge of the map.
+pub fn Flight.press_on(edit self, bearing: F64) {
+  @bearing = bearing
+  @course = :press_on(edge_along(@glider().at, bearing))
+}
+
+pub fn Flight.call(edit self, caller: Caller) -> Bool { @journey.call(caller) }
+
+pub fn Flight.felt_thermal(self) -> Thermal? {
+  glider = @glider()
+  @day.sky.thermals.first_where(
+    it => it.is_alive(glider.tick) and it.at.is_near(glider.at, feeling_range)
+  )
+}
+
+// The living thermals that she knows of: by a cloud, by the storks, by feel, or from Benedek.
+pub fn Flight.known_thermals(self) -> List<Thermal> {
+  glider = @glider()
+  @day.sky.thermals.filter(thermal => {
+    thermal.is_alive(glider.tick)
+      and (@day.clouds.has(thermal.at)
+        or @day.flocks.any(flock => flock.trail(glider.tick).any(stop => stop.thermal == thermal))
+        or thermal.at.is_near(glider.at, feeling_range)
+        or @journey.called.has(:benedek))
+  })
+}
+
+// When she'd be down in a village if she made for it now, with just enough climbing on the way.
+pub fn Flight.arrival_tick(self, village: Village) -> Int {
+  glider = @glider()
+  cost = @day.sky.cost(glider.at, village.at())
+  spare = glider.height - cost
+  glider.tick
+    + cost
+    + if spare >= 0 { spare.ceil_div(braking_rate) } else { (-spare).ceil_div(climb_rate) }
+}
+
+pub fn bearing_to(from: Point, to: Point) -> F64 { F64(to.y - from.y).atan2(F64(to.x - from.x)) }
+
+fn edge_along(from: Point, bearing: F64) -> Point {
+  (width, height) = (map_width * kilometer, map_height * kilometer)
+  (across, down) = (bearing.cos(), bearing.sin())
+  length = min(room(from.x, across, width), room(from.y, down, height))
+  Point {
+    x: (F64(from.x) + across * length).round().to_int_clamped(0, width),
+    y: (F64(from.y) + down * length).round().to_int_clamped(0, height),
+  }
+}
+
+// How far she can go before one coordinate, which changes at this rate, leaves 0 to `limit`.
+fn room(coordinate: Int, rate: F64, limit: Int) -> F64 {
+  F64(if rate >= 0.0 { limit - coordinate } else { coordinate }) / max(rate.abs(), 1.0e-9)
+}

@@ -1,0 +1,105 @@
+import math { pi }
+import ./atlas { home, point_at }
+
+fn fly(edit flight: Flight, ticks: Int) {
+  for _ in 0..ticks { flight.tick() }
+}
+
+fn fly_out(edit flight: Flight) {
+  while flight.glider().is_flying() { flight.tick() }
+}
+
+test "following the storks takes her across the country" {
+  var flight = Flight(Day(each(1..=8)))
+  fly(edit flight, flight.day.flocks[0].last_stop().leaves)
+  expect flight.glider().at.x >= 108 * kilometer and flight.glider().height >= 700
+  expect Village.all.any(village => flight.journey.prospect(village) == :in_reach)
+}
+
+test "she lands in any village that's in reach, when the forecast said" {
+  var flight = Flight(Day(each(1..=3)))
+  fly(edit flight, each(0, 1200, 2500, 4000, 5500))
+  for village in Village.all.filter(it => flight.journey.prospect(it) == :in_reach) {
+    var attempt = copy flight
+    attempt.land_at(village)
+    fly_out(edit attempt)
+    expect attempt.journey.settled_in() == village
+    expect attempt.glider().tick == flight.arrival_tick(village)
+  }
+}
+
+test "pressing on goes straight to the edge of the map, and she circles down there" {
+  var flight = Flight(Day(1))
+  flight.press_on(-pi / 2.0)
+  expect flight.destination() == point_at(11, 0)
+  flight.press_on(pi * 0.75)
+  expect flight.destination() == point_at(0, 48)
+
+  fly(edit flight, 1)
+  flight.follow_storks()
+  fly(edit flight, 320)
+  flight.press_on(pi)
+  fly_out(edit flight)
+  expect flight.glider().at.x == 0
+}
+
+test "circling finds a thermal that's close by, and otherwise only sinks" {
+  var flight = Flight(Day(1))
+  flight.circle()
+  fly(edit flight, 10)
+  expect flight.glider() == Glider { at: point_at(11, 37), height: 590, tick: 10 }
+
+  flight.follow_storks()
+  fly(edit flight, 120)
+  flight.circle()
+  expect flight.course == :circle(point_at(16, 39))
+  fly(edit flight, 400)
+  expect flight.glider().height == 1050
+}
+
+test "a thermal with no cloud is known once the storks make for it, or Benedek has been called" {
+  var flight = Flight(Day(1))
+  known = flight.known_thermals()
+  hidden = flight.day.flocks[0].stops.first_where(stop => not known.has(stop.thermal))
+    else panic("none is hidden")
+
+  var advised = copy flight
+  expect advised.call(:benedek)
+  expect advised.known_thermals() == flight.day.sky.thermals
+
+  fly(edit flight, hidden.arrives - 200)
+  expect flight.known_thermals().has(hidden.thermal)
+}
+
+type Whim = follow | circle | turn(u8) | thermal(u8) | land(Village) | wait(u8)
+
+test "however she flies, nothing mourned comes back and each other village is mourned once" (
+  whims: [Whim; 12],
+) {
+  var flight = Flight(whimsical_day)
+  for whim in whims {
+    match whim {
+      :follow => flight.follow_storks()
+      :circle => flight.circle()
+      :turn(angle) => flight.press_on(F64(angle))
+      :thermal(n) => flight.circle_at(flight.day.sky.thermals[n % 8].at)
+      :land(village) => flight.land_at(village)
+      :wait(ticks) => fly(edit flight, ticks)
+    }
+
+    fly(edit flight, 40)
+    glider = flight.glider()
+    expect not flight.journey.losses.any(
+      loss => flight.day.sky.is_in_reach(glider, loss.village.at())
+    )
+  }
+
+  flight.land_at(home)
+  fly_out(edit flight)
+  for village in Village.all {
+    times = flight.journey.losses.count(loss => loss.village == village)
+    expect times == if flight.journey.settled_in() == village { 0 } else { 1 }
+  }
+}
+
+const whimsical_day = Day(3)
