@@ -4,6 +4,7 @@ import random
 import ./atlas { all_places, home, point_at }
 import ./geometry { Point, kilometer }
 import ./glide { Wind }
+import ./ground { ground_at }
 import ./journey { Journey }
 import ./sky { Sky, Thermal }
 import ./storks { Flock, plan_flock }
@@ -47,14 +48,14 @@ fn draw_wind(edit rng: random.Rng) -> Wind {
   Wind { x: rng.between(250, 750), y: rng.between(-600, 600) }
 }
 
-// Thermals stand on a loose grid with gaps in it, and keep clear of the places on the map.
+// Thermals stand on a loose grid with gaps in it, on dry land and clear of the places on the map.
 fn draw_thermals(edit rng: random.Rng) -> List<Thermal> {
   var thermals: List<Thermal> = [first_thermal]
   for column in 0..7 {
     for row in 0..5 {
       thermal = draw_thermal(edit rng, 26 + 15 * column, 9 + 15 * row)
       is_clear = not all_places().any(place => place.at().is_near(thermal.at, 5 * kilometer))
-      if is_clear and rng.chance(0.9) { thermals.push(thermal) }
+      if is_clear and ground_at(thermal.at) == :field and rng.chance(0.9) { thermals.push(thermal) }
     }
   }
 
