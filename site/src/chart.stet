@@ -2,8 +2,7 @@
 import browser
 import ./game
 import ./map/camera { Spot, framing, reach_of }
-import ./map/scene { paint_scene }
-import ./map/terrain { paint_terrain }
+import ./map/scene { new_scene }
 
 pub view Chart() {
   <canvas role="img" aria-label="The map" on.mount={await animate(element)}></canvas>
@@ -11,12 +10,15 @@ pub view Chart() {
 
 fn animate(canvas: HTMLCanvasElement) {
   pen = canvas.get_context("2d") else return
-  land = paint_terrain() else return
+  var picture = new_scene() else return
+  var last_frame = await Window.next_frame()
   loop {
-    _ = await Window.next_frame()
+    now = await Window.next_frame()
+    picture.animate(game.current, min(now - last_frame, 250.0) / 1000.0)
+    last_frame = now
     size = fit(canvas, pen)
     view = framing(reach_of(game.current.day.sky, game.current.glider()), size)
-    paint_scene(pen, view, land, game.current)
+    picture.paint(pen, view, game.current)
   }
 }
 

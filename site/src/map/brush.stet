@@ -78,3 +78,33 @@ pub fn placed(pen: Pen, at: Spot, angle: F64, scale: F64, draw: fn()) {
 }
 
 pub fn xy(x: F64, y: F64) -> Spot { Spot { x, y } }
+
+// A disc that fades to nothing at its edge. `color` is red, green and blue, as in "255 200 90".
+pub fn glow(pen: Pen, middle: Spot, radius: F64, color: Str, strength: F64) {
+  fade = pen.create_radial_gradient(middle.x, middle.y, 0, middle.x, middle.y, radius)
+  fade.add_color_stop(0, "rgb({color} / {strength})")
+  fade.add_color_stop(1, "rgb({color} / 0)")
+  pen.fill_style = fade
+  pen.fill_rect(middle.x - radius, middle.y - radius, 2.0 * radius, 2.0 * radius)
+}
+
+// Fills an outline that's written as an SVG path.
+pub fn shape(pen: Pen, outline: Str, color: Str) {
+  pen.fill_style = color
+  pen.fill(Path2D(outline), :nonzero)
+}
+
+// Centered words, with a rim of paper that keeps them legible over woods and water.
+pub fn label(pen: Pen, words: Str, at: Spot, style: Str, color: Str) {
+  pen.font = font(style)
+  pen.text_align = :center
+  pen.text_baseline = :middle
+  pen.line_join = :round
+  pen.line_width = 3.5
+  pen.stroke_style = "rgb(248 241 222 / 0.85)"
+  pen.stroke_text(words, at.x, at.y)
+  pen.fill_style = color
+  pen.fill_text(words, at.x, at.y)
+}
+
+fn font(style: Str) -> Text { "{style} 'Iowan Old Style', Palatino, Georgia, serif" }

@@ -8,7 +8,7 @@ import ../rules/sky { Glider, Sky }
 const margin = 3.0
 
 // However low she is, the view reaches this many kilometers to each side.
-const closest_view = 19.0
+const closest_view = 25.0
 
 // A position on the map in kilometers, or on the screen in pixels.
 pub data Spot { x: F64 = 0.0, y: F64 = 0.0 }
@@ -67,3 +67,9 @@ pub fn Camera.eased_to(self, goal: Camera, part: F64) -> Camera {
 pub fn Camera.pixel(self, spot: Spot) -> Spot { (spot - @middle) * @scale + @size / 2.0 }
 
 pub fn Camera.show(self, point: Point) -> Spot { @pixel(spot_of(point)) }
+
+// Pictures shrink a little as the view widens, so that they don't crowd each other.
+pub fn Camera.sprite_size(self) -> F64 { min(0.45 + @scale / 22.0, 1.2) }
+
+// Whether the view is close enough for the smaller labels.
+pub fn Camera.has_room(self) -> Bool { @scale > 5.5 }

@@ -2,16 +2,42 @@
 import browser
 import math { tau }
 import ../rules/atlas { map_height, map_width }
+import ../rules/day { tick_at }
 import ../rules/flight { Flight }
-import ./brush { Pen, gold, ink, paper, ring }
+import ./air { Pose }
+import ./brush { Pen, gold, paper, ring }
 import ./camera { Camera, Spot, reach_of }
+import ./haze { clear_haze, new_haze }
+import ./marks
+import ./terrain { paint_terrain }
 
-pub fn paint_scene(pen: Pen, camera: Camera, terrain: HTMLCanvasElement, flight: Flight) {
+// What the picture keeps from one frame to the next. `time` is in seconds.
+pub type Scene { land: HTMLCanvasElement, veil: Pen, pose: Pose = Pose {}, time: F64 = 0.0 }
+
+pub fn new_scene() -> Scene? { Scene { land: try paint_terrain(), veil: try new_haze() } }
+
+pub fn Scene.animate(edit self, flight: Flight, seconds: F64) {
+  @time += seconds
+  @pose.follow(flight, seconds)
+  clear_haze(@veil, flight.glider())
+}
+
+pub fn Scene.paint(self, pen: Pen, camera: Camera, flight: Flight) {
   pen.fill_style = paper
   pen.fill_rect(0, 0, camera.size.x, camera.size.y)
-  spread(pen, camera, terrain)
+  spread(pen, camera, @land)
+  spread(pen, camera, @veil.canvas)
+  tint_by_hour(pen, camera, flight.glider().tick)
   shade_reach(pen, camera, flight)
-  ring(pen, camera.show(flight.glider().at), 5.0, ink, 2.0)
+  air.draw_route(pen, camera, flight)
+  marks.mark_places(pen, camera, flight.journey, @time)
+  air.draw_wind(pen, camera.size, flight.day.sky.wind, @time)
+  air.draw_thermals(pen, camera, flight, @time)
+  for flock in flight.day.flocks {
+    air.draw_flock(pen, camera, flock, flight.glider().tick, @time)
+  }
+
+  air.draw_glider(pen, camera, flight, @pose)
 }
 
 // Stretches a sheet over the whole country.
@@ -26,17 +52,27 @@ fn spread(pen: Pen, camera: Camera, sheet: HTMLCanvasElement) {
   )
 }
 
+// The light reddens as the afternoon wears on.
+fn tint_by_hour(pen: Pen, camera: Camera, tick: Int) {
+  (from, to) = (tick_at(16, 0), tick_at(19, 30))
+  evening = (F64(tick - from) / F64(to - from)).clamp(0.0, 1.0)
+  pen.fill_style = "rgb(236 116 72 / {0.26 * evening})"
+  pen.fill_rect(0, 0, camera.size.x, camera.size.y)
+}
+
 // What she can still reach lies in sunlight, and the rest in shadow.
 fn shade_reach(pen: Pen, camera: Camera, flight: Flight) {
-  reach = reach_of(flight.journey.sky, flight.glider())
+  reach = reach_of(flight.day.sky, flight.glider())
   (middle, radius) = (camera.pixel(reach.middle), reach.radius * camera.scale)
   pen.begin_path()
   pen.arc(middle.x, middle.y, radius, 0, tau)
-  pen.fill_style = "rgb(255 205 90 / 0.16)"
+  pen.fill_style = "rgb(255 215 120 / 0.08)"
   pen.fill()
   pen.rect(0, 0, camera.size.x, camera.size.y)
-  pen.fill_style = "rgb(44 58 96 / 0.36)"
+  pen.fill_style = "rgb(166 190 226)"
+  pen.global_composite_operation = :multiply
   pen.fill(fill_rule: :evenodd)
+  pen.global_composite_operation = :source_over
   ring(pen, middle, radius, "rgb(255 226 150 / 0.35)", 7.0)
   ring(pen, middle, radius, gold, 1.75)
 }

@@ -4,7 +4,7 @@ import math { tau }
 import random { Rng }
 import ../rules/atlas { Village, map_height, map_width }
 import ../rules/ground { coast, lake_east, lake_radius, lake_south }
-import ./brush { Pen, dashed_line, disc, line, new_sheet, polygon, xy }
+import ./brush { Pen, dashed_line, disc, glow, line, new_sheet, polygon, xy }
 import ./camera { Spot, polar, spot_of }
 
 const pixels_per_kilometer = 22
@@ -48,6 +48,10 @@ pub fn paint_terrain() -> HTMLCanvasElement? {
   paint_fields(pen, edit rng)
   for river in rivers { paint_river(pen, meander(river, edit rng)) }
   for (x, y, radius) in woods { paint_wood(pen, xy(x, y), radius, edit rng) }
+  for _ in 0..170 {
+    paint_wood(pen, anywhere(edit rng), 0.4 + 0.7 * rng.float(), edit rng)
+  }
+
   paint_hills(pen, edit rng)
   paint_roads(pen, edit rng)
   paint_lake(pen)
@@ -62,16 +66,16 @@ fn anywhere(edit rng: Rng) -> Spot {
 fn paint_meadows(pen: Pen, edit rng: Rng) {
   pen.fill_style = "#c3c884"
   pen.fill_rect(0, 0, map_width, map_height)
-  for _ in 0..500 {
-    color = if rng.chance(0.5) { "rgb(120 160 100 / 0.06)" } else { "rgb(240 215 140 / 0.08)" }
-    disc(pen, anywhere(edit rng), 2.0 + 7.0 * rng.float(), color)
+  for _ in 0..260 {
+    color = if rng.chance(0.55) { "105 155 100" } else { "240 220 155" }
+    glow(pen, anywhere(edit rng), 3.0 + 8.0 * rng.float(), color, 0.3)
   }
 }
 
 // Farms are blocks of strips, which lie thickest round the villages.
 fn paint_fields(pen: Pen, edit rng: Rng) {
-  pen.global_alpha = 0.35
-  for _ in 0..420 { paint_farm(pen, anywhere(edit rng), edit rng) }
+  pen.global_alpha = 0.45
+  for _ in 0..1100 { paint_farm(pen, anywhere(edit rng), edit rng) }
   pen.global_alpha = 0.8
   for village in Village.all {
     for _ in 0..26 {
@@ -114,6 +118,7 @@ fn meander(spots: [Spot], edit rng: Rng, wildness: F64 = 0.22) -> List<Spot> {
     path = split(path, (a, b) => [a * 0.75 + b * 0.25, a * 0.25 + b * 0.75])
   }
 
+  path.insert(0, spots[0])
   path
 }
 
@@ -134,7 +139,7 @@ fn paint_river(pen: Pen, course: [Spot]) {
 }
 
 fn paint_wood(pen: Pen, middle: Spot, radius: F64, edit rng: Rng) {
-  var trees = List.filled_by((radius * radius * 7.0).to_int_clamped(0, 1000), _ => {
+  var trees = List.filled_by((radius * radius * 10.0).to_int_clamped(0, 1000), _ => {
     angle = rng.float() * tau
     edge = radius * (0.8 + 0.2 * (3.0 * angle + middle.x).sin() + 0.12 * (5.0 * angle).cos())
     middle + polar(angle, edge * rng.float().sqrt() + 0.4 * rng.normal())
@@ -142,7 +147,7 @@ fn paint_wood(pen: Pen, middle: Spot, radius: F64, edit rng: Rng) {
 
   trees.sort_with((a, b) => a.y < b.y)
   for tree in trees {
-    size = 0.26 + 0.2 * rng.float()
+    size = 0.2 + 0.17 * rng.float()
     disc(pen, tree + xy(0.14, 0.14), size, "rgb(45 70 50 / 0.3)")
     disc(pen, tree, size, leaves[rng.below(leaves.size)])
   }

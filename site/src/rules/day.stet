@@ -29,7 +29,7 @@ pub fn Day.new(number: Int) -> Day {
   var rng = random.new(number)
   loop {
     sky = Sky { wind: draw_wind(edit rng), thermals: draw_thermals(edit rng) }
-    clouds = sky.thermals.filter(it => it == first_thermal or rng.chance(0.55)).map(it => it.at)
+    clouds = sky.thermals.filter(it => it == first_thermal or rng.chance(0.65)).map(it => it.at)
     day = Day { number, sky, flocks: plan_flocks(edit rng, sky), clouds }
     if day.flocks.all(reaches_coast) and day.take_off().losses.is_empty() { return day }
   }
@@ -54,7 +54,7 @@ fn draw_thermals(edit rng: random.Rng) -> List<Thermal> {
   for column in 0..7 {
     for row in 0..5 {
       thermal = draw_thermal(edit rng, 26 + 15 * column, 9 + 15 * row)
-      is_clear = not all_places().any(place => place.at().is_near(thermal.at, 5 * kilometer))
+      is_clear = not all_places().any(place => place.at().is_near(thermal.at, 4 * kilometer))
       if is_clear and ground_at(thermal.at) == :field and rng.chance(0.9) { thermals.push(thermal) }
     }
   }

@@ -35,10 +35,11 @@ test "pressing on goes straight to the edge of the map, and she circles down the
   flight.press_on(pi * 0.75)
   expect flight.destination() == point_at(0, 48)
 
-  fly(edit flight, 1)
-  flight.follow_storks()
-  fly(edit flight, 320)
+  // The western edge is upwind, so she needs the whole of the first thermal to get there.
+  flight.circle_at(point_at(16, 39))
+  fly(edit flight, 600)
   flight.press_on(pi)
+  expect flight.day.sky.is_in_reach(flight.glider(), flight.destination())
   fly_out(edit flight)
   expect flight.glider().at.x == 0
 }

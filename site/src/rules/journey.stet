@@ -37,11 +37,11 @@ pub spec fn times_mourned(losses: [Loss], village: Village) -> Int {
   losses.count(loss => loss.village == village)
 }
 
-// How far she can make things out through the haze: 4 km, and 7 more for each kilometer of height.
-pub fn sight_range(height: Int) -> Int { 4 * kilometer + 700 * height }
+// How far she can make things out through the haze: 6 km, and 8 more for each kilometer of height.
+pub fn sight_range(height: Int) -> Int { 6 * kilometer + 800 * height }
 
 pub spec fn can_see(glider: Glider, point: Point) -> Bool {
-  is_within(point.x - glider.at.x, point.y - glider.at.y, 4 * kilometer + 700 * glider.height)
+  is_within(point.x - glider.at.x, point.y - glider.at.y, 6 * kilometer + 800 * glider.height)
 }
 
 pub fn Journey.new(sky: Sky, at: Point, height: Size) -> Journey {

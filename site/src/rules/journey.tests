@@ -46,9 +46,9 @@ test "landing in open country mourns all twelve" {
 }
 
 test "she sees further from higher up, and remembers what she has seen" {
-  // Damson is 11 km away.
-  expect over(63, 36, 999).seen.is_empty()
-  var journey = over(63, 36, 1000)
+  // Damson is 14 km away.
+  expect over(66, 36, 999).seen.is_empty()
+  var journey = over(66, 36, 1000)
   fly(edit journey, :descend, 200)
   expect journey.seen == [Place.village(:damson)]
 }
