@@ -1,7 +1,114 @@
 @import "stet/look";
 
-@palette { color: #b4472f; gray: warm }
+@palette { color: #a63e28; gray: warm }
 
-main { height: 100dvh; }
-.stage { position: relative; height: 100%; }
-canvas { position: absolute; inset: 0; width: 100%; height: 100%; }
+:root {
+  --serif: "Iowan Old Style", Palatino, Georgia, serif;
+  --font-sans: var(--serif);
+  --font-heading: var(--serif);
+  --font-size: 16px;
+  --paper: #f8f1e0;
+  --ink: #33302b;
+  --faded: #6b6459;
+  --rule: #ddd0b3;
+  --sunlight: #fbe3a6;
+  --lifted: 0 1px 6px rgb(40 40 50 / 0.3);
+}
+
+main {
+  display: grid;
+  grid-template-columns: minmax(0, 1fr) 24rem;
+  height: 100dvh;
+  background: var(--paper);
+  color: var(--ink);
+}
+
+/* The map, and what lies over it. */
+
+.stage { position: relative; overflow: hidden; user-select: none; }
+canvas { position: absolute; inset: 0; width: 100%; height: 100%; cursor: crosshair; touch-action: none; }
+canvas.over-mark { cursor: pointer; }
+
+.instruments {
+  position: absolute;
+  inset: 0.75rem auto auto 0.75rem;
+  display: flex;
+  gap: 1.25rem;
+  margin: 0;
+  padding: 0.45rem 0.9rem;
+  border-radius: 0.5rem;
+  background: var(--paper);
+  box-shadow: var(--lifted);
+  pointer-events: none;
+}
+.instruments dt { color: var(--faded); font-size: 0.68rem; letter-spacing: 0.1em; text-transform: uppercase; }
+.instruments dd { margin: 0; font-size: 1.15rem; font-variant-numeric: lining-nums tabular-nums; white-space: nowrap; }
+#height { min-width: 3.4em; font-weight: bold; }
+.vane { display: inline-flex; margin-right: 0.3rem; vertical-align: -0.12em; color: #2f5673; }
+
+.toggles { position: absolute; inset: 0.75rem 0.75rem auto auto; display: flex; gap: 0.4rem; }
+.stage button { border: 0; background: var(--paper); color: var(--ink); box-shadow: var(--lifted); }
+.stage button:hover { background: var(--sunlight); }
+.stage button[aria-pressed="true"] { background: var(--ink); color: var(--paper); }
+
+.controls {
+  position: absolute;
+  inset: auto 0.75rem 1rem;
+  display: grid;
+  gap: 0.5rem;
+  justify-items: center;
+  pointer-events: none;
+}
+.choices { display: flex; gap: 0.5rem; pointer-events: auto; }
+.choices button { height: 2.75rem; padding-inline: 1.1rem; border-radius: 2rem; font-size: 1.05rem; }
+#situation {
+  margin: 0;
+  padding: 0.25rem 0.9rem;
+  border-radius: 1rem;
+  background: rgb(38 42 54 / 0.8);
+  color: var(--paper);
+  font-style: italic;
+  text-align: center;
+}
+#situation.urgent { background: #9a3420; }
+
+/* The notebook beside it. */
+
+aside {
+  display: flex;
+  flex-direction: column;
+  gap: 1rem;
+  padding: 1.5rem;
+  overflow-y: auto;
+  border-left: 1px solid var(--rule);
+}
+h1 { margin: 0; font-size: 1.5rem; font-style: italic; font-weight: normal; line-height: 1.05; }
+aside:has(.preface) h1 { margin-top: 1rem; font-size: 2.9rem; }
+
+.preface { display: grid; gap: 1.25rem; }
+.lede { margin: 0; font-size: 1.2rem; line-height: 1.4; }
+.preface > button { height: 3rem; font-size: 1.2rem; }
+.guide { display: grid; gap: 0.8rem; margin: 0; padding: 0; }
+.guide li { display: grid; grid-template-columns: 1.9rem 1fr; margin: 0; }
+.guide svg { margin-top: 0.2rem; color: var(--primary-text); font-size: 1.15rem; }
+.guide p { margin: 0; line-height: 1.35; }
+
+@media (max-width: 760px) {
+  main { grid-template: 58dvh minmax(0, 1fr) / minmax(0, 1fr); }
+  main:has(.preface) { grid-template-rows: 38dvh minmax(0, 1fr); }
+  aside { gap: 0.6rem; padding: 1rem; border-top: 1px solid var(--rule); border-left: 0; }
+  aside:has(.preface) h1 { margin-top: 0; font-size: 2.1rem; }
+  .instruments { inset: 0 0 auto; justify-content: space-between; gap: 0.5rem; padding-block: 0.25rem; border-radius: 0; }
+  .instruments dd { font-size: 0.95rem; }
+  .toggles { inset: 3.5rem 0.5rem auto auto; flex-direction: column; }
+  .controls { inset: auto 0.4rem 0.5rem; }
+  .choices { gap: 0.3rem; }
+  .choices button { padding-inline: 0.7rem; font-size: 0.9rem; }
+  #situation { font-size: 0.85rem; }
+}
+
+@media (min-width: 761px) and (max-width: 1100px) {
+  main { grid-template-columns: minmax(0, 1fr) 19rem; }
+  .toggles { inset: 5rem 0.75rem auto auto; flex-direction: column; }
+  .choices button { padding-inline: 0.7rem; font-size: 0.9rem; }
+}

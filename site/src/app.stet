@@ -1,5 +1,32 @@
-import ./chart { Chart }
+// Places You Could Still Land: a glider, a map of possible lives, and a memoir.
+import widgets/shortcuts
+import widgets/tooltips
+import ./game
+import ./views/chart { Chart }
+import ./views/cockpit { Controls, Instruments, Toggles, commands }
+import ./views/preface { Preface }
+
+var listener = shortcuts.Listener()
 
 view Page() {
-  <main class="light"><div class="stage"><Chart/></div></main>
+  <main
+    class="light"
+    on.keydown={
+      if game.is_flying and @listener.press(event, commands) is some(command) { game.run(command) }
+    }
+  >
+    <div class="stage">
+      <Chart/>
+      <Instruments/>
+      if game.is_flying {
+        <Toggles/>
+        <Controls/>
+      }
+    </div>
+    <aside>
+      <h1>"Places You Could Still Land"</h1>
+      if not game.has_taken_off { <Preface/> }
+    </aside>
+    <tooltips.Tooltips/>
+  </main>
 }

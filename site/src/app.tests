@@ -1,8 +1,116 @@
-import test_tabs { css, open_tab }
+import test_tabs { BrowserTab, css, wait }
+import ./helpers {
+  click_map, height, open_day_one, pixel, point_at_map, study_map, take_off, text_of,
+}
 
 with test_tabs
 
-test "the map is drawn" {
-  tab = open_tab("/")
-  expect tab.count(css("canvas")) == 1
+test "nothing happens until she takes off, whatever is clicked or pressed" {
+  tab = open_day_one()
+  wait(1s)
+  click_map(tab, 90.0, 10.0)
+  tab.press("c")
+  wait(3s)
+  expect tab.texts(css(".instruments dd")) == ["600 m", "2:00 pm", "13 km/h from the west"]
+  tab.click("Take off")
+  expect text_of(tab, "#situation") == "Following the storks to rising air."
+}
+
+test "a minute passes in a second, or four in a hurry, and none in a pause" {
+  tab = take_off()
+  tab.click("Circle")
+  wait(2s)
+  expect height(tab) == 540 and text_of(tab, "#time") == "2:02 pm"
+  expect text_of(tab, "#situation") == "There's no rising air here, and you're sinking."
+  tab.press("h")
+  wait(1s)
+  expect height(tab) == 420 and text_of(tab, "#time") == "2:06 pm"
+  tab.press("p")
+  wait(5s)
+  expect height(tab) == 420
+}
+
+test "she doesn't sink while the tab is hidden" {
+  tab = take_off()
+  tab.click("Circle")
+  wait(1s)
+  tab.hide()
+  wait(1m)
+  tab.show()
+  wait(250ms)
+
+  // The hidden minute counts as a quarter of a second, so that's 45 ticks in all.
+  expect height(tab) == 555
+}
+
+test "following the storks climbs to the top of their thermal" {
+  tab = take_off()
+  wait(8s)
+  expect text_of(tab, "#situation") == "Climbing with the storks, to 1050 m."
+  wait(6s)
+  expect text_of(tab, "#situation") == "At the top, waiting for the storks to move on."
+  expect height(tab) == 1050
+}
+
+fn is_sunlit(tab: BrowserTab, east: F64, south: F64) -> Bool {
+  (x, y) = pixel(east, south)
+  color = tab.color_at(css("canvas"), x, y)
+  color.r > color.b + 30
+}
+
+test "the sunlit circle is what she can glide to, carried downwind" {
+  tab = take_off()
+  study_map(tab)
+
+  // From (11, 37), 600 ticks take the air to (15.4, 37.6), and her 15 km further.
+  expect is_sunlit(tab, 29.4, 37.6) and not is_sunlit(tab, 31.4, 37.6)
+  expect is_sunlit(tab, 15.4, 51.6) and not is_sunlit(tab, 15.4, 53.6)
+  expect is_sunlit(tab, 15.4, 23.6) and not is_sunlit(tab, 15.4, 21.6)
+}
+
+test "a click on the map makes for a thermal, a village or open country" {
+  tab = take_off()
+  study_map(tab)
+
+  // The thermal is 5,385 m off, at 32.2 m a tick. Home is 2,236 m upwind, at 17.8.
+  click_map(tab, 16.0, 39.0)
+  expect text_of(tab, "#situation")
+    == "Paused. Gliding to a thermal, with 432 m to spare. It rises until 3:50 pm."
+  click_map(tab, 9.0, 36.0)
+  expect text_of(tab, "#situation")
+    == "Paused. Gliding in to land at Alder End, with 474 m to spare."
+  click_map(tab, 11.0, 60.0)
+  expect text_of(tab, "#situation") == "Paused. Pressing on."
+}
+
+fn is_on_track(tab: BrowserTab, east: F64, south: F64) -> Bool {
+  (x, y) = pixel(east, south)
+  [-1.0, 0.0, 1.0].any(aside => {
+    color = tab.color_at(css("canvas"), x + aside, y)
+    color.r > color.g + 30
+  })
+}
+
+test "a drag steers her, and stops steering when it's let go" {
+  tab = take_off()
+  study_map(tab)
+  point_at_map(tab, 11.0, 20.0)
+  tab.pointer_down()
+  point_at_map(tab, 11.0, 60.0)
+  tab.pointer_up()
+  point_at_map(tab, 30.0, 37.0)
+  tab.click("Pause")
+  wait(18s)
+  expect is_on_track(tab, 11.0, 45.0) and not is_on_track(tab, 11.0, 29.0)
+}
+
+test "the page fits a phone" {
+  tab = open_day_one()
+  tab.resize(360, 700)
+  button = tab.bounding_box("Take off")
+  expect button.y + button.height <= 700.0
+  tab.click("Take off")
+  expect not tab.overflows_horizontally(css("html"))
+  expect not tab.overflows_horizontally(css(".instruments"))
+  expect tab.bounding_box("Circle").x >= 0.0
 }

@@ -1,25 +1,73 @@
 // The flight that's on the page, and the passing of its time.
+import router
+import ./map/pointing { Target }
 import ./rules/day { Day }
 import ./rules/flight { Flight }
 
-// A minute of her afternoon passes in each second.
+// A minute of her afternoon passes in each second, or four if she's hurried along.
 const ticks_per_second = 30.0
+const hurry_factor = 4.0
 
-pub var current = Flight(Day(1))
+const day_count = 9999
+
+pub var current = Flight(Day(first_day()))
+pub var has_taken_off = false
+pub var is_paused = false
+pub var is_hurried = false
+pub var shows_whole_map = false
+
+pub live is_flying = @has_taken_off and @current.glider().is_flying()
+
+// The address can ask for a day's weather, as in "?day=12".
+fn first_day() -> Int {
+  asked = router.query("day")?.to_int() else 0
+  if 1 <= asked <= day_count { asked } else { any_day() }
+}
+
+fn any_day() -> Int { 1 + Random.below(day_count) }
 
 task pass_time {
-  run while @current.glider().is_flying()
+  run while @is_flying and not @is_paused
 
   var last_frame = await Window.next_frame(), due = 0.0
   loop {
     now = await Window.next_frame()
 
     // A hidden tab gets no frames, and she shouldn't sink while nobody is looking.
-    due += min(now - last_frame, 250.0) / 1000.0 * ticks_per_second
+    seconds = min(now - last_frame, 250.0) / 1000.0
     last_frame = now
+    due += seconds * ticks_per_second * if @is_hurried { hurry_factor } else { 1.0 }
     while due >= 1.0 {
       @current.tick()
       due -= 1.0
     }
+  }
+}
+
+pub fn take_off() { @has_taken_off = true }
+
+pub type Command = circle | follow | press_on | turn_left | turn_right | pause | hurry | map
+
+const turn = 0.2
+
+pub fn run(command: Command) {
+  match command {
+    :circle => @current.circle()
+    :follow => @current.follow_storks()
+    :press_on => @current.press_on(@current.bearing)
+    :turn_left => @current.press_on(@current.bearing - turn)
+    :turn_right => @current.press_on(@current.bearing + turn)
+    :pause => @is_paused = not @is_paused
+    :hurry => @is_hurried = not @is_hurried
+    :map => @shows_whole_map = not @shows_whole_map
+  }
+}
+
+pub fn head_for(target: Target) {
+  if not @is_flying { return }
+  match target {
+    :village(village) => @current.land_at(village)
+    :thermal(at) => @current.circle_at(at)
+    :open_country(bearing) => @current.press_on(bearing)
   }
 }

@@ -41,7 +41,7 @@ pub fn draw_glider(pen: Pen, camera: Camera, flight: Flight, pose: Pose) {
   at = camera.show(flight.glider().at) + polar(pose.heading - pi / 2.0, 20.0 * size * pose.orbit)
   below = at + xy(0.02, 0.032) * F64(flight.glider().height) * size
   placed(pen, below, pose.heading, size * 0.8, () => sprites.glider_shadow(pen))
-  placed(pen, at, pose.heading, size * 0.9, () => sprites.glider(pen))
+  placed(pen, at, pose.heading, size, () => sprites.glider(pen))
 }
 
 // The way that she has come, and the way that she's going.
@@ -104,7 +104,7 @@ pub fn draw_flock(pen: Pen, camera: Camera, flock: Flock, tick: Int, time: F64) 
     ahead = bird_at(camera, flock, bird, then + 3, time + 0.1)
     span =
       1.0 - 0.25 * max((time * 0.7 + F64(bird)).sin() - 0.7, 0.0) * (1.0 + (time * 9.0).sin()) * 2.0
-    placed(pen, here, (ahead - here).angle(), size * 0.85, () => sprites.stork(pen, span))
+    placed(pen, here, (ahead - here).angle(), size * 0.8, () => sprites.stork(pen, span))
   }
 }
 
@@ -113,8 +113,8 @@ fn bird_at(camera: Camera, flock: Flock, bird: Int, tick: Int, time: F64) -> Spo
   travel = spot_of(flock.at(tick + 20)) - spot_of(flock.at(max(tick - 20, 0)))
   wheeling = max(1.0 - travel.length() / 0.8, 0.0)
   place = F64(bird) * 2.4
-  in_wheel = polar(place + time * (1.25 - 0.05 * F64(bird)), 24.0 + 3.5 * F64(bird))
-  in_stream = polar(place, 8.0 + 2.5 * F64(bird))
+  in_wheel = polar(place + time * (1.25 - 0.05 * F64(bird)), 34.0 + 3.0 * F64(bird))
+  in_stream = polar(place, 12.0 + 3.0 * F64(bird))
   camera.show(flock.at(tick))
     + (in_wheel * wheeling + in_stream * (1.0 - wheeling)) * camera.sprite_size()
 }

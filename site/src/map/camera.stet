@@ -72,4 +72,4 @@ pub fn Camera.show(self, point: Point) -> Spot { @pixel(spot_of(point)) }
 pub fn Camera.sprite_size(self) -> F64 { min(0.45 + @scale / 22.0, 1.2) }
 
 // Whether the view is close enough for the smaller labels.
-pub fn Camera.has_room(self) -> Bool { @scale > 5.5 }
+pub fn Camera.has_room(self) -> Bool { @scale > 7.5 }

@@ -5,7 +5,7 @@ import ../rules/atlas { map_height, map_width }
 import ../rules/day { tick_at }
 import ../rules/flight { Flight }
 import ./air { Pose }
-import ./brush { Pen, gold, paper, ring }
+import ./brush { Pen, dashed_line, gold, line, paper, ring, xy }
 import ./camera { Camera, Spot, reach_of }
 import ./haze { clear_haze, new_haze }
 import ./marks
@@ -23,15 +23,18 @@ pub fn Scene.animate(edit self, flight: Flight, seconds: F64) {
 }
 
 pub fn Scene.paint(self, pen: Pen, camera: Camera, flight: Flight) {
-  pen.fill_style = paper
-  pen.fill_rect(0, 0, camera.size.x, camera.size.y)
+  pen.image_smoothing_quality = :medium
   spread(pen, camera, @land)
   spread(pen, camera, @veil.canvas)
   tint_by_hour(pen, camera, flight.glider().tick)
-  shade_reach(pen, camera, flight)
+  if flight.glider().is_flying() {
+    shade_reach(pen, camera, flight)
+    air.draw_wind(pen, camera.size, flight.day.sky.wind, @time)
+  }
+
+  frame(pen, camera)
   air.draw_route(pen, camera, flight)
   marks.mark_places(pen, camera, flight.journey, @time)
-  air.draw_wind(pen, camera.size, flight.day.sky.wind, @time)
   air.draw_thermals(pen, camera, flight, @time)
   for flock in flight.day.flocks {
     air.draw_flock(pen, camera, flock, flight.glider().tick, @time)
@@ -50,6 +53,21 @@ fn spread(pen: Pen, camera: Camera, sheet: HTMLCanvasElement) {
     F64(map_width) * camera.scale,
     F64(map_height) * camera.scale,
   )
+}
+
+// Covers all that's outside the country with paper, and rules a border that changes every 10 km.
+fn frame(pen: Pen, camera: Camera) {
+  near = camera.pixel(Spot {})
+  far = camera.pixel(xy(F64(map_width), F64(map_height)))
+  pen.begin_path()
+  pen.rect(near.x, near.y, far.x - near.x, far.y - near.y)
+  pen.rect(-9000, -9000, 20000, 20000)
+  pen.fill_style = paper
+  pen.fill(fill_rule: :evenodd)
+
+  border = [near, xy(far.x, near.y), far, xy(near.x, far.y), near]
+  line(pen, border, "#6b6459", 5.0)
+  dashed_line(pen, border, paper, 2.5, [10.0 * camera.scale])
 }
 
 // The light reddens as the afternoon wears on.

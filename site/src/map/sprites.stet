@@ -20,10 +20,10 @@ const wing_tips = "M2.3 -18L1.6 -24Q0 -26 -1.2 -24L-1.8 -18ZM2.3 18L1.6 24Q0 26 
 pub fn glider(pen: Pen) {
   pen.shadow_color = "rgb(30 30 30 / 0.7)"
   pen.shadow_blur = 3
-  shape(pen, fuselage, roof)
-  shape(pen, wings, "#fffdf6")
+  shape(pen, fuselage, "#fffdf6")
+  shape(pen, wings, "#d63a1f")
   pen.shadow_blur = 0
-  shape(pen, wing_tips, roof)
+  shape(pen, wing_tips, "#fffdf6")
   oval(pen, xy(6.5, 0.0), 2.8, 1.4, "#27455a")
 }
 

@@ -70,7 +70,7 @@ fn draw_thermal(edit rng: random.Rng, east: Int, south: Int) -> Thermal {
 
 // One flock sets out with her, and two more join from the north and the south.
 fn plan_flocks(edit rng: random.Rng, sky: Sky) -> List<Flock> {
-  starts = [(first_thermal.at, 330), (point_at(30, 10), 1500), (point_at(30, 70), 1700)]
+  starts = [(first_thermal.at, 440), (point_at(30, 10), 1500), (point_at(30, 70), 1700)]
   starts.map(((near, leaves)) => {
     first = sky.thermals.min_by(thermal => sky.cost(near, thermal.at)) else first_thermal
     plan_flock(sky, first, leaves, near.y + rng.between(-8, 8) * kilometer)

@@ -1,0 +1,45 @@
+import test_tabs { BrowserTab, css, open_blank_tab, wait }
+
+// On day 1 the wind carries her 7.37 m east and 1.07 m south in each tick. The map is 1000 by 800.
+pub fn open_day_one() -> BrowserTab {
+  tab = open_blank_tab()
+  tab.resize(1384, 800)
+  tab.visit("/?day=1")
+  tab.set_frame_rate(4)
+  tab
+}
+
+pub fn take_off() -> BrowserTab {
+  tab = open_day_one()
+  tab.click("Take off")
+  tab
+}
+
+pub fn text_of(tab: BrowserTab, selector: Str) -> Text { tab.texts(css(selector)).join("|") }
+
+pub fn height(tab: BrowserTab) -> Int {
+  text_of(tab, "#height").strip_suffix(" m")?.to_int() else panic("the height isn't a number")
+}
+
+// Pauses, and waits for the view to settle on the whole map.
+pub fn study_map(tab: BrowserTab) {
+  tab.click("Pause")
+  tab.click("Whole map")
+  wait(4s)
+}
+
+// Where a point, in kilometers, is on the whole map. That's 146 km wide, with its margins.
+pub fn pixel(east: F64, south: F64) -> (F64, F64) {
+  (500.0 + (east - 70.0) * 1000.0 / 146.0, 400.0 + (south - 40.0) * 1000.0 / 146.0)
+}
+
+pub fn point_at_map(tab: BrowserTab, east: F64, south: F64) {
+  (x, y) = pixel(east, south)
+  tab.point_at(css("canvas"), x, y)
+}
+
+pub fn click_map(tab: BrowserTab, east: F64, south: F64) {
+  point_at_map(tab, east, south)
+  tab.pointer_down()
+  tab.pointer_up()
+}

@@ -1,0 +1,28 @@
+// What a point on the screen means to someone who clicks there.
+import ../rules/atlas { Village }
+import ../rules/flight { Flight }
+import ../rules/geometry { Point }
+import ./camera { Camera, Spot }
+
+// How many pixels a click may miss a mark by.
+const slack = 36.0
+
+pub type Target = village(Village) | thermal(Point) | open_country(bearing: F64)
+
+pub fn target_at(camera: Camera, flight: Flight, pixel: Spot) -> Target {
+  marks = Village.all.map(it => (it.at(), Target.village(it)))
+    + flight.known_thermals().map(it => (it.at, Target.thermal(it.at)))
+  nearest = marks.min_by(((at, _)) => pixels_apart(camera.show(at), pixel))
+  if nearest is some((at, target))
+      and (camera.show(at) - pixel).length() <= slack * camera.sprite_size() {
+    return target
+  }
+
+  :open_country(bearing_at(camera, flight, pixel))
+}
+
+pub fn bearing_at(camera: Camera, flight: Flight, pixel: Spot) -> F64 {
+  (pixel - camera.show(flight.glider().at)).angle()
+}
+
+fn pixels_apart(a: Spot, b: Spot) -> Int { (a - b).length().to_int_clamped(0, 1_000_000) }

@@ -1,0 +1,79 @@
+// One line that tells the pilot how she's doing.
+import ../rules/atlas { Village }
+import ../rules/day { clock }
+import ../rules/flight { Flight }
+import ../rules/geometry { Point }
+import ../rules/sky { Thermal }
+
+// `is_urgent` means that she'll come down in open country unless she does something else.
+pub data Situation { words: Text, is_urgent: Bool = false }
+
+fn calm(words: Str) -> Situation { Situation { words } }
+
+fn urgent(words: Str) -> Situation { Situation { words, is_urgent: true } }
+
+pub fn situation_of(flight: Flight) -> Situation {
+  if not flight.glider().is_flying() { return calm("You have landed.") }
+  match flight.course {
+    :land(village) => landing(flight, village)
+    :follow(flock) => following(flight, flock)
+    :circle(point) => circling(flight, point)
+    :press_on(edge) if flight.glider().at == edge =>
+      urgent("The map ends here, and you're sinking.")
+    :press_on(_) if flight.glider().height < 200 =>
+      urgent("You're low. Find rising air, or a village.")
+    :press_on(_) => calm("Pressing on.")
+  }
+}
+
+// The height that she'd have left over a point, which is negative if she'd fall short.
+pub fn spare_height(flight: Flight, point: Point) -> Int {
+  flight.glider().height - flight.day.sky.cost(flight.glider().at, point)
+}
+
+fn landing(flight: Flight, village: Village) -> Situation {
+  name = if flight.journey.has_seen(:village(village)) { village.title } else { "the village" }
+  spare = spare_height(flight, village.at())
+  if spare < 0 {
+    return urgent("You're {-spare} m too low for {name}. Climb first.")
+  }
+
+  if flight.glider().at == village.at() { return calm("Spiraling down into {name}.") }
+  calm("Gliding in to land at {name}, with {spare} m to spare.")
+}
+
+fn following(flight: Flight, flock: Int) -> Situation {
+  glider = flight.glider()
+  lead = flight.lead_of(flock) else return urgent("You've lost the storks, and you're sinking.")
+  if glider.at != lead.at { return calm("Following the storks to rising air.") }
+  if flight.day.flocks[flock].has_gone(glider.tick)
+      and flight.day.flocks[flock].last_stop().thermal == lead {
+    return urgent("The storks have gone out to sea, where you can't follow. Choose a village.")
+  }
+
+  if glider.height < lead.top { return calm("Climbing with the storks, to {lead.top} m.") }
+  calm("At the top, waiting for the storks to move on.")
+}
+
+fn circling(flight: Flight, point: Point) -> Situation {
+  glider = flight.glider()
+  thermal = flight.known_thermals().first_where(it => it.at == point)
+    else return urgent("There's no rising air here, and you're sinking.")
+  if glider.at != point { return approaching(flight, thermal) }
+  if glider.height < thermal.top {
+    return calm("Climbing to {thermal.top} m. This air rises until {clock(thermal.dies)}.")
+  }
+
+  calm("This thermal goes no higher, and the afternoon is passing.")
+}
+
+fn approaching(flight: Flight, thermal: Thermal) -> Situation {
+  spare = spare_height(flight, thermal.at)
+  arrival = flight.glider().tick + flight.glider().height - spare
+  if spare <= 0 {
+    return urgent("You're {1 - spare} m too low for that thermal.")
+  }
+
+  if not thermal.is_alive(arrival) { return urgent("That thermal will die before you get there.") }
+  calm("Gliding to a thermal, with {spare} m to spare. It rises until {clock(thermal.dies)}.")
+}

@@ -1,0 +1,40 @@
+import ../rules/atlas { point_at }
+import ../rules/day { Day }
+import ../rules/glide { Wind }
+import ../rules/sky { Sky }
+
+// She takes off at (11, 37) with 600 m, and in this still air a kilometer costs 40 of them.
+fn bound_for(thermal: Thermal, ticks: Int) -> Situation {
+  sky = Sky { wind: Wind {}, thermals: [thermal] }
+  var flight = Flight(Day { number: 0, sky, flocks: [], clouds: [thermal.at] })
+  flight.circle_at(thermal.at)
+  for _ in 0..ticks { flight.tick() }
+  situation_of(flight)
+}
+
+const near = Thermal { at: point_at(16, 37), top: 700, dies: 900 }
+
+test "she's told how a thermal will turn out, from the glide to its death" {
+  expect bound_for(near, 0)
+    == calm("Gliding to a thermal, with 400 m to spare. It rises until 2:30 pm.")
+  expect bound_for(near, 299) == calm("Climbing to 700 m. This air rises until 2:30 pm.")
+  expect bound_for(near, 300) == calm("This thermal goes no higher, and the afternoon is passing.")
+  expect bound_for(near, 900) == urgent("There's no rising air here, and you're sinking.")
+  expect bound_for(near, 1600) == calm("You have landed.")
+}
+
+test "she's warned off a thermal that's too far, or too old" {
+  expect bound_for(Thermal { ..near, at: point_at(26, 37) }, 0)
+    == urgent("You're 1 m too low for that thermal.")
+  expect bound_for(Thermal { ..near, dies: 200 }, 0)
+    == urgent("That thermal will die before you get there.")
+}
+
+test "a village that she hasn't seen isn't named" {
+  var flight =
+    Flight(Day { number: 0, sky: Sky { wind: Wind {}, thermals: [] }, flocks: [], clouds: [] })
+  flight.land_at(:alder_end)
+  expect situation_of(flight) == calm("Gliding in to land at Alder End, with 510 m to spare.")
+  flight.land_at(:damson)
+  expect situation_of(flight) == urgent("You're 1041 m too low for the village. Climb first.")
+}

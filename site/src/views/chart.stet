@@ -1,0 +1,75 @@
+// The canvas, which is painted afresh on every frame, and steers her when it's pressed.
+import browser
+import ../game
+import ../map/camera { Camera, Spot, framing, reach_of, whole_map }
+import ../map/pointing { bearing_at, target_at }
+import ../map/scene { new_scene }
+
+var lens: Camera? = none
+
+// A press on open country goes on steering for as long as it's dragged.
+var is_steering = false
+var is_over_mark = false
+
+pub view Chart() {
+  <canvas
+    role="img"
+    aria-label="The map, with the country that you can still glide to in sunlight"
+    class.over-mark={@is_over_mark}
+    on.mount={await animate(element)}
+    on.pointerdown={press(event)}
+    on.pointermove={drag(event)}
+    on.pointerup={@is_steering = false}
+    on.pointercancel={@is_steering = false}
+  ></canvas>
+}
+
+fn press(event: PointerEvent) {
+  view = @lens else return
+  if event.button != 0 { return }
+  target = target_at(view, game.current, Spot { x: event.x, y: event.y })
+  @is_steering = target is :open_country(_)
+  game.head_for(target)
+}
+
+fn drag(event: PointerEvent) {
+  view = @lens else return
+  pixel = Spot { x: event.x, y: event.y }
+  @is_over_mark = target_at(view, game.current, pixel) is not :open_country(_)
+  if @is_steering {
+    game.head_for(:open_country(bearing_at(view, game.current, pixel)))
+  }
+}
+
+fn animate(canvas: HTMLCanvasElement) {
+  pen = canvas.get_context("2d") else return
+  var picture = new_scene() else return
+  var last_frame = await Window.next_frame()
+  loop {
+    now = await Window.next_frame()
+    seconds = min(now - last_frame, 250.0) / 1000.0
+    last_frame = now
+    goal = wanted_view(fit(canvas, pen))
+    view = (@lens else goal).eased_to(goal, 1.0 - (-3.0 * seconds).exp())
+    @lens = view
+    picture.animate(game.current, seconds)
+    picture.paint(pen, view, game.current)
+  }
+}
+
+fn wanted_view(size: Spot) -> Camera {
+  if game.shows_whole_map or not game.current.glider().is_flying() { return whole_map(size) }
+  framing(reach_of(game.current.day.sky, game.current.glider()), size)
+}
+
+// Gives the canvas the screen's own pixels, and returns its size in the page's.
+fn fit(canvas: HTMLCanvasElement, pen: CanvasRenderingContext2D) -> Spot {
+  size = Spot { x: F64(max(canvas.client_width, 1)), y: F64(max(canvas.client_height, 1)) }
+  ratio = min(window.device_pixel_ratio, 2.0)
+  width = (size.x * ratio).round().to_int_clamped(1, 8192)
+  height = (size.y * ratio).round().to_int_clamped(1, 8192)
+  if canvas.width != width { canvas.width = width }
+  if canvas.height != height { canvas.height = height }
+  pen.set_transform(ratio, 0, 0, ratio, 0, 0)
+  size
+}

@@ -1,0 +1,49 @@
+// The page's first words, and how to fly.
+import icons { Icon }
+import widgets/shortcuts
+import ../game
+import ./cockpit { commands }
+
+pub view Preface() {
+  <section class="preface">
+    <p class="lede">
+      "You are leaving home in a borrowed glider, on the day that the storks go. "
+      "Wherever you come down, you will stay."
+    </p>
+    <button class="primary" autofocus on.click={game.take_off()}>"Take off"</button>
+    <Guide/>
+  </section>
+}
+
+pub view Guide() {
+  <ul class="guide">
+    <li>
+      <Icon name={icons.sun}/>
+      <p>
+        <b>"The sunlit circle"</b>
+        " is all that you can still glide to. It shrinks as you sink, and leans with the wind."
+      </p>
+    </li>
+    <li>
+      <Icon name={icons.cloud}/>
+      <p>
+        <b>"Click a swirl"</b>
+        " to climb in its rising air. Some have no cloud, and only the storks know them. They die as the day goes on, the western ones first."
+      </p>
+    </li>
+    <li>
+      <Icon name={icons.house}/>
+      <p><b>"Click a village"</b>" to land there, or open country to fly that way."</p>
+    </li>
+    <li>
+      <Icon name={icons.sparkle}/>
+      <p>
+        <b>"Each village's future changes"</b>
+        " with what you've seen, whom you've radioed and how late you arrive."
+      </p>
+    </li>
+  </ul>
+  <details class="wide-only">
+    <summary>"Keys"</summary><shortcuts.Sheet commands={commands}/>
+  </details>
+}
