@@ -195,12 +195,15 @@ fn paint_lake(pen: Pen) {
 
 fn paint_sea(pen: Pen) {
   line(pen, shoreline(0.0), "#efe0ae", 1.5)
-  far_corners: List<Spot> = [xy(150.0, 81.0), xy(150.0, -1.0)]
-  polygon(pen, shoreline(0.0) + far_corners, "#9bc9c7")
+  polygon(pen, sea_beyond(0.0), "#9bc9c7")
   for offshore in [0.8, 2.0, 3.8, 6.5, 10.0] {
-    polygon(pen, shoreline(offshore) + far_corners, "rgb(60 125 155 / 0.17)")
+    polygon(pen, sea_beyond(offshore), "rgb(60 125 155 / 0.17)")
     line(pen, shoreline(offshore), "rgb(255 255 255 / 0.22)", 0.07)
   }
+}
+
+fn sea_beyond(offshore: F64) -> List<Spot> {
+  shoreline(offshore) + [xy(150.0, 81.0), xy(150.0, -1.0)]
 }
 
 fn shoreline(offshore: F64) -> List<Spot> {

@@ -1,0 +1,60 @@
+// What a village would be to her, given how she got there, and what it is once it's lost.
+import ../rules/atlas { Place, Village }
+import ../rules/day { tick_at }
+import ../rules/journey { Journey }
+import ./tales { tale_of }
+
+// A sentence or two of the memoir. It can name one place, where its words have an @.
+pub data Line { words: Text, place: Place? = none }
+
+pub fn Line.text(self) -> Text {
+  place = @place else return @words
+  @words.replace("@", place.title())
+}
+
+pub spec fn is_honest(journey: Journey, line: Line) -> Bool {
+  if line.place is some(place) { journey.seen.has(place) }
+}
+
+pub data Future { title: Text, arrival: Line, work: Line, company: Line }
+
+pub fn late_tick(village: Village) -> Int {
+  (hour, minute) = tale_of(village).late_from
+  tick_at(hour, minute)
+}
+
+// The life that she'd have if she came down at this tick. It's none until she has seen the village.
+pub fn future_in(journey: Journey, village: Village, tick: Int) -> Future? {
+  claim (result is not none) == journey.seen.has(:village(village))
+  claim if result is some(future) {
+    is_honest(journey, future.arrival)
+      and is_honest(journey, future.work)
+      and is_honest(journey, future.company)
+  }
+
+  if not journey.has_seen(:village(village)) { return none }
+  tale = tale_of(village)
+  muse: Place? = if journey.has_seen(:sight(tale.muse)) { Place.sight(tale.muse) } else { none }
+  work = if muse is none { tale.plain } else { tale.inspired }
+  Future {
+    title: work.title,
+    arrival: Line {
+      words: if tick < late_tick(village) { tale.early } else { tale.late },
+      place: Place.village(village),
+    },
+    work: Line { words: work.words, place: muse },
+    company: Line {
+      words: if journey.called.has(tale.confidant) { tale.together } else { tale.alone },
+    },
+  }
+}
+
+// A life that's lost still leaves its line if she never saw the village, but not the village's
+// name.
+pub fn lament_for(journey: Journey, village: Village) -> Line {
+  claim is_honest(journey, result)
+
+  tale = tale_of(village)
+  if not journey.has_seen(:village(village)) { return Line { words: tale.nameless_lament } }
+  Line { words: tale.lament, place: Place.village(village) }
+}
