@@ -93,7 +93,45 @@ aside:has(.preface) h1 { margin-top: 1rem; font-size: 2.9rem; }
 .guide svg { margin-top: 0.2rem; color: var(--primary-text); font-size: 1.15rem; }
 .guide p { margin: 0; line-height: 1.35; }
 
+.villages { display: grid; gap: 2px; margin: 0 -0.6rem; padding: 0; outline: 0; list-style: none; }
+.villages li { margin: 0; border-radius: 0.4rem; transition: background-color 0.8s; }
+.villages li.in-reach { background: var(--sunlight); }
+.villages li:not(.in-reach):has(.future) { background: #efe6d0; }
+.villages li > button {
+  display: grid;
+  grid-template-columns: 1fr auto;
+  gap: 0 0.5rem;
+  align-items: center;
+  width: 100%;
+  padding: 0.2rem 0.6rem;
+  line-height: 1.2;
+  text-align: start;
+}
+.way, .prospect { color: var(--faded); }
+.way { grid-row: 2; font-size: 0.8rem; }
+.prospect { grid-row: 1 / 3; grid-column: 2; font-size: 0.85rem; font-style: italic; }
+.in-reach .prospect { color: #7d4300; font-weight: bold; }
+
+.future { display: grid; gap: 0.6rem; padding: 0.3rem 0.6rem 0.7rem; }
+.future p { margin: 0; line-height: 1.3; }
+.future small { display: flex; gap: 0.35rem; align-items: center; color: #7d4300; font-size: 0.78rem; font-style: italic; }
+
+h2 { margin: 0 0 0.5rem; color: var(--faded); font-size: 0.75rem; font-weight: normal; letter-spacing: 0.12em; text-transform: uppercase; }
+.laments p { margin: 0 0 0.6rem; font-style: italic; line-height: 1.3; }
+.laments time { margin-right: 0.5rem; color: var(--faded); font-size: 0.75rem; font-style: normal; }
+.help { margin-top: auto; }
+
+/* What she notices drifts over the top of the map, and never gets in the way of a click. */
+.toasts { --toasts-inset: 5rem 24rem auto 0; width: min(30rem, 100% - 26rem); margin-inline: auto; }
+.toasts, .toast { pointer-events: none; }
+.toast { justify-content: center; border: 0; background: rgb(248 241 224 / 0.92); color: var(--ink); font-size: 1.05rem; font-style: italic; text-align: center; }
+.toast button { display: none; }
+
 @media (max-width: 760px) {
+  .toasts { --toasts-inset: auto 0 0.5rem; width: calc(100% - 1rem); }
+  .toast { padding-block: 0.35rem; background: var(--ink); color: var(--paper); font-size: 0.9rem; }
+  .toast:not(:last-child) { display: none; }
+  aside:has(.villages) h1 { font-size: 1.1rem; }
   main { grid-template: 58dvh minmax(0, 1fr) / minmax(0, 1fr); }
   main:has(.preface) { grid-template-rows: 38dvh minmax(0, 1fr); }
   aside { gap: 0.6rem; padding: 1rem; border-top: 1px solid var(--rule); border-left: 0; }

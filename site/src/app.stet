@@ -1,9 +1,11 @@
 // Places You Could Still Land: a glider, a map of possible lives, and a memoir.
 import widgets/shortcuts
+import widgets/toasts
 import widgets/tooltips
 import ./game
 import ./views/chart { Chart }
 import ./views/cockpit { Controls, Instruments, Toggles, commands }
+import ./views/notebook { Notebook }
 import ./views/preface { Preface }
 
 var listener = shortcuts.Listener()
@@ -25,8 +27,9 @@ view Page() {
     </div>
     <aside>
       <h1>"Places You Could Still Land"</h1>
-      if not game.has_taken_off { <Preface/> }
+      if not game.has_taken_off { <Preface/> } else { <Notebook/> }
     </aside>
+    <toasts.ToastList/>
     <tooltips.Tooltips/>
   </main>
 }

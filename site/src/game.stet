@@ -1,5 +1,8 @@
 // The flight that's on the page, and the passing of its time.
 import router
+import widgets/toasts
+import ./rules/atlas { Village }
+import ./story/future { lament_for }
 import ./map/pointing { Target }
 import ./rules/day { Day }
 import ./rules/flight { Flight }
@@ -15,6 +18,9 @@ pub var has_taken_off = false
 pub var is_paused = false
 pub var is_hurried = false
 pub var shows_whole_map = false
+
+// The village whose future is open in the notebook.
+pub var opened: Village? = none
 
 pub live is_flying = @has_taken_off and @current.glider().is_flying()
 
@@ -38,13 +44,28 @@ task pass_time {
     last_frame = now
     due += seconds * ticks_per_second * if @is_hurried { hurry_factor } else { 1.0 }
     while due >= 1.0 {
-      @current.tick()
+      tick()
       due -= 1.0
     }
   }
 }
 
+// Flies for a tick, and tells her what has come into sight and what has been lost.
+fn tick() {
+  (seen, lost) = (@current.journey.seen.size, @current.journey.losses.size)
+  @current.tick()
+  if not @current.glider().is_flying() { return }
+  for place in @current.journey.seen[seen..] { toasts.show("Out of the haze: {place.title()}.") }
+  for loss in @current.journey.losses[lost..] {
+    toasts.show(lament_for(@current.journey, loss.village).text(), duration: 8s)
+  }
+}
+
 pub fn take_off() { @has_taken_off = true }
+
+pub fn open_or_close(village: Village) {
+  @opened = if @opened == village { none } else { village }
+}
 
 pub type Command = circle | follow | press_on | turn_left | turn_right | pause | hurry | map
 
@@ -66,7 +87,10 @@ pub fn run(command: Command) {
 pub fn head_for(target: Target) {
   if not @is_flying { return }
   match target {
-    :village(village) => @current.land_at(village)
+    :village(village) => {
+      @current.land_at(village)
+      @opened = village
+    }
     :thermal(at) => @current.circle_at(at)
     :open_country(bearing) => @current.press_on(bearing)
   }

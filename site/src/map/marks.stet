@@ -1,7 +1,9 @@
 // What's marked on the ground: the villages and the sights.
 import browser
 import ../rules/atlas { Sight, Village }
-import ../rules/journey { Journey }
+import ../rules/journey { Journey, Prospect }
+import ../story/future { future_in }
+import ../story/tales { tale_of }
 import ./brush { Pen, disc, glow, gold, ink, label, line, paper, placed, ring, xy }
 import ./camera { Camera, Spot }
 import ./sprites
@@ -26,44 +28,45 @@ fn mark_sight(pen: Pen, camera: Camera, journey: Journey, sight: Sight, time: F6
 }
 
 fn mark_village(pen: Pen, camera: Camera, journey: Journey, village: Village, time: F64) {
-  (at, size, prospect) =
-    (camera.show(village.at()), camera.sprite_size(), journey.prospect(village))
+  (at, size) = (camera.show(village.at()), camera.sprite_size())
+  prospect = journey.prospect(village)
   if prospect == :in_reach {
     glow(pen, at, (46.0 + 4.0 * (time * 2.5).sin()) * size, "255 196 64", 0.95)
   }
 
-  pen.global_alpha = if prospect == :lost { 0.5 } else { 1.0 }
-  if journey.has_seen(:village(village)) {
-    placed(pen, at, 0.0, size, () => sprites.village(pen, Int(village)))
-    pen.global_alpha = 1
-    name_village(
-      pen,
-      village.title,
-      at + xy(0.0, 8.0 + 15.0 * size),
-      prospect == :lost,
-      camera.has_room(),
-    )
-  } else {
-    placed(pen, at, 0.0, size, () => unseen_village(pen, prospect == :in_reach, prospect == :lost))
-    pen.global_alpha = 1
+  life = future_in(journey, village, journey.glider.tick)
+  pen.global_alpha = if prospect == :lost { 0.55 } else { 1.0 }
+  placed(pen, at, 0.0, size, () => {
+    if life is none { unseen_village(pen, prospect) } else { sprites.village(pen, Int(village)) }
+  })
+
+  pen.global_alpha = 1
+  var below = at + xy(0.0, 8.0 + 15.0 * size)
+  if life is not none {
+    name_village(pen, camera, village.title, below, prospect)
+    below.y += 17.0
+  }
+
+  if camera.has_room() and prospect != :lost {
+    label(pen, life?.title else tale_of(village).rumor, below, "italic 14px", "#7d3018")
   }
 }
 
-fn name_village(pen: Pen, name: Str, at: Spot, is_lost: Bool, is_large: Bool) {
-  label(
-    pen,
-    name,
-    at,
-    if is_large { "bold 16px" } else { "bold 11px" },
-    if is_lost { faded } else { ink },
-  )
+fn name_village(pen: Pen, camera: Camera, name: Str, at: Spot, prospect: Prospect) {
+  style = if camera.has_room() { "bold 16px" } else { "bold 12px" }
+  label(pen, name, at, style, if prospect == :lost { faded } else { ink })
   half = xy(pen.measure_text(name).width / 2.0 + 3.0, 0.0)
-  if is_lost { line(pen, [at - half, at + half], ink, 1.2) }
+  if prospect == :lost { line(pen, [at - half, at + half], ink, 1.0) }
 }
 
 // Until she has seen a village, the map only says that there is one.
-fn unseen_village(pen: Pen, is_in_reach: Bool, is_lost: Bool) {
-  disc(pen, Spot {}, 11.0, paper)
-  ring(pen, Spot {}, 11.0, if is_in_reach { gold } else { faded }, 2.0)
-  label(pen, if is_lost { "×" } else { "?" }, xy(0.0, 1.0), "bold 15px", ink)
+fn unseen_village(pen: Pen, prospect: Prospect) {
+  disc(pen, Spot {}, 13.0, paper)
+  ring(pen, Spot {}, 13.0, if prospect == :in_reach { gold } else { faded }, 2.0)
+  label(pen, if prospect == :lost { "×" } else { "?" }, xy(0.0, 1.0), "bold 17px", ink)
+}
+
+// Rings the village that's open in the notebook.
+pub fn point_out(pen: Pen, camera: Camera, village: Village) {
+  ring(pen, camera.show(village.at()), 44.0 * camera.sprite_size(), "rgb(255 255 255 / 0.9)", 2.5)
 }

@@ -1,7 +1,7 @@
 // Paints one frame of the map, from the ground up.
 import browser
 import math { tau }
-import ../rules/atlas { map_height, map_width }
+import ../rules/atlas { Village, map_height, map_width }
 import ../rules/day { tick_at }
 import ../rules/flight { Flight }
 import ./air { Pose }
@@ -22,7 +22,7 @@ pub fn Scene.animate(edit self, flight: Flight, seconds: F64) {
   clear_haze(@veil, flight.glider())
 }
 
-pub fn Scene.paint(self, pen: Pen, camera: Camera, flight: Flight) {
+pub fn Scene.paint(self, pen: Pen, camera: Camera, flight: Flight, opened: Village?) {
   pen.image_smoothing_quality = :medium
   spread(pen, camera, @land)
   spread(pen, camera, @veil.canvas)
@@ -33,6 +33,7 @@ pub fn Scene.paint(self, pen: Pen, camera: Camera, flight: Flight) {
   }
 
   frame(pen, camera)
+  if opened is some(village) { marks.point_out(pen, camera, village) }
   air.draw_route(pen, camera, flight)
   marks.mark_places(pen, camera, flight.journey, @time)
   air.draw_thermals(pen, camera, flight, @time)

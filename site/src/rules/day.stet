@@ -92,13 +92,29 @@ pub fn clock(tick: Int) -> Text {
 
 // The wind as a forecast gives it, such as "11 km/h from the north-west".
 pub fn describe_wind(wind: Wind) -> Text {
-  (x, y) = (F64(wind.x), F64(wind.y))
-  speed = x.hypot(y) / F64(kilometer) * 3600.0 / F64(seconds_per_tick)
-  eighths = (y.atan2(x) / math.tau * 8.0).round().to_int_clamped(-4, 4)
-  "{speed.to_fixed(0)} km/h from the {wind_sources[eighths.floor_mod(8)]}"
+  speed = F64(wind.x).hypot(F64(wind.y)) / F64(kilometer) * 3600.0 / F64(seconds_per_tick)
+  "{speed.to_fixed(0)} km/h from the {compass_point(-wind.x, -wind.y)}"
 }
 
-// Clockwise, from a wind that blows toward the east.
-const wind_sources: List<Text> = [
-  "west", "north-west", "north", "north-east", "east", "south-east", "south", "south-west",
+// Where one point is from another, such as "12 km north-east" or "300 m south".
+pub fn describe_way(from: Point, to: Point) -> Text {
+  (x, y) = (to.x - from.x, to.y - from.y)
+  meters = F64(x).hypot(F64(y)) / 100.0
+  if meters < 1.0 { return "right here" }
+  length = if meters < 999.5 {
+    "{meters.to_fixed(0)} m"
+  } else {
+    "{(meters / 1000.0).to_fixed(0)} km"
+  }
+
+  "{length} {compass_point(x, y)}"
+}
+
+const compass: List<Text> = [
+  "east", "south-east", "south", "south-west", "west", "north-west", "north", "north-east",
 ]
+
+fn compass_point(x: Int, y: Int) -> Text {
+  eighths = (F64(y).atan2(F64(x)) / math.tau * 8.0).round().to_int_clamped(-4, 4)
+  compass[eighths.floor_mod(8)]
+}

@@ -8,6 +8,10 @@ expect describe_wind(Wind { x: 1000 }) == "18 km/h from the west"
 expect describe_wind(Wind { x: 600, y: 800 }) == "18 km/h from the north-west"
 expect describe_wind(Wind { y: -500 }) == "9 km/h from the south"
 
+expect describe_way(point_at(10, 10), point_at(13, 6)) == "5 km north-east"
+expect describe_way(Point {}, Point { y: 30_000 }) == "300 m south"
+expect describe_way(Point {}, Point {}) == "right here"
+
 test "a day's number decides its weather" {
   expect Day(7) == Day(7)
   expect Day(7).sky != Day(8).sky

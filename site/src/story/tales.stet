@@ -7,6 +7,8 @@ import ../rules/atlas { Caller, Sight, Village }
 pub data Work { title: Text, words: Text }
 
 pub data Tale {
+  // What the map calls it until she has seen it.
+  rumor: Text,
   // How she arrives, before and after a time of day, which is an hour and a minute.
   late_from: (Int, Int),
   early: Text,
@@ -27,6 +29,7 @@ pub data Tale {
 pub fn tale_of(village: Village) -> Tale {
   match village {
     :alder_end => Tale {
+      rumor: "Somewhere with a shop",
       late_from: (15, 0),
       early: "I was back in @ before anyone had found my note, and I put it in the stove.",
       late: "By the time I came back to @ they had all read my note, and we had to be honest with each other ever after.",
@@ -46,6 +49,7 @@ pub fn tale_of(village: Village) -> Tale {
       nameless_lament: "Home went out of reach without my once looking down at it.",
     }
     :weir => Tale {
+      rumor: "Somewhere with a mill wheel",
       late_from: (15, 15),
       early: "I landed at @ with the wheel still turning, and was handed a sack before I was asked my name.",
       late: "The wheel had stopped when I landed at @, and in that quiet the miller offered me the loft.",
@@ -65,6 +69,7 @@ pub fn tale_of(village: Village) -> Tale {
       nameless_lament: "Some nights I wake because a wheel has stopped, though I have never lived near one.",
     }
     :saint_orrin => Tale {
+      rumor: "Somewhere with bells",
       late_from: (15, 30),
       early: "They were pouring bronze when I reached @, and nobody looked up, which I liked.",
       late: "I came down at @ between two prayers, and the sisters took me for an answer.",
@@ -84,6 +89,7 @@ pub fn tale_of(village: Village) -> Tale {
       nameless_lament: "There is a note that I have listened for in every bell, and I think I was meant to make it.",
     }
     :damson => Tale {
+      rumor: "Somewhere with orchards",
       late_from: (15, 45),
       early: "The pickers were still up their ladders in @, so I landed among people at my own height.",
       late: "I landed in @ after the picking, when the long table was laid, and someone had miscounted the chairs by one.",
@@ -103,6 +109,7 @@ pub fn tale_of(village: Village) -> Tale {
       nameless_lament: "Each September my hands expect to be stained, and I don't know with what.",
     }
     :high_teasel => Tale {
+      rumor: "Somewhere with sheep",
       late_from: (16, 15),
       early: "The flocks were still on the tops when I slid into @, and I walked down with them like one more ewe.",
       late: "Cloud closed the pass behind me at @, and it was spring before I thought of leaving.",
@@ -122,6 +129,7 @@ pub fn tale_of(village: Village) -> Tale {
       nameless_lament: "I have always owned a thicker coat than I have any use for.",
     }
     :reedwater => Tale {
+      rumor: "Somewhere with punts",
       late_from: (16, 30),
       early: "I put down at @ in full sun, and children in punts towed me in like a swan.",
       late: "Mist was rising at @, and I landed by the sound of frogs.",
@@ -141,6 +149,7 @@ pub fn tale_of(village: Village) -> Tale {
       nameless_lament: "I sometimes step into a room carefully, as if it might be a boat.",
     }
     :nine_points => Tale {
+      rumor: "Somewhere with trains",
       late_from: (16, 45),
       early: "I reached @ ahead of the express, and watched it leave without wanting to be on it.",
       late: "I missed the last train out of @, which is how everyone there had come to stay.",
@@ -160,6 +169,7 @@ pub fn tale_of(village: Village) -> Tale {
       nameless_lament: "I know the times of certain trains that I have never had to catch.",
     }
     :honeyford => Tale {
+      rumor: "Somewhere with bees",
       late_from: (17, 0),
       early: "The bees were still flying at @, and they let me land as one of their larger relations.",
       late: "The hives were shut for the night at @, and a widow was going along them, telling them the news. She added me.",
@@ -179,6 +189,7 @@ pub fn tale_of(village: Village) -> Tale {
       nameless_lament: "When there is a death I feel that I should go and tell the bees, and I have no bees.",
     }
     :ochre => Tale {
+      rumor: "Somewhere with red clay",
       late_from: (17, 15),
       early: "They were loading the kiln when I landed at @, and there was room for one small thing of mine.",
       late: "I found @ by the glow of its kiln, and sat up all night with the stokers.",
@@ -198,6 +209,7 @@ pub fn tale_of(village: Village) -> Tale {
       nameless_lament: "No cup has ever quite fitted my hand.",
     }
     :vesper => Tale {
+      rumor: "Somewhere with a cinema",
       late_from: (17, 30),
       early: "I landed at @ while they were putting out the chairs, and was given the end of a bedsheet to hold.",
       late: "I came into @ so late that my shadow crossed the picture, and the whole square applauded.",
@@ -217,6 +229,7 @@ pub fn tale_of(village: Village) -> Tale {
       nameless_lament: "At dusk I always feel that something is about to start, somewhere, without me.",
     }
     :saltry => Tale {
+      rumor: "Somewhere with salt",
       late_from: (18, 0),
       early: "The pans were so bright at @ that I landed with my eyes shut.",
       late: "The pans at @ had turned pink with the evening, and I landed in the middle of the sky.",
@@ -236,6 +249,7 @@ pub fn tale_of(village: Village) -> Tale {
       nameless_lament: "I salt my food before I taste it, as if remembering something.",
     }
     :farthing_light => Tale {
+      rumor: "Somewhere with a lamp",
       late_from: (18, 0),
       early: "I reached @ with daylight to spare, and walked to the end of the land to be sure of it.",
       late: "They lit the lamp at @ early, for me, and I came in down the beam.",
