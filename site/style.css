@@ -121,6 +121,18 @@ h2 { margin: 0 0 0.5rem; color: var(--faded); font-size: 0.75rem; font-weight: n
 .laments time { margin-right: 0.5rem; color: var(--faded); font-size: 0.75rem; font-style: normal; }
 .help { margin-top: auto; }
 
+/* The radio. */
+
+.has-signal svg { color: var(--primary-text); }
+.radio { width: 32rem; background: var(--paper); color: var(--ink); }
+.radio #battery { margin: 0; font-size: 1.15rem; }
+.radio ul { margin: 0.75rem 0 0; padding: 0; }
+.radio li { display: grid; grid-template-columns: 1fr auto; gap: 0.3rem 1rem; align-items: center; margin: 0; padding: 0.6rem 0; border-top: 1px solid var(--rule); }
+.who { display: grid; margin: 0; line-height: 1.25; }
+.who b::first-letter { text-transform: uppercase; }
+.static { max-width: 7.5rem; font-style: italic; text-align: end; }
+.radio blockquote { grid-column: 1 / 3; margin: 0; padding: 0.5rem 0.75rem; border: 0; border-radius: 0.4rem; background: var(--sunlight); color: inherit; font-style: italic; }
+
 /* What she notices drifts over the top of the map, and never gets in the way of a click. */
 .toasts { --toasts-inset: 5rem 24rem auto 0; width: min(30rem, 100% - 26rem); margin-inline: auto; }
 .toasts, .toast { pointer-events: none; }
@@ -141,6 +153,7 @@ h2 { margin: 0 0 0.5rem; color: var(--faded); font-size: 0.75rem; font-weight: n
   .toggles { inset: 3.5rem 0.5rem auto auto; flex-direction: column; }
   .controls { inset: auto 0.4rem 0.5rem; }
   .choices { gap: 0.3rem; }
+  .choices svg { display: none; }
   .choices button { padding-inline: 0.7rem; font-size: 0.9rem; }
   #situation { font-size: 0.85rem; }
 }

@@ -7,6 +7,7 @@ import ./views/chart { Chart }
 import ./views/cockpit { Controls, Instruments, Toggles, commands }
 import ./views/notebook { Notebook }
 import ./views/preface { Preface }
+import ./views/radio { Radio }
 
 var listener = shortcuts.Listener()
 
@@ -29,6 +30,7 @@ view Page() {
       <h1>"Places You Could Still Land"</h1>
       if not game.has_taken_off { <Preface/> } else { <Notebook/> }
     </aside>
+    if game.is_on_radio { <Radio/> }
     <toasts.ToastList/>
     <tooltips.Tooltips/>
   </main>

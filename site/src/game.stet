@@ -1,7 +1,7 @@
 // The flight that's on the page, and the passing of its time.
 import router
 import widgets/toasts
-import ./rules/atlas { Village }
+import ./rules/atlas { Caller, Village }
 import ./story/future { lament_for }
 import ./map/pointing { Target }
 import ./rules/day { Day }
@@ -16,6 +16,7 @@ const day_count = 9999
 pub var current = Flight(Day(first_day()))
 pub var has_taken_off = false
 pub var is_paused = false
+pub var is_on_radio = false
 pub var is_hurried = false
 pub var shows_whole_map = false
 
@@ -33,7 +34,7 @@ fn first_day() -> Int {
 fn any_day() -> Int { 1 + Random.below(day_count) }
 
 task pass_time {
-  run while @is_flying and not @is_paused
+  run while @is_flying and not @is_paused and not @is_on_radio
 
   var last_frame = await Window.next_frame(), due = 0.0
   loop {
@@ -67,7 +68,11 @@ pub fn open_or_close(village: Village) {
   @opened = if @opened == village { none } else { village }
 }
 
-pub type Command = circle | follow | press_on | turn_left | turn_right | pause | hurry | map
+pub fn call(caller: Caller) { _ = @current.call(caller) }
+
+pub fn close_radio() { @is_on_radio = false }
+
+pub type Command = circle | follow | press_on | turn_left | turn_right | radio | pause | hurry | map
 
 const turn = 0.2
 
@@ -78,6 +83,7 @@ pub fn run(command: Command) {
     :press_on => @current.press_on(@current.bearing)
     :turn_left => @current.press_on(@current.bearing - turn)
     :turn_right => @current.press_on(@current.bearing + turn)
+    :radio => @is_on_radio = true
     :pause => @is_paused = not @is_paused
     :hurry => @is_hurried = not @is_hurried
     :map => @shows_whole_map = not @shows_whole_map

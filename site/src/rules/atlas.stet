@@ -40,7 +40,7 @@ pub table Caller | title: Str    | east: Int | south: Int | range: Int {
   benedek        | "Old Benedek" | 35        | 42         | 45
   tomas          | "Tomas"       | 58        | 28         | 30
   ilka           | "Ilka"        | 85        | 62         | 33
-  stranger       | "A stranger"  | 126       | 42         | 36
+  stranger       | "a stranger"  | 126       | 42         | 36
 }
 
 pub fn point_at(east: Int, south: Int) -> Point {
@@ -71,6 +71,6 @@ pub fn all_places() -> List<Place> {
   Village.all.map(village => Place.village(village)) + Sight.all.map(sight => Place.sight(sight))
 }
 
-pub fn Caller.is_heard_at(self, point: Point) -> Bool {
-  point_at(@east, @south).is_near(point, @range * kilometer)
-}
+pub fn Caller.at(self) -> Point { point_at(@east, @south) }
+
+pub fn Caller.is_heard_at(self, point: Point) -> Bool { @at().is_near(point, @range * kilometer) }

@@ -3,6 +3,7 @@ import icons { Icon }
 import math
 import widgets/shortcuts
 import ../game { Command }
+import ../rules/atlas { Caller }
 import ../rules/day { clock, describe_wind }
 import ../story/situation { situation_of }
 
@@ -12,6 +13,7 @@ pub const commands: List<shortcuts.Command<Command>> = [
   shortcuts.Command { id: Command.press_on, label: "Press on", keys: "up" },
   shortcuts.Command { id: Command.turn_left, label: "Turn left", keys: "left" },
   shortcuts.Command { id: Command.turn_right, label: "Turn right", keys: "right" },
+  shortcuts.Command { id: Command.radio, label: "Radio", keys: "r" },
   shortcuts.Command { id: Command.pause, label: "Pause", keys: "p" },
   shortcuts.Command { id: Command.hurry, label: "Hurry", keys: "h" },
   shortcuts.Command { id: Command.map, label: "Whole map", keys: "m" },
@@ -56,6 +58,7 @@ view Toggle(command: Command, label: Str, icon: icons.Drawing, is_on: Bool) {
 
 pub view Controls() {
   live now = situation_of(game.current)
+  live has_signal = Caller.all.any(caller => game.current.journey.can_call(caller))
   live course = game.current.course
 
   <div class="controls">
@@ -76,6 +79,9 @@ pub view Controls() {
       </button>
       <button aria-pressed={@course is :press_on(_)} on.click={game.run(:press_on)}>
         <Icon name={icons.navigation}/>"Press on"
+      </button>
+      <button class.has-signal={@has_signal} on.click={game.run(:radio)}>
+        <Icon name={icons.radio}/>"Radio"
       </button>
     </div>
   </div>

@@ -1,0 +1,53 @@
+// The radio. The afternoon stands still while it's open.
+import widgets/dialog
+import ../game
+import ../rules/atlas { Caller }
+import ../rules/day { describe_way }
+import ../rules/journey { most_calls }
+import ../story/calls { call_to }
+
+pub view Radio() {
+  live calls_left = most_calls - game.current.journey.called.size
+
+  <dialog.Dialog class="radio" aria-label="The radio" on.close={game.close_radio()}>
+    <h2>"The radio"</h2>
+    <p id="battery" role="status">
+      if @calls_left == 0 {
+        "The battery is flat."
+      } else {
+        "The battery will last for {@calls_left.with_noun("more call", "more calls")}."
+      }
+    </p>
+    <ul>
+      for caller in Caller.all { <CallerRow caller={caller}/> }
+    </ul>
+    <footer>
+      <button id="close-radio" autofocus on.click={game.close_radio()}>"Back to the sky"</button>
+    </footer>
+  </dialog.Dialog>
+}
+
+view CallerRow(caller: Caller) {
+  live here = game.current.glider().at
+
+  <li data-caller={caller.name}>
+    <p class="who"><b>{caller.title}</b><small>{call_to(caller).who}</small></p>
+    if game.current.journey.called.has(caller) {
+      <blockquote role="status">"“{call_to(caller).says}”"</blockquote>
+    } else if caller.is_heard_at(@here) {
+      <button
+        class="primary"
+        aria-label="Call {caller.title}"
+        disabled={not game.current.journey.can_call(caller)}
+        on.click={
+          game.call(caller)
+          Window.focus("close-radio")
+        }
+      >
+        "Call"
+      </button>
+    } else {
+      <small class="static">"Out of range, {describe_way(@here, caller.at())}"</small>
+    }
+  </li>
+}
