@@ -16,8 +16,9 @@
 }
 
 main {
+  --notebook: 24rem;
   display: grid;
-  grid-template-columns: minmax(0, 1fr) 24rem;
+  grid-template-columns: minmax(0, 1fr) var(--notebook);
   height: 100dvh;
   background: var(--paper);
   color: var(--ink);
@@ -121,6 +122,37 @@ h2 { margin: 0 0 0.5rem; color: var(--faded); font-size: 0.75rem; font-weight: n
 .laments time { margin-right: 0.5rem; color: var(--faded); font-size: 0.75rem; font-style: normal; }
 .help { margin-top: auto; }
 
+/* The memoir. */
+
+main:has(.memoir) { --notebook: min(36rem, 48vw); }
+main:has(.memoir) .toast { display: none; }
+aside:has(.memoir) { padding: 1.5rem 2.25rem 0; }
+aside:has(.memoir) h1 { color: var(--faded); font-size: 1rem; text-align: center; }
+.memoir { outline: 0; font-size: 1.08rem; line-height: 1.5; animation: appear 1.5s; }
+.memoir header { margin: 0.75rem 0 1.25rem; text-align: center; }
+.memoir h2 { margin: 0; color: var(--ink); font-size: 2.2rem; letter-spacing: 0; line-height: 1.1; text-transform: none; }
+.memoir header p { margin: 0.25rem 0 0; color: var(--faded); font-style: italic; }
+.memoir > p { margin: 0 0 0.9rem; }
+.flight::first-letter { padding-right: 0.35rem; color: var(--primary-text); initial-letter: 2; }
+.memoir h3 { margin: 1.6rem 0 0.8rem; font-size: 1.25rem; font-weight: normal; text-align: center; }
+.memoir ul { margin: 0; padding: 0; list-style: none; }
+.memoir li { margin: 0 0 0.55rem; font-style: italic; line-height: 1.35; }
+.nameless { color: var(--faded); }
+.again {
+  position: sticky;
+  bottom: 0;
+  display: flex;
+  flex-wrap: wrap;
+  gap: 0.5rem;
+  justify-content: center;
+  margin-top: auto;
+  padding: 0.75rem 0;
+  border-top: 1px solid var(--rule);
+  background: var(--paper);
+}
+
+@keyframes appear { from { opacity: 0; } }
+
 /* The radio. */
 
 .has-signal svg { color: var(--primary-text); }
@@ -134,7 +166,7 @@ h2 { margin: 0 0 0.5rem; color: var(--faded); font-size: 0.75rem; font-weight: n
 .radio blockquote { grid-column: 1 / 3; margin: 0; padding: 0.5rem 0.75rem; border: 0; border-radius: 0.4rem; background: var(--sunlight); color: inherit; font-style: italic; }
 
 /* What she notices drifts over the top of the map, and never gets in the way of a click. */
-.toasts { --toasts-inset: 5rem 24rem auto 0; width: min(30rem, 100% - 26rem); margin-inline: auto; }
+.toasts { --toasts-inset: 5rem var(--notebook) auto 0; width: min(30rem, 100% - var(--notebook) - 8rem); margin-inline: auto; }
 .toasts, .toast { pointer-events: none; }
 .toast { justify-content: center; border: 0; background: rgb(248 241 224 / 0.92); color: var(--ink); font-size: 1.05rem; font-style: italic; text-align: center; }
 .toast button { display: none; }
@@ -147,6 +179,9 @@ h2 { margin: 0 0 0.5rem; color: var(--faded); font-size: 0.75rem; font-weight: n
   main { grid-template: 58dvh minmax(0, 1fr) / minmax(0, 1fr); }
   main:has(.preface) { grid-template-rows: 38dvh minmax(0, 1fr); }
   aside { gap: 0.6rem; padding: 1rem; border-top: 1px solid var(--rule); border-left: 0; }
+  main:has(.memoir) { grid-template-rows: 34dvh minmax(0, 1fr); }
+  aside:has(.memoir) { padding: 1rem 1rem 0; }
+  .again { position: static; }
   aside:has(.preface) h1 { margin-top: 0; font-size: 2.1rem; }
   .instruments { inset: 0 0 auto; justify-content: space-between; gap: 0.5rem; padding-block: 0.25rem; border-radius: 0; }
   .instruments dd { font-size: 0.95rem; }
@@ -159,7 +194,7 @@ h2 { margin: 0 0 0.5rem; color: var(--faded); font-size: 0.75rem; font-weight: n
 }
 
 @media (min-width: 761px) and (max-width: 1100px) {
-  main { grid-template-columns: minmax(0, 1fr) 19rem; }
+  main { --notebook: 19rem; }
   .toggles { inset: 5rem 0.75rem auto auto; flex-direction: column; }
   .choices button { padding-inline: 0.7rem; font-size: 0.9rem; }
 }

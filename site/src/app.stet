@@ -5,6 +5,7 @@ import widgets/tooltips
 import ./game
 import ./views/chart { Chart }
 import ./views/cockpit { Controls, Instruments, Toggles, commands }
+import ./views/epilogue { Epilogue }
 import ./views/notebook { Notebook }
 import ./views/preface { Preface }
 import ./views/radio { Radio }
@@ -19,16 +20,22 @@ view Page() {
     }
   >
     <div class="stage">
-      <Chart/>
+      <Chart key={game.flights}/>
       <Instruments/>
       if game.is_flying {
         <Toggles/>
         <Controls/>
       }
     </div>
-    <aside>
+    <aside key={game.is_flying}>
       <h1>"Places You Could Still Land"</h1>
-      if not game.has_taken_off { <Preface/> } else { <Notebook/> }
+      if not game.has_taken_off {
+        <Preface/>
+      } else if game.is_flying {
+        <Notebook/>
+      } else {
+        <Epilogue/>
+      }
     </aside>
     if game.is_on_radio { <Radio/> }
     <toasts.ToastList/>

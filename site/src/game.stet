@@ -14,6 +14,7 @@ const hurry_factor = 4.0
 const day_count = 9999
 
 pub var current = Flight(Day(first_day()))
+pub var flights = 1
 pub var has_taken_off = false
 pub var is_paused = false
 pub var is_on_radio = false
@@ -63,6 +64,16 @@ fn tick() {
 }
 
 pub fn take_off() { @has_taken_off = true }
+
+pub fn fly_again(day_number: Int) {
+  @current = Flight(Day(day_number))
+  @flights += 1
+  @opened = none
+  @is_hurried = false
+  @shows_whole_map = false
+}
+
+pub fn fly_another_day() { fly_again(any_day()) }
 
 pub fn open_or_close(village: Village) {
   @opened = if @opened == village { none } else { village }

@@ -99,8 +99,8 @@ pub fn describe_wind(wind: Wind) -> Text {
 // Where one point is from another, such as "12 km north-east" or "300 m south".
 pub fn describe_way(from: Point, to: Point) -> Text {
   (x, y) = (to.x - from.x, to.y - from.y)
-  meters = F64(x).hypot(F64(y)) / 100.0
-  if meters < 1.0 { return "right here" }
+  meters = max(F64(x).hypot(F64(y)) / 100.0, 1.0)
+  if from == to { return "right here" }
   length = if meters < 999.5 {
     "{meters.to_fixed(0)} m"
   } else {

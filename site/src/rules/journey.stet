@@ -21,6 +21,9 @@ pub type Journey {
 }
   claim @glider.height >= 0 and @called.size <= most_calls
   claim has_lifelines(@sky, @lifelines)
+  claim every place: Place {
+    if can_see(@glider, place.at()) { @seen.has(place) }
+  }
   // A village has been mourned once if she's cut off from it, and otherwise never.
   claim every village: Village {
     times_mourned(@losses, village)
@@ -136,6 +139,8 @@ pub fn Journey.has_seen(self, place: Place) -> Bool { @seen.has(place) }
 
 // The village that she has come down in. It's none in the air, and in open country.
 pub fn Journey.settled_in(self) -> Village? {
+  claim if result is some(village) { @seen.has(:village(village)) }
+
   if @glider.is_flying() { return none }
   Village.all.first_where(village => village.at() == @glider.at)
 }

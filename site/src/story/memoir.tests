@@ -1,0 +1,73 @@
+import random
+import ../rules/atlas { Caller, all_places, point_at }
+import ../rules/day { Day }
+import ../rules/flight { Flight }
+import ../rules/geometry { Point }
+import ../rules/glide { Wind }
+import ../rules/sky { Glider, Sky }
+
+fn dropped_at(at: Point) -> Memoir {
+  var journey = Journey(Sky { wind: Wind { x: 1000 }, thermals: [] }, at, 60)
+  for _ in 0..60 { journey.advance(:circle) }
+  memoir_of(journey)
+}
+
+test "landing in a village tells its life, and mourns the other eleven" {
+  memoir = dropped_at(Village.damson.at())
+  expect memoir.title == "Grower of plums"
+  expect paragraph(memoir.life)
+    .starts_with("It was 2:02 pm. The pickers were still up their ladders in Damson")
+  expect memoir.laments.size == 11 and not memoir.laments.any(line => line.words.contains("plum"))
+}
+
+test "she settles in a field, on the lake or at sea too" {
+  field = dropped_at(point_at(55, 40))
+  expect field.title == "The woman in the field" and field.laments.size == 12
+  expect field.life[1].text() == "I came down in a field, 5 km south-east of Damson."
+  expect dropped_at(point_at(60, 61)).title == "The woman on the raft"
+  expect dropped_at(point_at(139, 60)).life[1].text() == "I came down on the water."
+}
+
+test "falling a hand's breadth short of a village is still a field" {
+  memoir = dropped_at(Point { ..Village.damson.at(), x: Village.damson.at().x - 10 })
+  expect memoir.life[1].text() == "I came down in a field, 1 m west of Damson."
+}
+
+// This is worked out apart from the journey's own sight, in kilometers.
+fn is_in_sight(glider: Glider, place: Place) -> Bool {
+  distance = F64(place.at().x - glider.at.x).hypot(F64(place.at().y - glider.at.y)) / 100_000.0
+  distance <= 6.0 + 0.008 * F64(glider.height)
+}
+
+test "whatever the flight, the finished text names just the places that came within sight" {
+  seed = each(1..=40)
+  var rng = random.new(seed), flight = Flight(Day(seed)), sighted = Set<Text>()
+  parting = rng.below(7000)
+  loop {
+    glider = flight.glider()
+    for place in all_places() {
+      if is_in_sight(glider, place) { sighted.add(place.title()) }
+    }
+
+    if not glider.is_flying() { break }
+    if glider.tick % 900 == 0 { _ = flight.call(Caller.all[rng.below(5)]) }
+    if glider.tick == parting { flight.press_on(rng.float() * 6.28) }
+    if glider.tick > parting and seed % 2 == 0 and flight.course is :press_on(_) {
+      if Village.all.last_where(it => flight.journey.prospect(it) == :in_reach) is some(village) {
+        flight.land_at(village)
+      }
+    }
+
+    flight.tick()
+  }
+
+  memoir = memoir_of(flight.journey)
+  text = memoir.text()
+  for place in all_places() {
+    expect text.contains(place.title()) == sighted.has(place.title())
+  }
+
+  expect not text.has('@')
+  expect Set.of(memoir.laments.map(line => line.text())).size
+    == if flight.journey.settled_in() is none { 12 } else { 11 }
+}
