@@ -125,7 +125,6 @@ h2 { margin: 0 0 0.5rem; color: var(--faded); font-size: 0.75rem; font-weight: n
 /* The memoir. */
 
 main:has(.memoir) { --notebook: min(36rem, 48vw); }
-main:has(.memoir) .toast { display: none; }
 aside:has(.memoir) { padding: 1.5rem 2.25rem 0; }
 aside:has(.memoir) h1 { color: var(--faded); font-size: 1rem; text-align: center; }
 .memoir { outline: 0; font-size: 1.08rem; line-height: 1.5; animation: appear 1.5s; }
@@ -166,15 +165,24 @@ aside:has(.memoir) h1 { color: var(--faded); font-size: 1rem; text-align: center
 .radio blockquote { grid-column: 1 / 3; margin: 0; padding: 0.5rem 0.75rem; border: 0; border-radius: 0.4rem; background: var(--sunlight); color: inherit; font-style: italic; }
 
 /* What she notices drifts over the top of the map, and never gets in the way of a click. */
-.toasts { --toasts-inset: 5rem var(--notebook) auto 0; width: min(30rem, 100% - var(--notebook) - 8rem); margin-inline: auto; }
-.toasts, .toast { pointer-events: none; }
-.toast { justify-content: center; border: 0; background: rgb(248 241 224 / 0.92); color: var(--ink); font-size: 1.05rem; font-style: italic; text-align: center; }
-.toast button { display: none; }
+.notices { position: absolute; inset: 5rem 4rem auto; display: grid; gap: 0.3rem; justify-items: center; pointer-events: none; }
+.notices p {
+  margin: 0;
+  padding: 0.3rem 1rem;
+  border-radius: 0.4rem;
+  background: rgb(248 241 224 / 0.88);
+  font-size: 1.1rem;
+  font-style: italic;
+  line-height: 1.25;
+  text-align: center;
+  text-wrap: balance;
+  animation: appear 0.8s;
+}
 
 @media (max-width: 760px) {
-  .toasts { --toasts-inset: auto 0 0.5rem; width: calc(100% - 1rem); }
-  .toast { padding-block: 0.35rem; background: var(--ink); color: var(--paper); font-size: 0.9rem; }
-  .toast:not(:last-child) { display: none; }
+  .notices { inset: 3.4rem 3.2rem auto 0.5rem; }
+  .notices p { padding-inline: 0.5rem; font-size: 0.85rem; }
+  .notices p:not(:last-child), main:has(.memoir) .instruments { display: none; }
   aside:has(.villages) h1 { font-size: 1.1rem; }
   main { grid-template: 58dvh minmax(0, 1fr) / minmax(0, 1fr); }
   main:has(.preface) { grid-template-rows: 38dvh minmax(0, 1fr); }

@@ -1,12 +1,12 @@
 // Places You Could Still Land: a glider, a map of possible lives, and a memoir.
 import widgets/shortcuts
-import widgets/toasts
 import widgets/tooltips
 import ./game
 import ./views/chart { Chart }
 import ./views/cockpit { Controls, Instruments, Toggles, commands }
 import ./views/epilogue { Epilogue }
 import ./views/notebook { Notebook }
+import ./views/notices { Notices }
 import ./views/preface { Preface }
 import ./views/radio { Radio }
 
@@ -23,6 +23,7 @@ view Page() {
       <Chart key={game.flights}/>
       <Instruments/>
       if game.is_flying {
+        <Notices/>
         <Toggles/>
         <Controls/>
       }
@@ -38,7 +39,6 @@ view Page() {
       }
     </aside>
     if game.is_on_radio { <Radio/> }
-    <toasts.ToastList/>
     <tooltips.Tooltips/>
   </main>
 }

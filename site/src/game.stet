@@ -1,9 +1,7 @@
 // The flight that's on the page, and the passing of its time.
 import router
-import widgets/toasts
-import ./rules/atlas { Caller, Village }
-import ./story/future { lament_for }
 import ./map/pointing { Target }
+import ./rules/atlas { Caller, Village }
 import ./rules/day { Day }
 import ./rules/flight { Flight }
 
@@ -46,20 +44,9 @@ task pass_time {
     last_frame = now
     due += seconds * ticks_per_second * if @is_hurried { hurry_factor } else { 1.0 }
     while due >= 1.0 {
-      tick()
+      @current.tick()
       due -= 1.0
     }
-  }
-}
-
-// Flies for a tick, and tells her what has come into sight and what has been lost.
-fn tick() {
-  (seen, lost) = (@current.journey.seen.size, @current.journey.losses.size)
-  @current.tick()
-  if not @current.glider().is_flying() { return }
-  for place in @current.journey.seen[seen..] { toasts.show("Out of the haze: {place.title()}.") }
-  for loss in @current.journey.losses[lost..] {
-    toasts.show(lament_for(@current.journey, loss.village).text(), duration: 8s)
   }
 }
 

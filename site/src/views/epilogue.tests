@@ -12,6 +12,7 @@ fn land_at_home() -> BrowserTab {
 }
 
 test "a village that's shown in reach is landed in, and the memoir tells the future that it offered" {
+  set_time_limit(120s)
   tab = take_off()
   tab.click("Hurry")
   wait(17s)

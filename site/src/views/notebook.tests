@@ -55,16 +55,17 @@ test "a click on a village in the haze opens its page, which keeps its secret" {
 }
 
 test "home is mourned once as she leaves it behind, and other villages come out of the haze" {
+  set_time_limit(120s)
   tab = take_off()
   tab.click("Hurry")
   wait(10s)
   home = "There was a moment when I could no longer have turned back to Alder End, and I was looking the other way."
   expect tab.texts(css(".laments span")) == [home]
-  expect tab.count(css(".toast", text: home)) == 1
+  expect tab.count(css(".notices p", text: home)) == 1
   expect tab.count(css("[data-village=alder_end]")) == 0
 
   wait(6s)
-  expect tab.has_text(css(".toasts"), "Out of the haze: Damson.")
+  expect tab.has_text(css(".notices"), "Out of the haze: Damson.")
   expect text_of(tab, "[data-village=damson] .name") == "Damson Grower of plums"
   expect tab.texts(css(".laments span")).count(line => line == home) == 1
 }

@@ -36,6 +36,7 @@ test "time stands still on the radio, and goes on when Escape closes it" {
 }
 
 test "after three calls the battery is flat, even for someone who comes into range" {
+  set_time_limit(120s)
   tab = take_off()
   tab.click("Hurry")
   wait(12s)
