@@ -127,9 +127,9 @@ h2 { margin: 0 0 0.5rem; color: var(--faded); font-size: 0.75rem; font-weight: n
 main:has(.memoir) { --notebook: min(36rem, 48vw); }
 aside:has(.memoir) { padding: 1.5rem 2.25rem 0; }
 aside:has(.memoir) h1 { color: var(--faded); font-size: 1rem; text-align: center; }
-.memoir { outline: 0; font-size: 1.08rem; line-height: 1.5; animation: appear 1.5s; }
+.memoir { font-size: 1.08rem; line-height: 1.5; animation: appear 1.5s; }
 .memoir header { margin: 0.75rem 0 1.25rem; text-align: center; }
-.memoir h2 { margin: 0; color: var(--ink); font-size: 2.2rem; letter-spacing: 0; line-height: 1.1; text-transform: none; }
+.memoir h2 { margin: 0; outline: 0; color: var(--ink); font-size: 2.2rem; letter-spacing: 0; line-height: 1.1; text-transform: none; }
 .memoir header p { margin: 0.25rem 0 0; color: var(--faded); font-style: italic; }
 .memoir > p { margin: 0 0 0.9rem; }
 .flight::first-letter { padding-right: 0.35rem; color: var(--primary-text); initial-letter: 2; }
@@ -151,6 +151,8 @@ aside:has(.memoir) h1 { color: var(--faded); font-size: 1rem; text-align: center
 }
 
 @keyframes appear { from { opacity: 0; } }
+
+.shelf p { margin: 0 0 0.4rem; color: var(--faded); font-size: 0.9rem; }
 
 /* The radio. */
 

@@ -3,13 +3,16 @@ import browser
 import icons { Icon }
 import ../game
 import ../story/memoir { memoir_of, paragraph }
+import ./shelf { Shelf, shelve }
 
 pub view Epilogue() {
   live book = memoir_of(game.current.journey)
 
-  <article class="memoir" tabindex="-1" autofocus>
+  task remember { shelve(@book.title) }
+
+  <article class="memoir">
     <header>
-      <h2>{@book.title}</h2>
+      <h2 tabindex="-1" autofocus>{@book.title}</h2>
       <p>"A memoir"</p>
     </header>
     <p class="flight">{paragraph(@book.flight)}</p>
@@ -21,6 +24,7 @@ pub view Epilogue() {
       }
     </ul>
   </article>
+  <Shelf/>
   <div class="again">
     <button class="primary" on.click={game.fly_another_day()}>"Fly another day"</button>
     <button on.click={game.fly_again(game.current.day.number)}>"Fly this day again"</button>

@@ -3,6 +3,7 @@ import icons { Icon }
 import widgets/shortcuts
 import ../game
 import ./cockpit { commands }
+import ./shelf { Shelf }
 
 pub view Preface() {
   <section class="preface">
@@ -12,6 +13,7 @@ pub view Preface() {
     </p>
     <button class="primary" autofocus on.click={game.take_off()}>"Take off"</button>
     <Guide/>
+    <Shelf/>
   </section>
 }
 
