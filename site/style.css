@@ -83,6 +83,7 @@ aside {
   overflow-y: auto;
   border-left: 1px solid var(--rule);
 }
+:is(.again, .future, .radio) button:not(.primary) { background: var(--rule); color: var(--ink); }
 h1 { margin: 0; font-size: 1.5rem; font-style: italic; font-weight: normal; line-height: 1.05; }
 aside:has(.preface) h1 { margin-top: 1rem; font-size: 2.9rem; }
 
@@ -140,6 +141,7 @@ aside:has(.memoir) h1 { color: var(--faded); font-size: 1rem; text-align: center
 .again {
   position: sticky;
   bottom: 0;
+  margin-inline: -0.5rem;
   display: flex;
   flex-wrap: wrap;
   gap: 0.5rem;
@@ -163,7 +165,7 @@ aside:has(.memoir) h1 { color: var(--faded); font-size: 1rem; text-align: center
 .radio li { display: grid; grid-template-columns: 1fr auto; gap: 0.3rem 1rem; align-items: center; margin: 0; padding: 0.6rem 0; border-top: 1px solid var(--rule); }
 .who { display: grid; margin: 0; line-height: 1.25; }
 .who b::first-letter { text-transform: uppercase; }
-.static { max-width: 7.5rem; font-style: italic; text-align: end; }
+.static { color: var(--faded); line-height: 1.2; font-style: italic; text-align: end; }
 .radio blockquote { grid-column: 1 / 3; margin: 0; padding: 0.5rem 0.75rem; border: 0; border-radius: 0.4rem; background: var(--sunlight); color: inherit; font-style: italic; }
 
 /* What she notices drifts over the top of the map, and never gets in the way of a click. */

@@ -114,3 +114,42 @@ test "the page fits a phone" {
   expect not tab.overflows_horizontally(css(".instruments"))
   expect tab.bounding_box("Circle").x >= 0.0
 }
+
+test "an arrow key turns her a little at a time" {
+  tab = take_off()
+  study_map(tab)
+
+  // Eight turns of 0.2 take her from east to just past south.
+  for _ in 0..8 { tab.press("right") }
+  tab.press("p")
+  wait(18s)
+  expect is_on_track(tab, 10.8, 45.0)
+}
+
+test "the vane points the way that the wind blows" {
+  style = open_day_one().attribute(css(".vane"), "style") else ""
+
+  // 1.07 south for 7.37 east is 8.26 degrees.
+  expect style.contains("rotate: 8.26")
+}
+
+fn glows(tab: BrowserTab, east: F64, south: F64) -> Bool {
+  (x, y) = pixel(east, south)
+  color = tab.color_at(css("canvas"), x - 12.0, y - 8.0)
+  color.r > color.b + 110
+}
+
+test "a village glows on the map just while it's in reach" {
+  tab = take_off()
+  study_map(tab)
+  expect glows(tab, 9.0, 36.0) and not glows(tab, 52.0, 36.0)
+  tab.click("Pause")
+  tab.click("Hurry")
+  wait(16s)
+  expect not glows(tab, 9.0, 36.0) and glows(tab, 52.0, 36.0)
+}
+
+test "no run of clicks, keys and reloads breaks the page" {
+  set_time_limit(120s)
+  take_off().run_random_steps(40)
+}

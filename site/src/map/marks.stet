@@ -1,6 +1,6 @@
 // What's marked on the ground: the villages and the sights.
 import browser
-import ../rules/atlas { Sight, Village }
+import ../rules/atlas { Sight, Village, home }
 import ../rules/journey { Journey, Prospect }
 import ../story/future { future_in }
 import ../story/tales { tale_of }
@@ -23,7 +23,8 @@ fn mark_sight(pen: Pen, camera: Camera, journey: Journey, sight: Sight, time: F6
       label(pen, sight.title, at + xy(0.0, 22.0), "italic 13px", ink)
     }
   } else {
-    placed(pen, at, 0.0, 0.9 + 0.2 * (time * 2.0 + F64(sight.east)).sin(), () => sprites.glint(pen))
+    twinkle = 1.0 + 0.2 * (time * 2.0 + F64(sight.east)).sin()
+    placed(pen, at, 0.0, twinkle * camera.sprite_size(), () => sprites.glint(pen))
   }
 }
 
@@ -41,14 +42,16 @@ fn mark_village(pen: Pen, camera: Camera, journey: Journey, village: Village, ti
   })
 
   pen.global_alpha = 1
-  var below = at + xy(0.0, 8.0 + 15.0 * size)
+
+  // She takes off just south of home, so its words go above it.
+  var caption = at + xy(0.0, if village == home { -26.0 - 24.0 * size } else { 8.0 + 15.0 * size })
   if life is not none {
-    name_village(pen, camera, village.title, below, prospect)
-    below.y += 17.0
+    name_village(pen, camera, village.title, caption, prospect)
+    caption.y += 17.0
   }
 
   if camera.has_room() and prospect != :lost {
-    label(pen, life?.title else tale_of(village).rumor, below, "italic 14px", "#7d3018")
+    label(pen, life?.title else tale_of(village).rumor, caption, "italic 14px", "#7d3018")
   }
 }
 

@@ -36,7 +36,7 @@ pub fn Scene.paint(self, pen: Pen, camera: Camera, flight: Flight, opened: Villa
   if opened is some(village) { marks.point_out(pen, camera, village) }
   air.draw_route(pen, camera, flight)
   marks.mark_places(pen, camera, flight.journey, @time)
-  air.draw_thermals(pen, camera, flight, @time)
+  if flight.glider().is_flying() { air.draw_thermals(pen, camera, flight, @time) }
   for flock in flight.day.flocks {
     air.draw_flock(pen, camera, flock, flight.glider().tick, @time)
   }

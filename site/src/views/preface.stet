@@ -41,7 +41,7 @@ pub view Guide() {
       <Icon name={icons.sparkle}/>
       <p>
         <b>"Each village's future changes"</b>
-        " with what you've seen, whom you've radioed and how late you arrive."
+        " with what you've seen, whom you've radioed and how late you arrive. A violet glint is worth a detour."
       </p>
     </li>
   </ul>

@@ -47,7 +47,7 @@ view CallerRow(caller: Caller) {
         "Call"
       </button>
     } else {
-      <small class="static">"Out of range, {describe_way(@here, caller.at())}"</small>
+      <small class="static">"Out of range, "<br/>{describe_way(@here, caller.at())}</small>
     }
   </li>
 }
