@@ -1,7 +1,7 @@
 // A day's weather and storks, which follow from its number.
 import math
 import random
-import ./atlas { all_places, home, point_at }
+import ./atlas { Village, all_places, home, point_at }
 import ./geometry { Point, kilometer }
 import ./glide { Wind }
 import ./ground { ground_at }
@@ -31,7 +31,9 @@ pub fn Day.new(number: Int) -> Day {
     sky = Sky { wind: draw_wind(edit rng), thermals: draw_thermals(edit rng) }
     clouds = sky.thermals.filter(it => it == first_thermal or rng.chance(0.65)).map(it => it.at)
     day = Day { number, sky, flocks: plan_flocks(edit rng, sky), clouds }
-    if day.flocks.all(reaches_coast) and day.take_off().losses.is_empty() { return day }
+    if day.flocks.all(flock => ends_well(sky, flock)) and day.take_off().losses.is_empty() {
+      return day
+    }
   }
 }
 
@@ -77,7 +79,11 @@ fn plan_flocks(edit rng: random.Rng, sky: Sky) -> List<Flock> {
   })
 }
 
-fn reaches_coast(flock: Flock) -> Bool { flock.last_stop().thermal.at.x >= 108 * kilometer }
+// Whether a flock gets near the coast, and leaves a follower there with a village to glide to.
+fn ends_well(sky: Sky, flock: Flock) -> Bool {
+  last = flock.last_stop().thermal
+  last.at.x >= 108 * kilometer and Village.all.any(it => sky.cost(last.at, it.at()) <= last.top)
+}
 
 // The tick at which the clock shows this time.
 pub fn tick_at(hour: Int, minute: Int) -> Int {

@@ -10,7 +10,8 @@ fn fly_out(edit flight: Flight) {
 }
 
 test "following the storks takes her across the country" {
-  var flight = Flight(Day(each(1..=8)))
+  // Day 5470 once left her at the storks' last thermal with no village in reach.
+  var flight = Flight(Day(each(1, 2, 3, 4, 5, 6, 7, 8, 5470)))
   fly(edit flight, flight.day.flocks[0].last_stop().leaves)
   expect flight.glider().at.x >= 108 * kilometer and flight.glider().height >= 700
   expect Village.all.any(village => flight.journey.prospect(village) == :in_reach)
