@@ -25,9 +25,10 @@ pub proof fn lengths_add(ax: Int, ay: Int, a: Int, bx: Int, by: Int, b: Int) {
 
   spec dot = ax * bx + ay * by
   spec cross = ax * by - ay * bx
+
+  // This is Lagrange's identity, from which the dot product is at most `a * b`.
   prove dot * dot + cross * cross == (ax * ax + ay * ay) * (bx * bx + by * by)
   products_grow(ax * ax + ay * ay, a * a, bx * bx + by * by, b * b)
-  prove (a * a) * (b * b) == (a * b) * (a * b)
   roots_grow(dot, cross, a * b)
 }
 
@@ -40,8 +41,6 @@ pub proof fn lengths_scale(x: Int, y: Int, unit: Int, u: Int, v: Int, part: Int,
   squares_scale(u, whole, x, part)
   squares_scale(v, whole, y, part)
   products_grow(x * x + y * y, (whole * unit) * (whole * unit), part * part, part * part)
-  prove (u * u + v * v) * (whole * whole) <= (x * x + y * y) * (part * part)
-  factors_cancel(u * u + v * v, (part * unit) * (part * unit), whole * whole)
 }
 
 proof fn squares_scale(u: Int, whole: Int, x: Int, part: Int) {
@@ -54,11 +53,6 @@ proof fn squares_scale(u: Int, whole: Int, x: Int, part: Int) {
 proof fn products_grow(a: Int, larger_a: Int, b: Int, larger_b: Int) {
   require 0 <= a <= larger_a and 0 <= b <= larger_b
   claim a * b <= larger_a * larger_b
-}
-
-proof fn factors_cancel(a: Int, b: Int, factor: Int) {
-  require factor >= 1 and a * factor <= b * factor
-  claim a <= b
 }
 
 proof fn roots_grow(x: Int, y: Int, length: Int) {

@@ -42,14 +42,9 @@ pub fn Wind.ticks_between(self, speed: Speed, from: Point, to: Point) -> Int {
   claim every ticks: Int { spans(self, speed, from, to, ticks) == (ticks >= result) }
 
   var too_few = -1, enough = 1
-  while not @allows(speed, from, to, enough) {
-    invariant enough >= 1
-
-    enough *= 2
-  }
+  while not @allows(speed, from, to, enough) { enough *= 2 }
 
   while enough - too_few > 1 {
-    invariant -1 <= too_few < enough
     invariant spans(self, speed, from, to, enough) and not spans(self, speed, from, to, too_few)
 
     middle = (too_few + enough) / 2
@@ -85,7 +80,6 @@ pub fn Wind.step_toward(self, from: Point, to: Point) -> Point {
   next = Point { x: from.x + @x + first_share(x, ticks), y: from.y + @y + first_share(y, ticks) }
 
   proof shares_fit(x, y, ticks, first_share(x, ticks), first_share(y, ticks))
-  prove spans(self, cruising_speed, next, to, ticks - 1)
   prove every more: Int {
     if more >= ticks { spans(self, cruising_speed, next, to, more - 1) }
   } by {
@@ -120,17 +114,9 @@ proof fn shares_fit(x: Int, y: Int, ticks: Int, step_x: Int, step_y: Int) {
   // Without its rounding, which is at most a centimeter each way, the step is at cruising speed.
   spec extra_x = step_x.clamp(-1, 1)
   spec extra_y = step_y.clamp(-1, 1)
-  share_sizes(step_x, x, ticks)
-  share_sizes(step_y, y, ticks)
   lengths_scale(x, y, cruising_speed, step_x - extra_x, step_y - extra_y, 1, ticks)
   lengths_add(step_x - extra_x, step_y - extra_y, cruising_speed, extra_x, extra_y, 2)
   lengths_scale(x, y, cruising_speed, x - step_x, y - step_y, ticks - 1, ticks)
-}
-
-proof fn share_sizes(share: Int, whole: Int, parts: Int) {
-  require parts >= 1 and is_share(share, whole, parts)
-  claim (share - share.clamp(-1, 1)).abs() * parts <= whole.abs()
-  claim (whole - share).abs() * parts <= whole.abs() * (parts - 1)
 }
 
 // One glide after another goes no further than a single glide of the same time.
@@ -153,6 +139,7 @@ pub proof fn longer_is_enough(wind: Wind, speed: Speed, from: Point, to: Point, 
   require spans(wind, speed, from, to, m) and m <= n
   claim spans(wind, speed, from, to, n)
 
+  // The wind is slower than she is, so staying put is a glide like any other.
   prove spans(wind, speed, to, to, n - m)
 
   glides_join(wind, speed, from, to, to, m, n - m)

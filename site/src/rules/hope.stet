@@ -20,8 +20,6 @@ pub fn Lifelines.new(sky: Sky, goal: Point) -> Lifelines {
 
   var lines = Lifelines { goal, deadlines: sky.thermals.map(_ => none) }
   loop {
-    invariant lines.goal == goal and lines.deadlines.size == sky.thermals.size
-
     // Each pass allows for one more thermal in a chain.
     deadlines = sky.thermals.map(thermal => lines.deadline_at(sky, thermal))
     if deadlines == lines.deadlines { return lines }
@@ -41,7 +39,6 @@ fn Lifelines.deadline_at(self, sky: Sky, thermal: Thermal) -> Int? {
   var best: Int? = if to_goal <= thermal.top { dying - to_goal } else { none }
   for i, next in sky.thermals {
     invariant allows_for_goal(sky, self, thermal, best)
-    invariant every done in 0..i { allows_for_hop(sky, self, thermal, done, best) }
 
     onward = @deadlines[i] else continue
     hop = sky.wind.ticks_between(top_speed, thermal.at, next.at)
@@ -59,17 +56,10 @@ pub fn Lifelines.is_lost(self, sky: Sky, glider: Glider) -> Bool {
 
   if sky.wind.allows(top_speed, glider.at, @goal, glider.height) { return false }
   for i, thermal in sky.thermals {
-    invariant every done in 0..i {
-      every n: Int { not catches(sky, self, glider, done, n) }
-    }
-
     deadline = @deadlines[i] else continue
     to_spare = deadline - (climb_rate * glider.tick - glider.height)
     ticks = min(glider.height - 1, to_spare.floor_div(lag_per_tick))
-    if sky.wind.allows(top_speed, glider.at, thermal.at, ticks) {
-      prove catches(sky, self, glider, i, ticks)
-      return false
-    }
+    if sky.wind.allows(top_speed, glider.at, thermal.at, ticks) { return false }
 
     prove every n: Int { not catches(sky, self, glider, i, n) } by {
       if catches(sky, self, glider, i, n) {
@@ -166,6 +156,8 @@ proof fn gliding_is_no_help(sky: Sky, lines: Lifelines, before: Glider, after: G
   } by {
     if catches(sky, lines, after, i, n) {
       glides_join(sky.wind, top_speed, before.at, after.at, sky.thermals[i].at, 1, n)
+
+      // The same thermal was one tick further off, and she'd have come to it with no more lag.
       prove catches(sky, lines, before, i, n + 1)
     }
   }

@@ -105,7 +105,6 @@ fn mourn(edit losses: List<Loss>, sky: Sky, lifelines: [Lifelines], glider: Glid
   }
 
   for done, village in Village.all {
-    invariant (old losses).is_prefix_of(losses)
     invariant every other: Village {
       spec before = times_mourned(old losses, other)
       spec is_new = before == 0 and is_cut_off(sky, lifelines[Int(other)], glider)
