@@ -1,4 +1,5 @@
 // The lives that she has lived on this device, and the day that she's flying.
+import json { Json }
 import storage
 import ../game
 import ../rules/atlas { Village }
@@ -6,18 +7,21 @@ import ../rules/atlas { Village }
 // Each village has two lives, and there's one each for a field, the lake and the sea.
 const life_count = 2 * Village.all.size + 3
 
-live lived = storage.slot("lives", List<Text>())
+data Lives { titles: List<Text> = [] }
+Lives is Json
+
+live lived = storage.slot("lives", Lives {})
 
 pub fn shelve(title: Text) {
-  @lived.change(titles => if not titles.has(title) { titles.push(copy title) })
+  @lived.change(it => if not it.titles.has(title) { it.titles.push(copy title) })
 }
 
 pub view Shelf() {
   <footer class="shelf">
-    if not @lived.value.is_empty() {
+    if not @lived.value.titles.is_empty() {
       <p id="lives">
-        "You have lived {@lived.value.size} of {life_count} lives: "
-        <i>{@lived.value.join(", ")}</i>"."
+        "You have lived {@lived.value.titles.size} of {life_count} lives: "
+        <i>{@lived.value.titles.join(", ")}</i>"."
       </p>
     }
     <p>
