@@ -44,7 +44,8 @@ fn mark_village(pen: Pen, camera: Camera, journey: Journey, village: Village, ti
   pen.global_alpha = 1
 
   // She takes off just south of home, so its words go above it.
-  var caption = at + xy(0.0, if village == home { -26.0 - 24.0 * size } else { 8.0 + 15.0 * size })
+  rise = 24.0 * size + if camera.has_room() { 26.0 } else { 9.0 }
+  var caption = at + xy(0.0, if village == home { -rise } else { 8.0 + 15.0 * size })
   if life is not none {
     name_village(pen, camera, village.title, caption, prospect)
     caption.y += 17.0

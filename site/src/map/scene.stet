@@ -35,8 +35,8 @@ pub fn Scene.paint(self, pen: Pen, camera: Camera, flight: Flight, opened: Villa
   frame(pen, camera)
   if opened is some(village) { marks.point_out(pen, camera, village) }
   air.draw_route(pen, camera, flight)
-  marks.mark_places(pen, camera, flight.journey, @time)
   if flight.glider().is_flying() { air.draw_thermals(pen, camera, flight, @time) }
+  marks.mark_places(pen, camera, flight.journey, @time)
   for flock in flight.day.flocks {
     air.draw_flock(pen, camera, flock, flight.glider().tick, @time)
   }
