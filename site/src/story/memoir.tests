@@ -71,3 +71,10 @@ test "whatever the flight, the finished text names just the places that came wit
   expect Set.of(memoir.laments.map(line => line.text())).size
     == if flight.journey.settled_in() is none { 12 } else { 11 }
 }
+
+test "the memoir goes by the hour at which she touched down" {
+  var journey = Journey(Sky { wind: Wind {}, thermals: [] }, Village.damson.at(), 3150)
+  for _ in 0..3150 { journey.advance(:circle) }
+  expect paragraph(memoir_of(journey).life)
+    .starts_with("It was 3:45 pm. I landed in Damson after the picking")
+}

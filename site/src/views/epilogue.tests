@@ -1,5 +1,5 @@
 import test_tabs { BrowserTab, css, wait }
-import ../helpers { height, take_off, text_of }
+import ../helpers { height, pixel, study_map, take_off, text_of }
 
 with test_tabs
 
@@ -82,4 +82,22 @@ test "the memoir can be kept as a file" {
   text = file.body.utf8_lossy()
   expect text.starts_with("Keeper of the shop\n\nI left Alder End on the day that the storks did.")
   expect text.ends_with(tab.texts(css(".memoir li")).join("\n") + "\n")
+}
+
+test "the haze is back over the country for the next flight" {
+  set_time_limit(120s)
+  tab = take_off()
+  study_map(tab)
+  (x, y) = pixel(34.0, 46.0)
+  hazy = tab.color_at(css("canvas"), x, y)
+  tab.click("Pause")
+  tab.click("Hurry")
+  wait(17s)
+  expect tab.color_at(css("canvas"), x, y) != hazy
+
+  tab.click("Circle")
+  wait(9s)
+  tab.click("Fly this day again")
+  study_map(tab)
+  expect tab.color_at(css("canvas"), x, y) == hazy
 }

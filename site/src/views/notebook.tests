@@ -69,3 +69,15 @@ test "home is mourned once as she leaves it behind, and other villages come out 
   expect text_of(tab, "[data-village=damson] .name") == "Damson Grower of plums"
   expect tab.texts(css(".laments span")).count(line => line == home) == 1
 }
+
+test "the latest loss is at the top, with its time" {
+  tab = take_off()
+  tab.click("Circle")
+  tab.click("Hurry")
+  wait(4750ms)
+
+  // Home is 126 m of height away, so it's the last to go, at tick 475.
+  expect tab.texts(css(".laments time"))[0] == "2:15 pm"
+  expect tab.texts(css(".laments span"))[0].contains("Alder End")
+  expect tab.count(css(".laments p")) == 12 and tab.count(css(".villages li")) == 0
+}
