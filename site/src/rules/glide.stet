@@ -140,7 +140,9 @@ pub proof fn longer_is_enough(wind: Wind, speed: Speed, from: Point, to: Point, 
   claim spans(wind, speed, from, to, n)
 
   // The wind is slower than she is, so staying put is a glide like any other.
-  prove spans(wind, speed, to, to, n - m)
+  spec wait = n - m
+  lengths_scale(wind.x, wind.y, speed, -wait * wind.x, -wait * wind.y, wait, 1)
+  prove spans(wind, speed, to, to, wait)
 
-  glides_join(wind, speed, from, to, to, m, n - m)
+  glides_join(wind, speed, from, to, to, m, wait)
 }

@@ -1,6 +1,6 @@
 // The air of one afternoon, and everything that a glider can do in it.
 import ./geometry { Point }
-import ./glide { Wind, cruising_speed, spans, top_speed }
+import ./glide { Wind, cruising_speed, longer_is_enough, spans, top_speed }
 
 // Meters gained in a tick of circling, and lost in a tick with the airbrakes out.
 pub const climb_rate = 3
@@ -67,6 +67,11 @@ pub fn Sky.fly(self, glider: Glider, move: Move) -> Glider {
 
   // A point that's in reach stays in reach for as long as she flies toward it.
   claim if move is :toward(point) and reaches(self, glider, point) { reaches(self, result, point) }
+
+  // Coming down over a point keeps it in reach too.
+  claim if move is :descend and glider.is_flying() { reaches(self, result, glider.at) } by {
+    longer_is_enough(@wind, cruising_speed, glider.at, glider.at, 0, result.height)
+  }
 
   if not glider.is_flying() { return glider }
   sunk = Glider { at: glider.at, height: glider.height - 1, tick: glider.tick + 1 }
