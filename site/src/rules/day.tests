@@ -1,3 +1,6 @@
+import ./flight { Flight }
+import ./navigator { can_land_in }
+
 expect clock(0) == "2:00 pm"
 expect clock(1799) == "2:59 pm"
 expect clock(1950) == "3:05 pm"
@@ -22,4 +25,9 @@ test "every day starts with all twelve endings possible, and only home in sight"
   expect journey.losses.is_empty()
   expect journey.prospect(home) == :in_reach
   expect journey.seen == [:village(home)]
+}
+
+test "a pilot who finds her own way from take-off lands in each of the twelve villages" {
+  flight = Flight(Day(each(1..=6)))
+  expect Village.all.filter(village => not can_land_in(flight, village)) == []
 }
