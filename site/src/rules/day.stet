@@ -2,7 +2,7 @@
 import math
 import random
 import ./atlas { Village, all_places, home, point_at }
-import ./geometry { Point, kilometer }
+import ./geometry { Point, centimeter, kilometer, meter }
 import ./glide { Wind }
 import ./ground { ground_at }
 import ./journey { Journey }
@@ -98,14 +98,15 @@ pub fn clock(tick: Int) -> Text {
 
 // The wind as a forecast gives it, such as "11 km/h from the north-west".
 pub fn describe_wind(wind: Wind) -> Text {
-  speed = F64(wind.x).hypot(F64(wind.y)) / F64(kilometer) * 3600.0 / F64(seconds_per_tick)
+  speed =
+    F64(wind.x).hypot(F64(wind.y)) / F64(kilometer / centimeter) * 3600.0 / F64(seconds_per_tick)
   "{speed.to_fixed(0)} km/h from the {compass_point(-wind.x, -wind.y)}"
 }
 
 // Where one point is from another, such as "12 km north-east" or "300 m south".
 pub fn describe_way(from: Point, to: Point) -> Text {
   (x, y) = (to.x - from.x, to.y - from.y)
-  meters = max(F64(x).hypot(F64(y)) / 100.0, 1.0)
+  meters = max(F64(x).hypot(F64(y)) / F64(meter), 1.0)
   if from == to { return "right here" }
   length = if meters < 999.5 {
     "{meters.to_fixed(0)} m"

@@ -12,7 +12,7 @@ expect describe_wind(Wind { x: 600, y: 800 }) == "18 km/h from the north-west"
 expect describe_wind(Wind { y: -500 }) == "9 km/h from the south"
 
 expect describe_way(point_at(10, 10), point_at(13, 6)) == "5 km north-east"
-expect describe_way(Point {}, Point { y: 30_000 }) == "300 m south"
+expect describe_way(Point {}, Point { y: 300 * meter }) == "300 m south"
 expect describe_way(Point {}, Point {}) == "right here"
 
 test "a day's number decides its weather" {
@@ -28,6 +28,7 @@ test "every day starts with all twelve endings possible, and only home in sight"
 }
 
 test "a pilot who finds her own way from take-off lands in each of the twelve villages" {
-  flight = Flight(Day(each(1..=6)))
+  // The last seven once began with Saint Orrin or Weir a meter beyond any thermal's top.
+  flight = Flight(Day(each(1, 2, 3, 4, 5, 6, 746, 1127, 4424, 5511, 6817, 6945, 8038)))
   expect Village.all.filter(village => not can_land_in(flight, village)) == []
 }

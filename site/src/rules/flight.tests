@@ -1,5 +1,6 @@
 import math { pi }
 import ./atlas { home, point_at }
+import ./navigator { can_land_in, find_route }
 
 fn fly(edit flight: Flight, ticks: Int) {
   for _ in 0..ticks { flight.tick() }
@@ -105,3 +106,13 @@ test "however she flies, nothing mourned comes back and each other village is mo
 }
 
 const whimsical_day = Day(3)
+
+// Rounding once kept Saint Orrin open until 4:07 pm, for a 901 m glide from a 900 m thermal.
+test "on day 220, Saint Orrin is mourned at the very tick when the last way there closes" {
+  var flight = Flight(Day(220))
+  fly(edit flight, 2857)
+  expect flight.journey.prospect(:saint_orrin) == :too_low and can_land_in(flight, :saint_orrin)
+  flight.tick()
+  expect flight.journey.prospect(:saint_orrin) == :lost
+  expect find_route(flight.day.sky, flight.glider(), Village.saint_orrin.at()) is none
+}

@@ -1,7 +1,11 @@
 // Points on the map, and the facts about circles that the proofs of gliding rest on.
-// Everything is in whole centimeters, so that no rule depends on how a float is rounded.
+// Everything is in whole nanometers, so that no rule depends on how a float is rounded. They're
+// that fine because each step is rounded to one, and a village can't be given up while all the
+// rounding on the way could still add up to a tick of gliding.
 
-pub const kilometer = 100_000
+pub const centimeter = 10_000_000
+pub const meter = 100 * centimeter
+pub const kilometer = 1000 * meter
 
 // A position or a displacement. x grows eastward, and y southward.
 pub data Point { x: Int = 0, y: Int = 0 }
@@ -14,8 +18,22 @@ pub spec fn is_within(x: Int, y: Int, length: Int) -> Bool {
 pub fn Point.is_near(self, other: Point, distance: Int) -> Bool {
   claim result == is_within(other.x - @x, other.y - @y, distance)
 
-  (x, y) = (other.x - @x, other.y - @y)
-  distance >= 0 and x * x + y * y <= distance * distance
+  (x, y) = ((other.x - @x).abs(), (other.y - @y).abs())
+  proof signs_cancel(other.x - @x, other.y - @y, distance)
+  if x > distance or y > distance { return false }
+
+  // Whole centimeters settle nearly every case, and a browser is slow with larger squares.
+  (across, down, rough) = (x / centimeter, y / centimeter, distance / centimeter)
+  proof roughly(x, y, distance, across, down, rough)
+  if across * across + down * down >= (rough + 1) * (rough + 1) { return false }
+  if (across + 1) * (across + 1) + (down + 1) * (down + 1) <= rough * rough { return true }
+  i128(x) * x + i128(y) * y <= i128(distance) * distance
+}
+
+// For saying how far off something is, and not for deciding whether she can get there.
+pub fn Point.meters_to(self, other: Point) -> Int {
+  (F64(other.x - @x).hypot(F64(other.y - @y)) / F64(meter)).round()
+    .to_int_clamped(0, Int.max_value())
 }
 
 // The triangle inequality: two displacements in a row go no further than their lengths added up.
@@ -41,6 +59,40 @@ pub proof fn lengths_scale(x: Int, y: Int, unit: Int, u: Int, v: Int, part: Int,
   squares_scale(u, whole, x, part)
   squares_scale(v, whole, y, part)
   products_grow(x * x + y * y, (whole * unit) * (whole * unit), part * part, part * part)
+}
+
+proof fn signs_cancel(x: Int, y: Int, length: Int) {
+  claim is_within(x, y, length) == is_within(x.abs(), y.abs(), length)
+  claim if is_within(x, y, length) { x.abs() <= length and y.abs() <= length }
+
+  if is_within(x, y, length) {
+    roots_grow(x.abs(), y, length)
+    roots_grow(y.abs(), x, length)
+  }
+}
+
+// Whole centimeters give the right answer, unless it's within a centimeter or two of the edge.
+proof fn roughly(x: Int, y: Int, length: Int, across: Int, down: Int, rough: Int) {
+  require x >= 0 and y >= 0 and length >= 0
+  require across == x / centimeter and down == y / centimeter and rough == length / centimeter
+  claim if across * across + down * down >= (rough + 1) * (rough + 1) {
+    not is_within(x, y, length)
+  }
+
+  claim if is_within(across + 1, down + 1, rough) { is_within(x, y, length) }
+
+  square_is_between(x, across)
+  square_is_between(y, down)
+  square_is_between(length, rough)
+}
+
+proof fn square_is_between(n: Int, rough: Int) {
+  require n >= 0 and rough == n / centimeter
+  claim rough * rough * centimeter * centimeter <= n * n
+  claim n * n < (rough + 1) * (rough + 1) * centimeter * centimeter
+
+  products_grow(rough * centimeter, n, rough * centimeter, n)
+  products_grow(n + 1, (rough + 1) * centimeter, n + 1, (rough + 1) * centimeter)
 }
 
 proof fn squares_scale(u: Int, whole: Int, x: Int, part: Int) {

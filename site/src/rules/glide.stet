@@ -2,32 +2,37 @@
 //
 // Time passes in ticks, and a glider sinks a meter in each. So a height in meters is also the
 // number of ticks that she can stay up.
-import ./geometry { Point, is_within, lengths_add, lengths_scale }
+import ./geometry { Point, centimeter, meter, is_within, lengths_add, lengths_scale }
 
-// Centimeters through the air in a tick, which is a glide of 25 to 1.
-pub const cruising_speed = 2500
+// How far she goes through the air in a tick, which is a glide of 25 to 1.
+pub const cruising_speed = 25 * meter
 
-// A step ends on a whole centimeter, which can make it a little longer than cruising would. What
+// A step ends on a whole nanometer, which can make it a little longer than cruising would. What
 // the map promises is worked out at cruising speed, and what it gives up on at this one.
-pub const top_speed = 2502
+pub const top_speed = cruising_speed + 2
 
 pub const strongest_wind = 1500
 
 pub type Drift = Int where -strongest_wind <= it <= strongest_wind
 
-// How far the air moves in a tick. It's slower than the glider, so she can always make headway.
+// How many centimeters the air moves in a tick. It's slower than the glider, so she can always make
+// headway.
 pub data Wind { x: Drift = 0, y: Drift = 0 } where x * x + y * y <= strongest_wind * strongest_wind
 
 pub type Speed = Int where cruising_speed <= it <= top_speed
 
 // Whether `to` is in the circle that she can cross in so many ticks, once the wind has carried it.
 pub spec fn spans(wind: Wind, speed: Int, from: Point, to: Point, ticks: Int) -> Bool {
-  is_within(to.x - from.x - ticks * wind.x, to.y - from.y - ticks * wind.y, ticks * speed)
+  is_within(
+    to.x - from.x - ticks * wind.x * centimeter,
+    to.y - from.y - ticks * wind.y * centimeter,
+    ticks * speed,
+  )
 }
 
 // Where the air that's at `from` will be after so many ticks.
 pub fn Wind.carries(self, from: Point, ticks: Int) -> Point {
-  Point { x: from.x + ticks * @x, y: from.y + ticks * @y }
+  Point { x: from.x + ticks * @x * centimeter, y: from.y + ticks * @y * centimeter }
 }
 
 pub fn Wind.allows(self, speed: Speed, from: Point, to: Point, ticks: Int) -> Bool {
@@ -62,6 +67,25 @@ pub fn Wind.ticks_between(self, speed: Speed, from: Point, to: Point) -> Int {
   enough
 }
 
+// The same, but none if it takes more than `most`, which is much quicker to find out.
+pub fn Wind.ticks_within(self, speed: Speed, from: Point, to: Point, most: Int) -> Int? {
+  claim if result is some(fewest) { 0 <= fewest <= most }
+  claim every ticks: Int {
+    if ticks <= most {
+      spans(self, speed, from, to, ticks) == (result is some(fewest) and ticks >= fewest)
+    }
+  }
+
+  if @allows(speed, from, to, most) { return @ticks_between(speed, from, to) }
+  prove every ticks: Int {
+    if ticks <= most { not spans(self, speed, from, to, ticks) }
+  } by {
+    if spans(self, speed, from, to, ticks) { longer_is_enough(self, speed, from, to, ticks, most) }
+  }
+
+  none
+}
+
 // Where she is after one tick of the quickest glide to `to`, crabbing into the wind as needed.
 pub fn Wind.step_toward(self, from: Point, to: Point) -> Point {
   // She can really fly this step.
@@ -77,7 +101,8 @@ pub fn Wind.step_toward(self, from: Point, to: Point) -> Point {
   ticks = max(@ticks_between(cruising_speed, from, to), 1)
   drifted = @carries(from, ticks)
   (x, y) = (to.x - drifted.x, to.y - drifted.y)
-  next = Point { x: from.x + @x + first_share(x, ticks), y: from.y + @y + first_share(y, ticks) }
+  air = @carries(from, 1)
+  next = Point { x: air.x + first_share(x, ticks), y: air.y + first_share(y, ticks) }
 
   proof shares_fit(x, y, ticks, first_share(x, ticks), first_share(y, ticks))
   prove every more: Int {
@@ -111,7 +136,7 @@ proof fn shares_fit(x: Int, y: Int, ticks: Int, step_x: Int, step_y: Int) {
   claim is_within(step_x, step_y, top_speed)
   claim is_within(x - step_x, y - step_y, (ticks - 1) * cruising_speed)
 
-  // Without its rounding, which is at most a centimeter each way, the step is at cruising speed.
+  // Without its rounding, which is at most a nanometer each way, the step is at cruising speed.
   spec extra_x = step_x.clamp(-1, 1)
   spec extra_y = step_y.clamp(-1, 1)
   lengths_scale(x, y, cruising_speed, step_x - extra_x, step_y - extra_y, 1, ticks)
@@ -125,11 +150,11 @@ pub proof fn glides_join(wind: Wind, speed: Speed, a: Point, b: Point, c: Point,
   claim spans(wind, speed, a, c, m + n)
 
   lengths_add(
-    b.x - a.x - m * wind.x,
-    b.y - a.y - m * wind.y,
+    b.x - a.x - m * wind.x * centimeter,
+    b.y - a.y - m * wind.y * centimeter,
     m * speed,
-    c.x - b.x - n * wind.x,
-    c.y - b.y - n * wind.y,
+    c.x - b.x - n * wind.x * centimeter,
+    c.y - b.y - n * wind.y * centimeter,
     n * speed,
   )
 }
@@ -141,7 +166,9 @@ pub proof fn longer_is_enough(wind: Wind, speed: Speed, from: Point, to: Point, 
 
   // The wind is slower than she is, so staying put is a glide like any other.
   spec wait = n - m
-  lengths_scale(wind.x, wind.y, speed, -wait * wind.x, -wait * wind.y, wait, 1)
+  spec x = wind.x * centimeter
+  spec y = wind.y * centimeter
+  lengths_scale(x, y, speed, -wait * x, -wait * y, wait, 1)
   prove spans(wind, speed, to, to, wait)
 
   glides_join(wind, speed, from, to, to, m, wait)

@@ -35,15 +35,15 @@ fn Lifelines.deadline_at(self, sky: Sky, thermal: Thermal) -> Int? {
 
   // With more lag than this, less the height that she needs, the thermal dies before she has it.
   dying = climb_rate * thermal.dies
-  to_goal = sky.wind.ticks_between(top_speed, thermal.at, @goal)
-  var best: Int? = if to_goal <= thermal.top { dying - to_goal } else { none }
+  to_goal = sky.wind.ticks_within(top_speed, thermal.at, @goal, thermal.top)
+  var best = to_goal.map(ticks => dying - ticks)
   for i, next in sky.thermals {
     invariant allows_for_goal(sky, self, thermal, best)
 
     onward = @deadlines[i] else continue
-    hop = sky.wind.ticks_between(top_speed, thermal.at, next.at)
+    hop = sky.wind.ticks_within(top_speed, thermal.at, next.at, thermal.top - 1) else continue
     lag = min(dying - (hop + 1), onward - lag_per_tick * hop)
-    if hop < thermal.top { best = max(lag, best else lag) }
+    best = max(lag, best else lag)
   }
 
   best

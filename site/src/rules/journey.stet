@@ -1,6 +1,6 @@
 // One flight, and all that the pilot will remember of it.
 import ./atlas { Caller, Place, Village, all_places }
-import ./geometry { Point, is_within, kilometer }
+import ./geometry { Point, is_within, kilometer, meter }
 import ./hope { Lifelines, are_generous, is_cut_off, stays_cut_off }
 import ./sky { Glider, Move, Sky, is_lawful, reaches }
 
@@ -41,10 +41,10 @@ pub spec fn times_mourned(losses: [Loss], village: Village) -> Int {
 }
 
 // How far she can make things out through the haze: 6 km, and 8 more for each kilometer of height.
-pub fn sight_range(height: Int) -> Int { 6 * kilometer + 800 * height }
+pub fn sight_range(height: Int) -> Int { 6 * kilometer + 8 * meter * height }
 
 pub spec fn can_see(glider: Glider, point: Point) -> Bool {
-  is_within(point.x - glider.at.x, point.y - glider.at.y, 6 * kilometer + 800 * glider.height)
+  is_within(point.x - glider.at.x, point.y - glider.at.y, 6 * kilometer + 8 * meter * glider.height)
 }
 
 pub fn Journey.new(sky: Sky, at: Point, height: Size) -> Journey {

@@ -109,7 +109,7 @@ fn coming_down(journey: Journey, ground: Ground) -> Line {
   how = if ground == :field { "I came down in a field" } else { "I came down on the water" }
   nearest = Village.all
       .filter(village => journey.has_seen(:village(village)))
-      .min_by(village => (village.at().x - here.x).pow(2) + (village.at().y - here.y).pow(2))
+      .min_by(village => here.meters_to(village.at()))
     else return Line { words: "{how}." }
   Line { words: "{how}, {describe_way(nearest.at(), here)} of @.", place: Place.village(nearest) }
 }

@@ -2,7 +2,7 @@ import random
 import ../rules/atlas { Caller, all_places, point_at }
 import ../rules/day { Day }
 import ../rules/flight { Flight }
-import ../rules/geometry { Point }
+import ../rules/geometry { Point, centimeter, kilometer }
 import ../rules/glide { Wind }
 import ../rules/sky { Glider, Sky }
 
@@ -29,13 +29,13 @@ test "she settles in a field, on the lake or at sea too" {
 }
 
 test "falling a hand's breadth short of a village is still a field" {
-  memoir = dropped_at(Point { ..Village.damson.at(), x: Village.damson.at().x - 10 })
+  memoir = dropped_at(Point { ..Village.damson.at(), x: Village.damson.at().x - 10 * centimeter })
   expect memoir.life[1].text() == "I came down in a field, 1 m west of Damson."
 }
 
 // This is worked out apart from the journey's own sight, in kilometers.
 fn is_in_sight(glider: Glider, place: Place) -> Bool {
-  distance = F64(place.at().x - glider.at.x).hypot(F64(place.at().y - glider.at.y)) / 100_000.0
+  distance = F64(place.at().x - glider.at.x).hypot(F64(place.at().y - glider.at.y)) / F64(kilometer)
   distance <= 6.0 + 0.008 * F64(glider.height)
 }
 
