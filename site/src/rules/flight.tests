@@ -1,4 +1,5 @@
 import math { pi }
+import random
 import ./atlas { home, point_at }
 import ./navigator { can_land_in, find_route }
 
@@ -115,4 +116,37 @@ test "on day 220, Saint Orrin is mourned at the very tick when the last way ther
   flight.tick()
   expect flight.journey.prospect(:saint_orrin) == :lost
   expect find_route(flight.day.sky, flight.glider(), Village.saint_orrin.at()) is none
+}
+
+// She follows the storks until `parting`, and then makes for a thermal or turns every so often.
+fn wander(edit flight: Flight, edit rng: random.Rng, parting: Int) {
+  glider = flight.glider()
+  if glider.tick >= parting and (glider.tick - parting) % 500 == 0 {
+    near = flight.known_thermals().filter(it => flight.day.sky.is_in_reach(glider, it.at))
+    if near.is_empty() or rng.chance(0.2) {
+      flight.press_on(rng.float() * 2.0 * pi)
+    } else {
+      flight.circle_at(near[rng.below(near.size)].at)
+    }
+  }
+
+  flight.tick()
+}
+
+test "on real days, she could still have landed in each village one tick before it was mourned" {
+  set_time_limit(120s)
+  var rng = random.new(each(1..=16))
+  start = Flight(Day(1 + rng.below(9999)))
+  parting = rng.below(7000)
+
+  // The same flight is flown twice, so that the second can stop just short of each loss.
+  var first = copy start, first_rng = copy rng
+  while first.glider().is_flying() { wander(edit first, edit first_rng, parting) }
+  expect first.journey.losses.size >= 11
+
+  var second = copy start
+  for loss in first.journey.losses {
+    while second.glider().tick < loss.tick - 1 { wander(edit second, edit rng, parting) }
+    expect can_land_in(second, loss.village)
+  }
 }

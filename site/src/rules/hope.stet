@@ -42,7 +42,11 @@ fn Lifelines.deadline_at(self, sky: Sky, thermal: Thermal) -> Int? {
 
     onward = @deadlines[i] else continue
     hop = sky.wind.ticks_within(top_speed, thermal.at, next.at, thermal.top - 1) else continue
-    lag = min(dying - (hop + 1), onward - lag_per_tick * hop)
+
+    // A last tick of climbing that's cut short by the top adds a little to her lag.
+    leaving_lag = onward - lag_per_tick * hop
+    leaves = min(thermal.dies, (leaving_lag + thermal.top).floor_div(climb_rate))
+    lag = min(climb_rate * leaves - (hop + 1), leaving_lag)
     best = max(lag, best else lag)
   }
 
@@ -117,9 +121,16 @@ spec fn allows_for_hop(
   every ticks: Int {
     if ticks < thermal.top
         and spans(sky.wind, top_speed, thermal.at, sky.thermals[next].at, ticks) {
-      meets(min(climb_rate * thermal.dies - (ticks + 1), onward - lag_per_tick * ticks), deadline)
+      meets(lag_for_hop(thermal, ticks, onward), deadline)
     }
   }
+}
+
+// The most lag with which she can climb high enough for a hop, and meet the deadline at its end.
+spec fn lag_for_hop(thermal: Thermal, ticks: Int, onward: Int) -> Int {
+  leaving_lag = onward - lag_per_tick * ticks
+  leaves = min(thermal.dies, (leaving_lag + thermal.top).floor_div(climb_rate))
+  min(climb_rate * leaves - (ticks + 1), leaving_lag)
 }
 
 // Nothing that she can do in a tick brings back a goal that she's cut off from.

@@ -1,6 +1,6 @@
 import random
 import ./geometry { kilometer }
-import ./glide { Wind }
+import ./glide { Wind, cruising_speed }
 
 fn east(kilometers: Int) -> Point { Point { x: kilometers * kilometer } }
 
@@ -66,12 +66,14 @@ test "a place is lost just when no order of thermals can be flown to it" {
   sky = Sky { wind, thermals }
   glider = Glider { at: somewhere(edit rng), height: rng.between(1, 500) }
   goal = somewhere(edit rng)
-  if Lifelines(sky, goal).is_lost(sky, glider) {
-    expect not can_be_flown(sky, glider, goal, sky.thermals)
-  } else {
-    // Hope is judged at top speed and the model cruises, which can cost it a tick on a long glide.
-    higher = Glider { ..glider, height: glider.height + lag_per_tick }
-    expect can_be_flown(sky, glider, goal, sky.thermals)
-      or can_be_flown(sky, higher, goal, sky.thermals)
-  }
+  expect Lifelines(sky, goal).is_lost(sky, glider) != can_be_flown(sky, glider, goal, sky.thermals)
+}
+
+test "a climb that's cut short by the thermal's top still takes its whole tick" {
+  // From 98 m, 101 ticks would climb to 401 m, but the top is at 400. So she gets to the second
+  // thermal at tick 500 with 1 m, and can climb to 301 m there, but not to 302.
+  first = Thermal { at: east(0), top: 400, dies: 5000 }
+  second = Thermal { at: Point { x: 399 * cruising_speed }, top: 900, dies: 600 }
+  expect not is_lost([first, second], Point { x: (399 + 301) * cruising_speed }, 98)
+  expect is_lost([first, second], Point { x: (399 + 302) * cruising_speed }, 98)
 }
