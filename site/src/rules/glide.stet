@@ -173,3 +173,22 @@ pub proof fn longer_is_enough(wind: Wind, speed: Speed, from: Point, to: Point, 
 
   glides_join(wind, speed, from, to, to, m, wait)
 }
+
+// On any glide from under 1,000 km up, all that rounding could gain is less than a tick.
+pub proof fn one_more_tick_is_enough(wind: Wind, from: Point, to: Point, ticks: Int) {
+  require spans(wind, top_speed, from, to, ticks) and ticks <= 1_000_000
+  claim spans(wind, cruising_speed, from, to, ticks + 1)
+
+  spec x = wind.x * centimeter
+  spec y = wind.y * centimeter
+  spec spare = cruising_speed - 2 * ticks
+  lengths_scale(x, y, spare, -x, -y, 1, 1)
+  lengths_add(
+    to.x - from.x - ticks * x,
+    to.y - from.y - ticks * y,
+    ticks * top_speed,
+    -x,
+    -y,
+    spare,
+  )
+}

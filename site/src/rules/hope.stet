@@ -10,36 +10,44 @@ import ./glide { glides_join, longer_is_enough, spans, top_speed }
 import ./sky { Glider, Sky, Thermal, climb_rate, is_climb, is_glide, is_lawful, reaches }
 
 // A tick of gliding loses a meter, as well as the climb that she might have had instead.
-const lag_per_tick = climb_rate + 1
+pub const lag_per_tick = climb_rate + 1
 
 // The deadline of each thermal, for one goal. It's none if that thermal is no help at all.
 pub data Lifelines { goal: Point, deadlines: List<Int?> }
 
 pub fn Lifelines.new(sky: Sky, goal: Point) -> Lifelines {
-  claim result.goal == goal and are_generous(sky, result)
+  claim result.goal == goal and are_generous(sky, result) and are_earned(sky, result)
 
   var lines = Lifelines { goal, deadlines: sky.thermals.map(_ => none) }
   loop {
     // Each pass allows for one more thermal in a chain.
-    deadlines = sky.thermals.map(thermal => lines.deadline_at(sky, thermal))
+    deadlines = List.filled_by(sky.thermals.size, here => lines.deadline_at(sky, here))
     if deadlines == lines.deadlines { return lines }
     lines.deadlines = deadlines
   }
 }
 
 // The deadline for a thermal, if she leaves it for the goal or for whichever thermal suits best.
-fn Lifelines.deadline_at(self, sky: Sky, thermal: Thermal) -> Int? {
-  require @deadlines.size == sky.thermals.size
-  claim allows_for_goal(sky, self, thermal, result)
-  claim every i in 0..sky.thermals.size { allows_for_hop(sky, self, thermal, i, result) }
+fn Lifelines.deadline_at(self, sky: Sky, here: Int) -> Int? {
+  require @deadlines.size == sky.thermals.size and 0 <= here < sky.thermals.size
+  claim allows_for_goal(sky, self, sky.thermals[here], result)
+  claim every i in 0..sky.thermals.size {
+    i == here or allows_for_hop(sky, self, sky.thermals[here], i, result)
+  }
+
+  claim is_earned(sky, self, here, result)
+
+  thermal = sky.thermals[here]
 
   // With more lag than this, less the height that she needs, the thermal dies before she has it.
   dying = climb_rate * thermal.dies
   to_goal = sky.wind.ticks_within(top_speed, thermal.at, @goal, thermal.top)
   var best = to_goal.map(ticks => dying - ticks)
   for i, next in sky.thermals {
-    invariant allows_for_goal(sky, self, thermal, best)
+    invariant allows_for_goal(sky, self, thermal, best) and is_earned(sky, self, here, best)
+    invariant every j in 0..i { j == here or allows_for_hop(sky, self, thermal, j, best) }
 
+    if i == here { continue }
     onward = @deadlines[i] else continue
     hop = sky.wind.ticks_within(top_speed, thermal.at, next.at, thermal.top - 1) else continue
 
@@ -65,8 +73,8 @@ pub fn Lifelines.is_lost(self, sky: Sky, glider: Glider) -> Bool {
     ticks = min(glider.height - 1, to_spare.floor_div(lag_per_tick))
     if sky.wind.allows(top_speed, glider.at, thermal.at, ticks) { return false }
 
-    prove every n: Int { not catches(sky, self, glider, i, n) } by {
-      if catches(sky, self, glider, i, n) {
+    prove every n: Int { not catches(sky, self, top_speed, glider, i, n) } by {
+      if catches(sky, self, top_speed, glider, i, n) {
         longer_is_enough(sky.wind, top_speed, glider.at, thermal.at, n, ticks)
       }
     }
@@ -79,13 +87,20 @@ pub fn Lifelines.is_lost(self, sky: Sky, glider: Glider) -> Bool {
 pub spec fn is_cut_off(sky: Sky, lines: Lifelines, glider: Glider) -> Bool {
   not spans(sky.wind, top_speed, glider.at, lines.goal, glider.height)
     and every i in 0..sky.thermals.size {
-      every n: Int { not catches(sky, lines, glider, i, n) }
+      every n: Int { not catches(sky, lines, top_speed, glider, i, n) }
     }
 }
 
 // Whether a glide of so many ticks brings her to thermal `i`, still in the air and by its deadline.
-spec fn catches(sky: Sky, lines: Lifelines, glider: Glider, i: Int, ticks: Int) -> Bool {
-  spans(sky.wind, top_speed, glider.at, sky.thermals[i].at, ticks)
+pub spec fn catches(
+  sky: Sky,
+  lines: Lifelines,
+  speed: Int,
+  glider: Glider,
+  i: Int,
+  ticks: Int,
+) -> Bool {
+  spans(sky.wind, speed, glider.at, sky.thermals[i].at, ticks)
     and ticks < glider.height
     and meets(climb_rate * glider.tick - glider.height + lag_per_tick * ticks, lines.deadlines[i])
 }
@@ -126,8 +141,49 @@ spec fn allows_for_hop(
   }
 }
 
+// Whether no deadline is later than some one way of leaving its thermal allows.
+pub spec fn are_earned(sky: Sky, lines: Lifelines) -> Bool {
+  lines.deadlines.size == sky.thermals.size
+    and every i in 0..sky.thermals.size { is_earned(sky, lines, i, lines.deadlines[i]) }
+}
+
+pub spec fn is_earned(sky: Sky, lines: Lifelines, here: Int, deadline: Int?) -> Bool {
+  lag = deadline else return true
+  thermal = sky.thermals[here]
+  (any ticks: Int { leaves_for_goal(sky, lines, thermal, ticks, lag) })
+    or any next in 0..sky.thermals.size {
+      next != here and any ticks: Int { leaves_for_hop(sky, lines, thermal, next, ticks, lag) }
+    }
+}
+
+pub spec fn leaves_for_goal(
+  sky: Sky,
+  lines: Lifelines,
+  thermal: Thermal,
+  ticks: Int,
+  lag: Int,
+) -> Bool {
+  ticks <= thermal.top
+    and spans(sky.wind, top_speed, thermal.at, lines.goal, ticks)
+    and lag <= climb_rate * thermal.dies - ticks
+}
+
+pub spec fn leaves_for_hop(
+  sky: Sky,
+  lines: Lifelines,
+  thermal: Thermal,
+  next: Int,
+  ticks: Int,
+  lag: Int,
+) -> Bool {
+  onward = lines.deadlines[next] else return false
+  ticks < thermal.top
+    and spans(sky.wind, top_speed, thermal.at, sky.thermals[next].at, ticks)
+    and lag <= lag_for_hop(thermal, ticks, onward)
+}
+
 // The most lag with which she can climb high enough for a hop, and meet the deadline at its end.
-spec fn lag_for_hop(thermal: Thermal, ticks: Int, onward: Int) -> Int {
+pub spec fn lag_for_hop(thermal: Thermal, ticks: Int, onward: Int) -> Int {
   leaving_lag = onward - lag_per_tick * ticks
   leaves = min(thermal.dies, (leaving_lag + thermal.top).floor_div(climb_rate))
   min(climb_rate * leaves - (ticks + 1), leaving_lag)
@@ -163,13 +219,13 @@ proof fn gliding_is_no_help(sky: Sky, lines: Lifelines, before: Glider, after: G
   }
 
   prove every i in 0..sky.thermals.size {
-    every n: Int { not catches(sky, lines, after, i, n) }
+    every n: Int { not catches(sky, lines, top_speed, after, i, n) }
   } by {
-    if catches(sky, lines, after, i, n) {
+    if catches(sky, lines, top_speed, after, i, n) {
       glides_join(sky.wind, top_speed, before.at, after.at, sky.thermals[i].at, 1, n)
 
       // The same thermal was one tick further off, and she'd have come to it with no more lag.
-      prove catches(sky, lines, before, i, n + 1)
+      prove catches(sky, lines, top_speed, before, i, n + 1)
     }
   }
 }
@@ -181,7 +237,7 @@ proof fn climbing_is_no_help(sky: Sky, lines: Lifelines, before: Glider, after: 
   require before.height > 0 and after.tick == before.tick + 1
   claim is_cut_off(sky, lines, after)
 
-  prove not catches(sky, lines, before, i, 0)
+  prove not catches(sky, lines, top_speed, before, i, 0)
 }
 
 // However she flies from here on, for however long, a goal that's lost never comes into reach.

@@ -1,8 +1,9 @@
 // One flight, and all that the pilot will remember of it.
 import ./atlas { Caller, Place, Village, all_places }
 import ./geometry { Point, is_within, kilometer, meter }
-import ./hope { Lifelines, are_generous, is_cut_off, stays_cut_off }
+import ./hope { Lifelines, are_earned, are_generous, is_cut_off, stays_cut_off }
 import ./sky { Glider, Move, Sky, is_lawful, reaches }
+import ./way { fly_for, hope_has_a_way, is_clear_cut, is_sure_from }
 
 // The radio's battery lasts for this many calls.
 pub const most_calls = 3
@@ -32,7 +33,9 @@ pub type Journey {
 
 spec fn has_lifelines(sky: Sky, lifelines: [Lifelines]) -> Bool {
   lifelines.size == Village.all.size and every village: Village {
-    lifelines[Int(village)].goal == village.at() and are_generous(sky, lifelines[Int(village)])
+    lifelines[Int(village)].goal == village.at()
+      and are_generous(sky, lifelines[Int(village)])
+      and are_earned(sky, lifelines[Int(village)])
   }
 }
 
@@ -132,6 +135,27 @@ pub fn Journey.prospect(self, village: Village) -> Prospect {
 
   if @sky.is_in_reach(@glider, village.at()) { return :in_reach }
   if @losses.any(loss => loss.village == village) { :lost } else { :too_low }
+}
+
+// Whether flying her best brings a village into reach, if she's first given some extra height. It
+// flies every tick, so it's for claims and tests, and not for the page.
+pub fn Journey.can_get_to(self, village: Village, extra_height: Size = 0) -> Bool {
+  spec is_open = is_clear_cut(@sky, village.at()) and times_mourned(@losses, village) == 0
+
+  // Mourning is never more than 4 m of height late.
+  claim if is_open and extra_height == 4 and @glider.height <= 1_000_000 { result }
+
+  // It isn't late at all, unless rounding decides her very next glide.
+  claim if is_open
+      and extra_height == 0
+      and is_sure_from(@sky, @glider.at, @glider.height, village.at()) {
+    result
+  }
+
+  lines = @lifelines[Int(village)]
+  start = Glider { ..@glider, height: @glider.height + extra_height }
+  proof if is_open { hope_has_a_way(@sky, lines, @glider, start) }
+  @sky.is_in_reach(fly_for(@sky, lines, start), village.at())
 }
 
 pub fn Journey.has_seen(self, place: Place) -> Bool { @seen.has(place) }

@@ -72,3 +72,12 @@ test "a fourth call finds the battery flat" {
   expect Caller.ilka.is_heard_at(journey.glider.at) and journey.glider.is_flying()
   expect not journey.call(:ilka)
 }
+
+test "flying her best gets her to a village just while it isn't mourned" {
+  // Damson is 400 m away, and the thermal dies as she gets to that height.
+  var journey = over(62, 36, 100, thermals: [Thermal { at: point_at(62, 36), top: 450, dies: 100 }])
+  expect journey.prospect(:damson) == :too_low and journey.can_get_to(:damson)
+  journey.advance(:toward(point_at(62, 36)))
+  expect journey.prospect(:damson) == :lost and not journey.can_get_to(:damson)
+  expect journey.can_get_to(:damson, extra_height: 4)
+}
