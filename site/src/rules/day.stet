@@ -8,6 +8,7 @@ import ./ground { ground_at }
 import ./journey { Journey }
 import ./sky { Sky, Thermal }
 import ./storks { Flock, plan_flock }
+import ./way { is_clear_cut, leaves_no_doubt }
 
 const release_height = 600
 const seconds_per_tick = 2
@@ -24,14 +25,24 @@ pub data Day {
   clouds: List<Point>,
 }
 
-// Weather is drawn until it's fair: the storks get to the coast, and every ending is possible.
+// Weather is drawn until it's fair: the storks get to the coast, every ending is possible, and none
+// hangs on a rounding.
 pub fn Day.new(number: Int) -> Day {
+  // So nothing is mourned late, as `Journey.can_get_to` says.
+  claim every village: Village { is_clear_cut(result.sky, village.at()) }
+
+  // She can really fly from take-off to each of the twelve.
+  claim every village: Village { result.take_off().can_get_to(village) }
+
   var rng = random.new(number)
   loop {
     sky = Sky { wind: draw_wind(edit rng), thermals: draw_thermals(edit rng) }
     clouds = sky.thermals.filter(it => it == first_thermal or rng.chance(0.65)).map(it => it.at)
     day = Day { number, sky, flocks: plan_flocks(edit rng, sky), clouds }
-    if day.flocks.all(flock => ends_well(sky, flock)) and day.take_off().losses.is_empty() {
+    if not day.flocks.all(flock => ends_well(sky, flock)) { continue }
+    start = day.take_off()
+    if start.losses.is_empty()
+        and leaves_no_doubt(sky, start.glider, Village.all.map(it => it.at())) {
       return day
     }
   }

@@ -8,7 +8,7 @@ import ./hope {
   Lifelines, are_earned, catches, is_cut_off, is_earned, lag_per_tick, leaves_for_goal,
   leaves_for_hop,
 }
-import ./sky { Glider, Sky, climb_rate, is_lawful, reaches }
+import ./sky { Glider, Sky, Thermal, climb_rate, is_lawful, reaches }
 
 // Whether rounding makes no difference to the cost of a glide, from this height or below.
 spec fn is_sure(wind: Wind, from: Point, height: Int, to: Point) -> Bool {
@@ -33,6 +33,43 @@ pub spec fn is_clear_cut(sky: Sky, goal: Point) -> Bool {
   }
 }
 
+// Checks all of that for some goals, and for a glider that's about to set out.
+pub fn leaves_no_doubt(sky: Sky, start: Glider, goals: [Point]) -> Bool {
+  claim if result {
+    every goal in goals {
+      is_clear_cut(sky, goal) and is_sure_from(sky, start.at, start.height, goal)
+    }
+  }
+
+  ends = goals + sky.thermals.map(thermal => thermal.at)
+  are_sure(sky.wind, start.at, start.height, ends)
+    and sky.thermals.all(thermal => are_sure(sky.wind, thermal.at, thermal.top, ends))
+    and stand_apart(sky.thermals)
+}
+
+fn are_sure(wind: Wind, from: Point, height: Int, ends: [Point]) -> Bool {
+  claim if result {
+    every to in ends { is_sure(wind, from, height, to) }
+  }
+
+  ends.all(
+    to => wind.ticks_within(top_speed, from, to, height)
+      == wind.ticks_within(cruising_speed, from, to, height)
+  )
+}
+
+fn stand_apart(thermals: [Thermal]) -> Bool {
+  claim result == every i, thermal in thermals {
+    every j, other in thermals { i == j or other.at != thermal.at }
+  }
+
+  for i, thermal in thermals {
+    if thermals[..i].any(other => other.at == thermal.at) { return false }
+  }
+
+  true
+}
+
 // Whether she can glide to the goal, or to a thermal by its deadline, with no help from rounding.
 pub spec fn has_a_way(sky: Sky, lines: Lifelines, glider: Glider) -> Bool {
   reaches(sky, glider, lines.goal) or any i in 0..sky.thermals.size {
@@ -45,26 +82,42 @@ pub spec fn has_a_way(sky: Sky, lines: Lifelines, glider: Glider) -> Bool {
 pub proof fn hope_has_a_way(sky: Sky, lines: Lifelines, glider: Glider, higher: Glider) {
   require lines.deadlines.size == sky.thermals.size and not is_cut_off(sky, lines, glider)
   claim if is_sure_from(sky, glider.at, glider.height, lines.goal) { has_a_way(sky, lines, glider) }
-  claim if glider.height <= 1_000_000 and higher.at == glider.at and higher.tick == glider.tick and higher.height == glider.height + 4 {
+  claim if glider.height <= 1_000_000
+      and higher.at == glider.at
+      and higher.tick == glider.tick
+      and higher.height == glider.height + 4 {
     has_a_way(sky, lines, higher)
   }
 
   prove every i in 0..sky.thermals.size {
     every n: Int {
-      if catches(sky, lines, top_speed, glider, i, n) and is_sure_from(sky, glider.at, glider.height, lines.goal) {
+      if catches(sky, lines, top_speed, glider, i, n)
+          and is_sure_from(sky, glider.at, glider.height, lines.goal) {
         catches(sky, lines, cruising_speed, glider, i, n)
       }
     }
   }
 
-  if glider.height <= 1_000_000 and higher.at == glider.at and higher.tick == glider.tick and higher.height == glider.height + 4 {
+  if glider.height <= 1_000_000
+      and higher.at == glider.at
+      and higher.tick == glider.tick
+      and higher.height == glider.height + 4 {
     if spans(sky.wind, top_speed, glider.at, lines.goal, glider.height) {
       one_more_tick_is_enough(sky.wind, glider.at, lines.goal, glider.height)
-      longer_is_enough(sky.wind, cruising_speed, glider.at, lines.goal, glider.height + 1, higher.height)
+      longer_is_enough(
+        sky.wind,
+        cruising_speed,
+        glider.at,
+        lines.goal,
+        glider.height + 1,
+        higher.height,
+      )
     }
 
     prove every i in 0..sky.thermals.size {
-      every n: Int { if catches(sky, lines, top_speed, glider, i, n) { has_a_way(sky, lines, higher) } }
+      every n: Int {
+        if catches(sky, lines, top_speed, glider, i, n) { has_a_way(sky, lines, higher) }
+      }
     } by {
       one_more_tick_is_enough(sky.wind, glider.at, sky.thermals[i].at, n)
       prove catches(sky, lines, cruising_speed, higher, i, n + 1)
