@@ -3,7 +3,7 @@ import ./atlas { Caller, Village, map_height, map_width }
 import ./day { Day }
 import ./geometry { Point, kilometer }
 import ./journey { Journey }
-import ./sky { Glider, Move, Thermal, braking_rate, climb_rate, reaches }
+import ./sky { Glider, Move, Thermal, braking_rate, climb_rate, only_here_is_in_reach, reaches }
 
 // She can feel a thermal from this far away, and find its core.
 const feeling_range = 3 * kilometer
@@ -22,6 +22,15 @@ pub type Flight {
   pub readonly track: List<Point>,
 }
   claim @journey.sky == @day.sky
+  // Only the pilot's five choices change her course, and only time moves her.
+  claim every method except [follow_storks, circle, circle_at, land_at, press_on] {
+    @course == old @course
+  }
+  claim every method except [tick] { @journey.glider == old @journey.glider }
+  // Nothing changes the weather, or takes back a loss.
+  claim every method {
+    identical(@day, old @day) and (old @journey.losses).is_prefix_of(@journey.losses)
+  }
 
 // She starts out behind the first flock.
 pub fn Flight.new(take day: Day) -> Flight {
@@ -85,9 +94,41 @@ pub fn Flight.follow_storks(edit self) {
 // Circles in the thermal that she can feel, or else where she is.
 pub fn Flight.circle(edit self) { @course = :circle(@felt_thermal()?.at else @glider().at) }
 
-pub fn Flight.circle_at(edit self, point: Point) { @course = :circle(point) }
+pub fn Flight.circle_at(edit self, point: Point) {
+  claim @course == :circle(point)
 
-pub fn Flight.land_at(edit self, village: Village) { @course = :land(village) }
+  @course = :circle(point)
+}
+
+pub fn Flight.land_at(edit self, village: Village) {
+  claim @course == :land(village)
+
+  @course = :land(village)
+}
+
+// The whole promise, from the choice to the ground: if she chooses a village that's shown in reach,
+// and then does nothing but talk on the radio, she's down in it within a tick for each meter of her
+// height. `calls` says whom she tries at which tick. The page doesn't call this.
+pub fn settles_as_promised(start: Flight, village: Village, calls: Map<Int, Caller>) -> Bool {
+  claim if start.journey.prospect(village) == :in_reach { result }
+
+  spec is_in_reach = reaches(start.journey.sky, start.journey.glider, village.at())
+  var flight = copy start
+  flight.land_at(village)
+  for left in reverse 0..start.glider().height {
+    invariant flight.course == :land(village)
+    invariant if is_in_reach {
+      reaches(flight.journey.sky, flight.journey.glider, village.at())
+        and flight.journey.glider.height <= left
+    }
+
+    if calls.get(flight.glider().tick) is some(caller) { _ = flight.call(caller) }
+    flight.tick()
+  }
+
+  proof only_here_is_in_reach(flight.journey.sky, flight.journey.glider, village.at())
+  flight.journey.settled_in() == village
+}
 
 // Flies straight on in a direction, as far as the edge of the map.
 pub fn Flight.press_on(edit self, bearing: F64) {

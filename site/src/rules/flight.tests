@@ -150,3 +150,10 @@ test "on real days, she could still have landed in each village one tick before 
     expect can_land_in(second, loss.village)
   }
 }
+
+test "a call on the way down doesn't disturb a landing" {
+  flight = Flight(Day(1))
+  calls = Map.of([Caller.mother, :benedek], caller => (50 + 100 * Int(caller), caller))
+  expect settles_as_promised(flight, home, calls)
+  expect not settles_as_promised(flight, :damson, calls)
+}

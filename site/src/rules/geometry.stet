@@ -61,7 +61,7 @@ pub proof fn lengths_scale(x: Int, y: Int, unit: Int, u: Int, v: Int, part: Int,
   products_grow(x * x + y * y, (whole * unit) * (whole * unit), part * part, part * part)
 }
 
-proof fn signs_cancel(x: Int, y: Int, length: Int) {
+pub proof fn signs_cancel(x: Int, y: Int, length: Int) {
   claim is_within(x, y, length) == is_within(x.abs(), y.abs(), length)
   claim if is_within(x, y, length) { x.abs() <= length and y.abs() <= length }
 

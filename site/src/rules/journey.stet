@@ -30,6 +30,10 @@ pub type Journey {
     times_mourned(@losses, village)
       == if is_cut_off(@sky, @lifelines[Int(village)], @glider) { 1 } else { 0 }
   }
+  // Only flying moves her, or adds to what she has seen and lost.
+  claim every method except [advance] {
+    @sky == old @sky and @glider == old @glider and @seen == old @seen and @losses == old @losses
+  }
 
 spec fn has_lifelines(sky: Sky, lifelines: [Lifelines]) -> Bool {
   lifelines.size == Village.all.size and every village: Village {
@@ -162,6 +166,10 @@ pub fn Journey.has_seen(self, place: Place) -> Bool { @seen.has(place) }
 
 // The village that she has come down in. It's none in the air, and in open country.
 pub fn Journey.settled_in(self) -> Village? {
+  claim every village: Village {
+    (result == village) == (@glider.height == 0 and @glider.at == village.at())
+  }
+
   claim if result is some(village) { @seen.has(:village(village)) }
 
   if @glider.is_flying() { return none }
@@ -177,7 +185,6 @@ pub fn Journey.can_call(self, caller: Caller) -> Bool {
 
 // Returns false if the call can't be made.
 pub fn Journey.call(edit self, caller: Caller) -> Bool {
-  claim @glider == old @glider and @seen == old @seen and @losses == old @losses
   claim @called == if result { old @called + [caller] } else { old @called }
 
   if not @can_call(caller) { return false }

@@ -1,5 +1,5 @@
 // The air of one afternoon, and everything that a glider can do in it.
-import ./geometry { Point }
+import ./geometry { Point, signs_cancel }
 import ./glide { Wind, cruising_speed, longer_is_enough, spans, top_speed }
 
 // Meters gained in a tick of circling, and lost in a tick with the airbrakes out.
@@ -34,6 +34,14 @@ pub fn Sky.is_in_reach(self, glider: Glider, point: Point) -> Bool {
   claim if glider.height == 0 { result == (glider.at == point) }
 
   @wind.allows(cruising_speed, glider.at, point, glider.height)
+}
+
+pub proof fn only_here_is_in_reach(sky: Sky, glider: Glider, point: Point) {
+  claim if glider.height == 0 and reaches(sky, glider, point) { glider.at == point }
+
+  if glider.height == 0 and reaches(sky, glider, point) {
+    signs_cancel(point.x - glider.at.x, point.y - glider.at.y, 0)
+  }
 }
 
 // The meters of height that it costs her to glide to a point.
