@@ -2,6 +2,7 @@
 import widgets/shortcuts
 import widgets/tooltips
 import ./game
+import ./rules/flight { Flight }
 import ./views/chart { Chart }
 import ./views/cockpit { Controls, Instruments, Toggles, commands }
 import ./views/epilogue { Epilogue }
@@ -10,15 +11,25 @@ import ./views/notices { Notices }
 import ./views/preface { Preface }
 import ./views/radio { Radio }
 
+// Her course is set only from the map's pointer handlers, the keys and the views that hold the
+// buttons. Nothing else can steer for her, such as the passing of time, or code that's added later.
+claim never uses Flight.land_at except [game.head_for]
+claim never uses Flight.circle_at except [game.head_for]
+claim never uses Flight.press_on except [game.head_for, game.run]
+claim never uses Flight.circle except [game.run]
+claim never uses Flight.follow_storks except [game.run]
+claim never uses game.head_for except [chart.press, chart.drag, notebook.LandButton]
+claim never uses game.run except [press_key, cockpit.Controls, cockpit.Toggles]
+claim never uses game.fly_again except [Epilogue]
+
 var listener = shortcuts.Listener()
 
+fn press_key(event: KeyEvent) {
+  if game.is_flying and @listener.press(event, commands) is some(command) { game.run(command) }
+}
+
 view Page() {
-  <main
-    class="light"
-    on.keydown={
-      if game.is_flying and @listener.press(event, commands) is some(command) { game.run(command) }
-    }
-  >
+  <main class="light" on.keydown={press_key(event)}>
     <div class="stage">
       <Chart key={game.flights}/>
       <Instruments/>

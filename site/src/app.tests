@@ -153,3 +153,29 @@ test "no run of clicks, keys and reloads breaks the page" {
   set_time_limit(120s)
   take_off().run_random_steps(40)
 }
+
+test "once she has chosen a village, nothing that isn't steering changes her course" {
+  tab = take_off()
+  study_map(tab)
+
+  // A drag that ends while the radio is open mustn't go on steering afterward.
+  point_at_map(tab, 11.0, 60.0)
+  tab.pointer_down()
+  tab.press("r")
+  tab.pointer_up()
+  tab.press("escape")
+
+  // Nor does a press on a village become a drag.
+  point_at_map(tab, 9.0, 36.0)
+  tab.pointer_down()
+  point_at_map(tab, 30.0, 60.0)
+  tab.pointer_up()
+  point_at_map(tab, 16.0, 39.0)
+  tab.click(css("[data-village=weir] > button"))
+  for key in ["m", "p", "r"] { tab.press(key) }
+  tab.click("Call Mother")
+  tab.press("escape")
+  tab.press("h")
+  wait(3s)
+  expect text_of(tab, ".memoir h2") == "Keeper of the shop"
+}

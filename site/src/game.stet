@@ -1,6 +1,6 @@
 // The flight that's on the page, and the passing of its time.
 import router
-import ./map/pointing { Target }
+import ./map/pointing { Target, steer }
 import ./rules/atlas { Caller, Village }
 import ./rules/day { Day }
 import ./rules/flight { Flight }
@@ -90,12 +90,6 @@ pub fn run(command: Command) {
 
 pub fn head_for(target: Target) {
   if not @is_flying { return }
-  match target {
-    :village(village) => {
-      @current.land_at(village)
-      @opened = village
-    }
-    :thermal(at) => @current.circle_at(at)
-    :open_country(bearing) => @current.press_on(bearing)
-  }
+  steer(edit @current, target)
+  if target is :village(village) { @opened = village }
 }

@@ -21,6 +21,17 @@ pub fn target_at(camera: Camera, flight: Flight, pixel: Spot) -> Target {
   :open_country(bearing_at(camera, flight, pixel))
 }
 
+pub fn steer(edit flight: Flight, target: Target) {
+  claim if target is :village(village) { flight.course == :land(village) }
+  claim if target is :thermal(at) { flight.course == :circle(at) }
+
+  match target {
+    :village(village) => flight.land_at(village)
+    :thermal(at) => flight.circle_at(at)
+    :open_country(bearing) => flight.press_on(bearing)
+  }
+}
+
 pub fn bearing_at(camera: Camera, flight: Flight, pixel: Spot) -> F64 {
   (pixel - camera.show(flight.glider().at)).angle()
 }
