@@ -2,7 +2,7 @@
 import math
 import random
 import ./atlas { Village, all_places, home, point_at }
-import ./geometry { Point, centimeter, kilometer, meter }
+import ./geometry { Point, centimeter, kilometer }
 import ./glide { Wind }
 import ./ground { ground_at }
 import ./journey { Journey }
@@ -101,38 +101,65 @@ pub fn tick_at(hour: Int, minute: Int) -> Int {
   ((hour - start_hour) * 60 + minute) * 60 / seconds_per_tick
 }
 
+// What's left of a text once its numbers are taken out. The memoir's proofs go by this.
+pub spec fn unnumbered(text: [u8]) -> [u8] { text.filter(c => not ('0' <= c <= '9')) }
+
+pub spec fn is_forecast(text: [u8]) -> Bool {
+  any point in compass { unnumbered(text) == " km/h from the " + point }
+}
+
+pub spec fn is_way(text: [u8]) -> Bool {
+  text == "right here" or any point in compass {
+    unnumbered(text) == " m " + point or unnumbered(text) == " km " + point
+  }
+}
+
 // The time of day at a tick, such as "3:05 pm".
 pub fn clock(tick: Int) -> Text {
+  require tick >= 0
+  claim unnumbered(result) == ": pm"
+
   minutes = start_hour * 60 + tick * seconds_per_tick / 60
   "{minutes / 60 - 12}:{(minutes % 60).zero_pad(2)} pm"
 }
 
 // The wind as a forecast gives it, such as "11 km/h from the north-west".
 pub fn describe_wind(wind: Wind) -> Text {
+  claim is_forecast(result)
+
   speed =
     F64(wind.x).hypot(F64(wind.y)) / F64(kilometer / centimeter) * 3600.0 / F64(seconds_per_tick)
-  "{speed.to_fixed(0)} km/h from the {compass_point(-wind.x, -wind.y)}"
+  (figure, direction) = (speed.round().to_int_clamped(0, 999), compass_point(-wind.x, -wind.y))
+  proof figure_drops_out(figure, " km/h from the ", direction)
+  "{figure} km/h from the {direction}"
 }
 
 // Where one point is from another, such as "12 km north-east" or "300 m south".
 pub fn describe_way(from: Point, to: Point) -> Text {
-  (x, y) = (to.x - from.x, to.y - from.y)
-  meters = max(F64(x).hypot(F64(y)) / F64(meter), 1.0)
-  if from == to { return "right here" }
-  length = if meters < 999.5 {
-    "{meters.to_fixed(0)} m"
-  } else {
-    "{(meters / 1000.0).to_fixed(0)} km"
-  }
+  claim is_way(result)
 
-  "{length} {compass_point(x, y)}"
+  if from == to { return "right here" }
+  meters = max(from.meters_to(to), 1)
+  direction = compass_point(to.x - from.x, to.y - from.y)
+  (figure, unit) = if meters < 1000 { (meters, " m ") } else { ((meters + 500) / 1000, " km ") }
+  proof figure_drops_out(figure, unit, direction)
+  "{figure}{unit}{direction}"
 }
 
-const compass: List<Text> = [
+pub const compass: List<Text> = [
   "east", "south-east", "south", "south-west", "west", "north-west", "north", "north-east",
 ]
 
 fn compass_point(x: Int, y: Int) -> Text {
+  claim compass.has(result) and unnumbered(result) == result
+
   eighths = (F64(y).atan2(F64(x)) / math.tau * 8.0).round().to_int_clamped(-4, 4)
   compass[eighths.floor_mod(8)]
+}
+
+proof fn figure_drops_out(figure: Int, unit: Str, direction: Str) {
+  require figure >= 0 and unnumbered(unit) == unit and unnumbered(direction) == direction
+  claim unnumbered("{figure}{unit}{direction}") == unit + direction
+
+  prove unnumbered("{figure}") == []
 }

@@ -1,4 +1,5 @@
 import ./flight { Flight }
+import ./geometry { meter }
 import ./navigator { can_land_in }
 
 expect clock(0) == "2:00 pm"
@@ -13,6 +14,9 @@ expect describe_wind(Wind { y: -500 }) == "9 km/h from the south"
 
 expect describe_way(point_at(10, 10), point_at(13, 6)) == "5 km north-east"
 expect describe_way(Point {}, Point { y: 300 * meter }) == "300 m south"
+expect describe_way(Point {}, Point { x: -999 * meter }) == "999 m west"
+expect describe_way(Point {}, Point { x: -1000 * meter }) == "1 km west"
+expect describe_way(Point {}, Point { y: -2500 * meter }) == "3 km north"
 expect describe_way(Point {}, Point {}) == "right here"
 
 test "a day's number decides its weather" {

@@ -3,17 +3,12 @@ import ../rules/atlas { Place, Village }
 import ../rules/day { tick_at }
 import ../rules/journey { Journey }
 import ./tales { tale_of }
-
-// A sentence or two of the memoir. It can name one place, where its words have an @.
-pub data Line { words: Text, place: Place? = none }
-
-pub fn Line.text(self) -> Text {
-  place = @place else return @words
-  @words.replace("@", place.title())
-}
+import ./line { Line, is_discreet }
+import ./proofreading { tales_are_discreet }
+import ./wording { names_only }
 
 pub spec fn is_honest(journey: Journey, line: Line) -> Bool {
-  if line.place is some(place) { journey.seen.has(place) }
+  is_discreet(line) and if line.place is some(place) { journey.seen.has(place) }
 }
 
 pub data Future { title: Text, arrival: Line, work: Line, company: Line }
@@ -32,7 +27,16 @@ pub fn future_in(journey: Journey, village: Village, tick: Int) -> Future? {
       and is_honest(journey, future.company)
   }
 
+  // The title names no place, and hints at a sight only if she has seen it.
+  claim if result is some(future) {
+    spec tale = tale_of(village)
+    names_only(future.title, [])
+      and future.title
+        == if journey.seen.has(:sight(tale.muse)) { tale.inspired.title } else { tale.plain.title }
+  }
+
   if not journey.has_seen(:village(village)) { return none }
+  proof tales_are_discreet(village)
   tale = tale_of(village)
   muse: Place? = if journey.has_seen(:sight(tale.muse)) { Place.sight(tale.muse) } else { none }
   work = if muse is none { tale.plain } else { tale.inspired }
@@ -54,6 +58,7 @@ pub fn future_in(journey: Journey, village: Village, tick: Int) -> Future? {
 pub fn lament_for(journey: Journey, village: Village) -> Line {
   claim is_honest(journey, result)
 
+  proof tales_are_discreet(village)
   tale = tale_of(village)
   if not journey.has_seen(:village(village)) { return Line { words: tale.nameless_lament } }
   Line { words: tale.lament, place: Place.village(village) }

@@ -43,7 +43,7 @@ test "a village that she hasn't seen has no future yet, and a lament without its
   expect lament_for(over(52, 36, 100), :damson).text().ends_with("better in Damson.")
 }
 
-test "a tale names no place by itself, and has an @ just where a place is given to it" {
+test "a tale names no place by itself, and has one @ just where a place is given to it" {
   tale = tale_of(Village.all[each(0..12)])
   with_place = [tale.early, tale.late, tale.inspired.words, tale.lament]
   without = [
@@ -54,7 +54,8 @@ test "a tale names no place by itself, and has an @ just where a place is given 
     tale.plain.title,
     tale.inspired.title,
   ]
-  expect with_place.all(words => words.has('@')) and not without.any(words => words.has('@'))
+  expect with_place.all(words => words.bytes.count(c => c == '@') == 1)
+    and not without.any(words => words.has('@'))
   prose = (with_place.join(" ") + without.join(" ")).lower_ascii()
   for place in all_places() {
     expect not prose.contains(place.title().replace("the ", "").lower_ascii())

@@ -1,10 +1,17 @@
 // The memoir that she writes, long after she has landed.
-import ../rules/atlas { Place, Sight, Village, home }
-import ../rules/day { clock, describe_way, describe_wind }
+import ../rules/atlas { Caller, Place, Sight, Village, home }
+import ../rules/day { clock, describe_way, describe_wind, unnumbered }
+import ../rules/geometry { Point }
+import ../rules/glide { Wind }
 import ../rules/ground { Ground, ground_at }
 import ../rules/journey { Journey }
 import ./calls { call_to }
-import ./future { Future, Line, future_in, is_honest, lament_for }
+import ./future { Future, future_in, is_honest, lament_for }
+import ./line { Line, is_discreet, spelled }
+import ./wording {
+  forecast_names_nothing, names_only, names_stop_after_of, names_stop_at, numbers_name_nothing,
+  way_names_nothing,
+}
 
 pub data Memoir { title: Text, flight: List<Line>, life: List<Line>, laments: List<Line> }
 
@@ -18,6 +25,9 @@ pub fn memoir_of(journey: Journey) -> Memoir {
   claim are_honest(journey, result.life)
   claim are_honest(journey, result.laments)
 
+  // The title names none at all.
+  claim names_only(result.title, [])
+
   // Each loss leaves one line, and nothing else does.
   claim result.laments == journey.losses.map(loss => lament_for(journey, loss.village))
 
@@ -25,20 +35,35 @@ pub fn memoir_of(journey: Journey) -> Memoir {
   Memoir {
     title: life.title,
     flight: leaving(journey) + sightings(journey) + conversations(journey),
-    life: [
-      Line { words: "It was {clock(journey.glider.tick)}." },
-      life.arrival,
-      life.work,
-      life.company,
-    ],
+    life: [hour_line(journey.glider.tick), life.arrival, life.work, life.company],
     laments: journey.losses.map(loss => lament_for(journey, loss.village)),
   }
+}
+
+fn hour_line(tick: Int) -> Line {
+  claim is_discreet(result) and result.place is none
+
+  words = "It was {clock(tick)}."
+  prove unnumbered(words) == "It was : pm."
+  proof numbers_name_nothing(words, [])
+  Line { words }
+}
+
+fn weather_line(wind: Wind) -> Line {
+  claim is_discreet(result) and result.place is none
+
+  forecast = describe_wind(wind)
+  words = "The wind was {forecast}, and I had left a note."
+  proof forecast_names_nothing(forecast)
+  proof names_stop_at("The wind was " + forecast, ',', " and I had left a note.", [])
+  prove words == "The wind was " + forecast + [','] + " and I had left a note."
+  Line { words }
 }
 
 fn leaving(journey: Journey) -> List<Line> {
   claim are_honest(journey, result)
 
-  weather = Line { words: "The wind was {describe_wind(journey.sky.wind)}, and I had left a note." }
+  weather = weather_line(journey.sky.wind)
   if not journey.has_seen(:village(home)) { return [weather] }
   [Line { words: "I left @ on the day that the storks did.", place: Place.village(home) }, weather]
 }
@@ -47,11 +72,18 @@ fn sightings(journey: Journey) -> List<Line> {
   claim are_honest(journey, result)
 
   lines = journey.seen.filter_map(place => match place {
-    :sight(sight) => Line { words: memory_of(sight), place }
+    :sight(sight) => sight_line(sight)
     :village(_) => none
   })
 
   if lines.is_empty() { [Line { words: "I saw fields, mostly. They were enough." }] } else { lines }
+}
+
+fn sight_line(sight: Sight) -> Line {
+  claim result.place == Place.sight(sight)
+  claim is_discreet(result) by { cases sight }
+
+  Line { words: memory_of(sight), place: Place.sight(sight) }
 }
 
 table memory_of(sight: Sight) -> Str {
@@ -68,13 +100,21 @@ fn conversations(journey: Journey) -> List<Line> {
   claim are_honest(journey, result)
 
   if journey.called.is_empty() { return [Line { words: "I never switched the radio on." }] }
-  journey.called.map(caller => Line { words: call_to(caller).memory })
+  journey.called.map(caller => call_line(caller))
+}
+
+fn call_line(caller: Caller) -> Line {
+  claim result.place is none
+  claim is_discreet(result) by { cases caller }
+
+  Line { words: call_to(caller).memory }
 }
 
 fn life_of(journey: Journey) -> Future {
   claim is_honest(journey, result.arrival)
     and is_honest(journey, result.work)
     and is_honest(journey, result.company)
+  claim names_only(result.title, [])
 
   village = journey.settled_in() else return life_in_the_open(journey)
   future_in(journey, village, journey.glider.tick)
@@ -84,21 +124,38 @@ fn life_of(journey: Journey) -> Future {
 // She settles wherever she lands, even if there's nothing there.
 fn life_in_the_open(journey: Journey) -> Future {
   claim is_honest(journey, result.arrival)
-    and result.work.place is none
-    and result.company.place is none
+    and is_honest(journey, result.work)
+    and is_honest(journey, result.company)
+  claim names_only(result.title, [])
 
   ground = ground_at(journey.glider.at)
-  company = if journey.called.is_empty() {
-    "Nobody knew where to write to me, and the storks were my only regular visitors."
-  } else {
-    "Word got round by radio, and in time there were enough of us to need a name for the place."
-  }
-
+  prove names_only(open_title(ground), []) by { cases ground }
   Future {
     title: open_title(ground),
     arrival: coming_down(journey, ground),
-    work: Line { words: open_work(ground) },
-    company: Line { words: company },
+    work: open_work_line(ground),
+    company: open_company_line(journey.called.is_empty()),
+  }
+}
+
+fn open_work_line(ground: Ground) -> Line {
+  claim result.place is none
+  claim is_discreet(result) by { cases ground }
+
+  Line { words: open_work(ground) }
+}
+
+fn open_company_line(was_silent: Bool) -> Line {
+  claim result.place is none and is_discreet(result)
+
+  if was_silent {
+    return Line {
+      words: "Nobody knew where to write to me, and the storks were my only regular visitors.",
+    }
+  }
+
+  Line {
+    words: "Word got round by radio, and in time there were enough of us to need a name for the place.",
   }
 }
 
@@ -111,7 +168,24 @@ fn coming_down(journey: Journey, ground: Ground) -> Line {
       .filter(village => journey.has_seen(:village(village)))
       .min_by(village => here.meters_to(village.at()))
     else return Line { words: "{how}." }
-  Line { words: "{how}, {describe_way(nearest.at(), here)} of @.", place: Place.village(nearest) }
+  bearing_line(how, nearest, here)
+}
+
+fn bearing_line(how: Str, village: Village, here: Point) -> Line {
+  proved require names_only(how, []) and not how.bytes.has('@')
+  claim is_discreet(result) and result.place == Place.village(village)
+
+  way = describe_way(village.at(), here)
+  spec rest = " " + way + " of "
+  spec before = how + [','] + rest
+  proof way_names_nothing(way)
+  proof names_stop_at(how, ',', rest, [])
+  proof names_stop_after_of(before, village)
+  proof cut_join(before, '@', ".")
+  line = Line { words: "{how}, {way} of @.", place: Place.village(village) }
+  prove line.words == before + ['@'] + "."
+  prove spelled(line) == before + village.title + "."
+  line
 }
 
 table open_title(ground: Ground) -> Str {
