@@ -133,6 +133,8 @@ aside:has(.memoir) h1 { color: var(--faded); font-size: 1rem; text-align: center
 .memoir h2 { margin: 0; outline: 0; color: var(--ink); font-size: 2.2rem; letter-spacing: 0; line-height: 1.1; text-transform: none; }
 .memoir header p { margin: 0.25rem 0 0; color: var(--faded); font-style: italic; }
 .memoir > p { margin: 0 0 0.9rem; }
+/* The large "I" is a word by itself, and the browser would otherwise drop the space after it. */
+.flight { white-space: pre-wrap; }
 .flight::first-letter { padding-right: 0.35rem; color: var(--primary-text); initial-letter: 2; }
 .memoir h3 { margin: 1.6rem 0 0.8rem; font-size: 1.25rem; font-weight: normal; text-align: center; }
 .memoir ul { margin: 0; padding: 0; list-style: none; }

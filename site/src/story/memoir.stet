@@ -9,8 +9,8 @@ import ./calls { call_to }
 import ./future { Future, future_in, is_honest, lament_for }
 import ./line { Line, is_discreet, spelled }
 import ./wording {
-  forecast_names_nothing, names_only, names_stop_after_of, names_stop_at, numbers_name_nothing,
-  way_names_nothing,
+  blocks_join, sentences_join, forecast_names_nothing, names_only, names_stop_after_of,
+  names_stop_at, numbers_name_nothing, way_names_nothing,
 }
 
 pub data Memoir { title: Text, flight: List<Line>, life: List<Line>, laments: List<Line> }
@@ -28,16 +28,25 @@ pub fn memoir_of(journey: Journey) -> Memoir {
   // The title names none at all.
   claim names_only(result.title, [])
 
+  // No other name turns up in the two paragraphs that the page shows, or in the file that she
+  // keeps.
+  claim names_only(run_together(result.flight, ' '), journey.seen)
+  claim names_only(run_together(result.life, ' '), journey.seen)
+  claim names_only(laid_out(result), journey.seen)
+
   // Each loss leaves one line, and nothing else does.
   claim result.laments == journey.losses.map(loss => lament_for(journey, loss.village))
 
   life = life_of(journey)
-  Memoir {
+  memoir = Memoir {
     title: life.title,
     flight: leaving(journey) + sightings(journey) + conversations(journey),
     life: [hour_line(journey.glider.tick), life.arrival, life.work, life.company],
     laments: journey.losses.map(loss => lament_for(journey, loss.village)),
   }
+
+  proof honest_memoirs_lay_out(journey, memoir)
+  memoir
 }
 
 fn hour_line(tick: Int) -> Line {
@@ -202,8 +211,63 @@ table open_work(ground: Ground) -> Str {
 
 // The memoir as a file to keep.
 pub fn Memoir.text(self) -> Text {
+  claim result == laid_out(self)
+
   laments = @laments.map(line => line.text()).join("\n")
   "{@title}\n\n{paragraph(@flight)}\n\n{paragraph(@life)}\n\nPlaces I could have landed\n\n{laments}\n"
 }
 
-pub fn paragraph(lines: [Line]) -> Text { lines.map(line => line.text()).join(" ") }
+pub fn paragraph(lines: [Line]) -> Text {
+  claim result == run_together(lines, ' ')
+
+  lines.map(line => line.text()).join(" ")
+}
+
+spec fn run_together(lines: [Line], gap: u8) -> [u8] {
+  lines.map(line => spelled(line)).join([gap])
+}
+
+spec fn laid_out(memoir: Memoir) -> [u8] {
+  memoir.title
+    + "\n\n"
+    + run_together(memoir.flight, ' ')
+    + "\n\n"
+    + run_together(memoir.life, ' ')
+    + "\n\n"
+    + "Places I could have landed"
+    + "\n\n"
+    + run_together(memoir.laments, '\n')
+    + "\n"
+}
+
+proof fn honest_memoirs_lay_out(journey: Journey, memoir: Memoir) {
+  require names_only(memoir.title, []) and are_honest(journey, memoir.flight)
+  require are_honest(journey, memoir.life) and are_honest(journey, memoir.laments)
+  claim names_only(run_together(memoir.flight, ' '), journey.seen)
+  claim names_only(run_together(memoir.life, ' '), journey.seen)
+  claim names_only(laid_out(memoir), journey.seen)
+
+  honest_lines_join(journey, memoir.flight, ' ')
+  honest_lines_join(journey, memoir.life, ' ')
+  honest_lines_join(journey, memoir.laments, '\n')
+  spec flight = run_together(memoir.flight, ' ')
+  spec life = run_together(memoir.life, ' ')
+  spec laments = run_together(memoir.laments, '\n')
+  spec first = memoir.title + "\n\n" + flight
+  spec second = first + "\n\n" + life
+  spec third = second + "\n\n" + "Places I could have landed"
+  blocks_join(memoir.title, flight, journey.seen)
+  blocks_join(first, life, journey.seen)
+  prove names_only("Places I could have landed", [])
+  blocks_join(second, "Places I could have landed", journey.seen)
+  blocks_join(third, laments, journey.seen)
+  prove names_only("", [])
+  names_stop_at(third + "\n\n" + laments, '\n', "", journey.seen)
+}
+
+proof fn honest_lines_join(journey: Journey, lines: [Line], gap: u8) {
+  require are_honest(journey, lines) and gap is ' ' | '\n'
+  claim names_only(run_together(lines, gap), journey.seen)
+
+  sentences_join(lines.map(line => spelled(line)), gap, journey.seen)
+}

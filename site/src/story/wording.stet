@@ -32,6 +32,17 @@ pub proof fn names_stop_at(a: [u8], mark: u8, b: [u8], places: [Place]) {
   }
 }
 
+pub proof fn blocks_join(a: [u8], b: [u8], places: [Place]) {
+  require names_only(a, places) and names_only(b, places)
+  claim names_only(a + "\n\n" + b, places)
+
+  prove names_only("", [])
+
+  names_stop_at("", '\n', b, places)
+  names_stop_at(a, '\n', "" + ['\n'] + b, places)
+  prove a + "\n\n" + b == a + ['\n'] + ("" + ['\n'] + b)
+}
+
 proof fn found_on_one_side(a: [u8], mark: u8, b: [u8], name: [u8]) {
   require not name.has(mark)
   claim (a + [mark] + b).contains(name) == (a.contains(name) or b.contains(name))

@@ -1,5 +1,6 @@
 import test_tabs { BrowserTab, css, wait }
-import ../helpers { height, pixel, study_map, take_off, text_of }
+import ../helpers { click_map, height, pixel, study_map, take_off, text_of }
+import ../rules/atlas { Place, all_places }
 
 with test_tabs
 
@@ -82,6 +83,28 @@ test "the memoir can be kept as a file" {
   text = file.body.utf8_lossy()
   expect text.starts_with("Keeper of the shop\n\nI left Alder End on the day that the storks did.")
   expect text.ends_with(tab.texts(css(".memoir li")).join("\n") + "\n")
+}
+
+test "the page, the file and the shelf have the same words, and name just what she saw" {
+  set_time_limit(120s)
+  tab = take_off()
+  tab.click("Hurry")
+  wait(6s)
+
+  // She has seen the horses by now. Turning for the western edge shows her nothing more.
+  study_map(tab)
+  click_map(tab, 1.0, 50.0)
+  tab.click("Pause")
+  wait(9s)
+  tab.click("Keep the memoir")
+  [file] = tab.downloads() else panic("there should be one download")
+  shown = tab.texts(css(".memoir h2, .memoir > p, .memoir h3"))
+    + [tab.texts(css(".memoir li")).join("\n")]
+  expect file.body.utf8_lossy() == shown.join("\n\n") + "\n"
+  expect text_of(tab, "#lives i") == shown[0]
+
+  named = all_places().filter(place => tab.has_text(css("body"), place.title()))
+  expect named == [Place.village(:alder_end), :sight(:horses)]
 }
 
 test "the haze is back over the country for the next flight" {
