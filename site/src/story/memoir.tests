@@ -78,3 +78,17 @@ test "the memoir goes by the hour at which she touched down" {
   expect paragraph(memoir_of(journey).life)
     .starts_with("It was 3:45 pm. I landed in Damson after the picking")
 }
+
+// The proof goes by whole names, as they're spelled, so it would miss "a whale" or "the Circus".
+test "the memoir's own words don't mention a place loosely either" {
+  parts = Sight.all.map(sight => Text(memory_of(sight)))
+    + Caller.all.map(caller => call_to(caller).memory)
+    + Ground.all.map(ground => "{open_title(ground)} {open_work(ground)}")
+    + [open_company_line(true).words, open_company_line(false).words]
+  prose = parts.join(" ").lower_ascii()
+  for place in all_places() {
+    words = place.title().lower_ascii()
+    expect not prose.contains(words.replace("the ", ""))
+    if place is :sight(_) { expect not prose.contains(words.cut_last(' ').1 else words) }
+  }
+}
