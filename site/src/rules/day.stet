@@ -160,6 +160,4 @@ fn compass_point(x: Int, y: Int) -> Text {
 proof fn figure_drops_out(figure: Int, unit: Str, direction: Str) {
   require figure >= 0 and unnumbered(unit) == unit and unnumbered(direction) == direction
   claim unnumbered("{figure}{unit}{direction}") == unit + direction
-
-  prove unnumbered("{figure}") == []
 }

@@ -116,6 +116,7 @@ pub fn settles_as_promised(start: Flight, village: Village, calls: Map<Int, Call
   var flight = copy start
   flight.land_at(village)
   for left in reverse 0..start.glider().height {
+    // Neither a call nor a tick changes her course.
     invariant flight.course == :land(village)
     invariant if is_in_reach {
       reaches(flight.journey.sky, flight.journey.glider, village.at())

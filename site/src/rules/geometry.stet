@@ -19,7 +19,6 @@ pub fn Point.is_near(self, other: Point, distance: Int) -> Bool {
   claim result == is_within(other.x - @x, other.y - @y, distance)
 
   (x, y) = ((other.x - @x).abs(), (other.y - @y).abs())
-  proof signs_cancel(other.x - @x, other.y - @y, distance)
   if x > distance or y > distance { return false }
 
   // Whole centimeters settle nearly every case, and a browser is slow with larger squares.
@@ -61,14 +60,10 @@ pub proof fn lengths_scale(x: Int, y: Int, unit: Int, u: Int, v: Int, part: Int,
   products_grow(x * x + y * y, (whole * unit) * (whole * unit), part * part, part * part)
 }
 
+// A displacement is as long as its mirror image, and no shorter than either of its sides.
 pub proof fn signs_cancel(x: Int, y: Int, length: Int) {
   claim is_within(x, y, length) == is_within(x.abs(), y.abs(), length)
   claim if is_within(x, y, length) { x.abs() <= length and y.abs() <= length }
-
-  if is_within(x, y, length) {
-    roots_grow(x.abs(), y, length)
-    roots_grow(y.abs(), x, length)
-  }
 }
 
 // Whole centimeters give the right answer, unless it's within a centimeter or two of the edge.
@@ -80,19 +75,6 @@ proof fn roughly(x: Int, y: Int, length: Int, across: Int, down: Int, rough: Int
   }
 
   claim if is_within(across + 1, down + 1, rough) { is_within(x, y, length) }
-
-  square_is_between(x, across)
-  square_is_between(y, down)
-  square_is_between(length, rough)
-}
-
-proof fn square_is_between(n: Int, rough: Int) {
-  require n >= 0 and rough == n / centimeter
-  claim rough * rough * centimeter * centimeter <= n * n
-  claim n * n < (rough + 1) * (rough + 1) * centimeter * centimeter
-
-  products_grow(rough * centimeter, n, rough * centimeter, n)
-  products_grow(n + 1, (rough + 1) * centimeter, n + 1, (rough + 1) * centimeter)
 }
 
 proof fn squares_scale(u: Int, whole: Int, x: Int, part: Int) {

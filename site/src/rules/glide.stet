@@ -2,7 +2,7 @@
 //
 // Time passes in ticks, and a glider sinks a meter in each. So a height in meters is also the
 // number of ticks that she can stay up.
-import ./geometry { Point, centimeter, meter, is_within, lengths_add, lengths_scale }
+import ./geometry { Point, centimeter, is_within, lengths_add, lengths_scale, meter }
 
 // How far she goes through the air in a tick, which is a glide of 25 to 1.
 pub const cruising_speed = 25 * meter
@@ -164,11 +164,12 @@ pub proof fn longer_is_enough(wind: Wind, speed: Speed, from: Point, to: Point, 
   require spans(wind, speed, from, to, m) and m <= n
   claim spans(wind, speed, from, to, n)
 
-  // The wind is slower than she is, so staying put is a glide like any other.
   spec wait = n - m
   spec x = wind.x * centimeter
   spec y = wind.y * centimeter
   lengths_scale(x, y, speed, -wait * x, -wait * y, wait, 1)
+
+  // The wind is slower than she is, so staying put is a glide like any other.
   prove spans(wind, speed, to, to, wait)
 
   glides_join(wind, speed, from, to, to, m, wait)
@@ -182,7 +183,6 @@ pub proof fn one_more_tick_is_enough(wind: Wind, from: Point, to: Point, ticks: 
   spec x = wind.x * centimeter
   spec y = wind.y * centimeter
   spec spare = cruising_speed - 2 * ticks
-  lengths_scale(x, y, spare, -x, -y, 1, 1)
   lengths_add(
     to.x - from.x - ticks * x,
     to.y - from.y - ticks * y,

@@ -78,6 +78,7 @@ pub fn Sky.fly(self, glider: Glider, move: Move) -> Glider {
 
   // Coming down over a point keeps it in reach too.
   claim if move is :descend and glider.is_flying() { reaches(self, result, glider.at) } by {
+    // She's there already, and can hold her place against the wind.
     longer_is_enough(@wind, cruising_speed, glider.at, glider.at, 0, result.height)
   }
 

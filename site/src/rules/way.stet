@@ -89,15 +89,6 @@ pub proof fn hope_has_a_way(sky: Sky, lines: Lifelines, glider: Glider, higher: 
     has_a_way(sky, lines, higher)
   }
 
-  prove every i in 0..sky.thermals.size {
-    every n: Int {
-      if catches(sky, lines, top_speed, glider, i, n)
-          and is_sure_from(sky, glider.at, glider.height, lines.goal) {
-        catches(sky, lines, cruising_speed, glider, i, n)
-      }
-    }
-  }
-
   if glider.height <= 1_000_000
       and higher.at == glider.at
       and higher.tick == glider.tick
@@ -112,15 +103,6 @@ pub proof fn hope_has_a_way(sky: Sky, lines: Lifelines, glider: Glider, higher: 
         glider.height + 1,
         higher.height,
       )
-    }
-
-    prove every i in 0..sky.thermals.size {
-      every n: Int {
-        if catches(sky, lines, top_speed, glider, i, n) { has_a_way(sky, lines, higher) }
-      }
-    } by {
-      one_more_tick_is_enough(sky.wind, glider.at, sky.thermals[i].at, n)
-      prove catches(sky, lines, cruising_speed, higher, i, n + 1)
     }
   }
 }
@@ -206,20 +188,15 @@ proof fn climbing_keeps_the_way(sky: Sky, lines: Lifelines, before: Glider, afte
 
   spec thermal = sky.thermals[i]
   spec deadline = lines.deadlines[i] else 0
-  prove is_earned(sky, lines, i, lines.deadlines[i])
-  prove thermal.at == before.at
   prove every ticks: Int {
     if leaves_for_goal(sky, lines, thermal, ticks, deadline) { has_a_way(sky, lines, after) }
   } by {
-    prove spans(sky.wind, cruising_speed, thermal.at, lines.goal, ticks)
     if ticks <= before.height {
       longer_is_enough(sky.wind, cruising_speed, thermal.at, lines.goal, ticks, before.height)
     }
 
     if ticks <= after.height {
       longer_is_enough(sky.wind, cruising_speed, thermal.at, lines.goal, ticks, after.height)
-    } else {
-      prove catches(sky, lines, cruising_speed, after, i, 0)
     }
   }
 
@@ -232,7 +209,5 @@ proof fn climbing_keeps_the_way(sky: Sky, lines: Lifelines, before: Glider, afte
   } by {
     prove spans(sky.wind, cruising_speed, thermal.at, sky.thermals[next].at, ticks)
     prove not catches(sky, lines, cruising_speed, before, next, ticks)
-    prove catches(sky, lines, cruising_speed, after, next, ticks)
-      or catches(sky, lines, cruising_speed, after, i, 0)
   }
 }

@@ -2,11 +2,12 @@
 import ../rules/atlas { Place, Village }
 import ../rules/day { tick_at }
 import ../rules/journey { Journey }
-import ./tales { tale_of }
 import ./line { Line, is_discreet }
 import ./proofreading { tales_are_discreet }
+import ./tales { tale_of }
 import ./wording { names_only }
 
+// Whether a line's text names no place but its own, and she has seen that one.
 pub spec fn is_honest(journey: Journey, line: Line) -> Bool {
   is_discreet(line) and if line.place is some(place) { journey.seen.has(place) }
 }

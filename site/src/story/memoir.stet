@@ -1,6 +1,6 @@
 // The memoir that she writes, long after she has landed.
 import ../rules/atlas { Caller, Place, Sight, Village, home }
-import ../rules/day { clock, describe_way, describe_wind, unnumbered }
+import ../rules/day { clock, describe_way, describe_wind }
 import ../rules/geometry { Point }
 import ../rules/glide { Wind }
 import ../rules/ground { Ground, ground_at }
@@ -9,8 +9,8 @@ import ./calls { call_to }
 import ./future { Future, future_in, is_honest, lament_for }
 import ./line { Line, is_discreet, spelled }
 import ./wording {
-  blocks_join, sentences_join, forecast_names_nothing, names_only, names_stop_after_of,
-  names_stop_at, numbers_name_nothing, way_names_nothing,
+  blocks_join, forecast_names_nothing, names_only, names_stop_after_of, names_stop_at,
+  numbers_name_nothing, sentences_join, way_names_nothing,
 }
 
 pub data Memoir { title: Text, flight: List<Line>, life: List<Line>, laments: List<Line> }
@@ -53,7 +53,6 @@ fn hour_line(tick: Int) -> Line {
   claim is_discreet(result) and result.place is none
 
   words = "It was {clock(tick)}."
-  prove unnumbered(words) == "It was : pm."
   proof numbers_name_nothing(words, [])
   Line { words }
 }
@@ -64,8 +63,6 @@ fn weather_line(wind: Wind) -> Line {
   forecast = describe_wind(wind)
   words = "The wind was {forecast}, and I had left a note."
   proof forecast_names_nothing(forecast)
-  proof names_stop_at("The wind was " + forecast, ',', " and I had left a note.", [])
-  prove words == "The wind was " + forecast + [','] + " and I had left a note."
   Line { words }
 }
 
@@ -138,7 +135,7 @@ fn life_in_the_open(journey: Journey) -> Future {
   claim names_only(result.title, [])
 
   ground = ground_at(journey.glider.at)
-  prove names_only(open_title(ground), []) by { cases ground }
+  proof open_titles_name_nothing(ground)
   Future {
     title: open_title(ground),
     arrival: coming_down(journey, ground),
@@ -185,16 +182,11 @@ fn bearing_line(how: Str, village: Village, here: Point) -> Line {
   claim is_discreet(result) and result.place == Place.village(village)
 
   way = describe_way(village.at(), here)
-  spec rest = " " + way + " of "
-  spec before = how + [','] + rest
+  spec before = how + [','] + (" " + way + " of ")
   proof way_names_nothing(way)
-  proof names_stop_at(how, ',', rest, [])
   proof names_stop_after_of(before, village)
   proof cut_join(before, '@', ".")
-  line = Line { words: "{how}, {way} of @.", place: Place.village(village) }
-  prove line.words == before + ['@'] + "."
-  prove spelled(line) == before + village.title + "."
-  line
+  Line { words: "{how}, {way} of @.", place: Place.village(village) }
 }
 
 table open_title(ground: Ground) -> Str {
@@ -202,6 +194,8 @@ table open_title(ground: Ground) -> Str {
   :lake  => "The woman on the raft"
   :sea   => "The woman the tide brought"
 }
+
+proof fn open_titles_name_nothing(ground: Ground) { claim names_only(open_title(ground), []) }
 
 table open_work(ground: Ground) -> Str {
   :field => "I had promised to stay wherever I landed, so I slept under the wing, and by degrees it became the porch."

@@ -23,29 +23,11 @@ pub proof fn names_stop_at(a: [u8], mark: u8, b: [u8], places: [Place]) {
   require mark is '.' | ',' | '\n'
   require names_only(a, places) and names_only(b, places)
   claim names_only(a + [mark] + b, places)
-
-  prove every place: Place {
-    if (a + [mark] + b).contains(place.title()) { places.has(place) }
-  } by {
-    prove not place.title().bytes.has(mark)
-    found_on_one_side(a, mark, b, place.title())
-  }
 }
 
 pub proof fn blocks_join(a: [u8], b: [u8], places: [Place]) {
   require names_only(a, places) and names_only(b, places)
   claim names_only(a + "\n\n" + b, places)
-
-  prove names_only("", [])
-
-  names_stop_at("", '\n', b, places)
-  names_stop_at(a, '\n', "" + ['\n'] + b, places)
-  prove a + "\n\n" + b == a + ['\n'] + ("" + ['\n'] + b)
-}
-
-proof fn found_on_one_side(a: [u8], mark: u8, b: [u8], name: [u8]) {
-  require not name.has(mark)
-  claim (a + [mark] + b).contains(name) == (a.contains(name) or b.contains(name))
 }
 
 pub proof fn sentences_join(sentences: [[u8]], gap: u8, places: [Place]) {
@@ -67,23 +49,6 @@ proof fn sentence_goes_on(a: [u8], gap: u8, b: [u8], places: [Place]) {
     and names_only(a, places)
     and names_only(b, places)
   claim names_only(a + [gap] + b, places)
-
-  spec body = a[..a.size - 1]
-  prove a + [gap] + b == body + ['.'] + ([gap] + b)
-  prove every place: Place {
-    if (a + [gap] + b).contains(place.title()) { places.has(place) }
-  } by {
-    prove not place.title().bytes.has('.') and place.title().size > 0 and place.title()[0] != gap
-    prove a == body + ['.'] + []
-    found_on_one_side(body, '.', [], place.title())
-    found_on_one_side(body, '.', [gap] + b, place.title())
-    found_after(gap, b, place.title())
-  }
-}
-
-proof fn found_after(gap: u8, text: [u8], name: [u8]) {
-  require name.size > 0 and name[0] != gap
-  claim if ([gap] + text).contains(name) { text.contains(name) }
 }
 
 // No name has a digit in it, so a text names no more than it would without its numbers.
@@ -110,8 +75,6 @@ proof fn survives(text: [u8], name: [u8], at: Int) {
   spec before = text[..at]
   spec after = text[at + name.size..]
   prove text == before + name + after
-  prove unnumbered(text) == unnumbered(before) + name + unnumbered(after)
-  prove appears_at(unnumbered(text), name, unnumbered(before).size)
 }
 
 // No name has a capital after "of", so none can begin before a village's name and run into it.
@@ -120,12 +83,11 @@ pub proof fn names_stop_after_of(a: [u8], village: Village) {
   claim names_only(a + village.title + ".", [Place.village(village)])
 
   spec b = village.title + "."
-  prove 'A' <= b[0] <= 'Z' and names_only(b, [Place.village(village)]) by { cases village }
-  prove a + village.title + "." == a + b
+  prove 'A' <= b[0] <= 'Z' and names_only(b, [Place.village(village)])
   prove every place: Place {
     if (a + b).contains(place.title()) { place == :village(village) }
   } by {
-    prove has_no_capital_after_of(place.title()) by { cases place }
+    prove has_no_capital_after_of(place.title())
     found_beside_of(a, b, place.title())
   }
 }
@@ -144,22 +106,12 @@ proof fn found_beside_of(a: [u8], b: [u8], name: [u8]) {
     and 'A' <= b[0] <= 'Z'
   require has_no_capital_after_of(name)
   claim if (a + b).contains(name) { a.contains(name) or b.contains(name) }
-
-  prove every at in 0..=(a + b).size {
-    if appears_at(a + b, name, at) { appears_at(a, name, at) or appears_at(b, name, at - a.size) }
-  } by {
-    if at < a.size < at + name.size {
-      spec i = a.size - at
-      prove name[i] == b[0] and name[i - 1] == ' ' and i >= 2 and name[i - 2] == 'f'
-    }
-  }
 }
 
 pub proof fn forecast_names_nothing(forecast: [u8]) {
   require is_forecast(forecast)
   claim names_only("The wind was " + forecast, [])
 
-  prove unnumbered("The wind was " + forecast) == "The wind was " + unnumbered(forecast)
   prove every i in 0..8 {
     if unnumbered(forecast) == " km/h from the " + compass[i] {
       names_only("The wind was " + unnumbered(forecast), [])
@@ -174,8 +126,6 @@ pub proof fn forecast_names_nothing(forecast: [u8]) {
 pub proof fn way_names_nothing(way: [u8]) {
   require is_way(way)
   claim names_only(" " + way + " of ", []) and not way.has('@')
-
-  prove unnumbered(" " + way + " of ") == " " + unnumbered(way) + " of "
 
   if way == "right here" {
     prove names_only(" right here of ", [])
@@ -194,8 +144,8 @@ pub proof fn way_names_nothing(way: [u8]) {
 
 proof fn compass_names_nothing(i: Int) {
   require 0 <= i < 8
-  claim names_only("The wind was " + (" km/h from the " + compass[i]), []) by { cases i }
-  claim names_only(" " + (" m " + compass[i]) + " of ", []) by { cases i }
-  claim names_only(" " + (" km " + compass[i]) + " of ", []) by { cases i }
-  claim not compass[i].bytes.has('@') by { cases i }
+  claim names_only("The wind was " + (" km/h from the " + compass[i]), [])
+  claim names_only(" " + (" m " + compass[i]) + " of ", [])
+  claim names_only(" " + (" km " + compass[i]) + " of ", [])
+  claim not compass[i].bytes.has('@')
 }
