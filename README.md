@@ -24,28 +24,32 @@ The sunlit circle is all that you can still glide to. Click a swirl to climb in 
 ## Its rules
 
 **A village shown as reachable can be reached with your present height under the displayed wind.**
-- Proved: a village is called in reach just when it's inside her glide circle. While she makes for it, it stays in reach and every tick costs height, and with no height left the only place in reach is the one that she's in. No step is more than 2 cm longer than her 25 m of airspeed and the wind allow.
-- Only tested: that the sunlit circle, the glow, the notebook and the wind gauge show these answers, and that a click sets that course.
+- Proved: a village is called in reach just when it's inside her glide circle. If she chooses one that is, that becomes her course, and unless she steers again she's down in it within a tick for each meter of her height, whomever she radios on the way. Nothing changes her course but choosing a village or a thermal, circling, following the storks or pressing on. No step is more than 2 nanometers longer than her 25 m of airspeed and the wind allow.
+- Checked by the compiler: those choices are made only from the map's pointer handlers, the keys and the views that hold the buttons, and never by the passing of time.
+- Only tested: that the sunlit circle, the glow, the notebook and the wind gauge show these answers, that a click or a button passes on the right village, and that hovering, pausing, hurrying and the like aren't taken for steering.
 
 **An ending is mourned only once, and only when no remaining rising air could bring it back.**
 - Proved: no village is mourned twice, and none is taken off the list. From the moment that one is mourned, no way of flying, through any thermals in any order, brings it into reach. Once she's down, every village but the one that she's in has been mourned exactly once, and the memoir has one line for each.
-- Only tested: that mourning doesn't come late. It's compared with a model that flies every order of the thermals, and agrees to within 4 m of height.
+- Proved: mourning isn't late, on any day that the page draws. Until a village is mourned, a pilot who knows every thermal can fly from where she is until it's in reach. The exception is when the cost of a glide from that very spot hangs on those nanometers, and then 4 m more height is enough (from anywhere under 1,000 km up).
+- Proved: every day starts with all twelve endings possible, in that this pilot can fly from take-off to each, with no extra height.
+- Checked as each day is drawn: that nothing is lost at take-off, and that no glide from there or from a thermal hangs on a rounding. The last two proofs rest on that, and weather that fails is drawn again.
+- Only tested: that those ways can be flown with the player's own controls. A second pilot, who finds her way without the code that mourns, lands in each village from one tick before it's mourned, in 16 flights. She also lands in all twelve from take-off on each of the 9,999 days, in slow/every-day.sh, which takes a few minutes and is run by hand.
 
 **The memoir mentions only places that you actually saw.**
-- Proved: a place counts as seen just when it has been within her sight, which is 6 km and 8 more for each kilometer of height. Every place that's filled into a line of the memoir has been seen.
-- Only tested: that the prose has no place's name written into it, that the finished text names just what came within sight, and that whatever is within sight is on the screen once the view has settled.
+- Proved: a place counts as seen just when it has been within her sight, which is 6 km and 8 more for each kilometer of height. No other place's name is anywhere in the memoir's title, its two paragraphs, its laments or the file that she keeps. That covers the prose, the figures and the joins between sentences. A title names no place at all, and a village's title depends on a sight only if she saw it. The tales are too long for the prover to read, so the build reads them with proved code, and the proof fails if that finds a name.
+- Only tested: that the page, the download and the shelf show those very texts, that the places she did see are named, and that whatever is within sight is on the screen once the view has settled. The proof goes by whole names as they're spelled, so a loose mention, such as "The Circus", is left to tests too.
 
-The weather, the storks, the choice of a future, the radio, the drawing and the controls are only tested. The proofs are about calls that return, so they don't rule out a panic or an endless loop.
+The rest of the weather, the storks, the choice of a future, the radio, the drawing and the controls are only tested. The proofs are about calls that return, so they don't rule out a panic or an endless loop, in the page or in the pilot that they use. That every day can be drawn is only tested, by slow/every-day.sh.
 
 ## What the brief left open
 
 - A village that's lost unseen still leaves its line, but the line speaks of the life and not of the place. If she sees it later, it gets its named line instead.
 - The wind is steady all afternoon. Thermals stay over their ground and die one by one, and no new ones form. Those that she doesn't know of still count as remaining.
 - Landing in a village means landing on it exactly, which making for it always does if it's in reach. Anywhere else is a field, the lake or the sea, and she settles there.
-- Every day starts with all twelve endings possible.
+- Every day starts with all twelve endings possible, though some may need a thermal that only Old Benedek or the storks would show her.
 
 ## The code
 
-In site/src, rules/ has the flying and story/ the words, and neither has any vars or views. Start with rules/hope.stet, which decides when a place is lost. map/ paints the canvas, views/ has the markup, and game.stet holds the flight that's on the page.
+In site/src, rules/ has the flying and story/ the words, and neither has any vars or views. Start with rules/hope.stet, which decides when a place is lost, and rules/way.stet, which shows that it's never late. Positions are in whole nanometers, and the wind is in centimeters a tick. map/ paints the canvas, views/ has the markup, and game.stet holds the flight that's on the page.
 
 It uses Stet's look, icons, dialog, shortcuts and tooltips. It leaves out toasts, because one can't be taken back, and a flight's losses would be announced over the next flight. It leaves out extra/zoomable and extra/gestures, because the view follows her height and a drag steers. The list of villages has no columns to sort or filter, so it isn't a data_table.
