@@ -38,3 +38,11 @@ test "a village that she hasn't seen isn't named" {
   flight.land_at(:damson)
   expect situation_of(flight) == urgent("You're 1041 m too low for the village. Climb first.")
 }
+
+test "she isn't told to climb for a village that's been mourned" {
+  var flight = Flight(Day(1))
+  for _ in 0..1200 { flight.tick() }
+  flight.land_at(:alder_end)
+  expect flight.journey.prospect(:alder_end) == :lost
+  expect situation_of(flight) == urgent("You've lost Alder End for good, and you're sinking.")
+}
