@@ -1,6 +1,8 @@
+import random
 import ../rules/atlas { point_at }
 import ../rules/day { Day }
 import ../rules/glide { Wind }
+import ../rules/navigator { find_route }
 import ../rules/sky { Sky }
 
 // She takes off at (11, 37) with 600 m, and in this still air a kilometer costs 40 of them.
@@ -45,4 +47,41 @@ test "she isn't told to climb for a village that's been mourned" {
   flight.land_at(:alder_end)
   expect flight.journey.prospect(:alder_end) == :lost
   expect situation_of(flight) == urgent("You've lost Alder End for good, and you're sinking.")
+}
+
+// Flies a drawn day to the ground, with a change of mind every so often, and looks in on her.
+fn fly_restlessly(seed: Int, look: fn(Flight)) {
+  var rng = random.new(seed), flight = Flight(Day(1 + rng.below(9999)))
+  var next_choice = rng.below(6000)
+  while flight.glider().is_flying() {
+    tick = flight.glider().tick
+    if tick == next_choice {
+      match rng.below(6) {
+        0 => flight.land_at(Village.all[rng.below(Village.all.size)])
+        1 => flight.press_on(rng.float() * 6.28)
+        2 | 3 => flight.circle()
+        else => flight.follow_storks()
+      }
+
+      next_choice += 1 + rng.below(if flight.course is :follow(_) { 4000 } else { 1500 })
+    }
+
+    if tick % 25 == 0 { look(flight) }
+    flight.tick()
+  }
+}
+
+fn has_route(flight: Flight, village: Village) -> Bool {
+  find_route(flight.day.sky, flight.glider(), village.at()) is not none
+}
+
+test "however she flies, the line holds out a village just while there's a way to it" {
+  fly_restlessly(each(1..=60), flight => {
+    words = situation_of(flight).words
+    if flight.course is :land(village) {
+      expect words.contains("for good") != has_route(flight, village)
+    } else if words.contains("village") {
+      expect words.contains("No village") != Village.all.any(village => has_route(flight, village))
+    }
+  })
 }
