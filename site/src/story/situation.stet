@@ -12,6 +12,12 @@ fn calm(words: Str) -> Situation { Situation { words } }
 
 fn urgent(words: Str) -> Situation { Situation { words, is_urgent: true } }
 
+// Advice on getting to a village is only given while there's one left to get to.
+fn advised(flight: Flight, trouble: Str, advice: Str) -> Situation {
+  has_hope = Village.all.any(village => flight.journey.prospect(village) != :lost)
+  urgent("{trouble} {if has_hope { advice } else { "No village is left." }}")
+}
+
 pub fn situation_of(flight: Flight) -> Situation {
   if not flight.glider().is_flying() { return calm("You have landed.") }
   match flight.course {
@@ -21,7 +27,7 @@ pub fn situation_of(flight: Flight) -> Situation {
     :press_on(edge) if flight.glider().at == edge =>
       urgent("The map ends here, and you're sinking.")
     :press_on(_) if flight.glider().height < 200 =>
-      urgent("You're low. Find rising air, or a village.")
+      advised(flight, "You're low.", "Find rising air, or a village.")
     :press_on(_) => calm("Pressing on.")
   }
 }
@@ -33,6 +39,10 @@ pub fn spare_height(flight: Flight, point: Point) -> Int {
 
 fn landing(flight: Flight, village: Village) -> Situation {
   name = if flight.journey.has_seen(:village(village)) { village.title } else { "the village" }
+  if flight.journey.prospect(village) == :lost {
+    return urgent("You've lost {name} for good, and you're sinking.")
+  }
+
   spare = spare_height(flight, village.at())
   if spare < 0 {
     return urgent("You're {-spare} m too low for {name}. Climb first.")
@@ -48,7 +58,11 @@ fn following(flight: Flight, flock: Int) -> Situation {
   if glider.at != lead.at { return calm("Following the storks to rising air.") }
   if flight.day.flocks[flock].has_gone(glider.tick)
       and flight.day.flocks[flock].last_stop().thermal == lead {
-    return urgent("The storks have gone out to sea, where you can't follow. Choose a village.")
+    return advised(
+      flight,
+      "The storks have gone out to sea, where you can't follow.",
+      "Choose a village.",
+    )
   }
 
   if glider.height < lead.top { return calm("Climbing with the storks, to {lead.top} m.") }

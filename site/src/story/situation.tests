@@ -32,13 +32,20 @@ test "she's warned off a thermal that's too far, or too old" {
     == urgent("That thermal will die before you get there.")
 }
 
+fn bound_for_village(village: Village, thermals: List<Thermal>) -> Situation {
+  sky = Sky { wind: Wind {}, thermals }
+  var flight = Flight(Day { number: 0, sky, flocks: [], clouds: [] })
+  flight.land_at(village)
+  situation_of(flight)
+}
+
 test "a village that she hasn't seen isn't named" {
-  var flight =
-    Flight(Day { number: 0, sky: Sky { wind: Wind {}, thermals: [] }, flocks: [], clouds: [] })
-  flight.land_at(:alder_end)
-  expect situation_of(flight) == calm("Gliding in to land at Alder End, with 510 m to spare.")
-  flight.land_at(:damson)
-  expect situation_of(flight) == urgent("You're 1041 m too low for the village. Climb first.")
+  expect bound_for_village(:alder_end, [])
+    == calm("Gliding in to land at Alder End, with 510 m to spare.")
+  expect bound_for_village(:damson, [Thermal { ..near, top: 1500 }])
+    == urgent("You're 1041 m too low for the village. Climb first.")
+  expect bound_for_village(:damson, [])
+    == urgent("You've lost the village for good, and you're sinking.")
 }
 
 test "she isn't told to climb for a village that's been mourned" {
