@@ -92,3 +92,18 @@ test "however she flies, the line holds out a village just while there's a way t
     }
   })
 }
+
+test "a straggler isn't left waiting for storks that have gone" {
+  var flight = Flight(Day(4))
+  for _ in 0..400 { flight.tick() }
+  flight.circle()
+  for _ in 0..2500 { flight.tick() }
+  flight.follow_storks()
+  for _ in 0..900 { flight.tick() }
+
+  // They're over 45 km east of her, and their next thermal would die too soon after she got to it.
+  expect flight.glider().at == point_at(23, 24)
+  expect flight.day.flocks[0].at(flight.glider().tick).x > point_at(68, 0).x
+  expect situation_of(flight)
+    == urgent("The storks have gone on, and you can't follow them from here.")
+}
