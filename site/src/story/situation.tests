@@ -107,3 +107,16 @@ test "a straggler isn't left waiting for storks that have gone" {
   expect situation_of(flight)
     == urgent("The storks have gone on, and you can't follow them from here.")
 }
+
+test "however she flies, the storks are where the line says they are" {
+  fly_restlessly(each(1..=60), flight => {
+    :follow(flock) = flight.course else return
+    (words, glider) = (situation_of(flight).words, flight.glider())
+    storks = flight.day.flocks[flock].at(glider.tick)
+
+    // They only ever fly eastward.
+    if words.contains("with the storks") { expect storks == glider.at }
+    if words.contains("waiting for the storks") { expect storks.x <= glider.at.x }
+    if words.contains("storks have gone") { expect storks.x >= glider.at.x }
+  })
+}
