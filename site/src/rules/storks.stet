@@ -50,6 +50,11 @@ pub fn Flock.last_stop(self) -> Stop { @stops[@stops.size - 1] }
 // Whether they've left their last thermal, and set out over the sea.
 pub fn Flock.has_gone(self, tick: Int) -> Bool { tick >= @last_stop().leaves }
 
+// Whether they've been to a thermal, and moved on.
+pub fn Flock.has_left(self, thermal: Thermal, tick: Int) -> Bool {
+  @stops.any(stop => stop.thermal == thermal and stop.leaves <= tick)
+}
+
 // The stops that they've made so far, and the one that they're making for.
 pub fn Flock.trail(self, tick: Int) -> [Stop] {
   @stops[..min(@stops.count(stop => stop.leaves <= tick) + 1, @stops.size)]

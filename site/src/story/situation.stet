@@ -53,11 +53,10 @@ fn landing(flight: Flight, village: Village) -> Situation {
 }
 
 fn following(flight: Flight, flock: Int) -> Situation {
-  glider = flight.glider()
+  (glider, storks) = (flight.glider(), flight.day.flocks[flock])
   lead = flight.lead_of(flock) else return urgent("You've lost the storks, and you're sinking.")
   if glider.at != lead.at { return calm("Following the storks to rising air.") }
-  if flight.day.flocks[flock].has_gone(glider.tick)
-      and flight.day.flocks[flock].last_stop().thermal == lead {
+  if storks.has_gone(glider.tick) and storks.last_stop().thermal == lead {
     return advised(
       flight,
       "The storks have gone out to sea, where you can't follow.",
@@ -65,7 +64,20 @@ fn following(flight: Flight, flock: Int) -> Situation {
     )
   }
 
-  if glider.height < lead.top { return calm("Climbing with the storks, to {lead.top} m.") }
+  if glider.height < lead.top {
+    how = if storks.at(glider.tick) == glider.at {
+      "with the storks"
+    } else {
+      "on the storks' trail"
+    }
+
+    return calm("Climbing {how}, to {lead.top} m.")
+  }
+
+  if storks.has_left(lead, glider.tick) {
+    return urgent("The storks have gone on, and you can't follow them from here.")
+  }
+
   calm("At the top, waiting for the storks to move on.")
 }
 
