@@ -179,3 +179,39 @@ test "once she has chosen a village, nothing that isn't steering changes her cou
   wait(3s)
   expect text_of(tab, ".memoir h2") == "Keeper of the shop"
 }
+
+test "a choice that's made during a drag isn't undone by the hand that's still on the map" {
+  tab = take_off()
+  study_map(tab)
+  point_at_map(tab, 11.0, 60.0)
+  tab.pointer_down()
+  tab.press("f")
+  point_at_map(tab, 11.2, 60.0)
+  tab.pointer_up()
+  expect text_of(tab, "#situation") == "Paused. Following the storks to rising air."
+}
+
+test "a drag that outlasts its flight doesn't steer the next one" {
+  set_time_limit(120s)
+  tab = take_off()
+  tab.click("Hurry")
+  wait(1s)
+  tab.point_at(css("canvas"), 100.0, 200.0)
+  tab.pointer_down()
+  wait(8s)
+
+  // The new flight has a new canvas, which never hears the button go up.
+  tab.press_in("Fly this day again", "enter")
+  tab.point_at(css("h1"), 10.0, 10.0)
+  tab.pointer_up()
+  study_map(tab)
+  point_at_map(tab, 11.0, 20.0)
+  expect text_of(tab, "#situation") == "Paused. Following the storks to rising air."
+
+  // Nor does hovering turn her once she's pressing on, just past south.
+  for _ in 0..8 { tab.press("right") }
+  point_at_map(tab, 11.0, 21.0)
+  tab.press("p")
+  wait(18s)
+  expect is_on_track(tab, 10.8, 45.0)
+}
