@@ -2,6 +2,7 @@
 import widgets/shortcuts
 import widgets/tooltips
 import ./game
+import ./map/pointing
 import ./rules/flight { Flight }
 import ./views/chart { Chart }
 import ./views/cockpit { Controls, Instruments, Toggles, commands }
@@ -15,10 +16,11 @@ import ./views/radio { Radio }
 // buttons. Nothing else can steer for her, such as the passing of time, or code that's added later.
 claim never uses Flight.land_at except [game.head_for]
 claim never uses Flight.circle_at except [game.head_for]
-claim never uses Flight.press_on except [game.head_for, game.run]
+claim never uses Flight.press_on except [game.head_for, game.run, pointing.veer]
 claim never uses Flight.circle except [game.run]
 claim never uses Flight.follow_storks except [game.run]
 claim never uses game.head_for except [chart.press, notebook.LandButton]
+claim never uses pointing.veer except [chart.drag]
 claim never uses game.run except [press_key, cockpit.Controls, cockpit.Toggles]
 claim never uses game.fly_again except [Epilogue]
 

@@ -1,6 +1,6 @@
 // The flight that's on the page, and the passing of its time.
 import router
-import ./map/pointing { Target, steer }
+import ./map/pointing { Target, steer, veer }
 import ./rules/atlas { Caller, Village }
 import ./rules/day { Day }
 import ./rules/flight { Flight }
@@ -92,4 +92,8 @@ pub fn head_for(target: Target) {
   if not @is_flying { return }
   steer(edit @current, target)
   if target is :village(village) { @opened = village }
+}
+
+pub fn drag_toward(bearing: F64) {
+  if @is_flying { veer(edit @current, bearing) }
 }

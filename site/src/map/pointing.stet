@@ -32,6 +32,14 @@ pub fn steer(edit flight: Flight, target: Target) {
   }
 }
 
+// A drag only turns a pilot who's pressing on. It never takes her from a village, a thermal or the
+// storks.
+pub fn veer(edit flight: Flight, bearing: F64) {
+  claim if old flight.course is not :press_on(_) { identical(flight, old flight) }
+
+  if flight.course is :press_on(_) { flight.press_on(bearing) }
+}
+
 pub fn bearing_at(camera: Camera, flight: Flight, pixel: Spot) -> F64 {
   (pixel - camera.show(flight.glider().at)).angle()
 }

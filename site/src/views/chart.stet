@@ -16,7 +16,11 @@ pub view Chart() {
     role="img"
     aria-label="The map, with the country that you can still glide to in sunlight"
     class.over-mark={@is_over_mark}
-    on.mount={await animate(element)}
+    on.mount={
+      // Each flight has its own canvas, and the last one may have gone in the middle of a drag.
+      @is_steering = false
+      await animate(element)
+    }
     on.pointerdown={press(event)}
     on.pointermove={drag(event)}
     on.pointerup={@is_steering = false}
@@ -36,9 +40,7 @@ fn drag(event: PointerEvent) {
   view = @lens else return
   pixel = Spot { x: event.x, y: event.y }
   @is_over_mark = target_at(view, game.current, pixel) is not :open_country(_)
-  if @is_steering {
-    game.head_for(:open_country(bearing_at(view, game.current, pixel)))
-  }
+  if @is_steering { game.drag_toward(bearing_at(view, game.current, pixel)) }
 }
 
 fn animate(canvas: HTMLCanvasElement) {
