@@ -215,3 +215,12 @@ test "a drag that outlasts its flight doesn't steer the next one" {
   wait(18s)
   expect is_on_track(tab, 10.8, 45.0)
 }
+
+test "holding P a little too long still pauses" {
+  tab = take_off()
+  tab.key_down("p")
+  tab.key_repeat("p")
+  tab.key_up("p")
+  wait(2s)
+  expect height(tab) == 600
+}
