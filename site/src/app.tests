@@ -2,6 +2,7 @@ import test_tabs { BrowserTab, css, wait }
 import ./helpers {
   click_map, height, open_day_one, pixel, point_at_map, study_map, take_off, text_of,
 }
+import ./views/cockpit { commands }
 
 with test_tabs
 
@@ -223,4 +224,27 @@ test "holding P a little too long still pauses" {
   tab.key_up("p")
   wait(2s)
   expect height(tab) == 600
+}
+
+test "a key that's held does no more than it did as it went down" {
+  tab = take_off()
+  for command in commands {
+    tab.key_down(command.keys)
+    at_first = tab.screen()
+    tab.key_repeat(command.keys)
+    tab.key_up(command.keys)
+    expect tab.screen() == at_first
+    tab.press("escape")
+  }
+}
+
+test "but an arrow that's held goes on turning her" {
+  tab = take_off()
+  study_map(tab)
+  tab.key_down("right")
+  for _ in 0..7 { tab.key_repeat("right") }
+  tab.key_up("right")
+  tab.press("p")
+  wait(18s)
+  expect is_on_track(tab, 10.8, 45.0)
 }
