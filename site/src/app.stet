@@ -27,7 +27,11 @@ claim never uses game.fly_again except [Epilogue]
 var listener = shortcuts.Listener()
 
 fn press_key(event: KeyEvent) {
-  if game.is_flying and @listener.press(event, commands) is some(command) { game.run(command) }
+  if not game.is_flying { return }
+  command = @listener.press(event, commands) else return
+
+  // Only a turn goes on for as long as its key is held.
+  if not event.repeat or command is :turn_left | :turn_right { game.run(command) }
 }
 
 view Page() {
