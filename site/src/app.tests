@@ -248,3 +248,10 @@ test "but an arrow that's held goes on turning her" {
   wait(18s)
   expect is_on_track(tab, 10.8, 45.0)
 }
+
+test "a pilot with only a keyboard can make for a thermal, and learn how long it will last" {
+  tab = take_off()
+  tab.press("t")
+  expect text_of(tab, "#situation")
+    == "Gliding to a thermal, with 432 m to spare. It rises until 3:50 pm."
+}
