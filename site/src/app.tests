@@ -2,6 +2,8 @@ import test_tabs { BrowserTab, css, wait }
 import ./helpers {
   click_map, height, open_day_one, pixel, point_at_map, study_map, take_off, text_of,
 }
+import ./rules/day { Day }
+import ./story/situation { situation_of }
 import ./views/cockpit { commands }
 
 with test_tabs
@@ -254,4 +256,27 @@ test "a pilot with only a keyboard can make for a thermal, and learn how long it
   tab.press("t")
   expect text_of(tab, "#situation")
     == "Gliding to a thermal, with 432 m to spare. It rises until 3:50 pm."
+}
+
+test "the keys go round just the thermals that can be clicked, whether or not Benedek has marked the rest" {
+  var flight = Flight(Day(1))
+  tab = take_off()
+  if each(false, true) {
+    expect flight.call(:benedek)
+    tab.press("r")
+    tab.click("Call Old Benedek")
+    tab.press("escape")
+  }
+
+  var clicked = List<Text>(), keyed = List<Text>()
+  for thermal in flight.known_thermals() {
+    flight.circle_at(thermal.at)
+    clicked.push(situation_of(flight).words)
+    tab.press("t")
+    keyed.push(text_of(tab, "#situation"))
+  }
+
+  expect keyed.sorted() == clicked.sorted()
+  tab.press("t")
+  expect text_of(tab, "#situation") == keyed[0]
 }
