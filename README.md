@@ -16,6 +16,7 @@ The sunlit circle is all that you can still glide to. Click a swirl to climb in 
 |-|-|
 | C, F, ↑ | Circle, follow the storks, press on |
 | ← → | Turn |
+| T | Make for the nearest thermal on your map, and again for the next |
 | R | The radio, whose battery lasts for three calls. Old Benedek marks every thermal on your map |
 | M, H, P | Whole map, hurry, pause |
 

@@ -15,7 +15,7 @@ import ./views/radio { Radio }
 // Her course is set only from the map's pointer handlers, the keys and the views that hold the
 // buttons. Nothing else can steer for her, such as the passing of time, or code that's added later.
 claim never uses Flight.land_at except [game.head_for]
-claim never uses Flight.circle_at except [game.head_for]
+claim never uses Flight.circle_at except [game.head_for, game.run]
 claim never uses Flight.press_on except [game.head_for, game.run, pointing.veer]
 claim never uses Flight.circle except [game.run]
 claim never uses Flight.follow_storks except [game.run]

@@ -70,13 +70,14 @@ pub fn call(caller: Caller) { _ = @current.call(caller) }
 
 pub fn close_radio() { @is_on_radio = false }
 
-pub type Command = circle | follow | press_on | turn_left | turn_right | radio | pause | hurry | map
+pub type Command = circle | next_thermal | follow | press_on | turn_left | turn_right | radio | pause | hurry | map
 
 const turn = 0.2
 
 pub fn run(command: Command) {
   match command {
     :circle => @current.circle()
+    :next_thermal => if @current.next_thermal() is some(thermal) { @current.circle_at(thermal.at) }
     :follow => @current.follow_storks()
     :press_on => @current.press_on(@current.bearing)
     :turn_left => @current.press_on(@current.bearing - turn)

@@ -158,6 +158,13 @@ pub fn Flight.known_thermals(self) -> List<Thermal> {
   })
 }
 
+// The thermal that's cheapest to glide to, or the next cheapest after the one that she has chosen.
+pub fn Flight.next_thermal(self) -> Thermal? {
+  known = @known_thermals().sorted_by(it => @day.sky.cost(@glider().at, it.at))
+  chosen = known.find_where(it => @course == :circle(it.at)) else return known.first()
+  known[(chosen + 1) % known.size]
+}
+
 // When she'd be down in a village if she made for it now, with just enough climbing on the way.
 pub fn Flight.arrival_tick(self, village: Village) -> Int {
   glider = @glider()

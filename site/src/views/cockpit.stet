@@ -9,6 +9,7 @@ import ../story/situation { situation_of }
 
 pub const commands: List<shortcuts.Command<Command>> = [
   shortcuts.Command { id: Command.circle, label: "Circle", keys: "c" },
+  shortcuts.Command { id: Command.next_thermal, label: "Next thermal", keys: "t" },
   shortcuts.Command { id: Command.follow, label: "Follow the storks", keys: "f" },
   shortcuts.Command { id: Command.press_on, label: "Press on", keys: "up" },
   shortcuts.Command { id: Command.turn_left, label: "Turn left", keys: "left" },
