@@ -280,3 +280,22 @@ test "the keys go round just the thermals that can be clicked, whether or not Be
   tab.press("t")
   expect text_of(tab, "#situation") == keyed[0]
 }
+
+// Day 11 has as long a forecast as any, "16 km/h from the north-west".
+fn flying_in_window(across: Int, down: Int) -> BrowserTab {
+  tab = open_day_one()
+  tab.resize(across, down)
+  tab.visit("/?day=11")
+  tab.click("Take off")
+  tab
+}
+
+// How many pixels of the map show between the instruments and the controls.
+fn open_sky(tab: BrowserTab) -> F64 {
+  instruments = tab.bounding_box(css(".instruments"))
+  tab.bounding_box(css(".controls")).y - (instruments.y + instruments.height)
+}
+
+test "a phone on its side leaves room for the map" {
+  expect open_sky(flying_in_window(740, 360)) >= 180.0
+}
