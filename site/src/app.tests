@@ -299,3 +299,20 @@ fn open_sky(tab: BrowserTab) -> F64 {
 test "a phone on its side leaves room for the map" {
   expect open_sky(flying_in_window(740, 360)) >= 180.0
 }
+
+test "in a window of any shape, half the map is clear, and no instrument or button is cut off" {
+  set_time_limit(120s)
+  tab = flying_in_window(1280, 800)
+  for (across, down) in [
+    (320, 568), (360, 700), (568, 320), (667, 375), (760, 500), (761, 1024), (844, 390),
+    (1101, 700),
+  ] {
+    tab.resize(across, down)
+    map = tab.bounding_box(css("canvas"))
+    expect open_sky(tab) >= max(map.height / 2.0, 180.0)
+    expect not tab.overflows_horizontally(css("html, .instruments"))
+    for box in tab.bounding_boxes(css(".instruments dd, .stage button")) {
+      expect map.x <= box.x and box.x + box.width <= map.x + map.width
+    }
+  }
+}
