@@ -26,7 +26,7 @@ main {
 
 /* The map, and what lies over it. */
 
-.stage { position: relative; overflow: hidden; user-select: none; }
+.stage { container-type: inline-size; position: relative; overflow: hidden; user-select: none; }
 canvas { position: absolute; inset: 0; width: 100%; height: 100%; cursor: crosshair; touch-action: none; }
 canvas.over-mark { cursor: pointer; }
 
@@ -190,21 +190,27 @@ aside:has(.memoir) h1 { color: var(--faded); font-size: 1rem; text-align: center
   .notices p { padding-inline: 0.5rem; font-size: 0.85rem; }
   .notices p:not(:last-child), main:has(.memoir) .instruments { display: none; }
   aside:has(.villages) h1 { font-size: 1.1rem; }
-  main { grid-template: 58dvh minmax(0, 1fr) / minmax(0, 1fr); }
-  main:has(.preface) { grid-template-rows: 38dvh minmax(0, 1fr); }
-  aside { gap: 0.6rem; padding: 1rem; border-top: 1px solid var(--rule); border-left: 0; }
-  main:has(.memoir) { grid-template-rows: 34dvh minmax(0, 1fr); }
+  main { --notebook: 15rem; }
+  aside { gap: 0.6rem; padding: 1rem; }
   aside:has(.memoir) { padding: 1rem 1rem 0; }
   .again { position: static; }
   aside:has(.preface) h1 { margin-top: 0; font-size: 2.1rem; }
   .instruments { inset: 0 0 auto; justify-content: space-between; gap: 0.5rem; padding-block: 0.25rem; border-radius: 0; }
-  .instruments dd { font-size: 0.95rem; }
+  .instruments dd { font-size: min(0.95rem, 4cqw); }
   .toggles { inset: 3.5rem 0.5rem auto auto; flex-direction: column; }
   .controls { inset: auto 0.4rem 0.5rem; }
   .choices { gap: 0.3rem; }
   .choices svg { display: none; }
-  .choices button { padding-inline: 0.7rem; font-size: 0.9rem; }
+  .choices button { padding-inline: min(0.7rem, 2.8cqw); font-size: min(0.9rem, 4cqw); }
   #situation { font-size: 0.85rem; }
+}
+
+/* A phone on its side has no height to spare, so only an upright one puts the notebook below. */
+@media (max-width: 760px) and (orientation: portrait) {
+  main { grid-template: 58dvh minmax(0, 1fr) / minmax(0, 1fr); }
+  main:has(.preface) { grid-template-rows: 38dvh minmax(0, 1fr); }
+  main:has(.memoir) { grid-template-rows: 34dvh minmax(0, 1fr); }
+  aside { border-top: 1px solid var(--rule); border-left: 0; }
 }
 
 @media (min-width: 761px) and (max-width: 1100px) {
