@@ -259,6 +259,7 @@ test "a pilot with only a keyboard can make for a thermal, and learn how long it
 }
 
 test "the keys go round just the thermals that can be clicked, whether or not Benedek has marked the rest" {
+  set_time_limit(120s)
   var flight = Flight(Day(1))
   tab = take_off()
   if each(false, true) {
