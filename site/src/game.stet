@@ -70,7 +70,17 @@ pub fn call(caller: Caller) { _ = @current.call(caller) }
 
 pub fn close_radio() { @is_on_radio = false }
 
-pub type Command = circle | next_thermal | follow | press_on | turn_left | turn_right | radio | pause | hurry | map
+pub type Command =
+  | circle
+  | next_thermal
+  | follow
+  | press_on
+  | turn_left
+  | turn_right
+  | radio
+  | pause
+  | hurry
+  | map
 
 const turn = 0.2
 
