@@ -59,6 +59,10 @@ pub fn future_in(journey: Journey, village: Village, tick: Int) -> Future? {
 pub fn lament_for(journey: Journey, village: Village) -> Line {
   claim is_honest(journey, result)
 
+  // It's this village's line, and no other's.
+  claim result.words == tale_of(village).lament or result.words == tale_of(village).nameless_lament
+  claim (result.place == Place.village(village)) == journey.seen.has(:village(village))
+
   proof tales_are_discreet(village)
   tale = tale_of(village)
   if not journey.has_seen(:village(village)) { return Line { words: tale.nameless_lament } }

@@ -34,6 +34,13 @@ pub fn memoir_of(journey: Journey) -> Memoir {
   claim names_only(run_together(result.life, ' '), journey.seen)
   claim names_only(laid_out(result), journey.seen)
 
+  // She settles where she landed: the life is that village's, as of the tick that she touched down.
+  claim if journey.settled_in() is some(village) {
+    future_in(journey, village, journey.glider.tick) is some(future)
+      and result.title == future.title
+      and result.life[1..] == [future.arrival, future.work, future.company]
+  }
+
   // Each loss leaves one line, and nothing else does.
   claim result.laments == journey.losses.map(loss => lament_for(journey, loss.village))
 
