@@ -8,6 +8,14 @@ It's a web page on a 2D canvas, written in Stet. Stet's pages are experimental, 
     stet test
     stet prove
 
+## Questions for the owner
+
+- **Should a flight or a memoir outlast a reload?** Neither does, and nothing warns of it. Flying again also discards the memoir, unless it was kept as a file, since the shelf holds only titles. The shelf could keep each memoir whole.
+- **Should the address follow the day?** After "Fly another day", it still has the old `?day=`, or none, so a reload or a copied address gives other weather. Only the shelf's link is right.
+- **May a village's line change once it's been mourned?** If she sees a village after losing it, its nameless line gives way to its named one. The memoir has just one, but the player has read two. The first could be kept.
+- **Should a thermal that isn't on her map keep a village open?** It does, as the brief says "no remaining rising air". So "Too low" doesn't promise a way that she can see, and she can't click such a thermal until a stork, Old Benedek or coming within 3 km shows it.
+- **Should coming down among a village's houses count as landing there?** A meter short is a field, and the village is mourned. Villages could have a radius, which would change what "in reach" means.
+
 ## How to fly
 
 The sunlit circle is all that you can still glide to. Click a swirl to climb in it, a village to land there, or open country to fly that way. Open a village in the notebook to read the life that it offers.
@@ -16,7 +24,7 @@ The sunlit circle is all that you can still glide to. Click a swirl to climb in 
 |-|-|
 | C, F, ↑ | Circle, follow the storks, press on |
 | ← → | Turn |
-| T | Make for the nearest thermal on your map, and again for the next |
+| T | Make for the thermal that's the shortest glide away, and again for the next |
 | R | The radio, whose battery lasts for three calls. Old Benedek marks every thermal on your map |
 | M, H, P | Whole map, hurry, pause |
 
@@ -25,28 +33,29 @@ The sunlit circle is all that you can still glide to. Click a swirl to climb in 
 ## Its rules
 
 **A village shown as reachable can be reached with your present height under the displayed wind.**
-- Proved: a village is called in reach just when it's inside her glide circle. If she chooses one that is, that becomes her course, and unless she steers again she's down in it within a tick for each meter of her height, whomever she radios on the way. Nothing changes her course but choosing a village or a thermal, circling, following the storks or pressing on. No step is more than 2 nanometers longer than her 25 m of airspeed and the wind allow.
-- Checked by the compiler: those choices are made only from the map's pointer handlers, the keys and the views that hold the buttons, and never by the passing of time.
+- Proved: a village is called in reach just when it's inside her glide circle. If she chooses one that is, that becomes her course, and unless she steers again she's down in it within a tick for each meter of her height, whomever she radios on the way. Nothing changes her course but choosing a village or a thermal, circling, following the storks or pressing on, and a drag turns her only while she's pressing on. No step is more than 2 nanometers longer than her 25 m of airspeed and the wind allow.
+- Checked by the compiler: those choices are made only from the map's pointer handlers, the keys and the views that hold the buttons. That doesn't stop one of those views from steering by itself, or game.stet from replacing the whole flight.
 - Only tested: that the sunlit circle, the glow, the notebook and the wind gauge show these answers, that a click or a button passes on the right village, and that hovering, pausing, hurrying and the like aren't taken for steering.
 
 **An ending is mourned only once, and only when no remaining rising air could bring it back.**
-- Proved: no village is mourned twice, and none is taken off the list. From the moment that one is mourned, no way of flying, through any thermals in any order, brings it into reach. Once she's down, every village but the one that she's in has been mourned exactly once, and the memoir has one line for each.
+- Proved: no village is mourned twice, and none is taken off the list. From the moment that one is mourned, no way of flying, through any thermals in any order, brings it into reach. Once she's down, every village but the one that she's in has been mourned exactly once, and the memoir has one line for each, which is that village's own.
 - Proved: mourning isn't late, on any day that the page draws. Until a village is mourned, a pilot who knows every thermal can fly from where she is until it's in reach. The exception is when the cost of a glide from that very spot hangs on those nanometers, and then 4 m more height is enough (from anywhere under 1,000 km up).
 - Proved: every day starts with all twelve endings possible, in that this pilot can fly from take-off to each, with no extra height.
 - Checked as each day is drawn: that nothing is lost at take-off, and that no glide from there or from a thermal hangs on a rounding. The last two proofs rest on that, and weather that fails is drawn again.
-- Only tested: that those ways can be flown with the player's own controls. A second pilot, who finds her way without the code that mourns, lands in each village from one tick before it's mourned, in 16 flights. She also lands in all twelve from take-off on each of the 9,999 days, in slow/every-day.sh, which takes a few minutes and is run by hand.
+- Only tested: that those ways can be flown by choosing thermals and a village, and that the status line holds out no village that's been mourned. A second pilot, who finds her way without the code that mourns, but knows every thermal and can act on any tick, lands in each village from one tick before it's mourned, in 16 flights. She also lands in all twelve from take-off on each of the 9,999 days, in slow/every-day.sh, which takes a few minutes and is run by hand.
 
 **The memoir mentions only places that you actually saw.**
 - Proved: a place counts as seen just when it has been within her sight, which is 6 km and 8 more for each kilometer of height. No other place's name is anywhere in the memoir's title, its two paragraphs, its laments or the file that she keeps. That covers the prose, the figures and the joins between sentences. A title names no place at all, and a village's title depends on a sight only if she saw it. The tales are too long for the prover to read, so the build reads them with proved code, and the proof fails if that finds a name.
-- Only tested: that the page, the download and the shelf show those very texts, that the places she did see are named, and that whatever is within sight is on the screen once the view has settled. The proof goes by whole names as they're spelled, so a loose mention, such as "The Circus", is left to tests too.
+- Only tested: that the page, the download and the shelf show those very texts, that the places she did see are named, and that whatever is within sight is on the canvas once the view has settled. In a small window, the instruments, a notice or the controls may lie over it. The proof goes by whole names as they're spelled, so a loose mention, such as "The Circus", is left to tests too.
 
-The rest of the weather, the storks, the choice of a future, the radio, the drawing and the controls are only tested. The proofs are about calls that return, so they don't rule out a panic or an endless loop, in the page or in the pilot that they use. That every day can be drawn is only tested, by slow/every-day.sh.
+It's also proved that if she lands in a village, the memoir tells the life that it offered at that tick. The rest of the weather, the storks, how the hour and the calls choose that life, the radio, the drawing and the controls are only tested. The proofs are about calls that return, so they don't rule out a panic or an endless loop, in the page or in the pilot that they use. That every day can be drawn is only tested, by slow/every-day.sh.
 
 ## What the brief left open
 
 - A village that's lost unseen still leaves its line, but the line speaks of the life and not of the place. If she sees it later, it gets its named line instead.
 - The wind is steady all afternoon. Thermals stay over their ground and die one by one, and no new ones form. Those that she doesn't know of still count as remaining.
 - Landing in a village means landing on it exactly, which making for it always does if it's in reach. Anywhere else is a field, the lake or the sea, and she settles there.
+- She can still make for a village that's been mourned, and is told that it's lost.
 - Every day starts with all twelve endings possible, though some may need a thermal that only Old Benedek or the storks would show her.
 
 ## The code

@@ -13,7 +13,8 @@ import ./views/preface { Preface }
 import ./views/radio { Radio }
 
 // Her course is set only from the map's pointer handlers, the keys and the views that hold the
-// buttons. Nothing else can steer for her, such as the passing of time, or code that's added later.
+// buttons. Those views are let off whole, so these claims wouldn't stop a task in one from
+// steering.
 claim never uses Flight.land_at except [game.head_for]
 claim never uses Flight.circle_at except [game.head_for, game.run]
 claim never uses Flight.press_on except [game.head_for, game.run, pointing.veer]

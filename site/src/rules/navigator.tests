@@ -47,7 +47,8 @@ fn glide(sky: Sky, from: Glider, to: Point, spare: Int) -> Glider? {
   Glider { at: to, height: glider.height - ticks, tick: glider.tick + ticks }
 }
 
-// Looks for a route, and really flies it with the pilot's own controls.
+// Looks for a route, and really flies it by the pilot's choices. Unlike a player, she can choose a
+// thermal that isn't on her map.
 pub fn can_land_in(start: Flight, village: Village) -> Bool {
   sky = start.day.sky
   route = find_route(sky, start.glider(), village.at()) else return false
