@@ -8,14 +8,6 @@ It's a web page on a 2D canvas, written in Stet. Stet's pages are experimental, 
     stet test
     stet prove
 
-## Questions for the owner
-
-- **Should a flight or a memoir outlast a reload?** Neither does, and nothing warns of it. Flying again also discards the memoir, unless it was kept as a file, since the shelf holds only titles. The shelf could keep each memoir whole.
-- **Should the address follow the day?** After "Fly another day", it still has the old `?day=`, or none, so a reload or a copied address gives other weather. Only the shelf's link is right.
-- **May a village's line change once it's been mourned?** If she sees a village after losing it, its nameless line gives way to its named one. The memoir has just one, but the player has read two. The first could be kept.
-- **Should a thermal that isn't on her map keep a village open?** It does, as the brief says "no remaining rising air". So "Too low" doesn't promise a way that she can see, and she can't click such a thermal until a stork, Old Benedek or coming within 3 km shows it.
-- **Should coming down among a village's houses count as landing there?** A meter short is a field, and the village is mourned. Villages could have a radius, which would change what "in reach" means.
-
 ## How to fly
 
 The sunlit circle is all that you can still glide to. Click a swirl to climb in it, a village to land there, or open country to fly that way. Open a village in the notebook to read the life that it offers.
@@ -28,7 +20,13 @@ The sunlit circle is all that you can still glide to. Click a swirl to climb in 
 | R | The radio, whose battery lasts for three calls. Old Benedek marks every thermal on your map |
 | M, H, P | Whole map, hurry, pause |
 
-`?day=12` in the address chooses the weather. The browser remembers which lives you've lived, but not a flight that's under way.
+`?day=12` in the address chooses the weather.
+## The shelf
+
+- On landing, the memoir goes on the shelf with its day. The browser keeps the latest for each of the 27 lives.
+- Each title opens its memoir, with its day and the same download. Reading one changes neither the shelf nor the day.
+- A title that was saved before the shelf kept memoirs still counts, and says that its memoir wasn't kept until she lives that life again.
+- If storage is full, the page says that the memoir couldn't be shelved, and the shelf stays as it was. The memoir can still be downloaded.
 
 ## Its rules
 
@@ -52,9 +50,10 @@ It's also proved that if she lands in a village, the memoir tells the life that 
 
 ## What the brief left open
 
-- A village that's lost unseen still leaves its line, but the line speaks of the life and not of the place. If she sees it later, it gets its named line instead.
-- The wind is steady all afternoon. Thermals stay over their ground and die one by one, and no new ones form. Those that she doesn't know of still count as remaining.
-- Landing in a village means landing on it exactly, which making for it always does if it's in reach. Anywhere else is a field, the lake or the sea, and she settles there.
+- A village that's lost unseen still leaves its line, but the line speaks of the life and not of the place. If she sees it later, it gets its named line instead, so the player may read both, though the memoir has just one.
+- The wind is steady all afternoon. Thermals stay over their ground and die one by one, and no new ones form. Those that aren't on her map still keep a village open, so "Too low" doesn't promise a way that she can see. She can't click such a thermal until a stork, Old Benedek or coming within 3 km shows it.
+- Villages have no radius. Landing in one means landing on it exactly, which making for it always does if it's in reach. Anywhere else, even a meter short, is a field, the lake or the sea, and she settles there.
+- A reload ends a flight, without warning.
 - She can still make for a village that's been mourned, and is told that it's lost.
 - Every day starts with all twelve endings possible, though some may need a thermal that only Old Benedek or the storks would show her.
 
