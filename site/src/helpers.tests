@@ -1,18 +1,28 @@
 import test_tabs { BrowserTab, css, open_blank_tab, wait }
 
-// On day 1 the wind carries her 7.37 m east and 1.07 m south in each tick. The map is 1000 by 800.
-pub fn open_day_one() -> BrowserTab {
+// The map is 1000 by 800.
+pub fn open_page(address: Str) -> BrowserTab {
   tab = open_blank_tab()
   tab.resize(1384, 800)
-  tab.visit("/?day=1")
+  tab.visit(address)
   tab.set_frame_rate(4)
   tab
 }
+
+// On day 1 the wind carries her 7.37 m east and 1.07 m south in each tick.
+pub fn open_day_one() -> BrowserTab { open_page("/?day=1") }
 
 pub fn take_off() -> BrowserTab {
   tab = open_day_one()
   tab.click("Take off")
   tab
+}
+
+// Circles from take-off until she's down, at 2:20 pm.
+pub fn come_down_in_a_field(tab: BrowserTab) {
+  tab.click("Circle")
+  tab.click("Hurry")
+  wait(6s)
 }
 
 pub fn text_of(tab: BrowserTab, selector: Str) -> Text { tab.texts(css(selector)).join("|") }
