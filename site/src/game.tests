@@ -21,3 +21,32 @@ test "after flying another day, a reload gives that day's weather, and Back does
   tab.back()
   expect tab.address() != "/?day=77"
 }
+
+test "the address stays as typed until take-off, and from then on names the day that's flown" {
+  typed = each("/", "/?day=77", "/?day=077", "/?day=stork", "/?day=10000")
+  tab = open_page(typed)
+  wait(1s)
+  expect tab.address() == typed
+
+  first_day = shelf_link(tab)
+  tab.click("Take off")
+  expect tab.address() == first_day
+  come_down_in_a_field(tab)
+  expect tab.address() == first_day
+
+  tab.click(each("Fly this day again", "Fly another day"))
+  at_take_off = tab.address()
+  come_down_in_a_field(tab)
+  expect at_take_off == shelf_link(tab)
+}
+
+test "no take-off adds a step to Back, or drops the rest of the address" {
+  tab = open_page("/?day=5")
+  tab.visit("/?from=ilka&day=stork")
+  tab.click("Take off")
+  come_down_in_a_field(tab)
+  tab.click("Fly another day")
+  expect tab.address().contains("from=ilka") and not tab.address().contains("stork")
+  tab.back()
+  expect tab.address() == "/?day=5"
+}
