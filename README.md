@@ -20,7 +20,7 @@ The sunlit circle is all that you can still glide to. Click a swirl to climb in 
 | R | The radio, whose battery lasts for three calls. Old Benedek marks every thermal on your map |
 | M, H, P | Whole map, hurry, pause |
 
-`?day=12` in the address chooses the weather.
+`?day=12` in the address chooses the weather. From each take-off on, the address names the day that's being flown, and adds no step to Back.
 ## The shelf
 
 - On landing, the memoir goes on the shelf with its day. The browser keeps the latest for each of the 27 lives.

@@ -32,6 +32,14 @@ fn first_day() -> Int {
 
 fn any_day() -> Int { 1 + Random.below(day_count) }
 
+// From each take-off on, a reload or a copied address gives the weather that she's flying in.
+task name_the_day {
+  run while @has_taken_off
+  restart on @current.day.number
+
+  router.replace(router.with_current_query("?day={@current.day.number}"))
+}
+
 task pass_time {
   run while @is_flying and not @is_paused and not @is_on_radio
 

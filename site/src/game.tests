@@ -9,7 +9,8 @@ fn shelf_link(tab: BrowserTab) -> Text {
 }
 
 test "after flying another day, a reload gives that day's weather, and Back doesn't give the old" {
-  tab = open_page("/?day=77")
+  tab = open_page("/?day=5")
+  tab.visit("/?day=77")
   tab.click("Take off")
   come_down_in_a_field(tab)
   tab.click("Fly another day")
@@ -19,7 +20,7 @@ test "after flying another day, a reload gives that day's weather, and Back does
   tab.reload()
   expect shelf_link(tab) == address and text_of(tab, "#wind") == wind
   tab.back()
-  expect tab.address() != "/?day=77"
+  expect tab.address() == "/?day=5"
 }
 
 test "the address stays as typed until take-off, and from then on names the day that's flown" {
