@@ -92,3 +92,13 @@ test "the memoir's own words don't mention a place loosely either" {
     if place is :sight(_) { expect not prose.contains(words.cut_last(' ').1 else words) }
   }
 }
+
+test "a pilot who saw the horses and the wedding from afar doesn't say that she was over them" {
+  // She never comes within 10 km of either.
+  (sight, at) = each((Sight.horses, point_at(23, 42)), (Sight.wedding, point_at(43, 27)))
+  var journey = Journey(Sky { wind: Wind {}, thermals: [] }, at, 600)
+  for _ in 0..600 { journey.advance(:circle) }
+  text = memoir_of(journey).text()
+  expect text.contains(sight.title)
+  expect not text.contains("My shadow") and not text.contains("passed over")
+}
