@@ -102,3 +102,14 @@ test "a pilot who saw the horses and the wedding from afar doesn't say that she 
   expect text.contains(sight.title)
   expect not text.contains("My shadow") and not text.contains("passed over")
 }
+
+// She can see 15 km from the top of a thermal, and that's all that a sighting is known to be.
+test "every sighting says only that she noticed the place, and nothing that needs her to be near" {
+  (before, after) = memory_of(each(Sight.all)).cut('@')
+  expect ["I saw ", "I watched ", "I made out ", "I smelled "].any(verb => before.ends_with(verb))
+
+  words = (after else "").replace(",", "").replace(".", "").split(' ').list()
+  for nearness in ["we", "us", "me", "my", "over", "under", "below", "among", "beside", "past"] {
+    expect not words.has(nearness)
+  }
+}
