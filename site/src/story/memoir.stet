@@ -99,9 +99,10 @@ fn sight_line(sight: Sight) -> Line {
   Line { words: memory_of(sight), place: Place.sight(sight) }
 }
 
+// Each has to be true from as far off as she can see.
 table memory_of(sight: Sight) -> Str {
-  :wedding => "I passed over @, and the whole procession stopped to wave, so that I am in the photographs."
-  :horses  => "My shadow set @ running, and for a while we kept level."
+  :wedding => "I made out @, a thread of white along a lane, and wished them joy, whoever they were."
+  :horses  => "I watched @ running, small as blown seed, with nobody calling them home."
   :stones  => "I saw @, laid out by people who must have hoped that someone would look from here."
   :steeple => "I saw @, with a heron standing on its weathercock."
   :fire    => "I smelled @ before I saw it, a thin red hem being drawn across the hill."

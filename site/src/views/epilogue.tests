@@ -23,7 +23,7 @@ test "a village that's shown in reach is landed in, and the memoir tells the fut
   expect height(tab) == 0 and text_of(tab, ".memoir h2") == "Grower of plums"
   expect text_of(tab, ".life")
     .starts_with("It was {text_of(tab, "#time")}. The pickers were still up")
-  expect text_of(tab, ".flight").contains("My shadow set the wild horses running")
+  expect text_of(tab, ".flight").contains("I watched the wild horses running")
 
   laments = tab.texts(css(".memoir li"))
   expect laments.size == 11 and laments[0].contains("turned back to Alder End")
