@@ -1,5 +1,5 @@
-import test_tabs { BrowserTab, css, open_blank_tab, wait }
-import ./helpers { come_down_in_a_field, open_page, text_of }
+import test_tabs { BrowserTab, css, wait }
+import ./helpers { come_down_in_a_field, open_page, text_of, wait_until }
 
 with test_tabs
 
@@ -50,4 +50,19 @@ test "no take-off adds a step to Back, or drops the rest of the address" {
   expect tab.address().contains("from=ilka") and not tab.address().contains("stork")
   tab.back()
   expect tab.address() == "/?day=5"
+}
+
+test "if she chooses High Teasel at 3:55 and touches nothing more, she lands there" {
+  set_time_limit(120s)
+  tab = helpers.take_off()
+  tab.click("Hurry")
+  wait_until(tab, "3:55 pm")
+  tab.click(css("[data-village=high_teasel].in-reach > button"))
+  tab.click("Land here")
+  wait(8s)
+  expect text_of(tab, ".memoir h2") == "Shepherd" and text_of(tab, "#time") == "4:16 pm"
+
+  // She never came within 9 km of them.
+  expect text_of(tab, ".flight").contains("I watched the wild horses running")
+  expect not text_of(tab, ".flight").contains("shadow")
 }

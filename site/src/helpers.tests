@@ -1,4 +1,4 @@
-import test_tabs { BrowserTab, css, open_blank_tab, wait }
+import test_tabs { BrowserTab, becomes_true, css, open_blank_tab, wait }
 
 // The map is 1000 by 800.
 pub fn open_page(address: Str) -> BrowserTab {
@@ -23,6 +23,11 @@ pub fn come_down_in_a_field(tab: BrowserTab) {
   tab.click("Circle")
   tab.click("Hurry")
   wait(6s)
+}
+
+// In a hurry each frame is a minute, so this stops just as the clock turns.
+pub fn wait_until(tab: BrowserTab, time: Str) {
+  expect becomes_true(5m, () => text_of(tab, "#time") == time)
 }
 
 pub fn text_of(tab: BrowserTab, selector: Str) -> Text { tab.texts(css(selector)).join("|") }
