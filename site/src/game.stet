@@ -1,4 +1,5 @@
 // The flight that's on the page, and the passing of its time.
+import browser
 import router
 import ./map/pointing { Target, steer, veer }
 import ./rules/atlas { Caller, Village }
@@ -60,7 +61,13 @@ task pass_time {
 
 pub fn take_off() { @has_taken_off = true }
 
+// Only the player changes her course, or starts her flight again. The browser vouches for an event
+// only while it's being handled, so a task can't do either, and nor can a handler that has waited.
+spec fn is_players_doing() -> Bool { browser.event_of returned some(_) }
+
 pub fn fly_again(day_number: Int) {
+  claim is_players_doing()
+
   @current = Flight(Day(day_number))
   @flights += 1
   @opened = none
@@ -93,6 +100,8 @@ pub type Command =
 const turn = 0.2
 
 pub fn run(command: Command) {
+  claim is_players_doing()
+
   match command {
     :circle => @current.circle()
     :next_thermal => if @current.next_thermal() is some(thermal) { @current.circle_at(thermal.at) }
@@ -108,11 +117,15 @@ pub fn run(command: Command) {
 }
 
 pub fn head_for(target: Target) {
+  claim is_players_doing()
+
   if not @is_flying { return }
   steer(edit @current, target)
   if target is :village(village) { @opened = village }
 }
 
 pub fn drag_toward(bearing: F64) {
+  claim is_players_doing()
+
   if @is_flying { veer(edit @current, bearing) }
 }
