@@ -13,8 +13,7 @@ import ./views/preface { Preface }
 import ./views/radio { Radio }
 
 // Her course is set only from the map's pointer handlers, the keys and the views that hold the
-// buttons. Those views are let off whole, so these claims wouldn't stop a task in one from
-// steering.
+// buttons. Those views are let off whole, so game.stet also asks for the event behind each choice.
 claim never uses Flight.land_at except [game.head_for]
 claim never uses Flight.circle_at except [game.head_for, game.run]
 claim never uses Flight.press_on except [game.head_for, game.run, pointing.veer]
@@ -32,7 +31,7 @@ fn press_key(event: KeyEvent) {
   command = @listener.press(event, commands) else return
 
   // Only a turn goes on for as long as its key is held.
-  if not event.repeat or command is :turn_left | :turn_right { game.run(command) }
+  if not event.repeat or command is :turn_left | :turn_right { game.run(command, event.handle) }
 }
 
 view Page() {

@@ -65,9 +65,14 @@ pub fn take_off() { @has_taken_off = true }
 // only while it's being handled, so a task can't do either, and nor can a handler that has waited.
 spec fn is_players_doing() -> Bool { browser.event_of returned some(_) }
 
-pub fn fly_again(day_number: Int) {
+fn insist_on_player(cause: EventHandle) {
+  if browser.event_of(cause) is none { panic("only the player may steer") }
+}
+
+pub fn fly_again(day_number: Int, cause: EventHandle) {
   claim is_players_doing()
 
+  insist_on_player(cause)
   @current = Flight(Day(day_number))
   @flights += 1
   @opened = none
@@ -75,7 +80,7 @@ pub fn fly_again(day_number: Int) {
   @shows_whole_map = false
 }
 
-pub fn fly_another_day() { fly_again(any_day()) }
+pub fn fly_another_day(cause: EventHandle) { fly_again(any_day(), cause) }
 
 pub fn open_or_close(village: Village) {
   @opened = if @opened == village { none } else { village }
@@ -99,9 +104,10 @@ pub type Command =
 
 const turn = 0.2
 
-pub fn run(command: Command) {
+pub fn run(command: Command, cause: EventHandle) {
   claim is_players_doing()
 
+  insist_on_player(cause)
   match command {
     :circle => @current.circle()
     :next_thermal => if @current.next_thermal() is some(thermal) { @current.circle_at(thermal.at) }
@@ -116,16 +122,18 @@ pub fn run(command: Command) {
   }
 }
 
-pub fn head_for(target: Target) {
+pub fn head_for(target: Target, cause: EventHandle) {
   claim is_players_doing()
 
+  insist_on_player(cause)
   if not @is_flying { return }
   steer(edit @current, target)
   if target is :village(village) { @opened = village }
 }
 
-pub fn drag_toward(bearing: F64) {
+pub fn drag_toward(bearing: F64, cause: EventHandle) {
   claim is_players_doing()
 
+  insist_on_player(cause)
   if @is_flying { veer(edit @current, bearing) }
 }

@@ -1,5 +1,6 @@
 import test_tabs { BrowserTab, css, wait }
 import ./helpers { come_down_in_a_field, open_page, text_of, wait_until }
+import ./rules/day { clock }
 
 with test_tabs
 
@@ -65,4 +66,24 @@ test "if she chooses High Teasel at 3:55 and touches nothing more, she lands the
   // She never came within 9 km of them.
   expect text_of(tab, ".flight").contains("I watched the wild horses running")
   expect not text_of(tab, ".flight").contains("shadow")
+}
+
+// Between them, these glides take up most of the afternoon.
+test "whenever she chooses a village in reach and touches nothing more, she lands there" {
+  set_time_limit(120s)
+  var flight = Flight(Day(1))
+  for _ in 0..each(600, 1800, 3000, 4500, 5400, 6300) { flight.tick() }
+  village = Village.all
+      .filter(it => flight.journey.prospect(it) == :in_reach)
+      .max_by(it => flight.arrival_tick(it))
+    else panic("no village is in reach")
+
+  tab = helpers.take_off()
+  tab.click("Hurry")
+  wait_until(tab, clock(flight.glider().tick))
+  tab.click(css("[data-village={village.name}] > button"))
+  tab.click("Land here")
+  wait(10s)
+  expect text_of(tab, "#time") == clock(flight.arrival_tick(village))
+  expect text_of(tab, ".life").contains(village.title) and tab.count(css(".memoir li")) == 11
 }

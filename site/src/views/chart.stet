@@ -33,14 +33,16 @@ fn press(event: PointerEvent) {
   if event.button != 0 { return }
   target = target_at(view, game.current, Spot { x: event.x, y: event.y })
   @is_steering = target is :open_country(_)
-  game.head_for(target)
+  game.head_for(target, event.handle)
 }
 
 fn drag(event: PointerEvent) {
   view = @lens else return
   pixel = Spot { x: event.x, y: event.y }
   @is_over_mark = target_at(view, game.current, pixel) is not :open_country(_)
-  if @is_steering { game.drag_toward(bearing_at(view, game.current, pixel)) }
+  if @is_steering {
+    game.drag_toward(bearing_at(view, game.current, pixel), event.handle)
+  }
 }
 
 fn animate(canvas: HTMLCanvasElement) {

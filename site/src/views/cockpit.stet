@@ -51,7 +51,7 @@ view Toggle(command: Command, label: Str, icon: icons.Drawing, is_on: Bool) {
     aria-label={label}
     data-tip={label}
     aria-pressed={is_on}
-    on.click={game.run(command)}
+    on.click={game.run(command, event.handle)}
   >
     <Icon name={icon}/>
   </button>
@@ -68,20 +68,20 @@ pub view Controls() {
       {@now.words}
     </p>
     <div class="choices">
-      <button aria-pressed={@course is :circle(_)} on.click={game.run(:circle)}>
+      <button aria-pressed={@course is :circle(_)} on.click={game.run(:circle, event.handle)}>
         <Icon name={icons.rotate_cw}/>"Circle"
       </button>
       <button
         aria-pressed={@course is :follow(_)}
         disabled={game.current.flock_to_follow() is none}
-        on.click={game.run(:follow)}
+        on.click={game.run(:follow, event.handle)}
       >
         <Icon name={icons.bird}/>"Follow the storks"
       </button>
-      <button aria-pressed={@course is :press_on(_)} on.click={game.run(:press_on)}>
+      <button aria-pressed={@course is :press_on(_)} on.click={game.run(:press_on, event.handle)}>
         <Icon name={icons.navigation}/>"Press on"
       </button>
-      <button class.has-signal={@has_signal} on.click={game.run(:radio)}>
+      <button class.has-signal={@has_signal} on.click={game.run(:radio, event.handle)}>
         <Icon name={icons.radio}/>"Radio"
       </button>
     </div>

@@ -26,8 +26,10 @@ pub view Epilogue() {
   </article>
   <Shelf/>
   <div class="again">
-    <button class="primary" on.click={game.fly_another_day()}>"Fly another day"</button>
-    <button on.click={game.fly_again(game.current.day.number)}>"Fly this day again"</button>
+    <button class="primary" on.click={game.fly_another_day(event.handle)}>"Fly another day"</button>
+    <button on.click={game.fly_again(game.current.day.number, event.handle)}>
+      "Fly this day again"
+    </button>
     <button on.click={Files.download(File([@book.text()], "memoir.txt"))}>
       <Icon name={icons.download}/>"Keep the memoir"
     </button>

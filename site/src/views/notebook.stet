@@ -105,7 +105,7 @@ view LandButton(village: Village, is_in_reach: Bool) {
   <button
     class.primary={is_in_reach}
     disabled={@is_chosen}
-    on.click={game.head_for(:village(village))}
+    on.click={game.head_for(:village(village), event.handle)}
   >
     if @is_chosen {
       "On your way"
