@@ -1,8 +1,11 @@
 import test_tabs { BoundingBox, BrowserTab, css, wait }
-import ../helpers { height, open_page, text_of, wait_until }
-import ../rules/atlas { Village }
+import ../helpers { come_down_in_a_field, height, open_page, text_of, wait_until }
+import ../map/camera { spot_of }
+import ../rules/atlas { Village, all_places, point_at }
 import ../rules/day { Day, clock, tick_at }
 import ../rules/flight { Flight }
+import ../rules/glide { Wind }
+import ../rules/sky { Glider, Sky }
 
 with test_tabs
 
@@ -27,15 +30,16 @@ data Layout { size: Spot, covers: List<BoundingBox> }
 
 fn layout_of(tab: BrowserTab) -> Layout {
   canvas = tab.bounding_box(css("canvas"))
+  covers = css(".instruments, #situation, .stage button")
   Layout {
     size: Spot { x: canvas.width, y: canvas.height },
-    covers: tab.bounding_boxes(css(".instruments, #situation, .stage button")),
+    covers: if tab.is_visible(covers) { tab.bounding_boxes(covers) } else { [] },
   }
 }
 
-fn settled_view(layout: Layout, flight: Flight, shows_whole_map: Bool) -> Camera {
+fn settled_view(layout: Layout, sky: Sky, glider: Glider, shows_whole_map: Bool) -> Camera {
   if shows_whole_map { return whole_map(layout.size) }
-  framing(reach_of(flight.day.sky, flight.glider()), layout.size)
+  framing(reach_of(sky, glider), layout.size)
 }
 
 // No mark reaches further than a village's tower, which is 25 pixels at full size.
@@ -56,7 +60,7 @@ fn is_clear(layout: Layout, camera: Camera, at: Spot) -> Bool {
 // Expects a village in reach to be clear and painted there, and returns where that is.
 fn find_clear(tab: BrowserTab, flight: Flight, village: Village, shows_whole_map: Bool) -> Spot {
   layout = layout_of(tab)
-  camera = settled_view(layout, flight, shows_whole_map)
+  camera = settled_view(layout, flight.day.sky, flight.glider(), shows_whole_map)
   at = camera.show(village.at())
   expect is_clear(layout, camera, at)
 
@@ -98,4 +102,61 @@ test "on a phone that's on its side, a click makes for either village in reach, 
     tab.click("Whole map")
     wait(3s)
   }
+}
+
+// Tries her all over the country, at every sort of height and in the strongest winds.
+fn expect_clear_from_anywhere(layout: Layout, shows_whole_map: Bool, heights: [Int]) {
+  for wind in [Wind { x: 750, y: -600 }, Wind { x: 750, y: 600 }, Wind { x: 250 }] {
+    sky = Sky { wind, thermals: [] }
+    for east in 0..=140 by 7 {
+      for south in 0..=80 by 8 {
+        for meters in heights {
+          glider = Glider { at: point_at(east, south), height: meters }
+          camera = settled_view(layout, sky, glider, shows_whole_map)
+          for place in all_places() {
+            distance = (spot_of(place.at()) - spot_of(glider.at)).length()
+            is_needed = distance <= 6.0 + 0.008 * F64(meters)
+              or (place is :village(_) and sky.is_in_reach(glider, place.at()))
+            if is_needed { expect is_clear(layout, camera, camera.show(place.at())) }
+          }
+        }
+      }
+    }
+  }
+}
+
+// The windows are the smallest, and those on each side of the style sheet's breakpoints.
+test "in any window, every village in reach and every place within sight is clear" {
+  set_time_limit(120s)
+  (across, down) = each(
+    (320, 568),
+    (360, 700),
+    (568, 320),
+    (760, 320),
+    (760, 1024),
+    (761, 320),
+    (761, 1024),
+    (1100, 400),
+    (1101, 320),
+    (1384, 800),
+  )
+
+  tab = open_page("/?day=1")
+  tab.resize(across, down)
+  wait(3s)
+  _ = find_clear(tab, Flight(Day(1)), :alder_end, false)
+
+  // The status line takes more room for a thermal than for the storks.
+  tab.click("Take off")
+  tab.press("p")
+  for key in ["f", "t"] {
+    tab.press(key)
+    layout = layout_of(tab)
+    expect_clear_from_anywhere(layout, false, [1, 600, 900, 1150])
+    expect_clear_from_anywhere(layout, true, [1150])
+  }
+
+  tab.press("p")
+  come_down_in_a_field(tab)
+  expect_clear_from_anywhere(layout_of(tab), true, [0])
 }
