@@ -44,7 +44,10 @@ The sunlit circle is all that you can still glide to. Click a swirl to climb in 
 
 **The memoir mentions only places that you actually saw.**
 - Proved: a place counts as seen just when it has been within her sight, which is 6 km and 8 more for each kilometer of height. No other place's name is anywhere in the memoir's title, its two paragraphs, its laments or the file that she keeps. That covers the prose, the figures and the joins between sentences. A title names no place at all, and a village's title depends on a sight only if she saw it. The tales are too long for the prover to read, so the build reads them with proved code, and the proof fails if that finds a name.
-- Only tested: that the page, the download and the shelf show those very texts, that the places she did see are named, and that whatever is within sight is on the canvas once the view has settled. In a small window, the instruments, a notice or the controls may lie over it. The proof goes by whole names as they're spelled, so a loose mention, such as "The Circus", is left to tests too.
+- Only tested: that the page, the download and the shelf show those very texts, that the places she did see are named. The proof goes by whole names as they're spelled, so a loose mention, such as "The Circus", is left to tests too.
+
+**Once the view has settled, no instrument or control covers a village in reach or a place within sight.** That goes for both views, in any window from 320 by 568 or 568 by 320 up. A passing notice may still lie over one.
+- Only tested: against the real instruments, status line and buttons in ten windows, from all over the map, and against drawn layouts.
 
 It's also proved that if she lands in a village, the memoir tells the life that it offered at that tick. The rest of the weather, the storks, how the hour and the calls choose that life, the radio, the drawing and the controls are only tested. The proofs are about calls that return, so they don't rule out a panic or an endless loop, in the page or in the pilot that they use. That every day can be drawn is only tested, by slow/every-day.sh.
 

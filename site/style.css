@@ -26,16 +26,30 @@ main {
 
 /* The map, and what lies over it. */
 
-.stage { container-type: inline-size; position: relative; overflow: hidden; user-select: none; }
+/* The canvas fills the stage. Whatever lies over it needs a cell of this grid, to stay out of the
+   clearing, where the view keeps the places that matter. */
+.stage {
+  container-type: inline-size;
+  position: relative;
+  display: grid;
+  grid-template:
+    "instruments toggles" auto
+    "clearing clearing" minmax(0, 1fr)
+    "controls controls" auto / minmax(0, 1fr) auto;
+  overflow: hidden;
+  user-select: none;
+}
+#clearing { grid-area: clearing; }
 canvas { position: absolute; inset: 0; width: 100%; height: 100%; cursor: crosshair; touch-action: none; }
 canvas.over-mark { cursor: pointer; }
 
 .instruments {
-  position: absolute;
-  inset: 0.75rem auto auto 0.75rem;
+  position: relative;
+  grid-area: instruments;
+  justify-self: start;
   display: flex;
   gap: 1.25rem;
-  margin: 0;
+  margin: 0.75rem 0 0 0.75rem;
   padding: 0.45rem 0.9rem;
   border-radius: 0.5rem;
   background: var(--paper);
@@ -47,16 +61,17 @@ canvas.over-mark { cursor: pointer; }
 #height { min-width: 3.4em; font-weight: bold; }
 .vane { display: inline-flex; margin-right: 0.3rem; vertical-align: -0.12em; color: #2f5673; }
 
-.toggles { position: absolute; inset: 0.75rem 0.75rem auto auto; display: flex; gap: 0.4rem; }
+.toggles { position: relative; grid-area: toggles; align-self: start; display: flex; gap: 0.4rem; margin: 0.75rem 0.75rem 0 0; }
 .stage button { border: 0; background: var(--paper); color: var(--ink); box-shadow: var(--lifted); }
 .stage button:hover { background: var(--sunlight); }
 .stage button[aria-pressed="true"] { background: var(--ink); color: var(--paper); }
 
 .controls {
-  position: absolute;
-  inset: auto 0.75rem 1rem;
+  position: relative;
+  grid-area: controls;
   display: grid;
   gap: 0.5rem;
+  margin: 0 0.75rem 1rem;
   justify-items: center;
   pointer-events: none;
 }
@@ -185,6 +200,11 @@ aside:has(.memoir) h1 { color: var(--faded); font-size: 1rem; text-align: center
   animation: appear 0.8s;
 }
 
+@media (max-width: 1100px) {
+  .stage { grid-template-areas: "instruments instruments" "clearing toggles" "controls controls"; }
+  .toggles { flex-direction: column; }
+}
+
 @media (max-width: 760px) {
   .notices { inset: 3.4rem 3.2rem auto 0.5rem; }
   .notices p { padding-inline: 0.5rem; font-size: 0.85rem; }
@@ -195,10 +215,10 @@ aside:has(.memoir) h1 { color: var(--faded); font-size: 1rem; text-align: center
   aside:has(.memoir) { padding: 1rem 1rem 0; }
   .again { position: static; }
   aside:has(.preface) h1 { margin-top: 0; font-size: 2.1rem; }
-  .instruments { inset: 0 0 auto; justify-content: space-between; gap: 0.5rem; padding-block: 0.25rem; border-radius: 0; }
+  .instruments { justify-self: stretch; justify-content: space-between; gap: 0.5rem; margin: 0; padding-block: 0.25rem; border-radius: 0; }
   .instruments dd { font-size: min(0.95rem, 4cqw); }
-  .toggles { inset: 3.5rem 0.5rem auto auto; flex-direction: column; }
-  .controls { inset: auto 0.4rem 0.5rem; }
+  .toggles { margin-right: 0.5rem; }
+  .controls { margin: 0 0.4rem 0.5rem; }
   .choices { gap: 0.3rem; }
   .choices svg { display: none; }
   .choices button { padding-inline: min(0.7rem, 2.8cqw); font-size: min(0.9rem, 4cqw); }
@@ -215,6 +235,5 @@ aside:has(.memoir) h1 { color: var(--faded); font-size: 1rem; text-align: center
 
 @media (min-width: 761px) and (max-width: 1100px) {
   main { --notebook: 19rem; }
-  .toggles { inset: 5rem 0.75rem auto auto; flex-direction: column; }
   .choices button { padding-inline: 0.7rem; font-size: 0.9rem; }
 }

@@ -5,7 +5,7 @@ import ../rules/glide { cruising_speed }
 import ../rules/sky { Glider, Sky }
 
 // Kilometers of blank paper that may show round the map.
-const margin = 3.0
+pub const margin = 3.0
 
 // However low she is, the view reaches this many kilometers to each side.
 const closest_view = 25.0

@@ -1,7 +1,8 @@
 // The canvas, which is painted afresh on every frame, and steers her when it's pressed.
 import browser
 import ../game
-import ../map/camera { Camera, Spot, framing, reach_of, whole_map }
+import ../map/camera { Camera, Spot }
+import ../map/clearing { Area, Screen, near_view, whole_view }
 import ../map/pointing { bearing_at, target_at }
 import ../map/scene { new_scene }
 
@@ -26,6 +27,9 @@ pub view Chart() {
     on.pointerup={@is_steering = false}
     on.pointercancel={@is_steering = false}
   ></canvas>
+
+  // The style sheet gives this whatever room the instruments and the controls leave.
+  <div id="clearing"></div>
 }
 
 fn press(event: PointerEvent) {
@@ -47,13 +51,14 @@ fn drag(event: PointerEvent) {
 
 fn animate(canvas: HTMLCanvasElement) {
   pen = canvas.get_context("2d") else return
+  gap = document.element("div#clearing")
   var picture = new_scene() else return
   var last_frame = await Window.next_frame()
   loop {
     now = await Window.next_frame()
     seconds = min(now - last_frame, 250.0) / 1000.0
     last_frame = now
-    goal = wanted_view(fit(canvas, pen))
+    goal = wanted_view(Screen { size: fit(canvas, pen), clearing: area_of(gap) })
     view = (@lens else goal).eased_to(goal, 1.0 - (-3.0 * seconds).exp())
     @lens = view
     picture.animate(game.current, seconds)
@@ -61,9 +66,15 @@ fn animate(canvas: HTMLCanvasElement) {
   }
 }
 
-fn wanted_view(size: Spot) -> Camera {
-  if game.shows_whole_map or not game.current.glider().is_flying() { return whole_map(size) }
-  framing(reach_of(game.current.day.sky, game.current.glider()), size)
+fn wanted_view(screen: Screen) -> Camera {
+  if game.shows_whole_map or not game.current.glider().is_flying() { return whole_view(screen) }
+  near_view(game.current.day.sky, game.current.glider(), screen)
+}
+
+// Where an element is on the stage, which the canvas fills.
+fn area_of(element: HTMLDivElement) -> Area {
+  from = Spot { x: F64(element.offset_left), y: F64(element.offset_top) }
+  Area { from, to: from + Spot { x: F64(element.offset_width), y: F64(element.offset_height) } }
 }
 
 // Gives the canvas the screen's own pixels, and returns its size in the page's.

@@ -26,20 +26,25 @@ fn paused_at(day: Int, tick: Int, across: Int, down: Int) -> (BrowserTab, Flight
 }
 
 // The canvas, and all that lies over it. The canvas starts at the window's corner.
-data Layout { size: Spot, covers: List<BoundingBox> }
+data Layout { screen: Screen, covers: List<BoundingBox> }
 
 fn layout_of(tab: BrowserTab) -> Layout {
   canvas = tab.bounding_box(css("canvas"))
   covers = css(".instruments, #situation, .stage button")
+  gap = tab.bounding_box(css("#clearing"))
+  clearing = Area {
+    from: Spot { x: gap.x, y: gap.y },
+    to: Spot { x: gap.x + gap.width, y: gap.y + gap.height },
+  }
+
   Layout {
-    size: Spot { x: canvas.width, y: canvas.height },
+    screen: Screen { size: Spot { x: canvas.width, y: canvas.height }, clearing },
     covers: if tab.is_visible(covers) { tab.bounding_boxes(covers) } else { [] },
   }
 }
 
 fn settled_view(layout: Layout, sky: Sky, glider: Glider, shows_whole_map: Bool) -> Camera {
-  if shows_whole_map { return whole_map(layout.size) }
-  framing(reach_of(sky, glider), layout.size)
+  if shows_whole_map { whole_view(layout.screen) } else { near_view(sky, glider, layout.screen) }
 }
 
 // No mark reaches further than a village's tower, which is 25 pixels at full size.
@@ -52,8 +57,8 @@ fn is_clear(layout: Layout, camera: Camera, at: Spot) -> Bool {
     height: 2.0 * radius,
   }
 
-  radius <= at.x <= layout.size.x - radius
-    and radius <= at.y <= layout.size.y - radius
+  radius <= at.x <= layout.screen.size.x - radius
+    and radius <= at.y <= layout.screen.size.y - radius
     and not layout.covers.any(cover => cover.overlaps(mark))
 }
 
@@ -85,7 +90,9 @@ test "on day 77 at 2:40, both villages in reach are clear, and a click lands her
   click_at(tab, find_clear(tab, flight, :saint_orrin, false))
   tab.click("Pause")
   wait(9s)
-  expect text_of(tab, ".memoir h2") == "Tuner of bells" and text_of(tab, "#time") == "3:10 pm"
+  expect text_of(tab, ".memoir h2") == "Tuner of bells"
+  expect text_of(tab, ".life")
+    .starts_with("It was 3:10 pm. They were pouring bronze when I reached Saint Orrin")
 }
 
 test "on a phone that's on its side, a click makes for either village in reach, in both views" {
