@@ -36,9 +36,13 @@ pub fn Pose.follow(edit self, flight: Flight, seconds: F64) {
   }
 }
 
+fn glider_at(camera: Camera, flight: Flight, pose: Pose) -> Spot {
+  camera.show(flight.glider().at)
+    + polar(pose.heading - pi / 2.0, 20.0 * camera.sprite_size() * pose.orbit)
+}
+
 pub fn draw_glider(pen: Pen, camera: Camera, flight: Flight, pose: Pose) {
-  size = camera.sprite_size()
-  at = camera.show(flight.glider().at) + polar(pose.heading - pi / 2.0, 20.0 * size * pose.orbit)
+  (at, size) = (glider_at(camera, flight, pose), camera.sprite_size())
   below = at + xy(0.02, 0.032) * F64(flight.glider().height) * size
   placed(pen, below, pose.heading, size * 0.8, () => sprites.glider_shadow(pen))
   placed(pen, at, pose.heading, size, () => sprites.glider(pen))
@@ -94,18 +98,36 @@ fn swirl(pen: Pen) {
   }
 }
 
-// A flock wheels round its thermal, and draws out into a loose stream between one and the next.
-pub fn draw_flock(pen: Pen, camera: Camera, flock: Flock, tick: Int, time: F64) {
-  size = camera.sprite_size()
-  for bird in 0..9 {
-    // They're drawn a little ahead of their timetable, so that they lead her, and peel off in turn.
-    then = max(tick + 130 - 10 * bird, 0)
-    here = bird_at(camera, flock, bird, then, time)
-    ahead = bird_at(camera, flock, bird, then + 3, time + 0.1)
-    span =
-      1.0 - 0.25 * max((time * 0.7 + F64(bird)).sin() - 0.7, 0.0) * (1.0 + (time * 9.0).sin()) * 2.0
-    placed(pen, here, (ahead - here).angle(), size * 0.8, () => sprites.stork(pen, span))
+// One stork on the screen. `span` is 1 with its wings spread.
+data Bird { at: Spot, heading: F64, span: F64 }
+
+pub fn draw_storks(pen: Pen, camera: Camera, flight: Flight, time: F64) {
+  for bird in birds_in_view(camera, flight, time) {
+    placed(
+      pen,
+      bird.at,
+      bird.heading,
+      camera.sprite_size() * 0.8,
+      () => sprites.stork(pen, bird.span),
+    )
   }
+}
+
+// A flock wheels round its thermal, and draws out into a loose stream between one and the next.
+fn birds_in_view(camera: Camera, flight: Flight, time: F64) -> List<Bird> {
+  var birds = List<Bird>()
+  for flock in flight.day.flocks {
+    for bird in 0..9 {
+      // They're drawn a little ahead of their timetable, so they lead her, and peel off in turn.
+      then = max(flight.glider().tick + 130 - 10 * bird, 0)
+      here = bird_at(camera, flock, bird, then, time)
+      ahead = bird_at(camera, flock, bird, then + 3, time + 0.1)
+      beat = max((time * 0.7 + F64(bird)).sin() - 0.7, 0.0) * (1.0 + (time * 9.0).sin())
+      birds.push(Bird { at: here, heading: (ahead - here).angle(), span: 1.0 - 0.5 * beat })
+    }
+  }
+
+  birds
 }
 
 fn bird_at(camera: Camera, flock: Flock, bird: Int, tick: Int, time: F64) -> Spot {

@@ -37,10 +37,7 @@ pub fn Scene.paint(self, pen: Pen, camera: Camera, flight: Flight, opened: Villa
   air.draw_route(pen, camera, flight)
   if flight.glider().is_flying() { air.draw_thermals(pen, camera, flight, @time) }
   marks.mark_places(pen, camera, flight.journey, @time)
-  for flock in flight.day.flocks {
-    air.draw_flock(pen, camera, flock, flight.glider().tick, @time)
-  }
-
+  air.draw_storks(pen, camera, flight, @time)
   air.draw_glider(pen, camera, flight, @pose)
 }
 
