@@ -5,7 +5,7 @@ import ../rules/atlas { Village, all_places, point_at }
 import ../rules/day { Day, clock, tick_at }
 import ../rules/flight { Flight }
 import ../rules/glide { Wind }
-import ../rules/sky { Glider, Sky }
+import ../rules/sky { Glider, Sky, Thermal }
 
 with test_tabs
 
@@ -166,4 +166,29 @@ test "in any window, every village in reach and every place within sight is clea
   tab.press("p")
   come_down_in_a_field(tab)
   expect_clear_from_anywhere(layout_of(tab), true, [0])
+}
+
+// Nothing else that's in the air is as dark as a stork's wing.
+fn shows_stork(tab: BrowserTab, at: Spot) -> Bool {
+  color = tab.color_at(css("canvas"), at.x, at.y)
+  max(color.r, max(color.g, color.b)) < 70
+}
+
+// Whether a stork shows anywhere in the figures below a thermal.
+fn hides_height(tab: BrowserTab, camera: Camera, thermal: Thermal) -> Bool {
+  middle = camera.show(thermal.at) + Spot { y: 9.0 + 15.0 * camera.sprite_size() }
+  for x in -16..=16 by 2 {
+    for y in -4..=4 by 2 {
+      if shows_stork(tab, middle + Spot { x: F64(x), y: F64(y) }) { return true }
+    }
+  }
+
+  false
+}
+
+test "on day 1 at 3:20, the storks don't hide the height of the thermal that they're making for" {
+  set_time_limit(120s)
+  (tab, flight) = paused_at(1, tick_at(15, 20), 1384, 800)
+  camera = settled_view(layout_of(tab), flight.day.sky, flight.glider(), false)
+  expect not hides_height(tab, camera, flight.lead_of(0) else panic("she has lost the storks"))
 }
