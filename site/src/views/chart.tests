@@ -1,6 +1,6 @@
 import test_tabs { BoundingBox, BrowserTab, css, wait }
 import ../helpers { come_down_in_a_field, height, open_page, text_of, wait_until }
-import ../map/camera { spot_of }
+import ../map/camera { polar, reach_of, spot_of }
 import ../rules/atlas { Village, all_places, point_at }
 import ../rules/day { Day, clock, tick_at }
 import ../rules/flight { Flight }
@@ -191,4 +191,29 @@ test "on day 1 at 3:20, the storks don't hide the height of the thermal that the
   (tab, flight) = paused_at(1, tick_at(15, 20), 1384, 800)
   camera = settled_view(layout_of(tab), flight.day.sky, flight.glider(), false)
   expect not hides_height(tab, camera, flight.lead_of(0) else panic("she has lost the storks"))
+}
+
+test "however the storks wheel, none shows on a thermal's height or on the rim of her circle" {
+  set_time_limit(120s)
+  (minute, across, down, shows_whole_map) =
+    each((10, 1384, 800, false), (85, 1384, 800, false), (80, 360, 700, true))
+  (tab, flight) = paused_at(1, tick_at(14, minute), across, down)
+  if shows_whole_map { tab.click("Whole map") }
+  wait(3s)
+
+  camera = settled_view(layout_of(tab), flight.day.sky, flight.glider(), shows_whole_map)
+  reach = reach_of(flight.day.sky, flight.glider())
+  in_reach =
+    flight.known_thermals().filter(it => flight.day.sky.is_in_reach(flight.glider(), it.at))
+  for _ in 0..6 {
+    wait(750ms)
+    if camera.has_room() {
+      expect not in_reach.any(thermal => hides_height(tab, camera, thermal))
+    }
+
+    for step in 0..126 {
+      rim = camera.pixel(reach.middle + polar(F64(step) / 20.0, reach.radius))
+      expect not shows_stork(tab, rim)
+    }
+  }
 }
