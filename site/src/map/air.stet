@@ -5,7 +5,7 @@ import ../rules/flight { Flight }
 import ../rules/glide { Wind }
 import ../rules/sky { Thermal }
 import ../rules/storks { Flock }
-import ./brush { Pen, dashed_line, label, line, placed, stroke, xy }
+import ./brush { Pen, dashed_line, line, placed, stroke, tag, xy }
 import ./camera { Camera, Spot, polar, spot_of }
 import ./sprites
 
@@ -14,6 +14,9 @@ const fading_ticks = 300.0
 
 // Radians a second, when she circles.
 const turn_rate = 2.0
+
+// How many pixels a stork keeps from the middle of the glider, at full size.
+const stork_berth = 38.0
 
 // How the glider is drawn. The rules hold her over one point while she circles, so her turning
 // round it is only a picture. `orbit` goes from 0 in a straight glide to 1 in a full circle.
@@ -83,7 +86,7 @@ pub fn draw_thermals(pen: Pen, camera: Camera, flight: Flight, time: F64) {
     }
 
     if camera.has_room() {
-      label(pen, "{thermal.top} m", at + xy(0.0, 9.0 + 15.0 * size), "12px", "#2f5673")
+      tag(pen, "{thermal.top} m", at + xy(0.0, 9.0 + 15.0 * size), "#2f5673")
     }
   }
 
@@ -101,29 +104,30 @@ fn swirl(pen: Pen) {
 // One stork on the screen. `span` is 1 with its wings spread.
 data Bird { at: Spot, heading: F64, span: F64 }
 
-pub fn draw_storks(pen: Pen, camera: Camera, flight: Flight, time: F64) {
-  for bird in birds_in_view(camera, flight, time) {
-    placed(
-      pen,
-      bird.at,
-      bird.heading,
-      camera.sprite_size() * 0.8,
-      () => sprites.stork(pen, bird.span),
-    )
+// They're smaller still on a phone's whole map, where two flocks may share her circle.
+fn stork_size(camera: Camera) -> F64 { min(0.8 * camera.sprite_size(), camera.scale / 6.0) }
+
+pub fn draw_storks(pen: Pen, camera: Camera, flight: Flight, pose: Pose, time: F64) {
+  for bird in birds_in_view(camera, flight, pose, time) {
+    placed(pen, bird.at, bird.heading, stork_size(camera), () => sprites.stork(pen, bird.span))
   }
 }
 
 // A flock wheels round its thermal, and draws out into a loose stream between one and the next.
-fn birds_in_view(camera: Camera, flight: Flight, time: F64) -> List<Bird> {
+fn birds_in_view(camera: Camera, flight: Flight, pose: Pose, time: F64) -> List<Bird> {
+  // Pictures shrink less than the country does, so a wide view has room for fewer of them.
+  count = (1.5 * camera.scale).to_int_clamped(3, 9)
+  (glider, berth) = (glider_at(camera, flight, pose), stork_berth * camera.sprite_size())
   var birds = List<Bird>()
   for flock in flight.day.flocks {
-    for bird in 0..9 {
+    for bird in 0..count {
       // They're drawn a little ahead of their timetable, so they lead her, and peel off in turn.
       then = max(flight.glider().tick + 130 - 10 * bird, 0)
       here = bird_at(camera, flock, bird, then, time)
       ahead = bird_at(camera, flock, bird, then + 3, time + 0.1)
       beat = max((time * 0.7 + F64(bird)).sin() - 0.7, 0.0) * (1.0 + (time * 9.0).sin())
-      birds.push(Bird { at: here, heading: (ahead - here).angle(), span: 1.0 - 0.5 * beat })
+      at = glider + polar((here - glider).angle(), max((here - glider).length(), berth))
+      birds.push(Bird { at, heading: (ahead - here).angle(), span: 1.0 - 0.5 * beat })
     }
   }
 

@@ -107,4 +107,12 @@ pub fn label(pen: Pen, words: Str, at: Spot, style: Str, color: Str) {
   pen.fill_text(words, at.x, at.y)
 }
 
+// Small words on a slip of paper, which nothing shows through.
+pub fn tag(pen: Pen, words: Str, at: Spot, color: Str) {
+  pen.font = font("12px")
+  half = xy(pen.measure_text(words).width / 2.0 - 2.0, 0.0)
+  line(pen, [at - half, at + half], paper, 14.0)
+  label(pen, words, at, "12px", color)
+}
+
 fn font(style: Str) -> Text { "{style} 'Iowan Old Style', Palatino, Georgia, serif" }

@@ -32,12 +32,14 @@ pub fn Scene.paint(self, pen: Pen, camera: Camera, flight: Flight, opened: Villa
     air.draw_wind(pen, camera.size, flight.day.sky.wind, @time)
   }
 
+  // The storks go under all that she has to read.
+  air.draw_storks(pen, camera, flight, @pose, @time)
+  if flight.glider().is_flying() { rim_reach(pen, camera, flight) }
   frame(pen, camera)
   if opened is some(village) { marks.point_out(pen, camera, village) }
   air.draw_route(pen, camera, flight)
   if flight.glider().is_flying() { air.draw_thermals(pen, camera, flight, @time) }
   marks.mark_places(pen, camera, flight.journey, @time)
-  air.draw_storks(pen, camera, flight, @time)
   air.draw_glider(pen, camera, flight, @pose)
 }
 
@@ -89,6 +91,11 @@ fn shade_reach(pen: Pen, camera: Camera, flight: Flight) {
   pen.global_composite_operation = :multiply
   pen.fill(fill_rule: :evenodd)
   pen.global_composite_operation = :source_over
+}
+
+fn rim_reach(pen: Pen, camera: Camera, flight: Flight) {
+  reach = reach_of(flight.day.sky, flight.glider())
+  (middle, radius) = (camera.pixel(reach.middle), reach.radius * camera.scale)
   ring(pen, middle, radius, "rgb(255 226 150 / 0.35)", 7.0)
   ring(pen, middle, radius, gold, 1.75)
 }

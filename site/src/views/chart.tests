@@ -213,7 +213,11 @@ test "however the storks wheel, none shows on a thermal's height or on the rim o
 
     for step in 0..126 {
       rim = camera.pixel(reach.middle + polar(F64(step) / 20.0, reach.radius))
-      expect not shows_stork(tab, rim)
+
+      // Damson's name is inked just as dark.
+      below = rim - camera.show(Village.damson.at())
+      is_on_name = below.x.abs() < 32.0 and 8.0 < below.y < 26.0
+      expect is_on_name or not shows_stork(tab, rim)
     }
   }
 }
