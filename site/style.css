@@ -98,7 +98,7 @@ aside {
   overflow-y: auto;
   border-left: 1px solid var(--rule);
 }
-:is(.again, .future, .radio) button:not(.primary) { background: var(--rule); color: var(--ink); }
+:is(.again, .future, .radio, .reading) button:not(.primary) { background: var(--rule); color: var(--ink); }
 h1 { margin: 0; font-size: 1.5rem; font-style: italic; font-weight: normal; line-height: 1.05; }
 aside:has(.preface) h1 { margin-top: 1rem; font-size: 2.9rem; }
 
@@ -140,9 +140,9 @@ h2 { margin: 0 0 0.5rem; color: var(--faded); font-size: 0.75rem; font-weight: n
 
 /* The memoir. */
 
-main:has(.memoir) { --notebook: min(36rem, 48vw); }
-aside:has(.memoir) { padding: 1.5rem 2.25rem 0; }
-aside:has(.memoir) h1 { color: var(--faded); font-size: 1rem; text-align: center; }
+main:has(aside > .memoir) { --notebook: min(36rem, 48vw); }
+aside:has(> .memoir) { padding: 1.5rem 2.25rem 0; }
+aside:has(> .memoir) h1 { color: var(--faded); font-size: 1rem; text-align: center; }
 .memoir { font-size: 1.08rem; line-height: 1.5; animation: appear 1.5s; }
 .memoir header { margin: 0.75rem 0 1.25rem; text-align: center; }
 .memoir h2 { margin: 0; outline: 0; color: var(--ink); font-size: 2.2rem; letter-spacing: 0; line-height: 1.1; text-transform: none; }
@@ -171,7 +171,14 @@ aside:has(.memoir) h1 { color: var(--faded); font-size: 1rem; text-align: center
 
 @keyframes appear { from { opacity: 0; } }
 
+/* The shelf, and a memoir that's been taken down from it. */
+
 .shelf p { margin: 0 0 0.4rem; color: var(--faded); font-size: 0.9rem; }
+#lives > span { display: inline-block; padding-block: 0.15rem; }
+.reading { width: 36rem; padding-bottom: 0; background: var(--paper); color: var(--ink); }
+.reading .memoir { animation: none; }
+#flown { margin: 0; color: var(--faded); text-align: center; }
+.reading footer { position: sticky; bottom: 0; justify-content: center; padding: 0.75rem 0; border-top: 1px solid var(--rule); background: var(--paper); }
 
 /* The radio. */
 
@@ -208,11 +215,11 @@ aside:has(.memoir) h1 { color: var(--faded); font-size: 1rem; text-align: center
 @media (max-width: 760px) {
   .notices { inset: 3.4rem 3.2rem auto 0.5rem; }
   .notices p { padding-inline: 0.5rem; font-size: 0.85rem; }
-  .notices p:not(:last-child), main:has(.memoir) .instruments { display: none; }
+  .notices p:not(:last-child), main:has(aside > .memoir) .instruments { display: none; }
   aside:has(.villages) h1 { font-size: 1.1rem; }
   main { --notebook: 15rem; }
   aside { gap: 0.6rem; padding: 1rem; }
-  aside:has(.memoir) { padding: 1rem 1rem 0; }
+  aside:has(> .memoir) { padding: 1rem 1rem 0; }
   .again { position: static; }
   aside:has(.preface) h1 { margin-top: 0; font-size: 2.1rem; }
   .instruments { justify-self: stretch; justify-content: space-between; gap: 0.5rem; margin: 0; padding-block: 0.25rem; border-radius: 0; }
@@ -229,7 +236,7 @@ aside:has(.memoir) h1 { color: var(--faded); font-size: 1rem; text-align: center
 @media (max-width: 760px) and (orientation: portrait) {
   main { grid-template: 58dvh minmax(0, 1fr) / minmax(0, 1fr); }
   main:has(.preface) { grid-template-rows: 38dvh minmax(0, 1fr); }
-  main:has(.memoir) { grid-template-rows: 34dvh minmax(0, 1fr); }
+  main:has(aside > .memoir) { grid-template-rows: 34dvh minmax(0, 1fr); }
   aside { border-top: 1px solid var(--rule); border-left: 0; }
 }
 

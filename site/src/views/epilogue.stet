@@ -7,7 +7,7 @@ import ./shelf { Shelf, shelve }
 pub view Epilogue() {
   live written = volume_of(game.current.journey, game.current.day.number)
 
-  task remember { shelve(@written.title) }
+  task remember { shelve(@written) }
 
   <Book volume={@written}/>
   <Shelf/>
