@@ -174,6 +174,7 @@ aside:has(> .memoir) h1 { color: var(--faded); font-size: 1rem; text-align: cent
 /* The shelf, and a memoir that's been taken down from it. */
 
 .shelf p { margin: 0 0 0.4rem; color: var(--faded); font-size: 0.9rem; }
+.unshelved { margin: 0; padding: 0.5rem 0.75rem; border-radius: 0.4rem; background: #9a3420; color: var(--paper); }
 #lives > span { display: inline-block; padding-block: 0.15rem; }
 .reading { width: 36rem; padding-bottom: 0; background: var(--paper); color: var(--ink); }
 .reading .memoir { animation: none; }
@@ -221,6 +222,7 @@ aside:has(> .memoir) h1 { color: var(--faded); font-size: 1rem; text-align: cent
   aside { gap: 0.6rem; padding: 1rem; }
   aside:has(> .memoir) { padding: 1rem 1rem 0; }
   .again { position: static; }
+  .reading { padding-inline: 1rem; }
   aside:has(.preface) h1 { margin-top: 0; font-size: 2.1rem; }
   .instruments { justify-self: stretch; justify-content: space-between; gap: 0.5rem; margin: 0; padding-block: 0.25rem; border-radius: 0; }
   .instruments dd { font-size: min(0.95rem, 4cqw); }

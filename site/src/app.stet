@@ -11,6 +11,7 @@ import ./views/notebook { Notebook }
 import ./views/notices { Notices }
 import ./views/preface { Preface }
 import ./views/radio { Radio }
+import ./views/shelf
 
 // Her course is set only from the map's pointer handlers, the keys and the views that hold the
 // buttons. Those views are let off whole, so game.stet also asks for the event behind each choice.
@@ -23,6 +24,11 @@ claim never uses game.head_for except [chart.press, notebook.LandButton]
 claim never uses pointing.veer except [chart.drag]
 claim never uses game.run except [press_key, cockpit.Controls, cockpit.Toggles]
 claim never uses game.fly_again except [Epilogue]
+
+// Only a landing writes to the shelf.
+claim never uses Storage.set except [shelf.shelve]
+claim never uses shelf.shelve except [shelf.Shelving]
+claim never uses shelf.Shelving except [Epilogue]
 
 var listener = shortcuts.Listener()
 

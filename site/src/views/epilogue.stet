@@ -2,13 +2,12 @@
 import ../game
 import ../story/volume { volume_of }
 import ./book { Book, DownloadButton }
-import ./shelf { Shelf, shelve }
+import ./shelf { Shelf, Shelving }
 
 pub view Epilogue() {
   live written = volume_of(game.current.journey, game.current.day.number)
 
-  task remember { shelve(@written) }
-
+  <Shelving volume={@written}/>
   <Book volume={@written}/>
   <Shelf/>
   <div class="again">

@@ -14,15 +14,30 @@ const life_count = 2 * Village.all.size + 3
 data Lives { titles: List<Text> = [] }
 Lives is Json
 
-live lived = storage.slot("lives", Lives {})
+live lived = storage.slot("lives", Lives {}, shows_notice: false)
 
 // Each life's memoir is stored by itself, so that shelving one can't disturb another.
 fn key_of(title: Str) -> Text { "memoir/{title}" }
 
-pub fn shelve(volume: Volume) {
-  if not store(volume) { return }
+// Shelves a memoir as it appears, or says that it couldn't.
+pub view Shelving(volume: Volume) {
+  var is_unshelved = false
+
+  task remember { @is_unshelved = not shelve(volume) }
+
+  if @is_unshelved {
+    <p class="unshelved" role="alert">
+      "This memoir couldn't be shelved, as the browser's storage is full or turned off. "
+      "“Keep the memoir” still downloads it."
+    </p>
+  }
+}
+
+fn shelve(volume: Volume) -> Bool {
+  if not store(volume) { return false }
   title = volume.title
   @lived.change(it => if not it.titles.has(title) { it.titles.push(copy title) })
+  not @lived.has_failed
 }
 
 // Returns false if there's no room, and then the life keeps the memoir that it had.

@@ -1,4 +1,4 @@
-import test_tabs { BrowserTab, css, open_tab, wait }
+import test_tabs { BrowserTab, css, open_tab, role, wait }
 import ../helpers { come_down_in_a_field, open_day_one, open_page, take_off, text_of }
 
 with test_tabs
@@ -174,4 +174,39 @@ test "two tabs that are flying at once each add to the same shelf" {
     reader.click(words_in(writer, "aside")[0])
     expect words_in(reader, "dialog") == words_in(writer, "aside")
   }
+}
+
+test "if storage is full, the page says so, the memoir downloads, and the shelf stays as it was" {
+  set_time_limit(120s)
+  tab = take_off()
+  come_down(tab, true)
+  kept = words_in(tab, "aside")
+  expect not tab.has_text(css("aside"), "couldn't be shelved")
+
+  // The second flight is a new life, or the same one in other weather.
+  tab.set_storage_full(true)
+  tab.click("Fly another day")
+  come_down(tab, each(false, true))
+  expect tab.has_text(role(:alert), "This memoir couldn't be shelved")
+  shown = words_in(tab, "aside")
+  expect shown != kept and download_from(tab, ".again").1.utf8_lossy().contains(shown[2])
+
+  for _ in 0..2 {
+    expect text_of(tab, "#lives") == "You have lived 1 of 27 lives: Keeper of the shop."
+    tab.click(css("#lives button"))
+    expect words_in(tab, "dialog") == kept and text_of(tab, "#flown") == "Flown on day 1"
+    tab.reload()
+  }
+}
+
+test "once there's room again, the next memoir is shelved, and nothing is said" {
+  tab = take_off()
+  tab.set_storage_full(true)
+  come_down(tab, true)
+  expect tab.has_text(css("aside"), "couldn't be shelved") and tab.count(css("#lives")) == 0
+  tab.set_storage_full(false)
+  tab.click("Fly this day again")
+  come_down_in_a_field(tab)
+  expect not tab.has_text(css("aside"), "couldn't be shelved")
+  expect text_of(tab, "#lives") == "You have lived 1 of 27 lives: The woman in the field."
 }
