@@ -26,13 +26,14 @@ The sunlit circle is all that you can still glide to. Click a swirl to climb in 
 - On landing, the memoir goes on the shelf with its day. The browser keeps the latest for each of the 27 lives.
 - Each title opens its memoir, with its day and the same download. Reading one changes neither the shelf nor the day.
 - A title that was saved before the shelf kept memoirs still counts, and says that its memoir wasn't kept until she lives that life again.
-- If storage is full, the page says that the memoir couldn't be shelved, and the shelf stays as it was. The memoir can still be downloaded.
+- If storage is full, the page says that the memoir couldn't be shelved, and none that's already there is lost. The memoir can still be downloaded.
 
 ## Its rules
 
 **A village shown as reachable can be reached with your present height under the displayed wind.**
 - Proved: a village is called in reach just when it's inside her glide circle. If she chooses one that is, that becomes her course, and unless she steers again she's down in it within a tick for each meter of her height, whomever she radios on the way. Nothing changes her course but choosing a village or a thermal, circling, following the storks or pressing on, and a drag turns her only while she's pressing on. No step is more than 2 nanometers longer than her 25 m of airspeed and the wind allow.
-- Checked by the compiler: those choices are made only from the map's pointer handlers, the keys and the views that hold the buttons. That doesn't stop one of those views from steering by itself, or game.stet from replacing the whole flight.
+- Checked by the compiler: those choices are made only from the map's pointer handlers, the keys and the views that hold the buttons, and each has to bring the event that made it.
+- Checked on every call: that the browser is handling that event just then. So a task, or a handler that has waited, panics and leaves her course alone. It's proved that no choice gets through without that check. It doesn't ask which event it is, or stop code from pressing the page's own buttons, or game.stet from replacing the whole flight. Those are left to tests, which fly final glides through most of day 1's afternoon.
 - Only tested: that the sunlit circle, the glow, the notebook and the wind gauge show these answers, that a click or a button passes on the right village, and that hovering, pausing, hurrying and the like aren't taken for steering.
 
 **An ending is mourned only once, and only when no remaining rising air could bring it back.**
@@ -44,24 +45,30 @@ The sunlit circle is all that you can still glide to. Click a swirl to climb in 
 
 **The memoir mentions only places that you actually saw.**
 - Proved: a place counts as seen just when it has been within her sight, which is 6 km and 8 more for each kilometer of height. No other place's name is anywhere in the memoir's title, its two paragraphs, its laments or the file that she keeps. That covers the prose, the figures and the joins between sentences. A title names no place at all, and a village's title depends on a sight only if she saw it. The tales are too long for the prover to read, so the build reads them with proved code, and the proof fails if that finds a name.
-- Only tested: that the page, the download and the shelf show those very texts, that the places she did see are named. The proof goes by whole names as they're spelled, so a loose mention, such as "The Circus", is left to tests too.
+- Only tested: that the page, the download and the shelf show those very texts, that the places she did see are named, and that each sighting is told in words that are true from afar. The proof goes by whole names as they're spelled, so a loose mention, such as "The Circus", is left to tests too.
 
 **Once the view has settled, no instrument or control covers a village in reach or a place within sight.** That goes for both views, in any window from 320 by 568 or 568 by 320 up. A passing notice may still lie over one.
 - Only tested: against the real instruments, status line and buttons in ten windows, from all over the map, and against drawn layouts.
 
-It's also proved that if she lands in a village, the memoir tells the life that it offered at that tick. The rest of the weather, the storks, how the hour and the calls choose that life, the radio, the drawing and the controls are only tested. The proofs are about calls that return, so they don't rule out a panic or an endless loop, in the page or in the pilot that they use. That every day can be drawn is only tested, by slow/every-day.sh.
+**A shelved memoir reads word for word as it did when she landed, and only living that life again replaces it.**
+- Checked by the compiler: storage is written only as the epilogue shelves a memoir.
+- Proved: storing a memoir writes under its own title's key, and no other.
+- Only tested: that its words, its day and its file come back as they were, after a reload, with storage full and from two tabs. The shelf keeps the finished words, and never writes them afresh.
+
+It's also proved that if she lands in a village, the memoir tells the life that it offered at that tick. The rest of the weather, the storks, how the hour and the calls choose that life, the radio, the address, the drawing and the controls are only tested. The proofs are about calls that return, so they don't rule out a panic or an endless loop, in the page or in the pilot that they use. That every day can be drawn is only tested, by slow/every-day.sh.
 
 ## What the brief left open
 
 - A village that's lost unseen still leaves its line, but the line speaks of the life and not of the place. If she sees it later, it gets its named line instead, so the player may read both, though the memoir has just one.
 - The wind is steady all afternoon. Thermals stay over their ground and die one by one, and no new ones form. Those that aren't on her map still keep a village open, so "Too low" doesn't promise a way that she can see. She can't click such a thermal until a stork, Old Benedek or coming within 3 km shows it.
 - Villages have no radius. Landing in one means landing on it exactly, which making for it always does if it's in reach. Anywhere else, even a meter short, is a field, the lake or the sea, and she settles there.
+- The storks give way to the glider, and pass under her circle and the thermals' heights. A wide view shows fewer of them.
 - A reload ends a flight, without warning.
 - She can still make for a village that's been mourned, and is told that it's lost.
 - Every day starts with all twelve endings possible, though some may need a thermal that only Old Benedek or the storks would show her.
 
 ## The code
 
-In site/src, rules/ has the flying and story/ the words, and neither has any vars or views. Start with rules/hope.stet, which decides when a place is lost, and rules/way.stet, which shows that it's never late. Positions are in whole nanometers, and the wind is in centimeters a tick. map/ paints the canvas, views/ has the markup, and game.stet holds the flight that's on the page.
+In site/src, rules/ has the flying and story/ the words, and neither has any vars or views. Start with rules/hope.stet, which decides when a place is lost, and rules/way.stet, which shows that it's never late. Positions are in whole nanometers, and the wind is in centimeters a tick. map/ paints the canvas, and map/clearing.stet keeps the places out from under the controls. views/ has the markup, and game.stet holds the flight that's on the page.
 
 It uses Stet's look, icons, dialog, shortcuts and tooltips. It leaves out toasts, because one can't be taken back, and a flight's losses would be announced over the next flight. It leaves out extra/zoomable and extra/gestures, because the view follows her height and a drag steers. The list of villages has no columns to sort or filter, so it isn't a data_table.
