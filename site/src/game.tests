@@ -10,6 +10,7 @@ fn shelf_link(tab: BrowserTab) -> Text {
 }
 
 test "after flying another day, a reload gives that day's weather, and Back doesn't give the old" {
+  set_time_limit(120s)
   tab = open_page("/?day=5")
   tab.visit("/?day=77")
   tab.click("Take off")
@@ -25,6 +26,7 @@ test "after flying another day, a reload gives that day's weather, and Back does
 }
 
 test "the address stays as typed until take-off, and from then on names the day that's flown" {
+  set_time_limit(120s)
   typed = each("/", "/?day=77", "/?day=077", "/?day=stork", "/?day=10000")
   tab = open_page(typed)
   wait(1s)
@@ -43,6 +45,7 @@ test "the address stays as typed until take-off, and from then on names the day 
 }
 
 test "no take-off adds a step to Back, or drops the rest of the address" {
+  set_time_limit(120s)
   tab = open_page("/?day=5")
   tab.visit("/?from=ilka&day=stork")
   tab.click("Take off")

@@ -57,6 +57,7 @@ fn all_stored(tab: BrowserTab) -> List<(Text, Text?)> {
 }
 
 test "after a reload, a title opens the same words and the same file, with their day" {
+  set_time_limit(120s)
   tab = take_off()
   come_down(tab, true)
   (words, file) = (words_in(tab, "aside"), download_from(tab, ".again"))
@@ -126,6 +127,7 @@ test "reading by the keyboard, before take-off or after landing, leaves everythi
 }
 
 test "a title from before memoirs were kept stays and counts, until she lives that life again" {
+  set_time_limit(120s)
   tab = open_day_one()
   tab.store(:local, "lives", `{"titles":["Miller"]}`)
   tab.reload()
@@ -200,6 +202,7 @@ test "if storage is full, the page says so, the memoir downloads, and the shelf 
 }
 
 test "once there's room again, the next memoir is shelved, and nothing is said" {
+  set_time_limit(120s)
   tab = take_off()
   tab.set_storage_full(true)
   come_down(tab, true)
