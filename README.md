@@ -21,6 +21,19 @@ The sunlit circle is all that you can still glide to. Click a swirl to climb in 
 | M, H, P | Whole map, hurry, pause |
 
 `?day=12` in the address chooses the weather. From each take-off on, the address names the day that's being flown, and adds no step to Back.
+
+## Ways
+
+- A way is a chain of glides and climbs from where she is to a landing in a village. It uses only thermals that are on her map now, and needs no height to spare. A thermal that she has felt stays on her map until it dies.
+- A village's way is the one that lands her soonest, to within ten seconds. Its row says "In reach", or gives its way, as "2 climbs, down at 2:52 pm", or says "No way that you know of". The life that it offers goes by that landing time, or with no way by an estimate.
+- A village can be open with no way. After a call to Old Benedek every open village is in reach or has one, but for the rounding below.
+- Choosing a village that has a way, on the map or by "Fly there", sets her on it. She climbs each thermal to within 2 m of its top, or until it dies or the village is in reach, and then goes on by herself, and lands.
+- She keeps to her way though a quicker one comes to light, and the row goes on giving hers, with the climbs that are left. Choosing the village again takes the quickest from there.
+- Any other steering leaves the way at once. The radio, pausing, hurrying, dragging and reading the notebook don't. So while she's on a way, a press on the map counts only once it's let go without having been dragged.
+- The map draws the way that she's flying and, more faintly, the opened village's. Neither hides a mark or a height. The status line says what she's doing and when she'll be down, and names no village that she hasn't seen.
+- A village that's in reach or has a way is "Slipping away" just when, if you touched nothing, it would have neither in ten minutes by the clock. If she'd be down by then, that goes for all but the village that she'd be in. Its row says so, and its mark has an hourglass. The warning follows your steering at once, even in a pause, and leaves nothing in the memoir.
+- The top of the notebook counts the villages that are open, those of them that are slipping away, and those that are gone. The last count leads to "Gone for good".
+
 ## The shelf
 
 - On landing, the memoir goes on the shelf with its day. The browser keeps the latest for each of the 27 lives.
@@ -60,7 +73,7 @@ It's also proved that if she lands in a village, the memoir tells the life that 
 ## What the brief left open
 
 - A village that's lost unseen still leaves its line, but the line speaks of the life and not of the place. If she sees it later, it gets its named line instead, so the player may read both, though the memoir has just one.
-- The wind is steady all afternoon. Thermals stay over their ground and die one by one, and no new ones form. Those that aren't on her map still keep a village open, so "Too low" doesn't promise a way that she can see. She can't click such a thermal until a stork, Old Benedek or coming within 3 km shows it.
+- The wind is steady all afternoon. Thermals stay over their ground and die one by one, and no new ones form. Those that aren't on her map still keep a village open, so "No way that you know of" doesn't mean that there's none. She can't click such a thermal until a stork, Old Benedek or coming within 3 km shows it.
 - Villages have no radius. Landing in one means landing on it exactly, which making for it always does if it's in reach. Anywhere else, even a meter short, is a field, the lake or the sea, and she settles there.
 - The storks give way to the glider, and pass under her circle and the thermals' heights. A wide view shows fewer of them.
 - A reload ends a flight, without warning.
