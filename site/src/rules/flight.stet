@@ -3,7 +3,9 @@ import ./atlas { Caller, Village, map_height, map_width }
 import ./day { Day }
 import ./geometry { Point, kilometer }
 import ./journey { Journey }
-import ./sky { Glider, Move, Thermal, braking_rate, climb_rate, only_here_is_in_reach, reaches }
+import ./sky {
+  Glider, Move, Sky, Thermal, braking_rate, climb_rate, only_here_is_in_reach, reaches,
+}
 
 // She can feel a thermal from this far away, and find its core.
 const feeling_range = 3 * kilometer
@@ -20,6 +22,8 @@ pub type Flight {
   // The direction that she last moved in over the ground, in radians clockwise from east.
   pub readonly bearing: F64 = 0.0,
   pub readonly track: List<Point>,
+  // The thermals that she has come near enough to feel.
+  felt: List<Thermal>,
 }
   claim @journey.sky == @day.sky
   // Only the pilot's five choices change her course, and only time moves her.
@@ -35,7 +39,9 @@ pub type Flight {
 // She starts out behind the first flock.
 pub fn Flight.new(take day: Day) -> Flight {
   journey = day.take_off()
-  Flight { track: [journey.glider.at], day, journey, course: :follow(0) }
+  var felt = List<Thermal>()
+  feel_around(edit felt, day.sky, journey.glider)
+  Flight { track: [journey.glider.at], day, journey, course: :follow(0), felt }
 }
 
 pub fn Flight.glider(self) -> Glider { @journey.glider }
@@ -56,6 +62,7 @@ pub fn Flight.tick(edit self) {
   @journey.advance(@next_move())
 
   now = @glider()
+  feel_around(edit @felt, @day.sky, now)
   if now.at != before.at { @bearing = bearing_to(before.at, now.at) }
   if now.tick % track_spacing == 0 and @track.last() != now.at { @track.push(now.at) }
 }
@@ -146,6 +153,12 @@ pub fn Flight.felt_thermal(self) -> Thermal? {
   )
 }
 
+fn feel_around(edit felt: List<Thermal>, sky: Sky, glider: Glider) {
+  felt.append(
+    sky.thermals.filter(it => it.at.is_near(glider.at, feeling_range) and not felt.has(it))
+  )
+}
+
 // The living thermals that she knows of: by a cloud, by the storks, by feel, or from Benedek.
 pub fn Flight.known_thermals(self) -> List<Thermal> {
   glider = @glider()
@@ -153,7 +166,7 @@ pub fn Flight.known_thermals(self) -> List<Thermal> {
     thermal.is_alive(glider.tick)
       and (@day.clouds.has(thermal.at)
         or @day.flocks.any(flock => flock.trail(glider.tick).any(stop => stop.thermal == thermal))
-        or thermal.at.is_near(glider.at, feeling_range)
+        or @felt.has(thermal)
         or @journey.called.has(:benedek))
   })
 }

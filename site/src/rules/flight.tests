@@ -1,6 +1,7 @@
 import math { pi }
 import random
 import ./atlas { home, point_at }
+import ./day { tick_at }
 import ./navigator { can_land_in, find_route }
 
 fn fly(edit flight: Flight, ticks: Int) {
@@ -73,6 +74,23 @@ test "a thermal with no cloud is known once the storks make for it, or Benedek h
 
   fly(edit flight, hidden.arrives - 200)
   expect flight.known_thermals().has(hidden.thermal)
+}
+
+test "a thermal that she has felt stays on her map until it dies" {
+  var flight = Flight(Day(20))
+  fly(edit flight, tick_at(14, 27))
+  before = flight.known_thermals()
+  fly(edit flight, 30)
+  felt = flight.felt_thermal() else panic("she feels nothing")
+  expect felt.top == 850 and not before.has(felt) and not flight.day.clouds.has(felt.at)
+  expect not flight.day.flocks.any(flock => flock.stops.any(stop => stop.thermal == felt))
+
+  while flight.glider().tick < felt.dies {
+    expect flight.known_thermals().has(felt)
+    flight.tick()
+  }
+
+  expect not flight.known_thermals().has(felt)
 }
 
 type Whim = follow | circle | turn(u8) | thermal(u8) | land(Village) | wait(u8)
