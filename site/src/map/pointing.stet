@@ -22,7 +22,7 @@ pub fn target_at(camera: Camera, flight: Flight, pixel: Spot) -> Target {
 }
 
 pub fn steer(edit flight: Flight, target: Target) {
-  claim if target is :village(village) { flight.course == :land(village) }
+  claim if target is :village(village) { flight.course.is_bound_for(village) }
   claim if target is :thermal(at) { flight.course == :circle(at) }
 
   match target {

@@ -11,6 +11,6 @@ test "a click on a village makes for that village, however crowded the map is" {
       edit flight,
       target_at(camera, flight, camera.show(village.at()) + Spot { x: 2.0, y: -2.0 }),
     )
-    expect flight.course == :land(village)
+    expect flight.course.is_bound_for(village)
   }
 }

@@ -6,6 +6,8 @@ import ./journey { Journey }
 import ./sky {
   Glider, Move, Sky, Thermal, braking_rate, climb_rate, only_here_is_in_reach, reaches,
 }
+import ./timetable { Way }
+import ./wayfinder { Foothold, find_footholds, way_from }
 
 // She can feel a thermal from this far away, and find its core.
 const feeling_range = 3 * kilometer
@@ -13,7 +15,36 @@ const feeling_range = 3 * kilometer
 // Her track is kept as one point for so many ticks.
 const track_spacing = 8
 
-pub type Course = press_on(Point) | circle(Point) | follow(flock: Int) | land(Village)
+pub type Course = press_on(Point) | circle(Point) | follow(flock: Int) | land(Village) | fly(Way)
+
+// Her move for the next tick. It goes by nothing that she has seen, felt or been told.
+fn Course.move(self, day: Day, glider: Glider) -> Move {
+  destination = @destination(day, glider)
+  match self {
+    :fly(way) => way.leg_at(glider.tick)?.move() else :descend
+    :land(_) => if glider.at == destination { :descend } else { :toward(destination) }
+    else => if glider.at == destination { :circle } else { :toward(destination) }
+  }
+}
+
+fn Course.destination(self, day: Day, glider: Glider) -> Point {
+  match self {
+    :press_on(point) | :circle(point) => point
+    :land(village) => village.at()
+    :follow(flock) => day.flocks[flock].lead(day.sky, glider)?.at else glider.at
+    :fly(way) => way.leg_at(glider.tick)?.end.at else glider.at
+  }
+}
+
+// The way that she's flying, if it's to this village.
+pub fn Course.way_to(self, village: Village) -> Way? {
+  if self is :fly(way) and way.village == village { way } else { none }
+}
+
+// Whether she has chosen this village, with a way there or without.
+pub fn Course.is_bound_for(self, village: Village) -> Bool {
+  self == :land(village) or @way_to(village) is not none
+}
 
 pub type Flight {
   pub readonly day: Day,
@@ -67,21 +98,10 @@ pub fn Flight.tick(edit self) {
   if now.tick % track_spacing == 0 and @track.last() != now.at { @track.push(now.at) }
 }
 
-pub fn Flight.next_move(self) -> Move {
-  match @course {
-    :land(village) => if @glider().at == village.at() { :descend } else { :toward(village.at()) }
-    else => if @glider().at == @destination() { :circle } else { :toward(@destination()) }
-  }
-}
+pub fn Flight.next_move(self) -> Move { @course.move(@day, @glider()) }
 
 // The point that she's making for, or circling over.
-pub fn Flight.destination(self) -> Point {
-  match @course {
-    :press_on(point) | :circle(point) => point
-    :land(village) => village.at()
-    :follow(flock) => @lead_of(flock)?.at else @glider().at
-  }
-}
+pub fn Flight.destination(self) -> Point { @course.destination(@day, @glider()) }
 
 pub fn Flight.lead_of(self, flock: Int) -> Thermal? { @day.flocks[flock].lead(@day.sky, @glider()) }
 
@@ -107,10 +127,24 @@ pub fn Flight.circle_at(edit self, point: Point) {
   @course = :circle(point)
 }
 
+// She takes the quickest way there. If it's in reach, or she knows of no way, she makes straight
+// for it.
 pub fn Flight.land_at(edit self, village: Village) {
-  claim @course == :land(village)
+  claim @course.is_bound_for(village)
+  claim if reaches(@journey.sky, @journey.glider, village.at()) { @course == :land(village) }
 
-  @course = :land(village)
+  if @day.sky.is_in_reach(@glider(), village.at()) {
+    @course = :land(village)
+    return
+  }
+
+  // The search may be a tick or two out, and choosing again should never make her later.
+  ways = [@course.way_to(village), way_from(@day.sky, @footholds(), village)].filter_map(it => it)
+  @course = if ways.min_by(it => it.lands()) is some(way) { :fly(way) } else { :land(village) }
+}
+
+pub fn Flight.footholds(self) -> List<Foothold> {
+  find_footholds(@day.sky, @known_thermals(), @glider())
 }
 
 // The whole promise, from the choice to the ground: if she chooses a village that's shown in reach,

@@ -1,7 +1,7 @@
 import math { pi }
 import random
 import ./atlas { home, point_at }
-import ./day { tick_at }
+import ./day { clock, tick_at }
 import ./navigator { can_land_in, find_route }
 
 fn fly(edit flight: Flight, ticks: Int) {
@@ -174,4 +174,106 @@ test "a call on the way down doesn't disturb a landing" {
   calls = Map.of([Caller.mother, :benedek], caller => (50 + 100 * Int(caller), caller))
   expect settles_as_promised(flight, home, calls)
   expect not settles_as_promised(flight, :damson, calls)
+}
+
+fn way_flown(flight: Flight) -> Way {
+  :fly(way) = flight.course else panic("she isn't on a way")
+  way
+}
+
+fn expect_down(edit flight: Flight, village: Village, time: Str) {
+  fly_out(edit flight)
+  expect flight.journey.settled_in() == village and clock(flight.glider().tick) == time
+}
+
+test "on her way to Damson, she leaves one thermal at its top and the next as it comes into reach" {
+  var flight = Flight(Day(1)), left_at = List<Int>()
+  flight.land_at(:damson)
+  while flight.journey.prospect(:damson) != :in_reach {
+    was_climbing = flight.next_move() == :circle
+    flight.tick()
+    if was_climbing and flight.next_move() != :circle { left_at.push(flight.glider().height) }
+  }
+
+  expect left_at == [1050, 393] and flight.glider().height == 393
+  expect_down(edit flight, :damson, "2:52 pm")
+}
+
+test "she keeps to her way though a quicker one comes to light, until it's chosen again" {
+  var flight = Flight(Day(1))
+  flight.land_at(:farthing_light)
+  expect flight.call(:benedek)
+  var again = copy flight
+  again.land_at(:farthing_light)
+  expect way_flown(flight).climbs_left(0) == 7 and way_flown(again).climbs_left(0) == 5
+  expect_down(edit flight, :farthing_light, "4:58 pm")
+  expect_down(edit again, :farthing_light, "4:50 pm")
+}
+
+test "choosing a village again and again never makes her later, or cuts a climb short" {
+  var flight = Flight(Day(each(1..=6)))
+  expect flight.call(:benedek)
+  flight.land_at(:vesper)
+  promised = way_flown(flight).lands()
+  while flight.journey.prospect(:vesper) != :in_reach {
+    (lands, move) = (way_flown(flight).lands(), flight.next_move())
+    flight.land_at(:vesper)
+    expect way_flown(flight).lands() <= lands
+    if move == :circle { expect flight.next_move() == :circle }
+    fly(edit flight, 37)
+  }
+
+  fly_out(edit flight)
+  expect flight.journey.settled_in() == :vesper and promised - 5 <= flight.glider().tick <= promised
+}
+
+test "any other steering leaves the way at once" {
+  var flight = Flight(Day(1))
+  flight.land_at(:damson)
+  match each(0..6) {
+    0 => flight.circle()
+    1 => flight.circle_at(point_at(16, 39))
+    2 => flight.follow_storks()
+    3 => flight.press_on(0.0)
+    4 => flight.land_at(home)
+    else => flight.land_at(:reedwater)
+  }
+
+  expect flight.course is not :fly(_)
+}
+
+// slow/every-day.sh asks this of every day that the page can show.
+fn ways_missed(number: Int) -> List<Village> {
+  var flight = Flight(Day(number))
+  _ = flight.call(:benedek)
+  Village.all.filter(village => {
+    var attempt = copy flight
+    attempt.land_at(village)
+    lands = attempt.course.way_to(village)?.lands() else attempt.arrival_tick(village)
+    fly_out(edit attempt)
+    attempt.journey.settled_in() != village or attempt.glider().tick != lands
+  })
+}
+
+test "after a call to Old Benedek at take-off, choosing any village lands her there on time" {
+  expect ways_missed(each(1, 2, 3, 20, 77, 220, 746, 1127)) == []
+}
+
+test "after a call to Old Benedek, a village is in reach or has a way for just as long as it's open" {
+  set_time_limit(120s)
+  var rng = random.new(each(1..=12))
+  var flight = Flight(Day(1 + rng.below(9999)))
+  parting = rng.below(7000)
+  expect flight.call(:benedek)
+  while flight.glider().is_flying() {
+    footholds = flight.footholds()
+    for village in Village.all {
+      prospect = flight.journey.prospect(village)
+      if prospect != :in_reach {
+        expect (way_from(flight.day.sky, footholds, village) is none) == (prospect == :lost)
+      }
+    }
+
+    wander(edit flight, edit rng, parting)
+  }
 }

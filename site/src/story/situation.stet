@@ -4,6 +4,7 @@ import ../rules/day { clock }
 import ../rules/flight { Flight }
 import ../rules/geometry { Point }
 import ../rules/sky { Thermal }
+import ../rules/timetable { Way }
 
 // `is_urgent` means that she'll come down in open country unless she does something else.
 pub data Situation { words: Text, is_urgent: Bool = false }
@@ -22,6 +23,7 @@ pub fn situation_of(flight: Flight) -> Situation {
   if not flight.glider().is_flying() { return calm("You have landed.") }
   match flight.course {
     :land(village) => landing(flight, village)
+    :fly(way) => on_the_way(flight, way)
     :follow(flock) => following(flight, flock)
     :circle(point) => circling(flight, point)
     :press_on(edge) if flight.glider().at == edge =>
@@ -37,8 +39,25 @@ pub fn spare_height(flight: Flight, point: Point) -> Int {
   flight.glider().height - flight.day.sky.cost(flight.glider().at, point)
 }
 
+fn name_of(flight: Flight, village: Village) -> Text {
+  if flight.journey.has_seen(:village(village)) { village.title } else { "the village" }
+}
+
+fn on_the_way(flight: Flight, way: Way) -> Situation {
+  (name, tick) = (name_of(flight, way.village), flight.glider().tick)
+  doing = if way.leg_at(tick) is some(leg) and leg.thermal is not none {
+    "Climbing to {leg.end.height} m, bound for {name}."
+  } else if way.climbs_left(tick) > 0 {
+    "Gliding to a thermal, bound for {name}."
+  } else {
+    "Gliding in to land at {name}."
+  }
+
+  calm("{doing} Down at {clock(way.lands())}.")
+}
+
 fn landing(flight: Flight, village: Village) -> Situation {
-  name = if flight.journey.has_seen(:village(village)) { village.title } else { "the village" }
+  name = name_of(flight, village)
   if flight.journey.prospect(village) == :lost {
     return urgent("You've lost {name} for good, and you're sinking.")
   }

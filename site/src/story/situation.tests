@@ -120,3 +120,24 @@ test "however she flies, the storks are where the line says they are" {
     if words.contains("storks have gone") { expect storks.x >= glider.at.x }
   })
 }
+
+test "on a way, the line says what she's doing and when she'll be down, and names only what she's seen" {
+  var flight = Flight(Day(1)), lines = List<Text>()
+  flight.land_at(:damson)
+  while flight.glider().is_flying() {
+    now = situation_of(flight)
+    expect not now.is_urgent
+    expect now.words.contains("Damson") == flight.journey.has_seen(:village(:damson))
+    if lines.last() != now.words { lines.push(now.words) }
+    flight.tick()
+  }
+
+  expect lines == [
+    "Gliding to a thermal, bound for the village. Down at 2:52 pm.",
+    "Climbing to 1050 m, bound for the village. Down at 2:52 pm.",
+    "Gliding to a thermal, bound for the village. Down at 2:52 pm.",
+    "Climbing to 393 m, bound for the village. Down at 2:52 pm.",
+    "Gliding in to land at the village. Down at 2:52 pm.",
+    "Gliding in to land at Damson. Down at 2:52 pm.",
+  ]
+}
