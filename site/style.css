@@ -115,18 +115,19 @@ aside:has(.preface) h1 { margin-top: 1rem; font-size: 2.9rem; }
 .villages li.in-reach { background: var(--sunlight); }
 .villages li:not(.in-reach):has(.future) { background: #efe6d0; }
 .villages li > button {
-  display: grid;
-  grid-template-columns: 1fr auto;
+  display: flex;
+  flex-wrap: wrap;
   gap: 0 0.5rem;
-  align-items: center;
+  align-items: baseline;
   width: 100%;
   padding: 0.2rem 0.6rem;
   line-height: 1.2;
   text-align: start;
 }
+.name { width: 100%; }
 .way, .prospect { color: var(--faded); }
-.way { grid-row: 2; font-size: 0.8rem; }
-.prospect { grid-row: 1 / 3; grid-column: 2; font-size: 0.85rem; font-style: italic; }
+.way { font-size: 0.8rem; }
+.prospect { margin-left: auto; font-size: 0.85rem; font-style: italic; }
 .in-reach .prospect { color: #7d4300; font-weight: bold; }
 
 .future { display: grid; gap: 0.6rem; padding: 0.3rem 0.6rem 0.7rem; }

@@ -5,6 +5,7 @@ import ./map/pointing { Target, steer, veer }
 import ./rules/atlas { Caller, Village }
 import ./rules/day { Day }
 import ./rules/flight { Flight }
+import ./rules/outlook { outlook_of }
 
 // A minute of her afternoon passes in each second, or four if she's hurried along.
 const ticks_per_second = 30.0
@@ -24,6 +25,7 @@ pub var shows_whole_map = false
 pub var opened: Village? = none
 
 pub live is_flying = @has_taken_off and @current.glider().is_flying()
+pub live standings = outlook_of(@current)
 
 // The address can ask for a day's weather, as in "?day=12".
 fn first_day() -> Int {

@@ -18,6 +18,43 @@ pub fn take_off() -> BrowserTab {
   tab
 }
 
+// She's paused at 2:00 pm, before a frame has gone by.
+pub fn paused_at_take_off(day: Int) -> BrowserTab {
+  tab = open_page("/?day={day}")
+  tab.click("Take off")
+  tab.press("p")
+  tab.press("h")
+  expect height(tab) == 600
+  tab
+}
+
+// From one pause to the next, which is just as the clock turns to this time.
+pub fn fly_until(tab: BrowserTab, time: Str) {
+  tab.press("p")
+  wait_until(tab, time)
+  tab.press("p")
+}
+
+// From a pause to the ground. It returns her memoir's title, and when she was down.
+pub fn fly_to_the_end(tab: BrowserTab) -> Text {
+  tab.press("p")
+  expect becomes_true(5m, () => tab.count(css(".memoir")) == 1)
+  "{text_of(tab, ".memoir h2")}, {text_of(tab, "#time")}"
+}
+
+pub fn call_benedek(tab: BrowserTab) {
+  tab.press("r")
+  tab.click("Call Old Benedek")
+  tab.press("escape")
+}
+
+// Opens a village's row, or closes it.
+pub fn click_row(tab: BrowserTab, village: Str) { tab.click(css("[data-village={village}] > button")) }
+
+pub fn prospect_of(tab: BrowserTab, village: Str) -> Text {
+  text_of(tab, "[data-village={village}] .prospect")
+}
+
 // Circles from take-off until she's down, at 2:20 pm.
 pub fn come_down_in_a_field(tab: BrowserTab) {
   tab.click("Circle")

@@ -3,16 +3,17 @@ import icons { Icon }
 import ../game
 import ../rules/atlas { Village }
 import ../rules/day { clock, describe_way }
+import ../rules/outlook { Standing }
 import ../story/future { Future, future_in, lament_for, late_tick }
 import ../story/tales { tale_of }
 import ./preface { Guide }
 
 pub view Notebook() {
-  live open = Village.all.filter(village => game.current.journey.prospect(village) != :lost)
+  live open = game.standings.filter(it => it.prospect != :lost)
   live losses = game.current.journey.losses.reversed()
 
   <ul class="villages" aria-label="Villages" tabindex="-1">
-    for village in @open { <VillageRow village={village}/> }
+    for standing in @open { <VillageRow standing={standing}/> }
   </ul>
   if not @losses.is_empty() {
     <section class="laments">
@@ -28,13 +29,13 @@ pub view Notebook() {
   <details class="help"><summary>"How to fly"</summary><Guide/></details>
 }
 
-view VillageRow(village: Village) {
-  live arrival = game.current.arrival_tick(village)
-  live life = future_in(game.current.journey, village, @arrival)
-  live is_in_reach = game.current.journey.prospect(village) == :in_reach
-  live is_open = game.opened == village
+view VillageRow(standing: Standing) {
+  live life = future_in(game.current.journey, standing.village, standing.arrival)
+  live is_open = game.opened == standing.village
 
-  <li data-village={village.name} class.in-reach={@is_in_reach}>
+  village = standing.village
+
+  <li data-village={village.name} class.in-reach={standing.prospect == :in_reach}>
     <button class="plain" aria-expanded={@is_open} on.click={game.open_or_close(village)}>
       if @life is some(life) {
         <span class="name"><b>{village.title}</b>" "<i>{life.title}</i></span>
@@ -42,21 +43,25 @@ view VillageRow(village: Village) {
         <span class="name">{tale_of(village).rumor}</span>
       }
       <span class="way">{describe_way(game.current.glider().at, village.at())}</span>
-      <span class="prospect">
-        if @is_in_reach { "In reach" } else { "Too low" }
-      </span>
+      <span class="prospect">{describe_prospect(standing, game.current.glider().tick)}</span>
     </button>
     if @is_open {
       <div class="future">
         if @life is some(life) {
-          <Forecast village={village} life={life} arrival={@arrival}/>
+          <Forecast village={village} life={life} arrival={standing.arrival}/>
         } else {
           <p>"Fly closer, or higher, to see what life would be there."</p>
         }
-        <LandButton village={village} is_in_reach={@is_in_reach}/>
+        <LandButton standing={standing}/>
       </div>
     }
   </li>
+}
+
+fn describe_prospect(standing: Standing, tick: Int) -> Text {
+  if standing.prospect == :in_reach { return "In reach" }
+  way = standing.way else return "No way that you know of"
+  "{way.climbs_left(tick).with_noun("climb", "climbs")}, down at {clock(standing.arrival)}"
 }
 
 // What she'd write if she landed there, with what each sentence depends on.
@@ -99,17 +104,22 @@ view Forecast(village: Village, life: Future, arrival: Int) {
   </p>
 }
 
-view LandButton(village: Village, is_in_reach: Bool) {
-  live is_chosen = game.current.course == :land(village)
+// It stays live while she's on a way there, since choosing again takes the quickest.
+view LandButton(standing: Standing) {
+  live is_in_reach = standing.prospect == :in_reach
+  live shows_way = standing.way is not none and not @is_in_reach
+  live is_chosen = game.current.course.is_bound_for(standing.village)
 
   <button
-    class.primary={is_in_reach}
-    disabled={@is_chosen}
-    on.click={game.head_for(:village(village), event.handle)}
+    class.primary={@is_in_reach or (@shows_way and not @is_chosen)}
+    disabled={@is_chosen and not @shows_way}
+    on.click={game.head_for(:village(standing.village), event.handle)}
   >
-    if @is_chosen {
+    if @shows_way {
+      "Fly there"
+    } else if @is_chosen {
       "On your way"
-    } else if is_in_reach {
+    } else if @is_in_reach {
       "Land here"
     } else {
       "Head that way, too low"

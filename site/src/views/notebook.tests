@@ -1,5 +1,8 @@
 import test_tabs { css, wait }
-import ../helpers { click_map, study_map, take_off, text_of }
+import ../helpers {
+  call_benedek, click_map, click_row, fly_to_the_end, fly_until, height, paused_at_take_off,
+  prospect_of, study_map, take_off, text_of,
+}
 
 with test_tabs
 
@@ -11,7 +14,7 @@ test "at take-off all twelve lives are open, and only home is named or in reach"
 
   // She's at (11, 37), and Weir is at (30, 13).
   expect text_of(tab, "[data-village=weir] span")
-    == "Somewhere with a mill wheel|31 km north-east|Too low"
+    == "Somewhere with a mill wheel|31 km north-east|2 climbs, down at 2:50 pm"
 }
 
 test "a village's page gives its future, and what each part of it depends on" {
@@ -80,4 +83,102 @@ test "the latest loss is at the top, with its time" {
   expect tab.texts(css(".laments time"))[0] == "2:15 pm"
   expect tab.texts(css(".laments span"))[0].contains("Alder End")
   expect tab.count(css(".laments p")) == 12 and tab.count(css(".villages li")) == 0
+}
+
+test "on day 1 each row gives its way, and a click on the orchards lands her there at that time" {
+  set_time_limit(120s)
+  tab = paused_at_take_off(1)
+  expect prospect_of(tab, "alder_end") == "In reach"
+  expect prospect_of(tab, "damson") == "2 climbs, down at 2:52 pm"
+  expect prospect_of(tab, "saint_orrin") == "2 climbs, down at 3:21 pm"
+  expect prospect_of(tab, "ochre") == "9 climbs, down at 6:46 pm"
+  expect prospect_of(tab, "reedwater") == "No way that you know of"
+  expect tab.texts(css(".prospect")).count(it => it.starts_with("No way")) == 1
+
+  tab.click("Whole map")
+  wait(4s)
+  click_map(tab, 52.0, 36.0)
+  expect text_of(tab, "#situation")
+    == "Paused. Gliding to a thermal, bound for the village. Down at 2:52 pm."
+  fly_until(tab, "2:20 pm")
+  expect prospect_of(tab, "damson") == "1 climb, down at 2:52 pm"
+  fly_until(tab, "2:45 pm")
+  expect prospect_of(tab, "damson") == "In reach" and tab.is_disabled("On your way")
+  expect fly_to_the_end(tab) == "Grower of plums, 2:52 pm"
+}
+
+test "Old Benedek shows her more ways, and on the one to the red clay she sees the wild horses" {
+  set_time_limit(120s)
+  tab = paused_at_take_off(1)
+  call_benedek(tab)
+  expect prospect_of(tab, "reedwater").ends_with(", down at 3:34 pm")
+  expect prospect_of(tab, "ochre") == "4 climbs, down at 4:03 pm"
+  click_row(tab, "ochre")
+  tab.click("Fly there")
+  expect fly_to_the_end(tab) == "Painter of jars, 4:03 pm"
+  expect text_of(tab, ".life").contains("Ochre")
+  expect text_of(tab, ".flight").contains("the wild horses")
+}
+
+test "the row goes on giving her own way, until she chooses the village again" {
+  set_time_limit(120s)
+  tab = paused_at_take_off(1)
+  click_row(tab, "farthing_light")
+  tab.click("Fly there")
+  call_benedek(tab)
+  expect prospect_of(tab, "farthing_light") == "7 climbs, down at 4:58 pm"
+  tab.click("Fly there")
+  expect prospect_of(tab, "farthing_light") == "5 climbs, down at 4:50 pm"
+  expect fly_to_the_end(tab).ends_with(", 4:50 pm")
+  expect text_of(tab, ".life").contains("Farthing Light")
+}
+
+test "a village with no way is chosen as ever, and she comes down in a field" {
+  set_time_limit(120s)
+  tab = paused_at_take_off(77)
+  expect tab.texts(css(".prospect")).count(it => it == "No way that you know of") == 8
+  click_row(tab, "high_teasel")
+  tab.click("Head that way, too low")
+  expect tab.is_disabled("On your way") and tab.count(css("#situation.urgent")) == 1
+  expect fly_to_the_end(tab).ends_with(", 2:20 pm") and tab.count(css(".memoir li")) == 12
+}
+
+test "on day 77, following the storks until 2:40 gives every village a way" {
+  set_time_limit(120s)
+  tab = paused_at_take_off(77)
+  fly_until(tab, "2:40 pm")
+  expect height(tab) == 923 and tab.count(css(".prospect")) == 12
+  expect not tab.has_text(css(".villages"), "No way")
+  expect prospect_of(tab, "high_teasel") == "3 climbs, down at 4:24 pm"
+}
+
+test "a way that comes to light can be chosen, though she's heading for that village already" {
+  tab = paused_at_take_off(1)
+  click_row(tab, "reedwater")
+  tab.click("Head that way, too low")
+  call_benedek(tab)
+  tab.click("Fly there")
+  expect text_of(tab, "#situation").ends_with("Down at 3:34 pm.")
+}
+
+test "the life that's offered goes by the way's landing, and circling leaves the way" {
+  set_time_limit(120s)
+  tab = paused_at_take_off(1)
+  fly_until(tab, "3:25 pm")
+  click_row(tab, "damson")
+  expect height(tab) == 378 and prospect_of(tab, "damson") == "1 climb, down at 3:51 pm"
+  expect tab.texts(css(".future small"))[0] == "Because you'd land after 3:45 pm"
+  tab.click("Fly there")
+  tab.click("Circle")
+  expect fly_to_the_end(tab).ends_with(", 5:20 pm") and tab.count(css(".memoir li")) == 12
+}
+
+test "on day 20, a thermal that she only felt takes her home" {
+  set_time_limit(120s)
+  tab = paused_at_take_off(20)
+  fly_until(tab, "2:40 pm")
+  expect height(tab) == 490 and prospect_of(tab, "alder_end").ends_with(", down at 3:45 pm")
+  click_row(tab, "alder_end")
+  tab.click("Fly there")
+  expect fly_to_the_end(tab).ends_with(", 3:45 pm") and text_of(tab, ".life").contains("Alder End")
 }
