@@ -20,7 +20,7 @@ claim never uses Flight.circle_at except [game.head_for, game.run]
 claim never uses Flight.press_on except [game.head_for, game.run, pointing.veer]
 claim never uses Flight.circle except [game.run]
 claim never uses Flight.follow_storks except [game.run]
-claim never uses game.head_for except [chart.press, notebook.LandButton]
+claim never uses game.head_for except [chart.press, chart.release, notebook.LandButton]
 claim never uses pointing.veer except [chart.drag]
 claim never uses game.run except [press_key, cockpit.Controls, cockpit.Toggles]
 claim never uses game.fly_again except [Epilogue]

@@ -1,6 +1,7 @@
 import test_tabs { BrowserTab, css, wait }
 import ./helpers {
-  click_map, height, open_day_one, pixel, point_at_map, study_map, take_off, text_of,
+  call_benedek, click_map, click_row, fly_to_the_end, fly_until, paused_at_take_off, prospect_of,
+  height, open_day_one, pixel, point_at_map, study_map, take_off, text_of,
 }
 import ./rules/day { Day }
 import ./story/situation { situation_of }
@@ -316,4 +317,61 @@ test "in a window of any shape, half the map is clear, and no instrument or butt
       expect map.x <= box.x and box.x + box.width <= map.x + map.width
     }
   }
+}
+
+// She's paused at take-off, on her way to Farthing Light, and the view is of the whole map.
+fn bound_for_the_lamp() -> BrowserTab {
+  tab = paused_at_take_off(1)
+  tab.click("Whole map")
+  wait(4s)
+  click_map(tab, 127.0, 17.0)
+  tab
+}
+
+test "the radio, pausing, hurrying, dragging and reading all leave her on her way" {
+  set_time_limit(120s)
+  tab = bound_for_the_lamp()
+  call_benedek(tab)
+  expect prospect_of(tab, "farthing_light") == "7 climbs, down at 4:58 pm"
+  fly_until(tab, "2:30 pm")
+
+  // These start on open country, a thermal, another village and her own, and come back to the
+  // start.
+  for (east, south) in [(11.0, 60.0), (16.0, 39.0), (52.0, 36.0), (127.0, 17.0)] {
+    point_at_map(tab, east, south)
+    tab.pointer_down()
+    point_at_map(tab, 70.0, 25.0)
+    point_at_map(tab, east, south)
+    tab.pointer_up()
+    expect text_of(tab, "#situation").ends_with("Down at 4:58 pm.")
+  }
+
+  click_row(tab, "weir")
+  tab.click("How to fly")
+  for key in ["m", "h", "p", "h", "p"] { tab.press(key) }
+  expect fly_to_the_end(tab) == "Lighthouse keeper, 4:58 pm"
+}
+
+test "on a way, a click on the map still steers, even from a hand that shakes a little" {
+  set_time_limit(120s)
+  tab = bound_for_the_lamp()
+  call_benedek(tab)
+  click_map(tab, 127.0, 17.0)
+  expect prospect_of(tab, "farthing_light") == "5 climbs, down at 4:50 pm"
+  click_map(tab, 52.0, 36.0)
+  expect text_of(tab, "#situation").ends_with("Down at 2:52 pm.")
+  point_at_map(tab, 11.0, 60.0)
+  tab.pointer_down()
+  point_at_map(tab, 11.5, 60.5)
+  tab.pointer_up()
+  expect text_of(tab, "#situation") == "Paused. Pressing on."
+}
+
+test "on a way, a choice that's made while the map is pressed isn't undone by letting go" {
+  tab = bound_for_the_lamp()
+  point_at_map(tab, 11.0, 60.0)
+  tab.pointer_down()
+  tab.press("f")
+  tab.pointer_up()
+  expect text_of(tab, "#situation") == "Paused. Following the storks to rising air."
 }

@@ -3,14 +3,24 @@ import browser
 import ../game
 import ../map/camera { Camera, Spot }
 import ../map/clearing { Area, Screen, near_view, whole_view }
-import ../map/pointing { bearing_at, target_at }
+import ../map/pointing { Target, bearing_at, target_at }
 import ../map/scene { new_scene }
+import ../rules/flight { Course }
+
+// How many pixels a press can wander, and still be a click.
+const click_slack = 10.0
+
+// What was pressed, where, and the course that she was on just then.
+data Press { target: Target, pixel: Spot, course: Course }
 
 var lens: Camera? = none
 
 // A press on open country goes on steering for as long as it's dragged.
 var is_steering = false
 var is_over_mark = false
+
+// A drag doesn't take her off a way, so there a press waits to see whether it's a click.
+var held: Press? = none
 
 pub view Chart() {
   <canvas
@@ -19,13 +29,13 @@ pub view Chart() {
     class.over-mark={@is_over_mark}
     on.mount={
       // Each flight has its own canvas, and the last one may have gone in the middle of a drag.
-      @is_steering = false
+      let_go()
       await animate(element)
     }
     on.pointerdown={press(event)}
     on.pointermove={drag(event)}
-    on.pointerup={@is_steering = false}
-    on.pointercancel={@is_steering = false}
+    on.pointerup={release(event)}
+    on.pointercancel={let_go()}
   ></canvas>
 
   // The style sheet gives this whatever room the instruments and the controls leave.
@@ -35,15 +45,37 @@ pub view Chart() {
 fn press(event: PointerEvent) {
   view = @lens else return
   if event.button != 0 { return }
-  target = target_at(view, game.current, Spot { x: event.x, y: event.y })
+  pixel = Spot { x: event.x, y: event.y }
+  target = target_at(view, game.current, pixel)
+  let_go()
+  if game.current.course is :fly(_) {
+    @held = Press { target, pixel, course: game.current.course }
+    return
+  }
+
   @is_steering = target is :open_country(_)
   game.head_for(target, event.handle)
+}
+
+// A choice that was made while the press was held outranks it.
+fn release(event: PointerEvent) {
+  if @held is some(click) and click.course == game.current.course {
+    game.head_for(click.target, event.handle)
+  }
+
+  let_go()
+}
+
+fn let_go() {
+  @is_steering = false
+  @held = none
 }
 
 fn drag(event: PointerEvent) {
   view = @lens else return
   pixel = Spot { x: event.x, y: event.y }
   @is_over_mark = target_at(view, game.current, pixel) is not :open_country(_)
+  if @held is some(click) and (pixel - click.pixel).length() > click_slack { @held = none }
   if @is_steering {
     game.drag_toward(bearing_at(view, game.current, pixel), event.handle)
   }
