@@ -110,6 +110,13 @@ aside:has(.preface) h1 { margin-top: 1rem; font-size: 2.9rem; }
 .guide svg { margin-top: 0.2rem; color: var(--primary-text); font-size: 1.15rem; }
 .guide p { margin: 0; line-height: 1.35; }
 
+.tally { margin: 0; color: var(--faded); }
+.tally > * { white-space: nowrap; }
+.tally button { padding: 0.5rem; margin: -0.5rem; }
+.tally button:enabled { color: var(--ink); text-decoration: underline; }
+.tally button:disabled { opacity: 1; }
+.slipping { color: #9a3420; font-weight: bold; }
+
 .villages { display: grid; gap: 2px; margin: 0 -0.6rem; padding: 0; outline: 0; list-style: none; }
 .villages li { margin: 0; border-radius: 0.4rem; transition: background-color 0.8s; }
 .villages li.in-reach { background: var(--sunlight); }
@@ -119,15 +126,19 @@ aside:has(.preface) h1 { margin-top: 1rem; font-size: 2.9rem; }
   flex-wrap: wrap;
   gap: 0 0.5rem;
   align-items: baseline;
+  justify-content: space-between;
   width: 100%;
   padding: 0.2rem 0.6rem;
   line-height: 1.2;
   text-align: start;
 }
-.name { width: 100%; }
-.way, .prospect { color: var(--faded); }
+/* This breaks the line, so a warning sits beside the name if there's room, and the rows stay put. */
+.villages li > button::before { content: ""; order: 1; width: 100%; }
+.villages .slipping { font-size: 0.8rem; white-space: nowrap; }
+.villages .slipping svg { margin-right: 0.15rem; }
+.way, .prospect { order: 2; color: var(--faded); }
 .way { font-size: 0.8rem; }
-.prospect { margin-left: auto; font-size: 0.85rem; font-style: italic; }
+.prospect { font-size: 0.85rem; font-style: italic; }
 .in-reach .prospect { color: #7d4300; font-weight: bold; }
 
 .future { display: grid; gap: 0.6rem; padding: 0.3rem 0.6rem 0.7rem; }
@@ -135,6 +146,7 @@ aside:has(.preface) h1 { margin-top: 1rem; font-size: 2.9rem; }
 .future small { display: flex; gap: 0.35rem; align-items: center; color: #7d4300; font-size: 0.78rem; font-style: italic; }
 
 h2 { margin: 0 0 0.5rem; color: var(--faded); font-size: 0.75rem; font-weight: normal; letter-spacing: 0.12em; text-transform: uppercase; }
+.laments { scroll-margin-top: 0.75rem; }
 .laments p { margin: 0 0 0.6rem; font-style: italic; line-height: 1.3; }
 .laments time { margin-right: 0.5rem; color: var(--faded); font-size: 0.75rem; font-style: normal; }
 .help { margin-top: auto; }
@@ -219,6 +231,7 @@ aside:has(> .memoir) h1 { color: var(--faded); font-size: 1rem; text-align: cent
   .notices p { padding-inline: 0.5rem; font-size: 0.85rem; }
   .notices p:not(:last-child), main:has(aside > .memoir) .instruments { display: none; }
   aside:has(.villages) h1 { font-size: 1.1rem; }
+  .tally { font-size: 0.85rem; }
   main { --notebook: 15rem; }
   aside { gap: 0.6rem; padding: 1rem; }
   aside:has(> .memoir) { padding: 1rem 1rem 0; }

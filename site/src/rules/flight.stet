@@ -193,16 +193,29 @@ fn feel_around(edit felt: List<Thermal>, sky: Sky, glider: Glider) {
   )
 }
 
+pub fn Flight.known_thermals(self) -> List<Thermal> { @known_at(@glider().tick, @felt) }
+
 // The living thermals that she knows of: by a cloud, by the storks, by feel, or from Benedek.
-pub fn Flight.known_thermals(self) -> List<Thermal> {
-  glider = @glider()
+fn Flight.known_at(self, tick: Int, felt: [Thermal]) -> List<Thermal> {
   @day.sky.thermals.filter(thermal => {
-    thermal.is_alive(glider.tick)
+    thermal.is_alive(tick)
       and (@day.clouds.has(thermal.at)
-        or @day.flocks.any(flock => flock.trail(glider.tick).any(stop => stop.thermal == thermal))
-        or @felt.has(thermal)
+        or @day.flocks.any(flock => flock.trail(tick).any(stop => stop.thermal == thermal))
+        or felt.has(thermal)
         or @journey.called.has(:benedek))
   })
+}
+
+// Where she'd be after so many ticks if nothing were touched, and the thermals on her map by then.
+// It leaves out what she'd see and mourn, which makes it quick enough for every frame.
+pub fn Flight.foresee(self, ticks: Size) -> (Glider, List<Thermal>) {
+  var glider = @glider(), felt = copy @felt
+  for _ in 0..ticks {
+    glider = @day.sky.fly(glider, @course.move(@day, glider))
+    feel_around(edit felt, @day.sky, glider)
+  }
+
+  (glider, @known_at(glider.tick, felt))
 }
 
 // The thermal that's cheapest to glide to, or the next cheapest after the one that she has chosen.

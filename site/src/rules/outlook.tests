@@ -1,5 +1,7 @@
+import random
 import ./day { Day, clock, tick_at }
-import ./wayfinder { find_footholds }
+import ./navigator { find_route }
+import ./sky { Sky }
 
 fn following_until(day: Int, hour: Int, minute: Int) -> Flight {
   var flight = Flight(Day(day))
@@ -54,5 +56,81 @@ test "whenever she chooses a village that shows a way, she's down there at the t
 
     expect attempt.journey.settled_in() == standing.village
     expect attempt.glider().tick == standing.arrival
+  }
+}
+
+expect warning_ticks == tick_at(14, 10)
+
+fn slipping(flight: Flight) -> List<Village> {
+  outlook_of(flight).filter(it => it.is_slipping).map(it => it.village)
+}
+
+test "on day 1, home is slipping away for the ten minutes before it's mourned" {
+  expect slipping(following_until(1, 14, 27)) == []
+  expect slipping(following_until(1, 14, 30)) == [Village.alder_end]
+  expect following_until(1, 14, 38).journey.losses.map(it => clock(it.tick)) == ["2:37 pm"]
+}
+
+test "if she'd be down in ten minutes, all is slipping away but the village that she'd be in" {
+  var flight = Flight(Day(1))
+  flight.land_at(:alder_end)
+  expect slipping(flight) == Village.all.filter(it => it != :alder_end and it != :reedwater)
+}
+
+// A slow model of "in reach or has a way", by the tests' own pilot and the thermals on the map.
+fn within_hope(flight: Flight) -> List<Village> {
+  sky = Sky { ..flight.day.sky, thermals: flight.known_thermals() }
+  Village.all.filter(it => find_route(sky, flight.glider(), it.at()) is not none)
+}
+
+// Follows the storks for a while, and then makes any one of the pilot's choices.
+fn after_a_whim(seed: Int) -> Flight {
+  var rng = random.new(seed), flight = Flight(Day(1 + rng.below(9999)))
+  if rng.chance(0.3) { _ = flight.call(:benedek) }
+  for _ in 0..rng.below(6000) { flight.tick() }
+  match rng.below(5) {
+    0 => flight.land_at(Village.all[rng.below(Village.all.size)])
+    1 => flight.press_on(rng.float() * 6.28)
+    2 => flight.circle()
+    3 => if flight.next_thermal() is some(thermal) { flight.circle_at(thermal.at) }
+    else => {}
+  }
+
+  flight
+}
+
+test "a village is slipping away just when ten more minutes would really leave it with no way" {
+  set_time_limit(120s)
+  var flight = after_a_whim(each(1..=60))
+  var ahead = copy flight
+  for _ in 0..300 { ahead.tick() }
+  while flight.glider().is_flying() {
+    (now, then) = (within_hope(flight), within_hope(ahead))
+    shown = outlook_of(flight).filter(it => it.prospect == :in_reach or it.way is not none)
+    expect shown.map(it => it.village) == now
+    expect slipping(flight) == now.filter(it => not then.has(it))
+    for _ in 0..47 {
+      flight.tick()
+      ahead.tick()
+    }
+  }
+}
+
+test "at every tick of the ten minutes before it's mourned, a village has a warning or no way" {
+  set_time_limit(120s)
+  var flight = after_a_whim(each(1..=12))
+  var ahead = copy flight
+  for _ in 0..300 { ahead.tick() }
+  while flight.glider().is_flying() {
+    doomed = ahead.journey.losses[flight.journey.losses.size..].map(it => it.village)
+    if not doomed.is_empty() {
+      for it in outlook_of(flight).filter(it => doomed.has(it.village)) {
+        expect it.is_slipping or (it.prospect == :too_low and it.way is none)
+      }
+    }
+
+    if flight.glider().tick % 700 == 0 { _ = flight.call(:benedek) }
+    flight.tick()
+    ahead.tick()
   }
 }

@@ -12,11 +12,12 @@ pub view Notebook() {
   live open = game.standings.filter(it => it.prospect != :lost)
   live losses = game.current.journey.losses.reversed()
 
+  <Tally open={@open.size} slipping={@open.count(it => it.is_slipping)} gone={@losses.size}/>
   <ul class="villages" aria-label="Villages" tabindex="-1">
     for standing in @open { <VillageRow standing={standing}/> }
   </ul>
   if not @losses.is_empty() {
-    <section class="laments">
+    <section id="laments" class="laments" aria-label="Gone for good" tabindex="-1">
       <h2>"Gone for good"</h2>
       for loss in @losses key loss.village {
         <p>
@@ -27,6 +28,23 @@ pub view Notebook() {
     </section>
   }
   <details class="help"><summary>"How to fly"</summary><Guide/></details>
+}
+
+view Tally(open: Int, slipping: Int, gone: Int) {
+  <p class="tally">
+    <span>"{open} open,"</span>" "
+    <span class.slipping={slipping > 0}>"{slipping} slipping away,"</span>" "
+    <button
+      class="plain"
+      disabled={gone == 0}
+      on.click={
+        Window.focus("laments")
+        Window.scroll_to("laments")
+      }
+    >
+      "{gone} gone"
+    </button>
+  </p>
 }
 
 view VillageRow(standing: Standing) {
@@ -41,6 +59,9 @@ view VillageRow(standing: Standing) {
         <span class="name"><b>{village.title}</b>" "<i>{life.title}</i></span>
       } else {
         <span class="name">{tale_of(village).rumor}</span>
+      }
+      if standing.is_slipping {
+        <span class="slipping"><Icon name={icons.hourglass}/>"Slipping away"</span>
       }
       <span class="way">{describe_way(game.current.glider().at, village.at())}</span>
       <span class="prospect">{describe_prospect(standing, game.current.glider().tick)}</span>

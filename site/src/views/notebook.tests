@@ -1,4 +1,4 @@
-import test_tabs { css, wait }
+import test_tabs { BrowserTab, css, wait }
 import ../helpers {
   call_benedek, click_map, click_row, fly_to_the_end, fly_until, height, paused_at_take_off,
   prospect_of, study_map, take_off, text_of,
@@ -181,4 +181,47 @@ test "on day 20, a thermal that she only felt takes her home" {
   click_row(tab, "alder_end")
   tab.click("Fly there")
   expect fly_to_the_end(tab).ends_with(", 3:45 pm") and text_of(tab, ".life").contains("Alder End")
+}
+
+fn slipping_rows(tab: BrowserTab) -> List<Text> { tab.texts(css("li:has(.slipping) .name")) }
+
+test "home is slipping away at 2:30, and choosing it takes the warning off while she's paused" {
+  set_time_limit(120s)
+  tab = paused_at_take_off(1)
+  fly_until(tab, "2:27 pm")
+  expect text_of(tab, ".tally") == "12 open, 0 slipping away, 0 gone" and tab.is_disabled("0 gone")
+  expect slipping_rows(tab) == []
+
+  fly_until(tab, "2:30 pm")
+  expect height(tab) == 740 and slipping_rows(tab) == ["Alder End The one who opens gates"]
+  expect text_of(tab, ".villages .slipping") == "Slipping away"
+  expect prospect_of(tab, "alder_end") == "1 climb, down at 3:07 pm"
+
+  click_row(tab, "alder_end")
+  tab.click("Fly there")
+  expect tab.count(css("[data-village=alder_end] .slipping")) == 0
+  expect fly_to_the_end(tab) == "The one who opens gates, 3:07 pm"
+  expect not text_of(tab, ".memoir").lower_ascii().contains("slipping away")
+}
+
+// Whether all of something shows in the notebook, as that's scrolled now.
+fn is_in_view(tab: BrowserTab, target: Str) -> Bool {
+  (box, page) = (tab.bounding_box(target), tab.bounding_box(css("aside")))
+  page.y <= box.y and box.y + box.height <= page.y + page.height
+}
+
+test "on a phone the counts show without scrolling, and the last leads to what's gone" {
+  set_time_limit(120s)
+  tab = paused_at_take_off(1)
+  tab.resize(360, 700)
+  fly_until(tab, "3:10 pm")
+  expect height(tab) == 828 and text_of(tab, ".tally") == "11 open, 2 slipping away, 1 gone"
+  expect is_in_view(tab, css(".tally")) and not is_in_view(tab, css(".laments p"))
+  expect slipping_rows(tab) == ["Somewhere with a mill wheel", "Somewhere with bells"]
+  expect prospect_of(tab, "reedwater") == "No way that you know of"
+
+  if each(false, true) { tab.click("1 gone") } else { tab.press_in("1 gone", "enter") }
+  wait(1s)
+  expect is_in_view(tab, css(".laments p")) and text_of(tab, ".laments p").contains("Alder End")
+  expect tab.is_focused(css(".laments")) and tab.address() == "/?day=1"
 }
