@@ -51,13 +51,13 @@ pub fn draw_glider(pen: Pen, camera: Camera, flight: Flight, pose: Pose) {
   placed(pen, at, pose.heading, size, () => sprites.glider(pen))
 }
 
-// The way that she has come, and the way that she's going.
+// Where she has been, and where she's going unless a way shows that.
 pub fn draw_route(pen: Pen, camera: Camera, flight: Flight) {
   here = camera.show(flight.glider().at)
   var behind = flight.track.map(point => camera.show(point))
   behind.push(here)
   line(pen, behind, "rgb(150 52 32 / 0.75)", 1.75)
-  if flight.glider().is_flying() {
+  if flight.glider().is_flying() and flight.course is not :fly(_) {
     dashed_line(pen, [camera.show(flight.destination()), here], "rgb(51 48 43 / 0.7)", 1.75, [
       1.0, 7.0,
     ])
@@ -86,11 +86,16 @@ pub fn draw_thermals(pen: Pen, camera: Camera, flight: Flight, time: F64) {
     }
 
     if camera.has_room() {
-      tag(pen, "{thermal.top} m", at + xy(0.0, 9.0 + 15.0 * size), "#2f5673")
+      tag(pen, "{thermal.top} m", height_spot(camera, thermal), "#2f5673")
     }
   }
 
   pen.global_alpha = 1
+}
+
+// The middle of the slip that gives a thermal's height.
+pub fn height_spot(camera: Camera, thermal: Thermal) -> Spot {
+  camera.show(thermal.at) + xy(0.0, 9.0 + 15.0 * camera.sprite_size())
 }
 
 fn swirl(pen: Pen) {

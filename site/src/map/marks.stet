@@ -4,11 +4,12 @@ import ../rules/atlas { Sight, Village, home }
 import ../rules/journey { Journey, Prospect }
 import ../story/future { future_in }
 import ../story/tales { tale_of }
-import ./brush { Pen, disc, glow, gold, ink, label, line, paper, placed, ring, xy }
+import ./brush { Pen, disc, glow, gold, ink, label, line, paper, placed, polygon, ring, xy }
 import ./camera { Camera, Spot }
 import ./sprites
 
 const faded = "#6f6c6b"
+const rust = "#9a3420"
 
 pub fn mark_places(pen: Pen, camera: Camera, journey: Journey, time: F64) {
   for sight in Sight.all { mark_sight(pen, camera, journey, sight, time) }
@@ -68,6 +69,16 @@ fn unseen_village(pen: Pen, prospect: Prospect) {
   disc(pen, Spot {}, 13.0, paper)
   ring(pen, Spot {}, 13.0, if prospect == :in_reach { gold } else { faded }, 2.0)
   label(pen, if prospect == :lost { "×" } else { "?" }, xy(0.0, 1.0), "bold 17px", ink)
+}
+
+// Pins an hourglass to a village that's slipping away. It stays legible on a phone's whole map.
+pub fn warn_of(pen: Pen, camera: Camera, village: Village) {
+  size = camera.sprite_size()
+  placed(pen, camera.show(village.at()) + xy(17.0, -12.0) * size, 0.0, max(size, 0.75), () => {
+    disc(pen, Spot {}, 9.0, paper)
+    ring(pen, Spot {}, 9.0, rust, 1.5)
+    polygon(pen, [xy(-4.5, -5.5), xy(4.5, -5.5), xy(-4.5, 5.5), xy(4.5, 5.5)], rust)
+  })
 }
 
 // Rings the village that's open in the notebook.

@@ -4,12 +4,14 @@ import math { tau }
 import ../rules/atlas { Village, map_height, map_width }
 import ../rules/day { tick_at }
 import ../rules/flight { Flight }
+import ../rules/outlook { Standing }
 import ./air { Pose }
 import ./brush { Pen, dashed_line, gold, line, paper, ring, xy }
 import ./camera { Camera, Spot, reach_of }
 import ./haze { clear_haze, new_haze }
 import ./marks
 import ./terrain { paint_terrain }
+import ./ways { draw_ways }
 
 // What the picture keeps from one frame to the next. `time` is in seconds.
 pub type Scene { land: HTMLCanvasElement, veil: Pen, pose: Pose = Pose {}, time: F64 = 0.0 }
@@ -22,7 +24,7 @@ pub fn Scene.animate(edit self, flight: Flight, seconds: F64) {
   clear_haze(@veil, flight.glider())
 }
 
-pub fn Scene.paint(self, pen: Pen, camera: Camera, flight: Flight, opened: Village?) {
+pub fn Scene.paint(self, pen: Pen, camera: Camera, flight: Flight, standings: [Standing], opened: Village?) {
   pen.image_smoothing_quality = :medium
   spread(pen, camera, @land)
   spread(pen, camera, @veil.canvas)
@@ -38,8 +40,13 @@ pub fn Scene.paint(self, pen: Pen, camera: Camera, flight: Flight, opened: Villa
   frame(pen, camera)
   if opened is some(village) { marks.point_out(pen, camera, village) }
   air.draw_route(pen, camera, flight)
+  draw_ways(pen, camera, flight, standings.first_where(it => it.village == opened)?.way)
   if flight.glider().is_flying() { air.draw_thermals(pen, camera, flight, @time) }
   marks.mark_places(pen, camera, flight.journey, @time)
+  for standing in standings {
+    if standing.is_slipping { marks.warn_of(pen, camera, standing.village) }
+  }
+
   air.draw_glider(pen, camera, flight, @pose)
 }
 

@@ -94,7 +94,7 @@ fn animate(canvas: HTMLCanvasElement) {
     view = (@lens else goal).eased_to(goal, 1.0 - (-3.0 * seconds).exp())
     @lens = view
     picture.animate(game.current, seconds)
-    picture.paint(pen, view, game.current, game.opened)
+    picture.paint(pen, view, game.current, game.standings, game.opened)
   }
 }
 

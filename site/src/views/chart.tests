@@ -1,10 +1,11 @@
-import test_tabs { BoundingBox, BrowserTab, css, wait }
-import ../helpers { come_down_in_a_field, height, open_page, text_of, wait_until }
+import test_tabs { BoundingBox, BrowserTab, TestColor, css, wait }
+import ../helpers { click_row, come_down_in_a_field, height, open_page, text_of, wait_until }
 import ../map/camera { polar, reach_of, spot_of }
 import ../rules/atlas { Village, all_places, point_at }
 import ../rules/day { Day, clock, tick_at }
 import ../rules/flight { Flight }
 import ../rules/glide { Wind }
+import ../rules/outlook { outlook_of }
 import ../rules/sky { Glider, Sky, Thermal }
 
 with test_tabs
@@ -153,7 +154,7 @@ test "in any window, every village in reach and every place within sight is clea
   wait(3s)
   _ = find_clear(tab, Flight(Day(1)), :alder_end, false)
 
-  // The status line takes more room for a thermal than for the storks.
+  // The status line takes more room for a thermal than for the storks, and most for a way.
   tab.click("Take off")
   tab.press("p")
   for key in ["f", "t"] {
@@ -162,6 +163,11 @@ test "in any window, every village in reach and every place within sight is clea
     expect_clear_from_anywhere(layout, false, [1, 600, 900, 1150])
     expect_clear_from_anywhere(layout, true, [1150])
   }
+
+  click_row(tab, "farthing_light")
+  tab.click("Fly there")
+  expect_clear_from_anywhere(layout_of(tab), false, [600, 1150])
+  expect_clear_from_anywhere(layout_of(tab), true, [1150])
 
   tab.press("p")
   come_down_in_a_field(tab)
@@ -220,4 +226,67 @@ test "however the storks wheel, none shows on a thermal's height or on the rim o
       expect is_on_name or not shows_stork(tab, rim)
     }
   }
+}
+
+fn color_of(tab: BrowserTab, at: Spot) -> TestColor { tab.color_at(css("canvas"), at.x, at.y) }
+
+// The least red along a few pixels from the middle of a glide. A way's blue has very little.
+fn least_red(tab: BrowserTab, from: Spot, to: Spot) -> Int {
+  reds =
+    List.filled_by(10, i => color_of(tab, (from + to) / 2.0 + polar((to - from).angle(), F64(i))).r)
+  reds.min() else panic("there are ten")
+}
+
+test "the map draws her way, and more faintly the opened village's, and both go under the marks" {
+  set_time_limit(120s)
+  (across, down) = each((1384, 800), (360, 700))
+  (tab, flight) = paused_at(1, tick_at(15, 10), across, down)
+  tab.click("Whole map")
+  click_row(tab, "nine_points")
+  tab.click("Fly there")
+  click_row(tab, "weir")
+  wait(4s)
+
+  // Each of the two has one climb.
+  camera = whole_view(layout_of(tab).screen)
+  [hers, opened] = [Village.nine_points, :weir].map(village => {
+    way = outlook_of(flight)[Int(village)].way else panic("it has no way")
+    (camera.show(way.legs[0].end.at), camera.show(village.at()))
+  }) else panic("there are two")
+
+  (bold, faint) = (least_red(tab, hers.0, hers.1), least_red(tab, opened.0, opened.1))
+  expect bold < 60 and bold < faint
+
+  // This is the paper of an unseen village's mark, on the side that her way comes in from.
+  edge = hers.1 + polar((hers.0 - hers.1).angle(), 8.5 * camera.sprite_size())
+  expect color_of(tab, edge).r > 200
+
+  click_row(tab, "weir")
+  tab.click("Circle")
+  wait(1s)
+  expect least_red(tab, hers.0, hers.1) > bold + 40
+  expect least_red(tab, opened.0, opened.1) > faint + 15
+}
+
+test "a village has an hourglass on the map just while it's slipping away" {
+  set_time_limit(120s)
+  (tab, _) = paused_at(1, tick_at(15, 10), 1384, 800)
+  tab.click("Whole map")
+  wait(4s)
+  expect Village.all.filter(it => has_hourglass(tab, it)) == [Village.weir, :saint_orrin]
+
+  click_row(tab, "weir")
+  tab.click("Fly there")
+  wait(1s)
+  expect not has_hourglass(tab, :weir)
+}
+
+// Its two bulbs are dark red, with paper beside the waist.
+fn has_hourglass(tab: BrowserTab, village: Village) -> Bool {
+  camera = whole_view(layout_of(tab).screen)
+  middle = camera.show(village.at()) + Spot { x: 17.0, y: -12.0 } * camera.sprite_size()
+  color_of(tab, middle + Spot { x: 4.0 }).g > 180 and [-3.0, 3.0].all(y => {
+    bulb = color_of(tab, middle + Spot { y })
+    bulb.r > bulb.g + 60
+  })
 }

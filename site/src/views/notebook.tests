@@ -225,3 +225,19 @@ test "on a phone the counts show without scrolling, and the last leads to what's
   expect is_in_view(tab, css(".laments p")) and text_of(tab, ".laments p").contains("Alder End")
   expect tab.is_focused(css(".laments")) and tab.address() == "/?day=1"
 }
+
+test "How to fly explains the notebook's words, and all of it fits the smallest windows" {
+  set_time_limit(120s)
+  tab = paused_at_take_off(1)
+  fly_until(tab, "2:30 pm")
+  click_row(tab, "farthing_light")
+  tab.click("How to fly")
+  for words in ["Fly there", "No way that you know of", "Slipping away"] {
+    expect tab.has_text(css(".help"), words) and tab.has_text(css(".villages"), words)
+  }
+
+  for (across, down) in [(320, 568), (568, 320)] {
+    tab.resize(across, down)
+    expect not tab.overflows_horizontally(css("html, aside, .tally, .villages li > button"))
+  }
+}

@@ -38,6 +38,27 @@ pub view Guide() {
       <p><b>"Click a village"</b>" to land there, or open country to fly that way."</p>
     </li>
     <li>
+      <Icon name={icons.route}/>
+      <p>
+        <b>"A far village may have a way"</b>
+        " by the swirls on your map. The notebook gives its climbs and when you'd be down, and the map draws it in blue. Click the village, or “Fly there”, and you'll climb, glide and land without another touch. Any other steering leaves the way, but the radio, a pause or a drag doesn't."
+      </p>
+    </li>
+    <li>
+      <Icon name={icons.radio}/>
+      <p>
+        <b>"“No way that you know of”"</b>
+        " isn't the end. The storks, Old Benedek or a close pass may show you more rising air, which stays on your map until it dies. If a quicker way comes to light, choose the village again to take it."
+      </p>
+    </li>
+    <li>
+      <Icon name={icons.hourglass}/>
+      <p>
+        <b>"“Slipping away”"</b>
+        ", and an hourglass on the map, mean that if you touch nothing, in ten minutes that village will be out of reach with no way that you know of. The top of the notebook counts those that are open, slipping away and gone."
+      </p>
+    </li>
+    <li>
       <Icon name={icons.sparkle}/>
       <p>
         <b>"Each village's future changes"</b>
