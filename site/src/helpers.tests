@@ -49,7 +49,9 @@ pub fn call_benedek(tab: BrowserTab) {
 }
 
 // Opens a village's row, or closes it.
-pub fn click_row(tab: BrowserTab, village: Str) { tab.click(css("[data-village={village}] > button")) }
+pub fn click_row(tab: BrowserTab, village: Str) {
+  tab.click(css("[data-village={village}] > button"))
+}
 
 pub fn prospect_of(tab: BrowserTab, village: Str) -> Text {
   text_of(tab, "[data-village={village}] .prospect")

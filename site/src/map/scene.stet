@@ -24,7 +24,14 @@ pub fn Scene.animate(edit self, flight: Flight, seconds: F64) {
   clear_haze(@veil, flight.glider())
 }
 
-pub fn Scene.paint(self, pen: Pen, camera: Camera, flight: Flight, standings: [Standing], opened: Village?) {
+pub fn Scene.paint(
+  self,
+  pen: Pen,
+  camera: Camera,
+  flight: Flight,
+  standings: [Standing],
+  opened: Village?,
+) {
   pen.image_smoothing_quality = :medium
   spread(pen, camera, @land)
   spread(pen, camera, @veil.canvas)
@@ -40,7 +47,7 @@ pub fn Scene.paint(self, pen: Pen, camera: Camera, flight: Flight, standings: [S
   frame(pen, camera)
   if opened is some(village) { marks.point_out(pen, camera, village) }
   air.draw_route(pen, camera, flight)
-  draw_ways(pen, camera, flight, standings.first_where(it => it.village == opened)?.way)
+  draw_ways(pen, camera, flight, standings, opened)
   if flight.glider().is_flying() { air.draw_thermals(pen, camera, flight, @time) }
   marks.mark_places(pen, camera, flight.journey, @time)
   for standing in standings {

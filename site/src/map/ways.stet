@@ -1,7 +1,8 @@
 // Draws a way leg by leg. It's painted before the marks and the heights, and leaves a gap for each.
 import math { pi }
-import ../rules/atlas { all_places }
+import ../rules/atlas { Village, all_places }
 import ../rules/flight { Flight }
+import ../rules/outlook { Standing }
 import ../rules/timetable { Way }
 import ./air { height_spot }
 import ./brush { Pen, dashed_line, line, paper, xy }
@@ -15,8 +16,16 @@ data Gap { middle: Spot, radius: F64 }
 
 data Stroke { from: Spot, to: Spot }
 
-pub fn draw_ways(pen: Pen, camera: Camera, flight: Flight, opened: Way?) {
-  if opened is some(way) and flight.course != :fly(way) {
+pub fn draw_ways(
+  pen: Pen,
+  camera: Camera,
+  flight: Flight,
+  standings: [Standing],
+  opened: Village?,
+) {
+  if opened is some(village)
+      and standings[Int(village)].way is some(way)
+      and flight.course.way_to(village) is none {
     for strokes in legs_on_screen(camera, flight, way) { draw_leg(pen, strokes, is_hers: false) }
   }
 

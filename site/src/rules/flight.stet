@@ -4,10 +4,12 @@ import ./day { Day }
 import ./geometry { Point, kilometer }
 import ./journey { Journey }
 import ./sky {
-  Glider, Move, Sky, Thermal, braking_rate, climb_rate, only_here_is_in_reach, reaches,
+  Glider, Move, Sky, Thermal, are_apart, braking_rate, climb_rate, only_here_is_in_reach, reaches,
 }
-import ./timetable { Way }
-import ./wayfinder { Foothold, find_footholds, way_from }
+import ./storks { has_shown, stays_shown }
+import ./timetable { Way, is_on, stays_on }
+import ./way { stand_apart }
+import ./wayfinder { Survey, uses_only }
 
 // She can feel a thermal from this far away, and find its core.
 const feeling_range = 3 * kilometer
@@ -21,7 +23,7 @@ pub type Course = press_on(Point) | circle(Point) | follow(flock: Int) | land(Vi
 fn Course.move(self, day: Day, glider: Glider) -> Move {
   destination = @destination(day, glider)
   match self {
-    :fly(way) => way.leg_at(glider.tick)?.move() else :descend
+    :fly(way) => way.move(glider.tick)
     :land(_) => if glider.at == destination { :descend } else { :toward(destination) }
     else => if glider.at == destination { :circle } else { :toward(destination) }
   }
@@ -56,7 +58,15 @@ pub type Flight {
   // The thermals that she has come near enough to feel.
   felt: List<Thermal>,
 }
-  claim @journey.sky == @day.sky
+  claim @journey.sky == @day.sky and are_apart(@day.sky.thermals)
+  // If she's flying a way, she's where its timetable has her, and its thermals are on her map.
+  claim if @course is :fly(way) {
+    is_on(@day.sky, @journey.glider, way) and every leg in way.legs {
+      if leg.thermal is some(thermal) {
+        is_charted(@day, @journey.called, @felt, @journey.glider.tick, thermal)
+      }
+    }
+  }
   // Only the pilot's five choices change her course, and only time moves her.
   claim every method except [follow_storks, circle, circle_at, land_at, press_on] {
     @course == old @course
@@ -69,6 +79,8 @@ pub type Flight {
 
 // She starts out behind the first flock.
 pub fn Flight.new(take day: Day) -> Flight {
+  require stand_apart(day.sky.thermals)
+
   journey = day.take_off()
   var felt = List<Thermal>()
   feel_around(edit felt, day.sky, journey.glider)
@@ -87,9 +99,20 @@ pub fn Flight.tick(edit self) {
   }
 
   claim @course == old @course and @journey.sky == old @journey.sky
+  claim @journey.glider
+    == @day.sky.fly(old @journey.glider, @course.move(@day, old @journey.glider))
 
   before = @glider()
   if not before.is_flying() { return }
+  proof if @course is :fly(way) { stays_on(@day.sky, before, way) }
+  prove every flock in @day.flocks {
+    every thermal: Thermal {
+      if has_shown(flock, thermal, before.tick) { has_shown(flock, thermal, before.tick + 1) }
+    }
+  } by {
+    stays_shown(flock, thermal, before.tick)
+  }
+
   @journey.advance(@next_move())
 
   now = @glider()
@@ -133,19 +156,26 @@ pub fn Flight.land_at(edit self, village: Village) {
   claim @course.is_bound_for(village)
   claim if reaches(@journey.sky, @journey.glider, village.at()) { @course == :land(village) }
 
+  // Out of reach, it's the survey's way, unless she was on one there that's no later.
+  claim if not reaches(@journey.sky, @journey.glider, village.at()) {
+    @course == match ((old @course).way_to(village), (old self).survey().way_to(village)) {
+      (some(hers), some(found)) => :fly(if found.lands() < hers.lands() { found } else { hers })
+      (some(way), none) | (none, some(way)) => :fly(way)
+      (none, none) => :land(village)
+    }
+  }
+
   if @day.sky.is_in_reach(@glider(), village.at()) {
     @course = :land(village)
     return
   }
 
   // The search may be a tick or two out, and choosing again should never make her later.
-  ways = [@course.way_to(village), way_from(@day.sky, @footholds(), village)].filter_map(it => it)
+  ways = [@course.way_to(village), @survey().way_to(village)].filter_map(it => it)
   @course = if ways.min_by(it => it.lands()) is some(way) { :fly(way) } else { :land(village) }
 }
 
-pub fn Flight.footholds(self) -> List<Foothold> {
-  find_footholds(@day.sky, @known_thermals(), @glider())
-}
+pub fn Flight.survey(self) -> Survey { Survey(@day.sky, @known_thermals(), @glider()) }
 
 // The whole promise, from the choice to the ground: if she chooses a village that's shown in reach,
 // and then does nothing but talk on the radio, she's down in it within a tick for each meter of her
@@ -158,9 +188,9 @@ pub fn settles_as_promised(start: Flight, village: Village, calls: Map<Int, Call
   flight.land_at(village)
   for left in reverse 0..start.glider().height {
     // Neither a call nor a tick changes her course.
-    invariant flight.course == :land(village)
     invariant if is_in_reach {
-      reaches(flight.journey.sky, flight.journey.glider, village.at())
+      flight.course == :land(village)
+        and reaches(flight.journey.sky, flight.journey.glider, village.at())
         and flight.journey.glider.height <= left
     }
 
@@ -188,6 +218,8 @@ pub fn Flight.felt_thermal(self) -> Thermal? {
 }
 
 fn feel_around(edit felt: List<Thermal>, sky: Sky, glider: Glider) {
+  claim every thermal in old felt { felt.has(thermal) }
+
   felt.append(
     sky.thermals.filter(it => it.at.is_near(glider.at, feeling_range) and not felt.has(it))
   )
@@ -197,25 +229,65 @@ pub fn Flight.known_thermals(self) -> List<Thermal> { @known_at(@glider().tick, 
 
 // The living thermals that she knows of: by a cloud, by the storks, by feel, or from Benedek.
 fn Flight.known_at(self, tick: Int, felt: [Thermal]) -> List<Thermal> {
+  claim every thermal: Thermal {
+    result.has(thermal)
+      == (@day.sky.thermals.has(thermal)
+        and tick < thermal.dies
+        and is_charted(@day, @journey.called, felt, tick, thermal))
+  }
+
   @day.sky.thermals.filter(thermal => {
     thermal.is_alive(tick)
       and (@day.clouds.has(thermal.at)
-        or @day.flocks.any(flock => flock.trail(tick).any(stop => stop.thermal == thermal))
+        or @day.flocks.any(flock => flock.shows(thermal, tick))
         or felt.has(thermal)
         or @journey.called.has(:benedek))
   })
 }
 
-// Where she'd be after so many ticks if nothing were touched, and the thermals on her map by then.
+// Whether something has given a thermal away by this tick.
+spec fn is_charted(
+  day: Day,
+  called: [Caller],
+  felt: [Thermal],
+  tick: Int,
+  thermal: Thermal,
+) -> Bool {
+  day.clouds.has(thermal.at)
+    or felt.has(thermal)
+    or called.has(:benedek)
+    or any flock in day.flocks { has_shown(flock, thermal, tick) }
+}
+
+// Her survey after so many ticks if nothing were touched, with the thermals on her map by then.
 // It leaves out what she'd see and mourn, which makes it quick enough for every frame.
-pub fn Flight.foresee(self, ticks: Size) -> (Glider, List<Thermal>) {
-  var glider = @glider(), felt = copy @felt
-  for _ in 0..ticks {
-    glider = @day.sky.fly(glider, @course.move(@day, glider))
-    feel_around(edit felt, @day.sky, glider)
+pub fn Flight.foresee(self, ticks: Size) -> Survey {
+  claim result.sky == @day.sky and result.start == @path_ahead(ticks)[ticks]
+
+  path = @path_ahead(ticks)
+  var felt = copy @felt
+  for glider in path { feel_around(edit felt, @day.sky, glider) }
+  Survey(@day.sky, @known_at(path[ticks].tick, felt), path[ticks])
+}
+
+// Where she is now, and where she'd be after each of so many ticks on this course.
+pub fn Flight.path_ahead(self, ticks: Size) -> List<Glider> {
+  claim result.size == ticks + 1 and result[0] == @journey.glider
+  claim every i in 0..ticks {
+    result[i + 1] == @day.sky.fly(result[i], @course.move(@day, result[i]))
   }
 
-  (glider, @known_at(glider.tick, felt))
+  var path: List<Glider> = [@glider()]
+  for done in 0..ticks {
+    invariant path.size == done + 1 and path[0] == @journey.glider
+    invariant every i in 0..done {
+      path[i + 1] == @day.sky.fly(path[i], @course.move(@day, path[i]))
+    }
+
+    path.push(@day.sky.fly(path[done], @course.move(@day, path[done])))
+  }
+
+  path
 }
 
 // The thermal that's cheapest to glide to, or the next cheapest after the one that she has chosen.

@@ -266,11 +266,11 @@ test "after a call to Old Benedek, a village is in reach or has a way for just a
   parting = rng.below(7000)
   expect flight.call(:benedek)
   while flight.glider().is_flying() {
-    footholds = flight.footholds()
+    survey = flight.survey()
     for village in Village.all {
       prospect = flight.journey.prospect(village)
       if prospect != :in_reach {
-        expect (way_from(flight.day.sky, footholds, village) is none) == (prospect == :lost)
+        expect (survey.way_to(village) is none) == (prospect == :lost)
       }
     }
 

@@ -207,34 +207,57 @@ pub proof fn stays_cut_off(sky: Sky, lines: Lifelines, before: Glider, after: Gl
   }
 }
 
-// Whatever she could glide to after this tick, she could have glided to before it.
-proof fn gliding_is_no_help(sky: Sky, lines: Lifelines, before: Glider, after: Glider) {
+// Whatever she could glide to after a glide, she could have glided to before it.
+pub proof fn gliding_is_no_help(sky: Sky, lines: Lifelines, before: Glider, after: Glider) {
   require lines.deadlines.size == sky.thermals.size and is_cut_off(sky, lines, before)
-  require is_glide(sky, before, after) and after.tick == before.tick + 1
+
+  spec ticks = after.tick - before.tick
+
+  require spans(sky.wind, top_speed, before.at, after.at, ticks)
+  require after.height <= before.height - ticks
+
   claim is_cut_off(sky, lines, after)
 
   if spans(sky.wind, top_speed, after.at, lines.goal, after.height) {
-    glides_join(sky.wind, top_speed, before.at, after.at, lines.goal, 1, after.height)
-    longer_is_enough(sky.wind, top_speed, before.at, lines.goal, after.height + 1, before.height)
+    glides_join(sky.wind, top_speed, before.at, after.at, lines.goal, ticks, after.height)
+    longer_is_enough(
+      sky.wind,
+      top_speed,
+      before.at,
+      lines.goal,
+      after.height + ticks,
+      before.height,
+    )
   }
 
   prove every i in 0..sky.thermals.size {
     every n: Int { not catches(sky, lines, top_speed, after, i, n) }
   } by {
     if catches(sky, lines, top_speed, after, i, n) {
-      glides_join(sky.wind, top_speed, before.at, after.at, sky.thermals[i].at, 1, n)
+      glides_join(sky.wind, top_speed, before.at, after.at, sky.thermals[i].at, ticks, n)
 
-      // The same thermal was one tick further off, and she'd have come to it with no more lag.
-      prove catches(sky, lines, top_speed, before, i, n + 1)
+      // The same thermal was that much further off, and she'd have come to it with no more lag.
+      prove catches(sky, lines, top_speed, before, i, n + ticks)
     }
   }
 }
 
 // She has missed this thermal's deadline, which allows for all that a climb in it could lead to.
-proof fn climbing_is_no_help(sky: Sky, lines: Lifelines, before: Glider, after: Glider, i: Int) {
+pub proof fn climbing_is_no_help(
+  sky: Sky,
+  lines: Lifelines,
+  before: Glider,
+  after: Glider,
+  i: Int,
+) {
   require are_generous(sky, lines) and is_cut_off(sky, lines, before)
-  require 0 <= i < sky.thermals.size and is_climb(sky.thermals[i], before, after)
-  require before.height > 0 and after.tick == before.tick + 1
+  require 0 <= i < sky.thermals.size and before.height > 0
+
+  spec thermal = sky.thermals[i]
+
+  require before.at == thermal.at and after.at == thermal.at and after.tick <= thermal.dies
+  require after.height <= min(before.height + climb_rate * (after.tick - before.tick), thermal.top)
+
   claim is_cut_off(sky, lines, after)
 
   prove not catches(sky, lines, top_speed, before, i, 0)

@@ -3,6 +3,7 @@ import ./atlas { Caller, Place, Village, all_places }
 import ./geometry { Point, is_within, kilometer, meter }
 import ./hope { Lifelines, are_earned, are_generous, is_cut_off, stays_cut_off }
 import ./sky { Glider, Move, Sky, is_lawful, reaches }
+import ./timetable { Way, is_on, way_is_hope }
 import ./way { fly_for, hope_has_a_way, is_clear_cut, is_sure_from }
 
 // The radio's battery lasts for this many calls.
@@ -160,6 +161,14 @@ pub fn Journey.can_get_to(self, village: Village, extra_height: Size = 0) -> Boo
   start = Glider { ..@glider, height: @glider.height + extra_height }
   proof if is_open { hope_has_a_way(@sky, lines, @glider, start) }
   @sky.is_in_reach(fly_for(@sky, lines, start), village.at())
+}
+
+// A village that she has a way to hasn't been mourned.
+pub proof fn way_means_open(journey: Journey, way: Way) {
+  require is_on(journey.sky, journey.glider, way)
+  claim times_mourned(journey.losses, way.village) == 0
+
+  way_is_hope(journey.sky, journey.lifelines[Int(way.village)], journey.glider, way)
 }
 
 pub fn Journey.has_seen(self, place: Place) -> Bool { @seen.has(place) }

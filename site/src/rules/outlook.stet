@@ -1,10 +1,9 @@
 // How she stands with each village, which is what the notebook and the map show.
-import ./atlas { Village }
+import ./atlas { Caller, Village }
 import ./flight { Flight }
-import ./journey { Prospect }
-import ./sky { Glider }
-import ./timetable { Way }
-import ./wayfinder { Foothold, find_footholds, way_from }
+import ./journey { Prospect, way_means_open }
+import ./timetable { Way, lands_on_time }
+import ./wayfinder { Survey }
 
 // Ten minutes by the clock.
 const warning_ticks = 300
@@ -20,27 +19,92 @@ pub data Standing {
   is_slipping: Bool,
 }
 
-// Where she'd be in ten minutes, and the thermals that she could get to from there.
-data Later { glider: Glider, footholds: List<Foothold> }
-
 // One standing for each village, in their order.
 pub fn outlook_of(flight: Flight) -> List<Standing> {
-  footholds = flight.footholds()
-  (glider, known) = flight.foresee(warning_ticks)
-  later = Later { glider, footholds: find_footholds(flight.day.sky, known, glider) }
-  Village.all.map(village => standing_of(flight, footholds, later, village))
+  claim result.size == Village.all.size
+  claim every village: Village {
+    result[Int(village)]
+      == standing_of(flight, flight.survey(), flight.foresee(warning_ticks), village)
+  }
+
+  // A way never uses a thermal that isn't on her map.
+  claim every standing in result {
+    if standing.way is some(way) {
+      every leg in way.legs {
+        if flight.journey.glider.tick < leg.end.tick and leg.thermal is some(thermal) {
+          flight.known_thermals().has(thermal)
+        }
+      }
+    }
+  }
+
+  (now, later) = (flight.survey(), flight.foresee(warning_ticks))
+  Village.all.map(village => standing_of(flight, now, later, village))
 }
 
-fn standing_of(flight: Flight, footholds: [Foothold], later: Later, village: Village) -> Standing {
+fn standing_of(flight: Flight, now: Survey, later: Survey, village: Village) -> Standing {
   (sky, prospect) = (flight.day.sky, flight.journey.prospect(village))
   if flight.course.way_to(village) is some(way) {
     return Standing { village, prospect, way, arrival: way.lands(), is_slipping: false }
   }
 
-  way = if prospect == :too_low { way_from(sky, footholds, village) } else { none }
+  way = if prospect == :too_low { now.way_to(village) } else { none }
   is_slipping = (prospect == :in_reach or way is not none)
-    and not sky.is_in_reach(later.glider, village.at())
-    and way_from(sky, later.footholds, village) is none
+    and not sky.is_in_reach(later.start, village.at())
+    and later.way_to(village) is none
   arrival = way?.lands() else flight.arrival_tick(village)
   Standing { village, prospect, way, arrival, is_slipping }
+}
+
+// The whole promise of a way: if she chooses a village that shows one, and then does nothing but
+// talk on the radio, she's down in it at the tick that's shown. If she was on that way already, a
+// quicker one may land her sooner. `calls` says whom she tries at which tick. The page doesn't call
+// this.
+pub fn lands_as_shown(start: Flight, village: Village, calls: Map<Int, Caller>) -> Bool {
+  claim result
+
+  shown = outlook_of(start)[Int(village)]
+  if shown.prospect == :in_reach or shown.way is none { return true }
+
+  var flight = copy start
+  flight.land_at(village)
+  :fly(way) = copy flight.course else return false
+  while flight.glider().is_flying() {
+    invariant flight.course == :fly(way)
+
+    if calls.get(flight.glider().tick) is some(caller) { _ = flight.call(caller) }
+    flight.tick()
+  }
+
+  proof lands_on_time(flight.day.sky, flight.journey.glider, way)
+  (down, was_on_it) = (flight.glider().tick, start.course.way_to(village) is not none)
+  flight.journey.settled_in() == village
+    and (down == shown.arrival or (was_on_it and down < shown.arrival))
+}
+
+// The whole promise of the warning: a village that's mourned within ten minutes, with no steering
+// meanwhile, is slipping away now or has no way. The page doesn't call this either.
+pub fn warns_in_time(start: Flight, village: Village, calls: Map<Int, Caller>) -> Bool {
+  claim result
+
+  shown = outlook_of(start)[Int(village)]
+  (path, later) = (start.path_ahead(warning_ticks), start.foresee(warning_ticks))
+  var flight = copy start
+
+  // That's ten minutes of two-second ticks, whatever `warning_ticks` says.
+  for done in 0..300 {
+    invariant flight.course == start.course and identical(flight.day, start.day)
+    invariant flight.journey.glider == path[done]
+
+    if calls.get(flight.glider().tick) is some(caller) { _ = flight.call(caller) }
+    flight.tick()
+  }
+
+  // She's now just where `later` has her, so a way from there shows that it isn't mourned.
+  (hers, found) = (flight.course.way_to(village), later.way_to(village))
+  proof if hers is some(way) { way_means_open(flight.journey, way) }
+  proof if found is some(way) { way_means_open(flight.journey, way) }
+  flight.journey.prospect(village) != :lost
+    or shown.is_slipping
+    or (shown.prospect != :in_reach and shown.way is none)
 }

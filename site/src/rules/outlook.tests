@@ -27,7 +27,7 @@ test "on day 20, the way home hangs on a thermal that she felt twelve minutes be
   (sky, glider) = (flight.day.sky, flight.glider())
   felt = following_until(20, 14, 28).felt_thermal()
   others = flight.known_thermals().filter(it => it != felt)
-  expect way_from(sky, find_footholds(sky, others, glider), :alder_end) is none
+  expect Survey(sky, others, glider).way_to(:alder_end) is none
 }
 
 test "whenever she chooses a village that shows a way, she's down there at the tick that's shown" {
@@ -133,4 +133,13 @@ test "at every tick of the ten minutes before it's mourned, a village has a warn
     flight.tick()
     ahead.tick()
   }
+}
+
+// The claims on these two cover only calls that return, so this shows that they do.
+test "the flights that the proofs use come to an end" {
+  flight = following_until(1, 14, 30)
+  calls = Map.of([Caller.mother, :benedek], caller => (950 + 100 * Int(caller), caller))
+  expect Village.all.all(
+    it => lands_as_shown(flight, it, calls) and warns_in_time(flight, it, calls)
+  )
 }

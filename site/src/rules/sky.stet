@@ -24,6 +24,13 @@ pub fn Thermal.lifts(self, glider: Glider) -> Bool {
   glider.at == @at and glider.height <= @top and @is_alive(glider.tick)
 }
 
+// Whether no two thermals stand in the same place.
+pub spec fn are_apart(thermals: [Thermal]) -> Bool {
+  every i, thermal in thermals {
+    every j, other in thermals { i == j or other.at != thermal.at }
+  }
+}
+
 pub spec fn reaches(sky: Sky, glider: Glider, point: Point) -> Bool {
   spans(sky.wind, cruising_speed, glider.at, point, glider.height)
 }

@@ -60,6 +60,23 @@ pub fn Flock.trail(self, tick: Int) -> [Stop] {
   @stops[..min(@stops.count(stop => stop.leaves <= tick) + 1, @stops.size)]
 }
 
+// Whether a thermal is on their trail.
+pub fn Flock.shows(self, thermal: Thermal, tick: Int) -> Bool {
+  claim result == has_shown(self, thermal, tick)
+
+  @trail(tick).any(stop => stop.thermal == thermal)
+}
+
+pub spec fn has_shown(flock: Flock, thermal: Thermal, tick: Int) -> Bool {
+  any i in 0..flock.stops.size {
+    flock.stops[i].thermal == thermal and i <= flock.stops.count(stop => stop.leaves <= tick)
+  }
+}
+
+pub proof fn stays_shown(flock: Flock, thermal: Thermal, tick: Int) {
+  claim if has_shown(flock, thermal, tick) { has_shown(flock, thermal, tick + 1) }
+}
+
 pub fn Flock.at(self, tick: Int) -> Point {
   trail = @trail(tick)
   stop = trail[trail.size - 1]

@@ -58,7 +58,7 @@ fn are_sure(wind: Wind, from: Point, height: Int, ends: [Point]) -> Bool {
   )
 }
 
-fn stand_apart(thermals: [Thermal]) -> Bool {
+pub fn stand_apart(thermals: [Thermal]) -> Bool {
   claim result == every i, thermal in thermals {
     every j, other in thermals { i == j or other.at != thermal.at }
   }

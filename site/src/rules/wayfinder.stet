@@ -7,15 +7,60 @@ import ./atlas { Village }
 import ./geometry { Point }
 import ./glide { cruising_speed }
 import ./sky { Glider, Sky, Thermal, climb_rate }
-import ./timetable { Leg, Way }
+import ./timetable { Leg, Way, are_joined, is_on, is_on_leg, leads }
+
+// Where she can get to from `start`, by the thermals in `known`.
+pub type Survey {
+  pub readonly sky: Sky,
+  pub readonly known: List<Thermal>,
+  pub readonly start: Glider,
+  footholds: List<Foothold>,
+}
+  claim every foothold in @footholds { is_firm(@sky, @known, @start, foothold) }
 
 // Somewhere that she can set out from: where she is now, or a thermal that `legs` take her into.
-pub data Foothold { legs: List<Leg>, glider: Glider, thermal: Thermal? }
+data Foothold { legs: List<Leg>, glider: Glider, thermal: Thermal? }
+
+// Whether these legs really take her from `start` to `end`, and climb only in known thermals.
+spec fn is_trail(sky: Sky, known: [Thermal], start: Glider, legs: [Leg], end: Glider) -> Bool {
+  are_joined(sky, legs)
+    and uses_only(known, legs)
+    and if legs.size == 0 {
+      end == start
+    } else {
+      leads(sky, start, legs[0]) and end == legs[legs.size - 1].end
+    }
+}
+
+pub spec fn uses_only(known: [Thermal], legs: [Leg]) -> Bool {
+  every leg in legs {
+    if leg.thermal is some(thermal) { known.has(thermal) }
+  }
+}
+
+spec fn is_firm(sky: Sky, known: [Thermal], start: Glider, foothold: Foothold) -> Bool {
+  is_trail(sky, known, start, foothold.legs, foothold.glider)
+    and foothold.glider.height > 0
+    and if foothold.thermal is some(thermal) {
+      known.has(thermal) and sky.thermals.has(thermal) and thermal.lifts(foothold.glider)
+    }
+}
 
 fn Foothold.lag(self) -> Int { climb_rate * @glider.tick - @glider.height }
 
+pub fn Survey.new(sky: Sky, take known: List<Thermal>, start: Glider) -> Survey {
+  proved require every thermal in known { sky.thermals.has(thermal) }
+  claim result.sky == sky and result.known == old known and result.start == start
+
+  footholds = find_footholds(sky, known, start)
+  Survey { sky, known, start, footholds }
+}
+
 // The best way into each known thermal that she can get to, from the least lag to the most.
-pub fn find_footholds(sky: Sky, known: [Thermal], glider: Glider) -> List<Foothold> {
+fn find_footholds(sky: Sky, known: [Thermal], glider: Glider) -> List<Foothold> {
+  proved require every thermal in known { sky.thermals.has(thermal) }
+  claim every foothold in result { is_firm(sky, known, glider, foothold) }
+
   var found = List<Foothold>()
   if not glider.is_flying() { return found }
 
@@ -24,7 +69,14 @@ pub fn find_footholds(sky: Sky, known: [Thermal], glider: Glider) -> List<Footho
   var next = Foothold { legs: [], glider, thermal: here }
   var waiting = List<Foothold>(), unvisited = known.filter(it => it != here)
   loop {
+    invariant is_firm(sky, known, glider, next)
+    invariant every foothold in found { is_firm(sky, known, glider, foothold) }
+    invariant every foothold in waiting { is_firm(sky, known, glider, foothold) }
+    invariant every thermal in unvisited { known.has(thermal) }
+
     for thermal in unvisited {
+      invariant every foothold in waiting { is_firm(sky, known, glider, foothold) }
+
       if next.hop_to(sky, thermal) is some(arrival) { offer(edit waiting, arrival) }
     }
 
@@ -44,15 +96,27 @@ fn offer(edit waiting: List<Foothold>, take arrival: Foothold) {
 
 // The quickest way to a village that isn't in reach. Of two that tie, it takes the earlier
 // foothold, so she never climbs on past the height that brings the village into reach.
-pub fn way_from(sky: Sky, footholds: [Foothold], village: Village) -> Way? {
-  (_, way) = try footholds
-    .filter_map(foothold => foothold.last_glide(sky, village))
+pub fn Survey.way_to(self, village: Village) -> Way? {
+  claim if result is some(way) {
+    way.village == village and is_on(@sky, @start, way) and uses_only(@known, way.legs)
+  }
+
+  (_, way) = try @footholds
+    .filter_map(foothold => foothold.last_glide(@sky, village))
     .min_by(((lag, _)) => lag)
   way
 }
 
 // She climbs until the village is in reach. This also gives the lag that she comes to it with.
 fn Foothold.last_glide(self, sky: Sky, village: Village) -> (Int, Way)? {
+  claim every known: List<Thermal> {
+    every start: Glider {
+      if is_firm(sky, known, start, self) and result is some((_, way)) {
+        way.village == village and is_on(sky, start, way) and uses_only(known, way.legs)
+      }
+    }
+  }
+
   cost = try sky.wind.ticks_within(cruising_speed, @glider.at, village.at(), @ceiling())
   (legs, top) = try @climb(@ticks_to(cost))
 
@@ -67,7 +131,7 @@ fn Foothold.hop_to(self, sky: Sky, thermal: Thermal) -> Foothold? {
   cost = try sky.wind.ticks_within(cruising_speed, @glider.at, thermal.at, @ceiling() - 1)
   (legs, top) = try @climb(max((@ceiling() - @glider.height) / climb_rate, @ticks_to(cost + 1)))
   hop = glide(top, thermal.at, cost)
-  if not thermal.lifts(hop.end) { return none }
+  if cost == 0 or not thermal.lifts(hop.end) { return none }
   Foothold { legs: legs + [hop], glider: hop.end, thermal }
 }
 

@@ -5,7 +5,7 @@ import ./geometry { kilometer }
 import ./glide { Wind }
 
 fn way_to(sky: Sky, known: [Thermal], glider: Glider, village: Village) -> Way? {
-  way_from(sky, find_footholds(sky, known, glider), village)
+  Survey(sky, copy known, glider).way_to(village)
 }
 
 fn summary(flight: Flight, village: Village) -> Text {
