@@ -6,7 +6,7 @@ import ./journey { Journey }
 import ./sky {
   Glider, Move, Sky, Thermal, are_apart, braking_rate, climb_rate, only_here_is_in_reach, reaches,
 }
-import ./storks { has_shown, stays_shown }
+import ./storks { has_shown }
 import ./timetable { Way, is_on, stays_on }
 import ./way { stand_apart }
 import ./wayfinder { Survey, uses_only }
@@ -105,12 +105,12 @@ pub fn Flight.tick(edit self) {
   before = @glider()
   if not before.is_flying() { return }
   proof if @course is :fly(way) { stays_on(@day.sky, before, way) }
+
+  // The storks' trail only grows.
   prove every flock in @day.flocks {
     every thermal: Thermal {
       if has_shown(flock, thermal, before.tick) { has_shown(flock, thermal, before.tick + 1) }
     }
-  } by {
-    stays_shown(flock, thermal, before.tick)
   }
 
   @journey.advance(@next_move())
@@ -280,9 +280,6 @@ pub fn Flight.path_ahead(self, ticks: Size) -> List<Glider> {
   var path: List<Glider> = [@glider()]
   for done in 0..ticks {
     invariant path.size == done + 1 and path[0] == @journey.glider
-    invariant every i in 0..done {
-      path[i + 1] == @day.sky.fly(path[i], @course.move(@day, path[i]))
-    }
 
     path.push(@day.sky.fly(path[done], @course.move(@day, path[done])))
   }

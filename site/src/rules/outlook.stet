@@ -44,6 +44,8 @@ pub fn outlook_of(flight: Flight) -> List<Standing> {
 
 fn standing_of(flight: Flight, now: Survey, later: Survey, village: Village) -> Standing {
   (sky, prospect) = (flight.day.sky, flight.journey.prospect(village))
+
+  // Her own way holds until she's down there.
   if flight.course.way_to(village) is some(way) {
     return Standing { village, prospect, way, arrival: way.lands(), is_slipping: false }
   }
@@ -70,6 +72,7 @@ pub fn lands_as_shown(start: Flight, village: Village, calls: Map<Int, Caller>) 
   flight.land_at(village)
   :fly(way) = copy flight.course else return false
   while flight.glider().is_flying() {
+    // Neither a call nor a tick takes her off the way.
     invariant flight.course == :fly(way)
 
     if calls.get(flight.glider().tick) is some(caller) { _ = flight.call(caller) }
@@ -93,7 +96,6 @@ pub fn warns_in_time(start: Flight, village: Village, calls: Map<Int, Caller>) -
 
   // That's ten minutes of two-second ticks, whatever `warning_ticks` says.
   for done in 0..300 {
-    invariant flight.course == start.course and identical(flight.day, start.day)
     invariant flight.journey.glider == path[done]
 
     if calls.get(flight.glider().tick) is some(caller) { _ = flight.call(caller) }

@@ -73,10 +73,6 @@ pub spec fn has_shown(flock: Flock, thermal: Thermal, tick: Int) -> Bool {
   }
 }
 
-pub proof fn stays_shown(flock: Flock, thermal: Thermal, tick: Int) {
-  claim if has_shown(flock, thermal, tick) { has_shown(flock, thermal, tick + 1) }
-}
-
 pub fn Flock.at(self, tick: Int) -> Point {
   trail = @trail(tick)
   stop = trail[trail.size - 1]

@@ -3,7 +3,7 @@
 import ./atlas { Village }
 import ./glide { cruising_speed, spans }
 import ./hope { Lifelines, are_generous, climbing_is_no_help, gliding_is_no_help, is_cut_off }
-import ./sky { Glider, Move, Sky, Thermal, are_apart, climb_rate, only_here_is_in_reach }
+import ./sky { Glider, Move, Sky, Thermal, are_apart, climb_rate }
 
 // She circles in `thermal`, or with none she glides, until she's as `end` says.
 pub data Leg { thermal: Thermal?, end: Glider }
@@ -82,6 +82,7 @@ pub proof fn stays_on(sky: Sky, glider: Glider, way: Way) {
       if next != way.legs[i].end {
         prove is_on_leg(sky, next, way.legs, i)
       } else if i + 1 < way.legs.size {
+        // Where one leg ends, the next begins.
         prove is_on_leg(sky, next, way.legs, i + 1)
       }
     }
@@ -93,8 +94,6 @@ proof fn keeps_to_leg(sky: Sky, glider: Glider, leg: Leg) {
 
   spec next = sky.fly(glider, leg.move())
   claim next.tick == glider.tick + 1 and (next == leg.end or leads(sky, next, leg))
-
-  only_here_is_in_reach(sky, Glider { ..next, height: 0 }, leg.end.at)
 }
 
 // She's in the air until the timetable's last tick, and then on the ground in its village.

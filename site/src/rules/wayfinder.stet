@@ -7,7 +7,7 @@ import ./atlas { Village }
 import ./geometry { Point }
 import ./glide { cruising_speed }
 import ./sky { Glider, Sky, Thermal, climb_rate }
-import ./timetable { Leg, Way, are_joined, is_on, is_on_leg, leads }
+import ./timetable { Leg, Way, are_joined, is_on, leads }
 
 // Where she can get to from `start`, by the thermals in `known`.
 pub type Survey {
@@ -32,12 +32,14 @@ spec fn is_trail(sky: Sky, known: [Thermal], start: Glider, legs: [Leg], end: Gl
     }
 }
 
+// Whether every climb is in a known thermal.
 pub spec fn uses_only(known: [Thermal], legs: [Leg]) -> Bool {
   every leg in legs {
     if leg.thermal is some(thermal) { known.has(thermal) }
   }
 }
 
+// Whether she can really get to a foothold, still in the air, and its thermal lifts her there.
 spec fn is_firm(sky: Sky, known: [Thermal], start: Glider, foothold: Foothold) -> Bool {
   is_trail(sky, known, start, foothold.legs, foothold.glider)
     and foothold.glider.height > 0
@@ -75,8 +77,6 @@ fn find_footholds(sky: Sky, known: [Thermal], glider: Glider) -> List<Foothold> 
     invariant every thermal in unvisited { known.has(thermal) }
 
     for thermal in unvisited {
-      invariant every foothold in waiting { is_firm(sky, known, glider, foothold) }
-
       if next.hop_to(sky, thermal) is some(arrival) { offer(edit waiting, arrival) }
     }
 
