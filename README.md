@@ -10,7 +10,7 @@ It's a web page on a 2D canvas, written in Stet. Stet's pages are experimental, 
 
 ## How to fly
 
-The sunlit circle is all that you can still glide to. Click a swirl to climb in it, a village to land there, or open country to fly that way. Open a village in the notebook to read the life that it offers.
+The sunlit circle is all that you can still glide to. Click a swirl to climb in it, a village to land there, or open country to fly that way. If a village is too far to glide to and she knows a way there by the thermals, she flies it by herself. Open a village in the notebook to read the life that it offers.
 
 | Key | |
 |-|-|
@@ -30,7 +30,7 @@ The sunlit circle is all that you can still glide to. Click a swirl to climb in 
 - Choosing a village that has a way, on the map or by "Fly there", sets her on it. She climbs each thermal to within 2 m of its top, or until it dies or the village is in reach, and then goes on by herself, and lands.
 - She keeps to her way though a quicker one comes to light, and the row goes on giving hers, with the climbs that are left. Choosing the village again takes the quickest from there.
 - Any other steering leaves the way at once. The radio, pausing, hurrying, dragging and reading the notebook don't. So while she's on a way, a press on the map counts only once it's let go without having been dragged.
-- The map draws the way that she's flying and, more faintly, the opened village's. Neither hides a mark or a height. The status line says what she's doing and when she'll be down, and names no village that she hasn't seen.
+- The map draws the way that she's flying and, more faintly, the opened village's. Both go under the marks and the heights, so neither hides one. The status line says what she's doing and when she'll be down, and names no village that she hasn't seen.
 - A village that's in reach or has a way is "Slipping away" just when, if you touched nothing, it would have neither in ten minutes by the clock. If she'd be down by then, that goes for all but the village that she'd be in. Its row says so, and its mark has an hourglass. The warning follows your steering at once, even in a pause, and leaves nothing in the memoir.
 - The top of the notebook counts the villages that are open, those of them that are slipping away, and those that are gone. The last count leads to "Gone for good".
 
@@ -49,12 +49,25 @@ The sunlit circle is all that you can still glide to. Click a swirl to climb in 
 - Checked on every call: that the browser is handling that event just then. So a task, or a handler that has waited, panics and leaves her course alone. It's proved that no choice gets through without that check. It doesn't ask which event it is, or stop code from pressing the page's own buttons, or game.stet from replacing the whole flight. Those are left to tests, which fly final glides through most of day 1's afternoon.
 - Only tested: that the sunlit circle, the glow, the notebook and the wind gauge show these answers, that a click or a button passes on the right village, and that hovering, pausing, hurrying and the like aren't taken for steering.
 
+**If you choose a village that shows a way and then touch nothing, she lands there at the time shown.**
+- Proved: she's down in that village at the very tick that its row is given, whomever she radios on the way. If she was on that way already, choosing it again may land her sooner, and never later.
+- Only tested: that a way is found whenever there is one, and is the quickest to within ten seconds, against a model that flies every order of the thermals in 1,500 small skies. So is how high she climbs. That Old Benedek leaves no open village without a way is tested at every tick of 12 flights, and from take-off on each of the 9,999 days in slow/every-day.sh.
+- Only tested: that the row, the status line and the map show that way, and that a drag doesn't take her off it.
+
+**A way never uses a thermal that isn't on her map.**
+- Proved: every climb that's left, in the way that she's flying and in each one that's offered, is in a living thermal that a cloud, the storks, Old Benedek or feel has shown her. The map draws from that same list.
+- Only tested: which thermals she has felt, and that the map draws them.
+
+**Unless you steer meanwhile, a village says "Slipping away" or "No way that you know of" for all ten minutes before it's mourned.**
+- Proved: from any moment of any flight, a village that ten more minutes would leave mourned is slipping away, or is out of reach with no way, whomever she radios meanwhile.
+- Only tested: that there's no warning but when the rule calls for one, and none missing where a village would be left open with no way. That's against really flying on for ten minutes, in 60 flights. So are the words, the counts and the hourglass.
+
 **An ending is mourned only once, and only when no remaining rising air could bring it back.**
 - Proved: no village is mourned twice, and none is taken off the list. From the moment that one is mourned, no way of flying, through any thermals in any order, brings it into reach. Once she's down, every village but the one that she's in has been mourned exactly once, and the memoir has one line for each, which is that village's own.
 - Proved: mourning isn't late, on any day that the page draws. Until a village is mourned, a pilot who knows every thermal can fly from where she is until it's in reach. The exception is when the cost of a glide from that very spot hangs on those nanometers, and then 4 m more height is enough (from anywhere under 1,000 km up).
 - Proved: every day starts with all twelve endings possible, in that this pilot can fly from take-off to each, with no extra height.
 - Checked as each day is drawn: that nothing is lost at take-off, and that no glide from there or from a thermal hangs on a rounding. The last two proofs rest on that, and weather that fails is drawn again.
-- Only tested: that those ways can be flown by choosing thermals and a village, and that the status line holds out no village that's been mourned. A second pilot, who finds her way without the code that mourns, but knows every thermal and can act on any tick, lands in each village from one tick before it's mourned, in 16 flights. She also lands in all twelve from take-off on each of the 9,999 days, in slow/every-day.sh, which takes a few minutes and is run by hand.
+- Only tested: that those flights can be made by choosing thermals and a village, and that the status line holds out no village that's been mourned. A second pilot, who finds her way without the code that mourns, but knows every thermal and can act on any tick, lands in each village from one tick before it's mourned, in 16 flights. She also lands in all twelve from take-off on each of the 9,999 days, in slow/every-day.sh, which takes a few minutes and is run by hand.
 
 **The memoir mentions only places that you actually saw.**
 - Proved: a place counts as seen just when it has been within her sight, which is 6 km and 8 more for each kilometer of height. No other place's name is anywhere in the memoir's title, its two paragraphs, its laments or the file that she keeps. That covers the prose, the figures and the joins between sentences. A title names no place at all, and a village's title depends on a sight only if she saw it. The tales are too long for the prover to read, so the build reads them with proved code, and the proof fails if that finds a name.
@@ -77,11 +90,12 @@ It's also proved that if she lands in a village, the memoir tells the life that 
 - Villages have no radius. Landing in one means landing on it exactly, which making for it always does if it's in reach. Anywhere else, even a meter short, is a field, the lake or the sea, and she settles there.
 - The storks give way to the glider, and pass under her circle and the thermals' heights. A wide view shows fewer of them.
 - A reload ends a flight, without warning.
+- If she's in a thermal when a way is chosen, she finishes that climb first, and it counts as one. It costs her no time.
 - She can still make for a village that's been mourned, and is told that it's lost.
 - Every day starts with all twelve endings possible, though some may need a thermal that only Old Benedek or the storks would show her.
 
 ## The code
 
-In site/src, rules/ has the flying and story/ the words, and neither has any vars or views. Start with rules/hope.stet, which decides when a place is lost, and rules/way.stet, which shows that it's never late. Positions are in whole nanometers, and the wind is in centimeters a tick. map/ paints the canvas, and map/clearing.stet keeps the places out from under the controls. views/ has the markup, and game.stet holds the flight that's on the page.
+In site/src, rules/ has the flying and story/ the words, and neither has any vars or views. Start with rules/hope.stet, which decides when a place is lost, and rules/way.stet, which shows that it's never late. rules/wayfinder.stet finds the ways that the notebook offers, rules/timetable.stet flies them, and rules/outlook.stet says which are slipping away. Positions are in whole nanometers, and the wind is in centimeters a tick. map/ paints the canvas, and map/clearing.stet keeps the places out from under the controls. views/ has the markup, and game.stet holds the flight that's on the page.
 
 It uses Stet's look, icons, dialog, shortcuts and tooltips. It leaves out toasts, because one can't be taken back, and a flight's losses would be announced over the next flight. It leaves out extra/zoomable and extra/gestures, because the view follows her height and a drag steers. The list of villages has no columns to sort or filter, so it isn't a data_table.

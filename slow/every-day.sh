@@ -1,6 +1,6 @@
 #!/bin/sh
-# Draws each of the page's 9,999 days, and flies from take-off to each of its villages. It takes a
-# few minutes, so run it by hand, from the project's top, after a change to the weather or the flying.
+# Draws each of the page's 9,999 days, and flies from take-off to each of its villages. It takes
+# five minutes, so run it by hand, from the project's top, after a change to the weather or the flying.
 set -e
 report=$(stet eval site/src/rules/day.stet --for 30m 'villages_missed(each(1..=9999))')
 echo "$report"
