@@ -51,6 +51,7 @@ The sunlit circle is all that you can still glide to. Click a swirl to climb in 
 
 **If you choose a village that shows a way and then touch nothing, she lands there at the time shown.**
 - Proved: she's down in that village at the very tick that its row is given, whomever she radios on the way. If she was on that way already, choosing it again may land her sooner, and never later.
+- Checked at each take-off: that no two thermals stand in the same place, which the proofs about ways rest on.
 - Only tested: that a way is found whenever there is one, and is the quickest to within ten seconds, against a model that flies every order of the thermals in 1,500 small skies. So is how high she climbs. That Old Benedek leaves no open village without a way is tested at every tick of 12 flights, and from take-off on each of the 9,999 days in slow/every-day.sh.
 - Only tested: that the row, the status line and the map show that way, and that a drag doesn't take her off it.
 

@@ -2,6 +2,7 @@
 import ../rules/atlas { Village }
 import ../rules/flight { Flight }
 import ../rules/geometry { Point }
+import ../rules/sky { reaches }
 import ./camera { Camera, Spot }
 
 // How many pixels a click may miss a mark by.
@@ -23,6 +24,11 @@ pub fn target_at(camera: Camera, flight: Flight, pixel: Spot) -> Target {
 
 pub fn steer(edit flight: Flight, target: Target) {
   claim if target is :village(village) { flight.course.is_bound_for(village) }
+  claim if target is :village(village)
+      and reaches(flight.journey.sky, flight.journey.glider, village.at()) {
+    flight.course == :land(village)
+  }
+
   claim if target is :thermal(at) { flight.course == :circle(at) }
 
   match target {
