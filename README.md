@@ -34,6 +34,14 @@ The sunlit circle is all that you can still glide to. Click a swirl to climb in 
 - A village that's in reach or has a way is "Slipping away" just when, if you touched nothing, it would have neither in ten minutes by the clock. If she'd be down by then, that goes for all but the village that she'd be in. Its row says so, and its mark has an hourglass. The warning follows your steering at once, even in a pause, and leaves nothing in the memoir.
 - The top of the notebook counts the villages that are open, those of them that are slipping away, and those that are gone. The last count leads to "Gone for good".
 
+## Where she meant to land
+
+- If she made for one village and settled anywhere else, the memoir's first paragraph ends "For a while I meant to land at Damson." That village keeps its line under "Places I could have landed".
+- She makes for a village when it's chosen, on the map or by its button, whether it's in reach, has a way, has none or is gone for good. Opening its row isn't choosing it.
+- A choice counts once she has flown on it, however briefly, so one that's undone within the same pause doesn't. Each flight starts with nothing meant.
+- Of several, the sentence is about the last, leaving aside the one that she settled in. If that leaves none, there's no sentence.
+- A village can be chosen unseen, but the memoir mentions only places that she saw. So if she still hasn't seen it when she lands, the sentence is "For a while I meant to land at a village that I never saw."
+
 ## The shelf
 
 - On landing, the memoir goes on the shelf with its day. The browser keeps the latest for each of the 27 lives.
