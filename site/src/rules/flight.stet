@@ -43,10 +43,16 @@ pub fn Course.way_to(self, village: Village) -> Way? {
   if self is :fly(way) and way.village == village { way } else { none }
 }
 
-// Whether she has chosen this village, with a way there or without.
-pub fn Course.is_bound_for(self, village: Village) -> Bool {
-  self == :land(village) or @way_to(village) is not none
+// The village that she has chosen, with a way there or without.
+fn Course.village(self) -> Village? {
+  match self {
+    :land(village) => village
+    :fly(way) => way.village
+    :press_on(_) | :circle(_) | :follow(_) => none
+  }
 }
+
+pub fn Course.is_bound_for(self, village: Village) -> Bool { @village() == village }
 
 pub type Flight {
   pub readonly day: Day,
@@ -113,6 +119,8 @@ pub fn Flight.tick(edit self) {
     }
   }
 
+  // A choice counts only once she has flown on it, so one that's undone in a pause leaves no trace.
+  if @course.village() is some(village) { @journey.make_for(village) }
   @journey.advance(@next_move())
 
   now = @glider()

@@ -2,6 +2,7 @@ import math { pi }
 import random
 import ./atlas { home, point_at }
 import ./day { clock, tick_at }
+import ./journey { Prospect }
 import ./navigator { can_land_in, find_route }
 
 fn fly(edit flight: Flight, ticks: Int) {
@@ -276,4 +277,45 @@ test "after a call to Old Benedek, a village is in reach or has a way for just a
 
     wander(edit flight, edit rng, parting)
   }
+}
+
+test "one tick toward a village counts, whether it's in reach, has a way, has none or is gone" {
+  (minute, village, prospect, has_way) = each(
+    (0, home, Prospect.in_reach, false),
+    (0, Village.damson, Prospect.too_low, true),
+    (0, Village.reedwater, Prospect.too_low, false),
+    (40, home, Prospect.lost, false),
+  )
+  var flight = Flight(Day(1))
+  fly(edit flight, tick_at(14, minute))
+  flight.land_at(village)
+  expect flight.journey.prospect(village) == prospect and (flight.course is :fly(_)) == has_way
+  expect flight.journey.meant_instead() is none
+
+  flight.tick()
+  flight.circle()
+  fly_out(edit flight)
+  expect flight.journey.meant_instead() == village
+}
+
+test "a choice that's undone before she flies on, or is made on the ground, doesn't count" {
+  var flight = Flight(Day(1))
+  flight.land_at(:damson)
+  flight.circle()
+  fly_out(edit flight)
+  flight.land_at(:weir)
+  flight.tick()
+  expect flight.journey.meant == []
+}
+
+test "she meant to land at the last village that she made for, but for the one that she's in" {
+  var flight = Flight(Day(1))
+  for village in [Village.weir, :damson, :weir, home, :ochre, home] {
+    flight.land_at(village)
+    fly(edit flight, 2)
+  }
+
+  fly_out(edit flight)
+  expect flight.journey.meant == [Village.weir, :damson, :weir, home, :ochre, home]
+  expect flight.journey.settled_in() == home and flight.journey.meant_instead() == Village.ochre
 }

@@ -19,6 +19,8 @@ pub type Journey {
   pub readonly seen: List<Place> = [],
   pub readonly called: List<Caller> = [],
   pub readonly losses: List<Loss> = [],
+  // The villages that she has made for, in order. One that she went back to is here again.
+  pub readonly meant: List<Village> = [],
   lifelines: List<Lifelines>,
 }
   claim @glider.height >= 0 and @called.size <= most_calls
@@ -169,6 +171,15 @@ pub proof fn way_means_open(journey: Journey, way: Way) {
   claim times_mourned(journey.losses, way.village) == 0
 
   way_is_hope(journey.sky, journey.lifelines[Int(way.village)], journey.glider, way)
+}
+
+pub fn Journey.make_for(edit self, village: Village) {
+  if @meant.last() != village { @meant.push(village) }
+}
+
+// The last village that she made for, leaving aside the one that she settled in.
+pub fn Journey.meant_instead(self) -> Village? {
+  @meant.last_where(village => @settled_in() != village)
 }
 
 pub fn Journey.has_seen(self, place: Place) -> Bool { @seen.has(place) }
