@@ -47,7 +47,10 @@ pub fn memoir_of(journey: Journey) -> Memoir {
   life = life_of(journey)
   memoir = Memoir {
     title: life.title,
-    flight: leaving(journey) + sightings(journey) + conversations(journey),
+    flight: leaving(journey)
+      + sightings(journey)
+      + conversations(journey)
+      + second_thoughts(journey),
     life: [hour_line(journey.glider.tick), life.arrival, life.work, life.company],
     laments: journey.losses.map(loss => lament_for(journey, loss.village)),
   }
@@ -122,6 +125,17 @@ fn call_line(caller: Caller) -> Line {
   claim is_discreet(result) by { cases caller }
 
   Line { words: call_to(caller).memory }
+}
+
+fn second_thoughts(journey: Journey) -> List<Line> {
+  village = journey.meant_instead() else return []
+
+  // She can make for a village without ever seeing it, and then the memoir mustn't name it.
+  if not journey.has_seen(:village(village)) {
+    return [Line { words: "For a while I meant to land at a village that I never saw." }]
+  }
+
+  [Line { words: "For a while I meant to land at @.", place: Place.village(village) }]
 }
 
 fn life_of(journey: Journey) -> Future {

@@ -113,3 +113,75 @@ test "every sighting says only that she noticed the place, and nothing that need
     expect not words.has(nearness)
   }
 }
+
+test "a village that she meant to land at is named only if she had seen it by the end" {
+  (ticks_with_storks, ending) = each((0, "a village that I never saw"), (2100, "Damson"))
+  var flight = Flight(Day(1))
+  flight.land_at(home)
+  flight.tick()
+  flight.land_at(:damson)
+  flight.tick()
+  expect not flight.journey.has_seen(:village(:damson))
+
+  flight.follow_storks()
+  for _ in 0..ticks_with_storks { flight.tick() }
+  flight.circle()
+  while flight.glider().is_flying() { flight.tick() }
+  memoir = memoir_of(flight.journey)
+  expect paragraph(memoir.flight)
+    .ends_with("I never switched the radio on. For a while I meant to land at {ending}.")
+  expect memoir.text().contains("Damson") == (ending == "Damson")
+}
+
+test "however she changes her mind, one sentence tells of the last other village that she flew for" {
+  set_time_limit(120s)
+  var rng = random.new(each(1..=150)), flight = Flight(Day(1 + rng.below(9999)))
+
+  // The model goes by what the player did, and not by her course or her journey's list.
+  var chosen: Village? = none, flown_for = List<Village>()
+  for _ in 0..rng.below(10) {
+    in_reach = Village.all.filter(it => flight.journey.prospect(it) == :in_reach)
+    match rng.below(6) {
+      0 => {
+        flight.circle()
+        chosen = none
+      }
+      1 => {
+        flight.press_on(rng.float() * 6.28)
+        chosen = none
+      }
+      2 => _ = flight.call(Caller.all[rng.below(5)])
+      else => {
+        village = if rng.chance(0.5) and in_reach.last() is some(near) {
+          near
+        } else {
+          Village.all[rng.below(12)]
+        }
+
+        flight.land_at(village)
+        chosen = village
+      }
+    }
+
+    // No ticks at all is a pause.
+    for _ in 0..[0, 0, 1, 30, 400][rng.below(5)] { fly_on(edit flight, chosen, edit flown_for) }
+  }
+
+  while flight.glider().is_flying() { fly_on(edit flight, chosen, edit flown_for) }
+  memoir = memoir_of(flight.journey)
+  sentences = memoir.text().split_text("meant to land").list().size - 1
+  elsewhere = flown_for.filter(it => it.at() != flight.glider().at)
+  expect sentences == min(elsewhere.size, 1)
+  if elsewhere.last() is some(village) {
+    is_seen = flight.journey.has_seen(:village(village))
+    name = if is_seen { village.title } else { "a village that I never saw" }
+    expect paragraph(memoir.flight).ends_with(". For a while I meant to land at {name}.")
+    expect memoir.text().contains(village.title) == is_seen
+    expect memoir.laments.count(it => it == lament_for(flight.journey, village)) == 1
+  }
+}
+
+fn fly_on(edit flight: Flight, chosen: Village?, edit flown_for: List<Village>) {
+  if flight.glider().is_flying() and chosen is some(village) { flown_for.push(village) }
+  flight.tick()
+}
