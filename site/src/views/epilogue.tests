@@ -1,5 +1,8 @@
 import test_tabs { BrowserTab, css, wait }
-import ../helpers { click_map, height, pixel, study_map, take_off, text_of }
+import ../helpers {
+  click_map, click_row, fly_to_the_end, fly_until, height, paused_at_take_off, pixel, study_map,
+  take_off, text_of,
+}
 import ../rules/atlas { Place, all_places }
 
 with test_tabs
@@ -123,4 +126,144 @@ test "the haze is back over the country for the next flight" {
   tab.click("Fly this day again")
   study_map(tab)
   expect tab.color_at(css("canvas"), x, y) == hazy
+}
+
+const silence = "I never switched the radio on."
+
+// Opens a village's row if it's closed, and presses its button, whatever that says.
+fn choose(tab: BrowserTab, village: Str) {
+  if tab.count(css("[data-village={village}] .future")) == 0 { click_row(tab, village) }
+  tab.click(css("[data-village={village}] .future > button"))
+}
+
+// A village that's been mourned has no row, so it can only be chosen on the map.
+fn choose_home_on_map(tab: BrowserTab) {
+  tab.click("Whole map")
+  wait(4s)
+  click_map(tab, 9.0, 36.0)
+}
+
+fn paused_at_ten_past_three() -> BrowserTab {
+  tab = paused_at_take_off(1)
+  fly_until(tab, "3:10 pm")
+  tab
+}
+
+fn download(tab: BrowserTab) -> Text {
+  tab.click("Keep the memoir")
+  (tab.downloads().last() else panic("nothing was downloaded")).body.utf8_lossy()
+}
+
+fn expect_meant(tab: BrowserTab, place: Str) {
+  expect text_of(tab, ".flight").ends_with("{silence} For a while I meant to land at {place}.")
+  expect text_of(tab, ".memoir").split_text("meant to land").list().size == 2
+}
+
+fn expect_nothing_meant(tab: BrowserTab) {
+  expect text_of(tab, ".flight").ends_with(silence)
+  expect not tab.has_text(css(".memoir"), "meant to land")
+}
+
+test "the signalwoman meant to land at Damson, on the page, in the file and on the shelf" {
+  set_time_limit(240s)
+  tab = paused_at_ten_past_three()
+  choose(tab, "damson")
+  fly_until(tab, "3:12 pm")
+  expect text_of(tab, "[data-village=nine_points] .name") == "Somewhere with trains"
+  choose(tab, "nine_points")
+  expect fly_to_the_end(tab) == "Signalwoman, 4:04 pm"
+  expect_meant(tab, "Damson")
+  laments = tab.texts(css(".memoir li"))
+  expect laments.size == 11 and laments.count(it => it.contains("plum")) == 1
+  file = download(tab)
+  expect file.contains("{silence} For a while I meant to land at Damson.\n\nIt was 4:04 pm.")
+
+  // The next flight starts with nothing meant.
+  tab.click("Fly this day again")
+  tab.press("p")
+  tab.press("h")
+  expect fly_to_the_end(tab) == "The woman in the field, 7:16 pm"
+  expect_nothing_meant(tab)
+
+  tab.reload()
+  tab.click("Signalwoman")
+  expect_meant(tab, "Damson")
+  expect download(tab) == file
+}
+
+test "a minute's thought of Damson adds its sentence, and changes no other word" {
+  set_time_limit(240s)
+  tab = paused_at_ten_past_three()
+  choose(tab, "damson")
+  fly_until(tab, "3:11 pm")
+  tab.click("Follow the storks")
+  expect fly_to_the_end(tab) == "The woman in the field, 7:16 pm"
+  expect tab.has_text(css(".life"), "9 km east of Vesper")
+  expect_meant(tab, "Damson")
+  with_sentence = download(tab)
+
+  // Opening a row isn't choosing it.
+  tab.click("Fly this day again")
+  tab.press("p")
+  tab.press("h")
+  click_row(tab, "damson")
+  _ = fly_to_the_end(tab)
+  expect_nothing_meant(tab)
+  expect download(tab) == with_sentence.replace(" For a while I meant to land at Damson.", "")
+}
+
+test "there's no sentence if she settles in the only village that she made for" {
+  tab = paused_at_take_off(1)
+  choose(tab, "alder_end")
+  expect fly_to_the_end(tab) == "Keeper of the shop, 2:06 pm"
+  expect_nothing_meant(tab)
+}
+
+test "of two villages that she made for, the sentence is about the later" {
+  set_time_limit(120s)
+  tab = paused_at_ten_past_three()
+  expect text_of(tab, ".laments time") == "2:37 pm"
+  choose_home_on_map(tab)
+  expect text_of(tab, "#situation").contains("You've lost Alder End for good")
+  fly_until(tab, "3:11 pm")
+  choose(tab, "damson")
+  fly_until(tab, "3:12 pm")
+  tab.click("Circle")
+  expect fly_to_the_end(tab) == "The woman in the field, 3:37 pm"
+  expect tab.has_text(css(".life"), "4 km west of Damson")
+  expect_meant(tab, "Damson")
+}
+
+test "the village that she settled in is left aside, and one that was gone for good still counts" {
+  set_time_limit(120s)
+  tab = paused_at_ten_past_three()
+  choose(tab, "damson")
+  fly_until(tab, "3:11 pm")
+  choose_home_on_map(tab)
+  fly_until(tab, "3:12 pm")
+  choose(tab, "damson")
+  expect fly_to_the_end(tab) == "Grower of plums, 3:19 pm"
+  expect_meant(tab, "Alder End")
+}
+
+test "a choice that's undone within the same pause leaves no sentence" {
+  set_time_limit(120s)
+  tab = paused_at_ten_past_three()
+  choose_home_on_map(tab)
+  expect text_of(tab, "#situation").contains("You've lost Alder End for good")
+  wait(2s)
+  choose(tab, "damson")
+  expect fly_to_the_end(tab) == "Grower of plums, 3:18 pm"
+  expect_nothing_meant(tab)
+}
+
+test "a village that she made for and never saw has its sentence, but isn't named" {
+  set_time_limit(120s)
+  tab = paused_at_take_off(1)
+  choose(tab, "nine_points")
+  fly_until(tab, "2:01 pm")
+  choose(tab, "alder_end")
+  expect fly_to_the_end(tab).starts_with("Keeper of the shop")
+  expect_meant(tab, "a village that I never saw")
+  expect not tab.has_text(css("body"), "Nine Points") and not download(tab).contains("Nine Points")
 }
