@@ -45,6 +45,10 @@ pub fn Course.way_to(self, village: Village) -> Way? {
 
 // The village that she has chosen, with a way there or without.
 fn Course.village(self) -> Village? {
+  claim every village: Village {
+    (result == village) == (self == :land(village) or @way_to(village) is not none)
+  }
+
   match self {
     :land(village) => village
     :fly(way) => way.village
@@ -78,14 +82,27 @@ pub type Flight {
     @course == old @course
   }
   claim every method except [tick] { @journey.glider == old @journey.glider }
+  // No village comes into her mind but by being chosen, and only flying on a choice makes it count.
+  claim every method except [land_at] {
+    every village: Village {
+      if has_in_mind(self, village) { has_in_mind(old self, village) }
+    }
+  }
+  claim every method except [tick] { @journey.meant == old @journey.meant }
   // Nothing changes the weather, or takes back a loss.
   claim every method {
     identical(@day, old @day) and (old @journey.losses).is_prefix_of(@journey.losses)
   }
 
+// Whether she's making for a village, or remembers having done so.
+spec fn has_in_mind(flight: Flight, village: Village) -> Bool {
+  flight.course.is_bound_for(village) or flight.journey.meant.has(village)
+}
+
 // She starts out behind the first flock.
 pub fn Flight.new(take day: Day) -> Flight {
   require stand_apart(day.sky.thermals)
+  claim every village: Village { not has_in_mind(result, village) }
 
   journey = day.take_off()
   var felt = List<Thermal>()
@@ -107,6 +124,14 @@ pub fn Flight.tick(edit self) {
   claim @course == old @course and @journey.sky == old @journey.sky
   claim @journey.glider
     == @day.sky.fly(old @journey.glider, @course.move(@day, old @journey.glider))
+
+  // A tick in the air makes the village that she's bound for the last that she meant to land at.
+  spec was_meant = old @journey.meant
+  claim if old @journey.glider.height > 0 and @course.village() is some(village) {
+    @journey.meant == if was_meant.last() == village { was_meant } else { was_meant + [village] }
+  } else {
+    @journey.meant == was_meant
+  }
 
   before = @glider()
   if not before.is_flying() { return }
@@ -162,6 +187,10 @@ pub fn Flight.circle_at(edit self, point: Point) {
 // for it.
 pub fn Flight.land_at(edit self, village: Village) {
   claim @course.is_bound_for(village)
+  claim every other: Village {
+    if other != village and has_in_mind(self, other) { has_in_mind(old self, other) }
+  }
+
   claim if reaches(@journey.sky, @journey.glider, village.at()) { @course == :land(village) }
 
   // Out of reach, it's the survey's way, unless she was on one there that's no later.

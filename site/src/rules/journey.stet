@@ -37,6 +37,7 @@ pub type Journey {
   claim every method except [advance] {
     @sky == old @sky and @glider == old @glider and @seen == old @seen and @losses == old @losses
   }
+  claim every method except [make_for] { @meant == old @meant }
 
 spec fn has_lifelines(sky: Sky, lifelines: [Lifelines]) -> Bool {
   lifelines.size == Village.all.size and every village: Village {
@@ -58,7 +59,7 @@ pub spec fn can_see(glider: Glider, point: Point) -> Bool {
 }
 
 pub fn Journey.new(sky: Sky, at: Point, height: Size) -> Journey {
-  claim result.sky == sky and result.glider == Glider { at, height }
+  claim result.sky == sky and result.glider == Glider { at, height } and result.meant.is_empty()
   claim every place: Place { result.seen.has(place) == can_see(result.glider, place.at()) }
 
   glider = Glider { at, height }
@@ -179,6 +180,9 @@ pub fn Journey.make_for(edit self, village: Village) {
 
 // The last village that she made for, leaving aside the one that she settled in.
 pub fn Journey.meant_instead(self) -> Village? {
+  claim result == @meant.filter(it => not (@glider.height == 0 and @glider.at == it.at())).last()
+  claim if result is some(village) { @meant.has(village) and @settled_in() != village }
+
   @meant.last_where(village => @settled_in() != village)
 }
 

@@ -62,6 +62,21 @@ test "a tale names no place by itself, and has one @ just where a place is given
   }
 }
 
+test "no tale says where she meant to land, so that the memoir says it once at most" {
+  tale = tale_of(each(Village.all))
+  parts = [
+    tale.early,
+    tale.late,
+    tale.plain.words,
+    tale.inspired.words,
+    tale.alone,
+    tale.together,
+    tale.lament,
+    tale.nameless_lament,
+  ]
+  expect not parts.any(words => words.contains("meant to land"))
+}
+
 test "each village can be reached early, or late" {
   day = Day(each(1..=5))
   for village in Village.all {

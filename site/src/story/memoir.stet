@@ -19,6 +19,15 @@ spec fn are_honest(journey: Journey, lines: [Line]) -> Bool {
   every line in lines { is_honest(journey, line) }
 }
 
+// Whether a line says where she meant to land.
+spec fn is_second_thought(line: Line) -> Bool { line.words.bytes.contains("meant to land") }
+
+spec fn meant_sentence(village: Village, is_seen: Bool) -> [u8] {
+  "For a while I meant to land at "
+    + (if is_seen { village.title } else { "a village that I never saw" })
+    + "."
+}
+
 pub fn memoir_of(journey: Journey) -> Memoir {
   // No line names a place that she didn't see.
   claim are_honest(journey, result.flight)
@@ -39,6 +48,14 @@ pub fn memoir_of(journey: Journey) -> Memoir {
     future_in(journey, village, journey.glider.tick) is some(future)
       and result.title == future.title
       and result.life[1..] == [future.arrival, future.work, future.company]
+  }
+
+  // If she meant to land somewhere else, the first paragraph says so once, at its end.
+  claim result.flight.count(is_second_thought)
+    == if journey.meant_instead() is none { 0 } else { 1 }
+  claim if journey.meant_instead() is some(village) {
+    result.flight.last() is some(line)
+      and spelled(line) == meant_sentence(village, journey.seen.has(:village(village)))
   }
 
   // Each loss leaves one line, and nothing else does.
@@ -68,7 +85,7 @@ fn hour_line(tick: Int) -> Line {
 }
 
 fn weather_line(wind: Wind) -> Line {
-  claim is_discreet(result) and result.place is none
+  claim is_discreet(result) and result.place is none and not is_second_thought(result)
 
   forecast = describe_wind(wind)
   words = "The wind was {forecast}, and I had left a note."
@@ -77,7 +94,7 @@ fn weather_line(wind: Wind) -> Line {
 }
 
 fn leaving(journey: Journey) -> List<Line> {
-  claim are_honest(journey, result)
+  claim are_honest(journey, result) and not result.any(is_second_thought)
 
   weather = weather_line(journey.sky.wind)
   if not journey.has_seen(:village(home)) { return [weather] }
@@ -85,7 +102,7 @@ fn leaving(journey: Journey) -> List<Line> {
 }
 
 fn sightings(journey: Journey) -> List<Line> {
-  claim are_honest(journey, result)
+  claim are_honest(journey, result) and not result.any(is_second_thought)
 
   lines = journey.seen.filter_map(place => match place {
     :sight(sight) => sight_line(sight)
@@ -97,7 +114,7 @@ fn sightings(journey: Journey) -> List<Line> {
 
 fn sight_line(sight: Sight) -> Line {
   claim result.place == Place.sight(sight)
-  claim is_discreet(result) by { cases sight }
+  claim is_discreet(result) and not is_second_thought(result) by { cases sight }
 
   Line { words: memory_of(sight), place: Place.sight(sight) }
 }
@@ -114,7 +131,7 @@ table memory_of(sight: Sight) -> Str {
 }
 
 fn conversations(journey: Journey) -> List<Line> {
-  claim are_honest(journey, result)
+  claim are_honest(journey, result) and not result.any(is_second_thought)
 
   if journey.called.is_empty() { return [Line { words: "I never switched the radio on." }] }
   journey.called.map(caller => call_line(caller))
@@ -122,20 +139,27 @@ fn conversations(journey: Journey) -> List<Line> {
 
 fn call_line(caller: Caller) -> Line {
   claim result.place is none
-  claim is_discreet(result) by { cases caller }
+  claim is_discreet(result) and not is_second_thought(result) by { cases caller }
 
   Line { words: call_to(caller).memory }
 }
 
 fn second_thoughts(journey: Journey) -> List<Line> {
   village = journey.meant_instead() else return []
+  [meant_line(village, journey.has_seen(:village(village)))]
+}
 
-  // She can make for a village without ever seeing it, and then the memoir mustn't name it.
-  if not journey.has_seen(:village(village)) {
-    return [Line { words: "For a while I meant to land at a village that I never saw." }]
+// She can make for a village without ever seeing it, and then the memoir mustn't name it.
+fn meant_line(village: Village, is_seen: Bool) -> Line {
+  claim is_second_thought(result) and spelled(result) == meant_sentence(village, is_seen)
+  claim result.place == if is_seen { some(Place.village(village)) } else { none }
+  claim is_discreet(result) by { cases village }
+
+  if not is_seen {
+    return Line { words: "For a while I meant to land at a village that I never saw." }
   }
 
-  [Line { words: "For a while I meant to land at @.", place: Place.village(village) }]
+  Line { words: "For a while I meant to land at @.", place: Place.village(village) }
 }
 
 fn life_of(journey: Journey) -> Future {

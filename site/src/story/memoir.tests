@@ -85,6 +85,7 @@ test "the memoir's own words don't mention a place loosely either" {
     + Caller.all.map(caller => call_to(caller).memory)
     + Ground.all.map(ground => "{open_title(ground)} {open_work(ground)}")
     + [open_company_line(true).words, open_company_line(false).words]
+    + [meant_line(home, true).words, meant_line(home, false).words]
   prose = parts.join(" ").lower_ascii()
   for place in all_places() {
     words = place.title().lower_ascii()
