@@ -139,7 +139,7 @@ fn conversations(journey: Journey) -> List<Line> {
 
 fn call_line(caller: Caller) -> Line {
   claim result.place is none
-  claim is_discreet(result) and not is_second_thought(result) by { cases caller }
+  claim is_discreet(result) and not is_second_thought(result)
 
   Line { words: call_to(caller).memory }
 }
@@ -153,7 +153,7 @@ fn second_thoughts(journey: Journey) -> List<Line> {
 fn meant_line(village: Village, is_seen: Bool) -> Line {
   claim is_second_thought(result) and spelled(result) == meant_sentence(village, is_seen)
   claim result.place == if is_seen { some(Place.village(village)) } else { none }
-  claim is_discreet(result) by { cases village }
+  claim is_discreet(result)
 
   if not is_seen {
     return Line { words: "For a while I meant to land at a village that I never saw." }
