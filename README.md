@@ -82,6 +82,14 @@ The sunlit circle is all that you can still glide to. Click a swirl to climb in 
 - Proved: a place counts as seen just when it has been within her sight, which is 6 km and 8 more for each kilometer of height. No other place's name is anywhere in the memoir's title, its two paragraphs, its laments or the file that she keeps. That covers the prose, the figures and the joins between sentences. A title names no place at all, and a village's title depends on a sight only if she saw it. The tales are too long for the prover to read, so the build reads them with proved code, and the proof fails if that finds a name.
 - Only tested: that the page, the download and the shelf show those very texts, that the places she did see are named, and that each sighting is told in words that are true from afar. The proof goes by whole names as they're spelled, so a loose mention, such as "The Circus", is left to tests too.
 
+**The memoir never says that she meant to land somewhere that you didn't choose on that flight, or in the village where she settled.**
+- Proved: a flight starts with nothing meant. A village is added just when she flies a tick bound for it, and she's bound for one only by its being chosen. The first paragraph's last line is about the last of them that she isn't in, and names it just if she saw it.
+- Only tested: that a click or a button passes on the right village, that no time passes in a pause, that flying again starts a new flight, and that the page, the download and the shelf show the sentence.
+
+**It says where she meant to land once at most.**
+- Proved: just one line of the first paragraph has the words "meant to land" if there's such a village, and otherwise none has.
+- Only tested: that the rest of the memoir doesn't have them, by reading every tale, and the memoirs of 150 flights.
+
 **Once the view has settled, no instrument or control covers a village in reach or a place within sight.** That goes for both views, in any window from 320 by 568 or 568 by 320 up. A passing notice may still lie over one.
 - Only tested: against the real instruments, status line and buttons in ten windows, from all over the map, and against drawn layouts.
 
