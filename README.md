@@ -51,40 +51,47 @@ The sunlit circle is all that you can still glide to. Click a swirl to climb in 
 
 ## Its rules
 
+Time passes in ticks, each of which is two seconds by her clock. Three gaps go for every rule:
+- The proofs are about her flight and the memoir's words. That the map, the instruments, the notebook, the status line, the download and the shelf show them is only tested.
+- The proofs start once a click or a key has been taken for a choice. Which ones are, and which village they choose, is only tested, and some steer her when you may not mean to. A click on the instruments or the status line counts as one on the map, and so can the second half of a double click on "Fly another day" or "Back to the sky". REVIEWS.md has those cases.
+- The proofs don't rule out a panic or an endless loop, in the page or in the pilots that they use.
+
 **A village shown as reachable can be reached with your present height under the displayed wind.**
-- Proved: a village is called in reach just when it's inside her glide circle. If she chooses one that is, that becomes her course, and unless she steers again she's down in it within a tick for each meter of her height, whomever she radios on the way. Nothing changes her course but choosing a village or a thermal, circling, following the storks or pressing on, and a drag turns her only while she's pressing on. No step is more than 2 nanometers longer than her 25 m of airspeed and the wind allow.
-- Checked by the compiler: those choices are made only from the map's pointer handlers, the keys and the views that hold the buttons, and each has to bring the event that made it.
-- Checked on every call: that the browser is handling that event just then. So a task, or a handler that has waited, panics and leaves her course alone. It's proved that no choice gets through without that check. It doesn't ask which event it is, or stop code from pressing the page's own buttons, or game.stet from replacing the whole flight. Those are left to tests, which fly final glides through most of day 1's afternoon.
-- Only tested: that the sunlit circle, the glow, the notebook and the wind gauge show these answers, that a click or a button passes on the right village, and that hovering, pausing, hurrying and the like aren't taken for steering.
+- Proved: a village is called in reach just when it's inside her glide circle. If you choose one that is, and don't steer again, she lands in it, whomever she radios on the way. That takes at most a tick for each meter of her height. She never flies further in a tick than her 25 m of airspeed and the wind allow, but for 2 nanometers of rounding.
+- Proved: nothing changes her course but choosing a village or a thermal, circling, following the storks or pressing on. A press on open country is pressing on, so a drag that starts there ends her glide to the village. Only a way is safe from a drag.
+- Checked by the compiler: only the map, the keys and the views that hold the buttons can make those choices.
+- Checked on every call: that a choice is made while the browser is handling an event, so that no timer or task can steer her. It's proved that no choice skips this check.
+- Only tested: that hovering, pausing, hurrying and the like aren't taken for steering, and that the page never presses its own buttons or replaces a flight by itself. Those tests fly final glides through most of day 1's afternoon.
 
 **If you choose a village that shows a way and then touch nothing, she lands there at the time shown.**
-- Proved: she's down in that village at the very tick that its row is given, whomever she radios on the way. If she was on that way already, choosing it again may land her sooner, and never later.
+- Proved: she's down in that village at the very tick that was worked out for its row, whomever she radios on the way. If she was on that way already, choosing it again may land her sooner, and never later.
 - Checked at each take-off: that no two thermals stand in the same place, which the proofs about ways rest on.
-- Only tested: that a way is found whenever there is one, and is the quickest to within ten seconds, against a model that flies every order of the thermals in 1,500 small skies. So is how high she climbs. That Old Benedek leaves no open village without a way is tested at every tick of 12 flights, and from take-off on each of the 9,999 days in slow/every-day.sh.
-- Only tested: that the row, the status line and the map show that way, and that a drag doesn't take her off it.
+- Only tested: that a way is found whenever there is one, that it's the quickest to within ten seconds, and how high she climbs. That's against a model that flies every order of the thermals in 1,500 small skies.
+- Only tested: that a drag doesn't take her off a way, and that Old Benedek leaves no open village without one. The latter is tried at every tick of 12 flights, and from take-off on each of the 9,999 days.
 
 **A way never uses a thermal that isn't on her map.**
-- Proved: every climb that's left, in the way that she's flying and in each one that's offered, is in a living thermal that a cloud, the storks, Old Benedek or feel has shown her. The map draws from that same list.
-- Only tested: which thermals she has felt, and that the map draws them.
+- Proved: every climb that's left, in the way that she's flying and in each one that's offered, is in a thermal that's still alive, and that a cloud, the storks, Old Benedek or feel has shown her.
+- Only tested: which thermals she has felt.
 
 **Unless you steer meanwhile, a village says "Slipping away" or "No way that you know of" for all ten minutes before it's mourned.**
-- Proved: from any moment of any flight, a village that ten more minutes would leave mourned is slipping away, or is out of reach with no way, whomever she radios meanwhile.
-- Only tested: that there's no warning but when the rule calls for one, and none missing where a village would be left open with no way. That's against really flying on for ten minutes, in 60 flights. So are the words, the counts and the hourglass.
+- Proved: at any moment of any flight, a village that would be mourned within ten minutes is slipping away, or is out of reach with no way, whomever she radios meanwhile.
+- Only tested: that there are no false warnings, and that a village is also warned of when it would lose its way but stay open. That's against really flying on for ten minutes, in 60 flights.
 
 **An ending is mourned only once, and only when no remaining rising air could bring it back.**
-- Proved: no village is mourned twice, and none is taken off the list. From the moment that one is mourned, no way of flying, through any thermals in any order, brings it into reach. Once she's down, every village but the one that she's in has been mourned exactly once, and the memoir has one line for each, which is that village's own.
-- Proved: mourning isn't late, on any day that the page draws. Until a village is mourned, a pilot who knows every thermal can fly from where she is until it's in reach. The exception is when the cost of a glide from that very spot hangs on those nanometers, and then 4 m more height is enough (from anywhere under 1,000 km up).
+- Proved: no village is mourned twice, and none is taken off the list. From the moment that one is mourned, no way of flying, through any thermals in any order, brings it into reach. Once she's down, every village but the one that she's in has been mourned exactly once, and the memoir has that village's own line for each.
+- Proved: mourning isn't late. Until a village is mourned, a pilot who knows every thermal, even those that aren't on your map, can still bring it into reach. Where nanometers of rounding decide her next glide, she may need 4 m more height.
 - Proved: every day starts with all twelve endings possible, in that this pilot can fly from take-off to each, with no extra height.
-- Checked as each day is drawn: that nothing is lost at take-off, and that no glide from there or from a thermal hangs on a rounding. The last two proofs rest on that, and weather that fails is drawn again.
-- Only tested: that those flights can be made by choosing thermals and a village, and that the status line holds out no village that's been mourned. A second pilot, who finds her way without the code that mourns, but knows every thermal and can act on any tick, lands in each village from one tick before it's mourned, in 16 flights. She also lands in all twelve from take-off on each of the 9,999 days, in slow/every-day.sh, which takes a few minutes and is run by hand.
+- Checked as each day is drawn: that nothing is lost at take-off, and that rounding decides no glide from there or from a thermal. The last two proofs rest on that, and weather that fails is drawn again.
+- Only tested: that those flights can be made by choosing thermals and a village, and that the status line holds out no village that's been mourned. A second pilot, who knows every thermal but doesn't use the code that mourns, lands in each village from one tick before it's mourned, in 16 flights. She also lands in all twelve from take-off on each of the 9,999 days.
 
 **The memoir mentions only places that you actually saw.**
-- Proved: a place counts as seen just when it has been within her sight, which is 6 km and 8 more for each kilometer of height. No other place's name is anywhere in the memoir's title, its two paragraphs, its laments or the file that she keeps. That covers the prose, the figures and the joins between sentences. A title names no place at all, and a village's title depends on a sight only if she saw it. The tales are too long for the prover to read, so the build reads them with proved code, and the proof fails if that finds a name.
-- Only tested: that the page, the download and the shelf show those very texts, that the places she did see are named, and that each sighting is told in words that are true from afar. The proof goes by whole names as they're spelled, so a loose mention, such as "The Circus", is left to tests too.
+- Proved: a place counts as seen just when it has been within her sight, which is 6 km and 8 more for each kilometer of height. No other place's name is anywhere in the memoir or in the file that she keeps. A title names no place at all, and a village's title depends on a sight only if she saw it. The tales are too long for the prover to read, so the build reads them with proved code, and the proof fails if that finds a name.
+- Only tested: that the places she did see are named, and that each sighting is told in words that are true from afar. The proof goes by whole names as they're spelled, so a loose mention, such as "The Circus", is left to tests too.
 
 **The memoir never says that she meant to land somewhere that you didn't choose on that flight, or in the village where she settled.**
-- Proved: a flight starts with nothing meant. A village is added just when she flies a tick bound for it, and she's bound for one only by its being chosen. The first paragraph's last line is about the last of them that she isn't in, and names it just if she saw it.
-- Only tested: that a click or a button passes on the right village, that no time passes in a pause, that flying again starts a new flight, and that the page, the download and the shelf show the sentence.
+- Proved: a flight starts with nothing meant. A village counts just when it has been chosen and she has then flown a tick bound for it. The first paragraph's last line is about the last such village that she didn't settle in, and names it just if she saw it.
+- Only tested: that no time passes in a pause, and that flying again starts a new flight.
+- Known to fail: a double click on "Fly another day" can choose a village for you, and the memoir then says that she meant to land there.
 
 **It says where she meant to land once at most.**
 - Proved: just one line of the first paragraph has the words "meant to land" if there's such a village, and otherwise none has.
@@ -94,11 +101,15 @@ The sunlit circle is all that you can still glide to. Click a swirl to climb in 
 - Only tested: against the real instruments, status line and buttons in ten windows, from all over the map, and against drawn layouts.
 
 **A shelved memoir reads word for word as it did when she landed, and only living that life again replaces it.**
-- Checked by the compiler: storage is written only as the epilogue shelves a memoir.
-- Proved: storing a memoir writes under its own title's key, and no other.
+- Checked by the compiler: storage is written only as a memoir is shelved, after a landing.
+- Proved: storing a memoir writes under its own title, and no other.
 - Only tested: that its words, its day and its file come back as they were, after a reload, with storage full and from two tabs. The shelf keeps the finished words, and never writes them afresh.
 
-It's also proved that if she lands in a village, the memoir tells the life that it offered at that tick. The rest of the weather, the storks, how the hour and the calls choose that life, the radio, the address, the drawing and the controls are only tested. The proofs are about calls that return, so they don't rule out a panic or an endless loop, in the page or in the pilot that they use. That every day can be drawn is only tested, by slow/every-day.sh.
+**If she lands in a village, the memoir tells the life that it offers as she touches down.**
+- Proved: it's that village's life, as it stands at that tick. It can differ from the life that the notebook offered when you chose it, as when she sees a sight on the way.
+- Only tested: how the hour and the calls choose its sentences.
+
+The rest of the weather, the storks, the radio, the address, the drawing and the controls are only tested. So is that each of the 9,999 days can be drawn. The tests of all those days are in slow/every-day.sh, which takes a few minutes and is run by hand.
 
 ## What the brief left open
 
