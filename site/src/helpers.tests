@@ -97,3 +97,36 @@ pub fn click_map(tab: BrowserTab, east: F64, south: F64) {
   tab.pointer_down()
   tab.pointer_up()
 }
+
+// She's paused at take-off on day 1, and the view has settled.
+pub fn settled_at_take_off() -> BrowserTab {
+  tab = paused_at_take_off(1)
+  wait(3s)
+  tab
+}
+
+// Clicks or taps whatever is at a point of the window.
+pub fn click_window(tab: BrowserTab, x: F64, y: F64, by_finger: Bool = false) {
+  // The rest of the page is inert behind a dialog.
+  layer = css(if tab.is_visible(css("dialog")) { "dialog" } else { "main" })
+  corner = tab.bounding_box(layer)
+  if by_finger {
+    tab.finger_down(layer, x - corner.x, y - corner.y)
+    tab.finger_up()
+  } else {
+    tab.point_at(layer, x - corner.x, y - corner.y)
+    tab.pointer_down()
+    tab.pointer_up()
+  }
+}
+
+pub fn middle_of(tab: BrowserTab, target: Str) -> (F64, F64) {
+  box = tab.bounding_box(target)
+  (box.x + box.width / 2.0, box.y + box.height / 2.0)
+}
+
+// Opens a village's row if it's closed, and presses its button, whatever that says.
+pub fn choose(tab: BrowserTab, village: Str) {
+  if tab.count(css("[data-village={village}] .future")) == 0 { click_row(tab, village) }
+  tab.click(css("[data-village={village}] .future > button"))
+}

@@ -1,6 +1,6 @@
 import test_tabs { BrowserTab, css, wait }
 import ../helpers {
-  click_map, click_row, fly_to_the_end, fly_until, height, paused_at_take_off, pixel, study_map,
+  choose, click_map, click_row, fly_to_the_end, fly_until, height, paused_at_take_off, pixel, study_map,
   take_off, text_of,
 }
 import ../rules/atlas { Place, all_places }
@@ -129,12 +129,6 @@ test "the haze is back over the country for the next flight" {
 }
 
 const silence = "I never switched the radio on."
-
-// Opens a village's row if it's closed, and presses its button, whatever that says.
-fn choose(tab: BrowserTab, village: Str) {
-  if tab.count(css("[data-village={village}] .future")) == 0 { click_row(tab, village) }
-  tab.click(css("[data-village={village}] .future > button"))
-}
 
 // A village that's been mourned has no row, so it can only be chosen on the map.
 fn choose_home_on_map(tab: BrowserTab) {
