@@ -1,6 +1,7 @@
 import test_tabs { BrowserTab, css, wait }
 import ../helpers {
-  choose, click_window, fly_to_the_end, middle_of, paused_at_take_off, settled_at_take_off, text_of,
+  choose, click_window, fly_to_the_end, middle_of, open_day_one, paused_at_take_off,
+  settled_at_take_off, text_of,
 }
 
 with test_tabs
@@ -49,4 +50,70 @@ test "a double click or tap on Fly another day doesn't steer the new flight" {
   choose(tab, "alder_end")
   expect fly_to_the_end(tab).starts_with("Keeper of the shop")
   expect not tab.has_text(css(".memoir"), "meant to land")
+}
+
+fn is_steered(tab: BrowserTab) -> Bool {
+  not text_of(tab, "#situation").ends_with("Following the storks to rising air.")
+}
+
+// At 1384 by 800, each of these is off the map, and has the map to its left or under it.
+table Start    | x: F64 | y: F64 | is_on_radio: Bool {
+  notebook     | 1004.0 | 600.0  | false
+  toggle       | 884.0  | 28.0   | false
+  radio_button | 860.0  | 590.0  | true
+  beside_radio | 200.0  | 600.0  | true
+}
+
+test "after a press anywhere else, the map ignores just those within half a second and 30 pixels" {
+  set_time_limit(120s)
+  (start, by_finger) = (each(Start.all), each(false, true))
+  tab = settled_at_take_off()
+  for (delay, aside, steers) in [
+    (0ms, 20.0, false),
+    (490ms, 29.0, false),
+    (510ms, 20.0, true),
+    (0ms, 31.0, true),
+  ] {
+    if start.is_on_radio { tab.press("r") }
+    wait(750ms)
+    click_window(tab, start.x, start.y, by_finger: by_finger)
+    wait(delay)
+    click_window(tab, start.x - aside, start.y, by_finger: by_finger)
+    expect is_steered(tab) == steers
+    tab.press("f")
+  }
+}
+
+test "a second half doesn't steer by being dragged, or by being clicked a third time" {
+  tab = settled_at_take_off()
+  tab.press("up")
+  warnings = text_of(tab, ".tally")
+  click_window(tab, 1004.0, 400.0)
+  tab.point_at(css("canvas"), 990.0, 400.0)
+  tab.pointer_down()
+  tab.point_at(css("canvas"), 100.0, 400.0)
+  tab.pointer_up()
+  expect text_of(tab, ".tally") == warnings
+
+  tab.press("f")
+  click_window(tab, 990.0, 400.0)
+  expect not is_steered(tab)
+}
+
+test "on an upright tablet, where the map grows under Take off, a double tap only takes off" {
+  tab = open_day_one()
+  tab.resize(700, 1100)
+  wait(1s)
+  (_, y) = middle_of(tab, "Take off")
+  for _ in 0..2 { click_window(tab, 40.0, y, by_finger: true) }
+  expect tab.bounding_box(css("canvas")).height > y and not is_steered(tab)
+}
+
+test "both halves count when the first was on the map" {
+  tab = settled_at_take_off()
+  for _ in 0..2 {
+    click_window(tab, 600.0, 500.0)
+    expect is_steered(tab)
+    tab.press("f")
+  }
 }
