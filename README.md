@@ -22,6 +22,10 @@ The sunlit circle is all that you can still glide to. Click a swirl to climb in 
 
 `?day=12` in the address chooses the weather. From each take-off on, the address names the day that's being flown, and adds no step to Back.
 
+## Clicks on the map
+
+- If the first half of a double click or tap wasn't on the map, the map ignores the second. That's any press within half a second and 30 pixels of the first. Any other press works at once.
+
 ## Ways
 
 - A way is a chain of glides and climbs from where she is to a landing in a village. It uses only thermals that are on her map now, and needs no height to spare. A thermal that she has felt stays on her map until it dies.
@@ -53,7 +57,7 @@ The sunlit circle is all that you can still glide to. Click a swirl to climb in 
 
 Time passes in ticks, each of which is two seconds by her clock. Three gaps go for every rule:
 - The proofs are about her flight and the memoir's words. That the map, the instruments, the notebook, the status line, the download and the shelf show them is only tested.
-- The proofs start once a click or a key has been taken for a choice. Which ones are, and which village they choose, is only tested, and some steer her when you may not mean to. A click on the instruments or the status line counts as one on the map, and so can the second half of a double click on "Fly another day" or "Back to the sky". REVIEWS.md has those cases.
+- The proofs start once a click or a key has been taken for a choice. Which ones are, and which village they choose, is only tested, and some steer her when you may not mean to. A click on the instruments or the status line counts as one on the map.
 - The proofs don't rule out a panic or an endless loop, in the page or in the pilots that they use.
 
 **A village shown as reachable can be reached with your present height under the displayed wind.**
@@ -91,7 +95,6 @@ Time passes in ticks, each of which is two seconds by her clock. Three gaps go f
 **The memoir never says that she meant to land somewhere that you didn't choose on that flight, or in the village where she settled.**
 - Proved: a flight starts with nothing meant. A village counts just when it has been chosen and she has then flown a tick bound for it. The first paragraph's last line is about the last such village that she didn't settle in, and names it just if she saw it.
 - Only tested: that no time passes in a pause, and that flying again starts a new flight.
-- Known to fail: a double click on "Fly another day" can choose a village for you, and the memoir then says that she meant to land there.
 
 **It says where she meant to land once at most.**
 - Proved: just one line of the first paragraph has the words "meant to land" if there's such a village, and otherwise none has.

@@ -10,6 +10,7 @@ import ./views/epilogue { Epilogue }
 import ./views/notebook { Notebook }
 import ./views/notices { Notices }
 import ./views/preface { Preface }
+import ./views/presses { note_press }
 import ./views/radio { Radio }
 import ./views/shelf
 
@@ -41,7 +42,7 @@ fn press_key(event: KeyEvent) {
 }
 
 view Page() {
-  <main class="light" on.keydown={press_key(event)}>
+  <main class="light" on.keydown={press_key(event)} on.pointerdown={note_press(event)}>
     <div class="stage">
       <Chart key={game.flights}/>
       <Instruments/>

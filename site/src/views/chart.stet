@@ -6,6 +6,7 @@ import ../map/clearing { Area, Screen, near_view, whole_view }
 import ../map/pointing { Target, bearing_at, target_at }
 import ../map/scene { new_scene }
 import ../rules/flight { Course }
+import ./presses { began_off_map }
 
 // How many pixels a press can wander, and still be a click.
 const click_slack = 10.0
@@ -45,9 +46,10 @@ pub view Chart() {
 fn press(event: PointerEvent) {
   view = @lens else return
   if event.button != 0 { return }
+  let_go()
+  if began_off_map(event) { return }
   pixel = Spot { x: event.x, y: event.y }
   target = target_at(view, game.current, pixel)
-  let_go()
   if game.current.course is :fly(_) {
     @held = Press { target, pixel, course: game.current.course }
     return

@@ -67,7 +67,8 @@ table Start    | x: F64 | y: F64 | is_on_radio: Bool {
 test "after a press anywhere else, the map ignores just those within half a second and 30 pixels" {
   set_time_limit(120s)
   (start, by_finger) = (each(Start.all), each(false, true))
-  tab = settled_at_take_off()
+  tab = paused_at_take_off(1)
+  tab.set_frame_rate(1)
   for (delay, aside, steers) in [
     (0ms, 20.0, false),
     (490ms, 29.0, false),
@@ -75,13 +76,23 @@ test "after a press anywhere else, the map ignores just those within half a seco
     (0ms, 31.0, true),
   ] {
     if start.is_on_radio { tab.press("r") }
-    wait(750ms)
+    wait(1s)
     click_window(tab, start.x, start.y, by_finger: by_finger)
     wait(delay)
     click_window(tab, start.x - aside, start.y, by_finger: by_finger)
     expect is_steered(tab) == steers
     tab.press("f")
   }
+}
+
+test "a press on a button that's disabled is a first half too" {
+  tab = settled_at_take_off()
+  choose(tab, "alder_end")
+  wait(1s)
+  button = tab.bounding_box("On your way")
+  click_window(tab, button.x + 2.0, button.y + 15.0)
+  click_window(tab, button.x - 27.0, button.y + 15.0)
+  expect button.x - 27.0 < 1000.0 and tab.is_disabled("On your way")
 }
 
 test "a second half doesn't steer by being dragged, or by being clicked a third time" {

@@ -5,11 +5,12 @@ import ../rules/atlas { Caller }
 import ../rules/day { describe_way }
 import ../rules/journey { most_calls }
 import ../story/calls { call_to }
+import ./presses { note_press }
 
 pub view Radio() {
   live calls_left = most_calls - game.current.journey.called.size
 
-  <dialog.Dialog class="radio" aria-label="The radio" on.close={game.close_radio()}>
+  <dialog.Dialog class="radio" aria-label="The radio" on.close={game.close_radio()} on.pointerdown={note_press(event)}>
     <h2>"The radio"</h2>
     <p id="battery" role="status">
       if @calls_left == 0 {
