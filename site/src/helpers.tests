@@ -130,3 +130,8 @@ pub fn choose(tab: BrowserTab, village: Str) {
   if tab.count(css("[data-village={village}] .future")) == 0 { click_row(tab, village) }
   tab.click(css("[data-village={village}] .future > button"))
 }
+
+// Whether anything has taken her from the storks, on their way to the first thermal.
+pub fn is_steered(tab: BrowserTab) -> Bool {
+  not text_of(tab, "#situation").ends_with("Following the storks to rising air.")
+}

@@ -1,5 +1,8 @@
-import test_tabs { BrowserTab, css }
-import ../helpers { choose, click_window, fly_to_the_end, middle_of, settled_at_take_off, text_of }
+import test_tabs { BrowserTab, css, wait }
+import ../helpers {
+  choose, click_window, fly_to_the_end, is_steered, middle_of, paused_at_take_off,
+  settled_at_take_off, text_of,
+}
 
 with test_tabs
 
@@ -24,4 +27,49 @@ test "the country beside the status line is still the map" {
   tab = bound_for_damson()
   click_window(tab, 150.0, 716.0)
   expect text_of(tab, "#situation") == "Paused. Pressing on."
+}
+
+// The windows give the instruments each of their three layouts.
+test "no press that starts on the instruments or the status line steers, and one beside them does" {
+  set_time_limit(120s)
+  (across, down) = each((1384, 800), (844, 390), (360, 700))
+  tab = paused_at_take_off(1)
+  tab.resize(across, down)
+  tab.set_frame_rate(1)
+  for panel in [".instruments", "#situation"] {
+    wait(1s)
+    box = tab.bounding_box(css(panel))
+    (right, bottom) = (box.x + box.width, box.y + box.height)
+    for (x, y) in [
+      (box.x + 2.0, box.y + box.height / 2.0), (right - 2.0, box.y + box.height / 2.0),
+      (box.x + box.width / 2.0, box.y + 2.0), (box.x + box.width / 3.0, bottom - 2.0),
+    ] {
+      for by_finger in [false, true] { click_window(tab, x, y, by_finger: by_finger) }
+      tab.point_at(css("main"), x, y)
+      tab.pointer_down()
+      tab.point_at(css("canvas"), 150.0, 200.0)
+      tab.pointer_up()
+      expect not is_steered(tab)
+    }
+
+    wait(1s)
+    click_window(tab, box.x + 30.0, if panel == "#situation" { box.y - 2.0 } else { bottom + 2.0 })
+    expect is_steered(tab)
+    tab.press("f")
+  }
+}
+
+test "a drag that starts on the map ends when it's let go over the instruments or the status line" {
+  (x, panel) = each((600.0, "#time"), (80.0, "#situation"))
+  tab = settled_at_take_off()
+  tab.point_at(css("canvas"), x, 400.0)
+  tab.pointer_down()
+  at_first = text_of(tab, ".villages")
+  tab.point_at(css(panel), 20.0, 10.0)
+  tab.pointer_up()
+
+  // The notebook's warnings follow her bearing.
+  as_let_go = text_of(tab, ".villages")
+  tab.point_at(css("canvas"), x, 400.0)
+  expect as_let_go != at_first and text_of(tab, ".villages") == as_let_go
 }

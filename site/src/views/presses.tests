@@ -1,6 +1,6 @@
 import test_tabs { BrowserTab, css, wait }
 import ../helpers {
-  choose, click_window, fly_to_the_end, middle_of, open_day_one, paused_at_take_off,
+  choose, click_window, fly_to_the_end, is_steered, middle_of, open_day_one, paused_at_take_off,
   settled_at_take_off, text_of,
 }
 
@@ -50,10 +50,6 @@ test "a double click or tap on Fly another day doesn't steer the new flight" {
   choose(tab, "alder_end")
   expect fly_to_the_end(tab).starts_with("Keeper of the shop")
   expect not tab.has_text(css(".memoir"), "meant to land")
-}
-
-fn is_steered(tab: BrowserTab) -> Bool {
-  not text_of(tab, "#situation").ends_with("Following the storks to rising air.")
 }
 
 // At 1384 by 800, each of these is off the map, and has the map to its left or under it.
