@@ -25,6 +25,7 @@ The sunlit circle is all that you can still glide to. Click a swirl to climb in 
 ## Clicks on the map
 
 - If the first half of a double click or tap wasn't on the map, the map ignores the second. That's any press within half a second and 30 pixels of the first. Any other press works at once.
+- A press that starts on the instruments or the status line does nothing. The country beside them is the map, and a click goes through a passing notice. A drag that starts on the map ends when it's let go, even over them.
 
 ## Ways
 
@@ -57,7 +58,7 @@ The sunlit circle is all that you can still glide to. Click a swirl to climb in 
 
 Time passes in ticks, each of which is two seconds by her clock. Three gaps go for every rule:
 - The proofs are about her flight and the memoir's words. That the map, the instruments, the notebook, the status line, the download and the shelf show them is only tested.
-- The proofs start once a click or a key has been taken for a choice. Which ones are, and which village they choose, is only tested, and some steer her when you may not mean to. A click on the instruments or the status line counts as one on the map.
+- The proofs start once a click or a key has been taken for a choice. Which ones are, and which village they choose, is only tested.
 - The proofs don't rule out a panic or an endless loop, in the page or in the pilots that they use.
 
 **A village shown as reachable can be reached with your present height under the displayed wind.**

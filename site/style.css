@@ -54,7 +54,6 @@ canvas.over-mark { cursor: pointer; }
   border-radius: 0.5rem;
   background: var(--paper);
   box-shadow: var(--lifted);
-  pointer-events: none;
 }
 .instruments dt { color: var(--faded); font-size: 0.68rem; letter-spacing: 0.1em; text-transform: uppercase; }
 .instruments dd { margin: 0; font-size: 1.15rem; font-variant-numeric: lining-nums tabular-nums; white-space: nowrap; }
@@ -75,7 +74,9 @@ canvas.over-mark { cursor: pointer; }
   justify-items: center;
   pointer-events: none;
 }
-.choices { display: flex; gap: 0.5rem; pointer-events: auto; }
+/* The country beside the status line and the buttons is still the map. */
+.controls > * { pointer-events: auto; }
+.choices { display: flex; gap: 0.5rem; }
 .choices button { height: 2.75rem; padding-inline: 1.1rem; border-radius: 2rem; font-size: 1.05rem; }
 #situation {
   margin: 0;
