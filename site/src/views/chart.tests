@@ -1,5 +1,8 @@
 import test_tabs { BoundingBox, BrowserTab, TestColor, css, wait }
-import ../helpers { click_row, come_down_in_a_field, height, open_page, text_of, wait_until }
+import ../helpers {
+  click_row, click_window, come_down_in_a_field, fly_to_the_end, height, open_page,
+  settled_at_take_off, text_of, wait_until,
+}
 import ../map/camera { polar, reach_of, spot_of }
 import ../rules/atlas { Village, all_places, point_at }
 import ../rules/day { Day, clock, tick_at }
@@ -289,4 +292,29 @@ fn has_hourglass(tab: BrowserTab, village: Village) -> Bool {
     bulb = color_of(tab, middle + Spot { y })
     bulb.r > bulb.g + 60
   })
+}
+
+test "a click on the name Alder End lands her there, in both views" {
+  set_time_limit(120s)
+  tab = settled_at_take_off()
+  if each(false, true) {
+    tab.press("m")
+    wait(3s)
+    click_window(tab, 82.0, 344.0)
+  } else {
+    click_window(tab, 192.0, 290.0)
+    expect text_of(tab, "#situation") == "Paused. Pressing on."
+    click_window(tab, 192.0, 318.0)
+  }
+
+  expect fly_to_the_end(tab) == "Keeper of the shop, 2:06 pm"
+}
+
+test "a click on the word orchards sets her on the way there, and so does a near miss of its mark" {
+  tab = settled_at_take_off()
+  for (x, y) in [(905.0, 372.0), (930.0, 399.0)] {
+    tab.press("f")
+    click_window(tab, x, y)
+    expect text_of(tab, "#situation").ends_with("Down at 2:52 pm.")
+  }
 }
