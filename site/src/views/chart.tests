@@ -10,6 +10,7 @@ import ../rules/flight { Flight }
 import ../rules/glide { Wind }
 import ../rules/outlook { outlook_of }
 import ../rules/sky { Glider, Sky, Thermal }
+import ../story/situation { situation_of }
 
 with test_tabs
 
@@ -317,4 +318,55 @@ test "a click on the word orchards sets her on the way there, and so does a near
     click_window(tab, x, y)
     expect text_of(tab, "#situation").ends_with("Down at 2:52 pm.")
   }
+}
+
+// How far below a village's middle each line of its words is.
+fn lines_at(camera: Camera, flight: Flight, village: Village) -> List<F64> {
+  size = camera.sprite_size()
+  above = -24.0 * size - if camera.has_room() { 26.0 } else { 9.0 }
+  first = if village == :alder_end { above } else { 8.0 + 15.0 * size }
+  has_name = flight.journey.has_seen(:village(village))
+  has_life = camera.has_room() and flight.journey.prospect(village) != :lost
+  List.filled_by([has_name, has_life].count(it => it), i => first + 17.0 * F64(i))
+}
+
+// The outermost ink on one side of a line of words. It stops at a gap that's wider than a space.
+fn end_of_words(tab: BrowserTab, middle: Spot, side: F64) -> Spot {
+  var last = 0, step = 0
+  while step < last + 16 {
+    step += 1
+    if color_of(tab, middle + Spot { x: side * F64(step) }).g < 100 { last = step }
+  }
+
+  expect last >= 8
+  middle + Spot { x: side * F64(last) }
+}
+
+test "both ends of every line that's painted at a village show a hand, and choose that village" {
+  set_time_limit(120s)
+  (minute, across, down, shows_whole_map) =
+    each((1, 1384, 800, false), (70, 1384, 800, true), (70, 1600, 900, true))
+  var (tab, flight) = paused_at(1, tick_at(14, minute), across, down)
+  if shows_whole_map { tab.click("Whole map") }
+  wait(3s)
+
+  layout = layout_of(tab)
+  camera = settled_view(layout, flight.day.sky, flight.glider(), shows_whole_map)
+  var clicks = 0
+  for village in Village.all {
+    for y in lines_at(camera, flight, village) {
+      middle = camera.show(village.at()) + Spot { y }
+      if not is_clear(layout, camera, middle) { continue }
+      for side in [-1.0, 1.0] {
+        tab.press("c")
+        click_at(tab, end_of_words(tab, middle, side))
+        flight.land_at(village)
+        expect text_of(tab, "#situation") == "Paused. {situation_of(flight).words}"
+        expect tab.count(css("canvas.over-mark")) == 1
+        clicks += 1
+      }
+    }
+  }
+
+  expect clicks >= 4
 }
