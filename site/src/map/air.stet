@@ -7,6 +7,7 @@ import ../rules/sky { Thermal }
 import ../rules/storks { Flock }
 import ./brush { Pen, dashed_line, line, placed, stroke, tag, xy }
 import ./camera { Camera, Spot, polar, spot_of }
+import ./patch { Patch }
 import ./sprites
 
 // A thermal fades over its last ten minutes.
@@ -96,6 +97,11 @@ pub fn draw_thermals(pen: Pen, camera: Camera, flight: Flight, time: F64) {
 // The middle of the slip that gives a thermal's height.
 pub fn height_spot(camera: Camera, thermal: Thermal) -> Spot {
   camera.show(thermal.at) + xy(0.0, 9.0 + 15.0 * camera.sprite_size())
+}
+
+// The disc that a swirl sweeps as it turns.
+pub fn swirl_patch(camera: Camera, thermal: Thermal) -> Patch {
+  Patch { middle: camera.show(thermal.at), rim: 15.0 * camera.sprite_size() }
 }
 
 fn swirl(pen: Pen) {

@@ -107,6 +107,11 @@ pub fn label(pen: Pen, words: Str, at: Spot, style: Str, color: Str) {
   pen.fill_text(words, at.x, at.y)
 }
 
+pub fn label_width(pen: Pen, words: Str, style: Str) -> F64 {
+  pen.font = font(style)
+  pen.measure_text(words).width
+}
+
 // Small words on a slip of paper, which nothing shows through.
 pub fn tag(pen: Pen, words: Str, at: Spot, color: Str) {
   pen.font = font("12px")

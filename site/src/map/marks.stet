@@ -6,6 +6,7 @@ import ../story/future { future_in }
 import ../story/tales { tale_of }
 import ./brush { Pen, disc, glow, gold, ink, label, line, paper, placed, polygon, ring, xy }
 import ./camera { Camera, Spot }
+import ./patch { Patch }
 import ./sprites
 
 const faded = "#6f6c6b"
@@ -36,32 +37,68 @@ fn mark_village(pen: Pen, camera: Camera, journey: Journey, village: Village, ti
     glow(pen, at, (46.0 + 4.0 * (time * 2.5).sin()) * size, "255 196 64", 0.95)
   }
 
-  life = future_in(journey, village, journey.glider.tick)
+  is_seen = journey.has_seen(:village(village))
   pen.global_alpha = if prospect == :lost { 0.55 } else { 1.0 }
   placed(pen, at, 0.0, size, () => {
-    if life is none { unseen_village(pen, prospect) } else { sprites.village(pen, Int(village)) }
+    if is_seen { sprites.village(pen, Int(village)) } else { unseen_village(pen, prospect) }
   })
 
   pen.global_alpha = 1
-
-  // She takes off just south of home, so its words go above it.
-  rise = 24.0 * size + if camera.has_room() { 26.0 } else { 9.0 }
-  var caption = at + xy(0.0, if village == home { -rise } else { 8.0 + 15.0 * size })
-  if life is not none {
-    name_village(pen, camera, village.title, caption, prospect)
-    caption.y += 17.0
-  }
-
-  if camera.has_room() and prospect != :lost {
-    label(pen, life?.title else tale_of(village).rumor, caption, "italic 14px", "#7d3018")
+  for caption in captions_of(camera, journey, village) {
+    if caption.is_name {
+      name_village(pen, caption, prospect)
+    } else {
+      label(pen, caption.words, caption.at, caption.style(), "#7d3018")
+    }
   }
 }
 
-fn name_village(pen: Pen, camera: Camera, name: Str, at: Spot, prospect: Prospect) {
-  style = if camera.has_room() { "bold 16px" } else { "bold 12px" }
-  label(pen, name, at, style, if prospect == :lost { faded } else { ink })
-  half = xy(pen.measure_text(name).width / 2.0 + 3.0, 0.0)
-  if prospect == :lost { line(pen, [at - half, at + half], ink, 1.0) }
+// The room that a village's picture takes: its houses and its tower, or the ring of one that's
+// unseen.
+pub fn village_patches(camera: Camera, journey: Journey, village: Village) -> List<Patch> {
+  parts: List<Patch> = if journey.has_seen(:village(village)) {
+    [
+      Patch { middle: xy(0.0, 2.0), half: xy(11.0, 0.0), rim: 11.0 },
+      Patch { middle: xy(0.0, -12.0), half: xy(0.0, 8.0), rim: 5.0 },
+    ]
+  } else {
+    [Patch { middle: Spot {}, rim: 14.0 }]
+  }
+
+  parts.map(part => part.placed(camera.show(village.at()), camera.sprite_size()))
+}
+
+// A line of words at a village, which is its name, its life or a rumor. `height` is its font's.
+pub data Caption { words: Text, at: Spot, height: Int, is_name: Bool = false }
+
+pub fn Caption.style(self) -> Text { "{if @is_name { "bold" } else { "italic" }} {@height}px" }
+
+// Both the painting and the clicks go by this.
+pub fn captions_of(camera: Camera, journey: Journey, village: Village) -> List<Caption> {
+  size = camera.sprite_size()
+  life = future_in(journey, village, journey.glider.tick)
+
+  // She takes off just south of home, so its words go above it.
+  rise = 24.0 * size + if camera.has_room() { 26.0 } else { 9.0 }
+  var at = camera.show(village.at()) + xy(0.0, if village == home { -rise } else { 8.0 + 15.0 * size })
+  var captions = List<Caption>()
+  if life is not none {
+    height = if camera.has_room() { 16 } else { 12 }
+    captions.push(Caption { words: village.title, at, height, is_name: true })
+    at.y += 17.0
+  }
+
+  if camera.has_room() and journey.prospect(village) != :lost {
+    captions.push(Caption { words: life?.title else tale_of(village).rumor, at, height: 14 })
+  }
+
+  captions
+}
+
+fn name_village(pen: Pen, name: Caption, prospect: Prospect) {
+  label(pen, name.words, name.at, name.style(), if prospect == :lost { faded } else { ink })
+  half = xy(pen.measure_text(name.words).width / 2.0 + 3.0, 0.0)
+  if prospect == :lost { line(pen, [name.at - half, name.at + half], ink, 1.0) }
 }
 
 // Until she has seen a village, the map only says that there is one.

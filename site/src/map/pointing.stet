@@ -3,23 +3,63 @@ import ../rules/atlas { Village }
 import ../rules/flight { Flight }
 import ../rules/geometry { Point }
 import ../rules/sky { reaches }
+import ./air { swirl_patch }
 import ./camera { Camera, Spot }
+import ./marks { captions_of, village_patches }
+import ./patch { Patch }
 
 // How many pixels a click may miss a mark by.
 const slack = 36.0
 
 pub type Target = village(Village) | thermal(Point) | open_country(bearing: F64)
 
-pub fn target_at(camera: Camera, flight: Flight, pixel: Spot) -> Target {
-  marks = Village.all.map(it => (it.at(), Target.village(it)))
-    + flight.known_thermals().map(it => (it.at, Target.thermal(it.at)))
-  nearest = marks.min_by(((at, _)) => pixels_apart(camera.show(at), pixel))
-  if nearest is some((at, target))
-      and (camera.show(at) - pixel).length() <= slack * camera.sprite_size() {
-    return target
+// A village or a swirl, as it's painted. A click on its picture or on its words chooses it.
+pub data Mark { target: Target, at: Spot, picture: List<Patch>, words: List<Patch> = [] }
+
+fn Mark.has_picture_at(self, pixel: Spot) -> Bool { @picture.any(patch => patch.has(pixel)) }
+
+fn Mark.has_words_at(self, pixel: Spot) -> Bool { @words.any(patch => patch.has(pixel)) }
+
+// `width_of` measures words in a style, which takes a browser.
+pub fn marks_of(camera: Camera, flight: Flight, width_of: fn(Str, Str) -> F64) -> List<Mark> {
+  villages = Village.all.map(village => Mark {
+    target: :village(village),
+    at: camera.show(village.at()),
+    picture: village_patches(camera, flight.journey, village),
+    words: captions_of(camera, flight.journey, village).map(caption => {
+      patch_of_words(caption.at, width_of(caption.words, caption.style()), F64(caption.height))
+    }),
+  })
+
+  villages + flight.known_thermals().map(thermal => Mark {
+    target: :thermal(thermal.at),
+    at: camera.show(thermal.at),
+    picture: [swirl_patch(camera, thermal)],
+  })
+}
+
+// The rim takes in the line through a lost name, and the gap between a name and the life below it.
+fn patch_of_words(middle: Spot, width: F64, height: F64) -> Patch {
+  Patch { middle, half: Spot { x: width / 2.0, y: height / 2.0 - 3.0 }, rim: 4.0 }
+}
+
+pub fn target_at(camera: Camera, flight: Flight, marks: [Mark], pixel: Spot) -> Target {
+  mark_at(marks, pixel, slack * camera.sprite_size())?.target
+    else :open_country(bearing_at(camera, flight, pixel))
+}
+
+// A picture outranks words, and words outrank a near miss. Among equals, it's the nearest.
+fn mark_at(marks: [Mark], pixel: Spot, reach: F64) -> Mark? {
+  claim if any mark in marks { mark.has_picture_at(pixel) } {
+    result is some(chosen) and chosen.has_picture_at(pixel)
+  } else if any mark in marks { mark.has_words_at(pixel) } {
+    result is some(chosen) and chosen.has_words_at(pixel)
   }
 
-  :open_country(bearing_at(camera, flight, pixel))
+  nearest = marks.sorted_by(mark => pixels_apart(mark.at, pixel))
+  if nearest.first_where(mark => mark.has_picture_at(pixel)) is some(mark) { return mark }
+  if nearest.first_where(mark => mark.has_words_at(pixel)) is some(mark) { return mark }
+  nearest.first_where(mark => (mark.at - pixel).length() <= reach)
 }
 
 pub fn steer(edit flight: Flight, target: Target) {

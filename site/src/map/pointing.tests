@@ -1,16 +1,63 @@
 import ../rules/day { Day }
 import ./camera { framing, reach_of, whole_map }
 
+// This stands in for the browser, with letters that are all 7 pixels wide.
+fn marks_in(camera: Camera, flight: Flight) -> List<Mark> {
+  marks_of(camera, flight, (words, _) => 7.0 * F64(words.size))
+}
+
 test "a click on a village makes for that village, however crowded the map is" {
   var flight = Flight(Day(each(1..=10)))
   expect flight.call(:benedek)
   size = each(Spot { x: 1000.0, y: 800.0 }, Spot { x: 360.0, y: 420.0 })
   camera = each(whole_map(size), framing(reach_of(flight.day.sky, flight.glider()), size))
+  marks = marks_in(camera, flight)
   for village in Village.all {
     steer(
       edit flight,
-      target_at(camera, flight, camera.show(village.at()) + Spot { x: 2.0, y: -2.0 }),
+      target_at(camera, flight, marks, camera.show(village.at()) + Spot { x: 2.0, y: -2.0 }),
     )
     expect flight.course.is_bound_for(village)
   }
+}
+
+test "on a village's words, a click right on a swirl chooses the swirl, and a near miss doesn't" {
+  var right_on = 0, near_misses = 0
+  camera = whole_map(Spot { x: 1200.0, y: 800.0 })
+  for day in 1..=40 {
+    var flight = Flight(Day(day))
+    expect flight.call(:benedek)
+    marks = marks_in(camera, flight)
+    for village in Village.all {
+      for caption in captions_of(camera, flight.journey, village) {
+        for aside in -3 * caption.words.size..=3 * caption.words.size by 3 {
+          pixel = caption.at + Spot { x: F64(aside) }
+          swirl = flight.known_thermals().min_by(it => pixels_apart(camera.show(it.at), pixel))
+            else panic("he knows of some")
+
+          // At full size, a swirl's arms reach 14.6 pixels.
+          apart = (camera.show(swirl.at) - pixel).length() / camera.sprite_size()
+          if apart < 14.0 {
+            expect target_at(camera, flight, marks, pixel) == :thermal(swirl.at)
+            right_on += 1
+          } else if apart > 17.0 {
+            expect target_at(camera, flight, marks, pixel) == :village(village)
+            if apart < 36.0 { near_misses += 1 }
+          }
+        }
+      }
+    }
+  }
+
+  expect right_on > 0 and near_misses > 0
+}
+
+test "a click right on a village chooses it, though another's name lies across it" {
+  flight = Flight(Day(1))
+  camera = whole_map(Spot { x: 1000.0, y: 800.0 })
+  var marks = marks_in(camera, flight)
+  pixel = camera.show(Village.weir.at())
+  marks[0].words.push(patch_of_words(pixel, 80.0, 12.0))
+  expect target_at(camera, flight, marks, pixel) == :village(:weir)
+  expect target_at(camera, flight, marks, pixel + Spot { x: 20.0 }) == :village(:alder_end)
 }

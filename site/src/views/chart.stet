@@ -1,9 +1,10 @@
 // The canvas, which is painted afresh on every frame, and steers her when it's pressed.
 import browser
 import ../game
+import ../map/brush { label_width }
 import ../map/camera { Camera, Spot }
 import ../map/clearing { Area, Screen, near_view, whole_view }
-import ../map/pointing { Target, bearing_at, target_at }
+import ../map/pointing { Target, bearing_at, marks_of, target_at }
 import ../map/scene { new_scene }
 import ../rules/flight { Course }
 import ./presses { began_off_map }
@@ -25,6 +26,7 @@ var held: Press? = none
 
 pub view Chart() {
   <canvas
+    id="map"
     role="img"
     aria-label="The map, with the country that you can still glide to in sunlight"
     class.over-mark={@is_over_mark}
@@ -49,7 +51,7 @@ fn press(event: PointerEvent) {
   let_go()
   if began_off_map(event) { return }
   pixel = Spot { x: event.x, y: event.y }
-  target = target_at(view, game.current, pixel)
+  target = target_under(view, pixel)
   if game.current.course is :fly(_) {
     @held = Press { target, pixel, course: game.current.course }
     return
@@ -76,11 +78,17 @@ fn let_go() {
 fn drag(event: PointerEvent) {
   view = @lens else return
   pixel = Spot { x: event.x, y: event.y }
-  @is_over_mark = target_at(view, game.current, pixel) is not :open_country(_)
+  @is_over_mark = target_under(view, pixel) is not :open_country(_)
   if @held is some(click) and (pixel - click.pixel).length() > click_slack { @held = none }
   if @is_steering {
     game.drag_toward(bearing_at(view, game.current, pixel), event.handle)
   }
+}
+
+fn target_under(view: Camera, pixel: Spot) -> Target {
+  pen = document.element("canvas#map").get_context("2d") else panic("the map has been painted")
+  marks = marks_of(view, game.current, (words, style) => label_width(pen, words, style))
+  target_at(view, game.current, marks, pixel)
 }
 
 fn animate(canvas: HTMLCanvasElement) {
