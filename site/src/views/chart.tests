@@ -1,7 +1,7 @@
 import test_tabs { BoundingBox, BrowserTab, TestColor, css, wait }
 import ../helpers {
-  click_row, click_window, come_down_in_a_field, fly_to_the_end, height, open_page,
-  settled_at_take_off, text_of, wait_until,
+  choose, click_row, click_window, fly_until, come_down_in_a_field, fly_to_the_end, height,
+  open_page, settled_at_take_off, text_of, wait_until,
 }
 import ../map/camera { polar, reach_of, spot_of }
 import ../rules/atlas { Village, all_places, point_at }
@@ -369,4 +369,21 @@ test "both ends of every line that's painted at a village show a hand, and choos
   }
 
   expect clicks >= 4
+}
+
+test "a click on the fields below Press on doesn't choose a village that's off the screen" {
+  set_time_limit(120s)
+  tab = settled_at_take_off()
+  click_window(tab, 612.0, 794.0)
+  expect text_of(tab, "#situation") == "Paused. Pressing on."
+  fly_until(tab, "2:01 pm")
+  choose(tab, "alder_end")
+  expect fly_to_the_end(tab).starts_with("Keeper of the shop")
+  expect not tab.has_text(css(".memoir"), "meant to land")
+}
+
+test "a village that's partly off the screen can still be chosen" {
+  tab = settled_at_take_off()
+  click_window(tab, 528.0, 8.0)
+  expect text_of(tab, "#situation").ends_with("Down at 2:50 pm.")
 }
