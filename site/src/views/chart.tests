@@ -1,9 +1,11 @@
+import math { tau }
 import test_tabs { BoundingBox, BrowserTab, TestColor, css, wait }
 import ../helpers {
-  choose, click_row, click_window, fly_until, come_down_in_a_field, fly_to_the_end, height,
-  open_page, settled_at_take_off, text_of, wait_until,
+  call_benedek, choose, click_row, click_window, fly_until, come_down_in_a_field, fly_to_the_end,
+  height, open_page, settled_at_take_off, text_of, wait_until,
 }
 import ../map/camera { polar, reach_of, spot_of }
+import ../map/pointing { steer }
 import ../rules/atlas { Village, all_places, point_at }
 import ../rules/day { Day, clock, tick_at }
 import ../rules/flight { Flight }
@@ -386,4 +388,95 @@ test "a village that's partly off the screen can still be chosen" {
   tab = settled_at_take_off()
   click_window(tab, 528.0, 8.0)
   expect text_of(tab, "#situation").ends_with("Down at 2:50 pm.")
+}
+
+// All that's painted for a village or a swirl, with some pixels to spare.
+data Extent { target: Target, at: Spot, box: BoundingBox }
+
+fn extents_of(camera: Camera, flight: Flight) -> List<Extent> {
+  size = camera.sprite_size()
+  var extents = List<Extent>()
+  for village in Village.all {
+    lines = lines_at(camera, flight, village)
+    above = max(26.0 * size, 10.0 - (lines.first() else 0.0))
+    below = max(15.0 * size, 10.0 + (lines.last() else 0.0))
+    aside = if lines.is_empty() { 24.0 * size } else { 100.0 }
+    extents.push(extent(:village(village), camera.show(village.at()), aside, above, below))
+  }
+
+  for thermal in flight.known_thermals() {
+    above = size * if flight.day.clouds.has(thermal.at) { 40.0 } else { 17.0 }
+    (aside, below) = if camera.has_room() {
+      (28.0, 17.0 + 15.0 * size)
+    } else {
+      (22.0 * size, 17.0 * size)
+    }
+
+    extents.push(extent(:thermal(thermal.at), camera.show(thermal.at), aside, above, below))
+  }
+
+  extents
+}
+
+fn extent(target: Target, at: Spot, aside: F64, above: F64, below: F64) -> Extent {
+  box = BoundingBox { x: at.x - aside, y: at.y - above, width: 2.0 * aside, height: above + below }
+  Extent { target, at, box }
+}
+
+// Whether the map shows at a pixel.
+fn is_open(layout: Layout, at: Spot) -> Bool {
+  0.0 <= at.x < layout.screen.size.x
+    and 0.0 <= at.y < layout.screen.size.y
+    and not layout.covers.any(
+      it => it.x <= at.x <= it.x + it.width and it.y <= at.y <= it.y + it.height
+    )
+}
+
+fn is_hidden(layout: Layout, box: BoundingBox) -> Bool {
+  for x in 0..=40 {
+    for y in 0..=40 {
+      at = Spot { x: box.x + box.width * F64(x) / 40.0, y: box.y + box.height * F64(y) / 40.0 }
+      if is_open(layout, at) { return false }
+    }
+  }
+
+  true
+}
+
+test "no near miss chooses a village or a swirl that's off the screen, or under the instruments or the controls" {
+  set_time_limit(120s)
+  var off_screen = 0, covered = 0
+  for day in 1..=12 {
+    (across, down) = [(320, 568), (568, 320), (360, 700), (844, 390)][day % 4]
+    var flight = Flight(Day(day))
+    expect flight.call(:benedek)
+    tab = open_page("/?day={day}")
+    tab.resize(across, down)
+    tab.click("Take off")
+    tab.press("p")
+    call_benedek(tab)
+    wait(3s)
+
+    layout = layout_of(tab)
+    camera = settled_view(layout, flight.day.sky, flight.glider(), false)
+    for hidden in extents_of(camera, flight).filter(it => is_hidden(layout, it.box)) {
+      steer(edit flight, hidden.target)
+      for step in 0..12 {
+        miss = hidden.at + polar(F64(step) * tau / 12.0, 34.0 * camera.sprite_size())
+        if not is_open(layout, miss) { continue }
+        click_window(tab, miss.x.floor(), miss.y.floor())
+        expect text_of(tab, "#situation") != "Paused. {situation_of(flight).words}"
+        tab.press("f")
+        if is_open(Layout { ..layout, covers: [] }, hidden.at) {
+          covered += 1
+        } else {
+          off_screen += 1
+        }
+      }
+    }
+
+    tab.close()
+  }
+
+  expect off_screen > 0 and covered > 0
 }
