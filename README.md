@@ -25,6 +25,7 @@ The sunlit circle is all that you can still glide to. Click a swirl to climb in 
 ## Clicks on the map
 
 - Any of the words at a village choose it, in both views: its name, its life, or "Somewhere with orchards". The cursor is a hand there. A click right on a swirl or a village outranks the words, and the words outrank a near miss.
+- A village or a swirl can be chosen on the map, even by a near miss, only while some of it or of its words shows. What's off the screen, or under the instruments, the status line or a button, doesn't show. A swirl's cloud and its height count as part of it. A village's glow and its hourglass don't, and nor does a sliver of 3 pixels or so at a mark's edge.
 - If the first half of a double click or tap wasn't on the map, the map ignores the second. That's any press within half a second and 30 pixels of the first. Any other press works at once.
 - A press that starts on the instruments or the status line does nothing. The country beside them is the map, and a click goes through a passing notice. A drag that starts on the map ends when it's let go, even over them.
 

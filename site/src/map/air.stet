@@ -83,7 +83,7 @@ pub fn draw_thermals(pen: Pen, camera: Camera, flight: Flight, time: F64) {
     pen.global_alpha = 0.2 + 0.8 * min(F64(thermal.dies - flight.glider().tick) / fading_ticks, 1.0)
     placed(pen, at, time * 1.2, size, () => swirl(pen))
     if flight.day.clouds.has(thermal.at) {
-      placed(pen, at + xy(0.0, -24.0 * size), 0.0, size * 0.85, () => sprites.cloud(pen))
+      placed(pen, cloud_spot(camera, thermal), 0.0, size * 0.85, () => sprites.cloud(pen))
     }
 
     if camera.has_room() {
@@ -94,6 +94,10 @@ pub fn draw_thermals(pen: Pen, camera: Camera, flight: Flight, time: F64) {
   pen.global_alpha = 1
 }
 
+fn cloud_spot(camera: Camera, thermal: Thermal) -> Spot {
+  camera.show(thermal.at) + xy(0.0, -24.0 * camera.sprite_size())
+}
+
 // The middle of the slip that gives a thermal's height.
 pub fn height_spot(camera: Camera, thermal: Thermal) -> Spot {
   camera.show(thermal.at) + xy(0.0, 9.0 + 15.0 * camera.sprite_size())
@@ -102,6 +106,21 @@ pub fn height_spot(camera: Camera, thermal: Thermal) -> Spot {
 // The disc that a swirl sweeps as it turns.
 pub fn swirl_patch(camera: Camera, thermal: Thermal) -> Patch {
   Patch { middle: camera.show(thermal.at), rim: 15.0 * camera.sprite_size() }
+}
+
+// The room that a swirl's cloud and its height take, if it has them.
+pub fn trimming_patches(camera: Camera, flight: Flight, thermal: Thermal) -> List<Patch> {
+  var patches = List<Patch>()
+  if flight.day.clouds.has(thermal.at) {
+    cloud = Patch { middle: xy(-1.5, -2.0), half: xy(10.0, 1.5), rim: 9.5 }
+    patches.push(cloud.placed(cloud_spot(camera, thermal), camera.sprite_size()))
+  }
+
+  if camera.has_room() {
+    patches.push(Patch { middle: height_spot(camera, thermal), half: xy(14.0, 0.0), rim: 7.0 })
+  }
+
+  patches
 }
 
 fn swirl(pen: Pen) {

@@ -85,3 +85,22 @@ fn closest_scale(pins: [Pin]) -> F64 {
 
   scale
 }
+
+// The parts of a canvas that none of the covers lies over.
+pub fn openings(size: Spot, covers: [Area]) -> List<Area> {
+  var areas: List<Area> = [Area { from: Spot {}, to: size }]
+  for cover in covers { areas = areas.flat_map(area => area.without(cover)) }
+  areas
+}
+
+// What's left above a cover, below it, and to each side.
+fn Area.without(self, cover: Area) -> List<Area> {
+  (near, far) = (nearest_between(cover.from, @from, @to), nearest_between(cover.to, @from, @to))
+  if near.x >= far.x or near.y >= far.y { return [self] }
+  [
+    Area { from: @from, to: Spot { x: @to.x, y: near.y } },
+    Area { from: Spot { x: @from.x, y: far.y }, to: @to },
+    Area { from: Spot { x: @from.x, y: near.y }, to: Spot { x: near.x, y: far.y } },
+    Area { from: Spot { x: far.x, y: near.y }, to: Spot { x: @to.x, y: far.y } },
+  ].filter(part => part.from.x < part.to.x and part.from.y < part.to.y)
+}

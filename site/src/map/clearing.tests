@@ -73,3 +73,21 @@ test "a window with no clearing at all still has a view" {
   camera = whole_view(screen)
   expect camera.scale > 0.0 and camera.middle.length() < 1000.0
 }
+
+test "a pixel is in an opening just when it's on the canvas and under no cover" (
+  boxes: List<(u8, u8, u8, u8)>,
+) {
+  covers = boxes.map(((x, y, across, down)) => {
+    from = Spot { x: F64(x % 24) - 4.0, y: F64(y % 24) - 4.0 }
+    Area { from, to: from + Spot { x: F64(across % 16), y: F64(down % 16) } }
+  })
+
+  open = openings(Spot { x: 16.0, y: 12.0 }, covers)
+  for x in -2..18 {
+    for y in -2..14 {
+      pixel = Spot { x: F64(x) + 0.5, y: F64(y) + 0.5 }
+      is_open = 0 <= x < 16 and 0 <= y < 12 and not covers.any(it => is_inside(pixel, it, 0.0))
+      expect open.any(it => is_inside(pixel, it, 0.0)) == is_open
+    }
+  }
+}

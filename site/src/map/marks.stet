@@ -80,7 +80,8 @@ pub fn captions_of(camera: Camera, journey: Journey, village: Village) -> List<C
 
   // She takes off just south of home, so its words go above it.
   rise = 24.0 * size + if camera.has_room() { 26.0 } else { 9.0 }
-  var at = camera.show(village.at()) + xy(0.0, if village == home { -rise } else { 8.0 + 15.0 * size })
+  var at =
+    camera.show(village.at()) + xy(0.0, if village == home { -rise } else { 8.0 + 15.0 * size })
   var captions = List<Caption>()
   if life is not none {
     height = if camera.has_room() { 16 } else { 12 }

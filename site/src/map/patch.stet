@@ -1,5 +1,9 @@
 // The room that something takes up on the screen.
 import ./camera { Spot }
+import ./clearing { Area }
+
+// A patch is only roughly the shape of what's painted, so this many pixels of its rim may be blank.
+const fringe = 3.0
 
 // A box with round corners. Its core reaches `half` to each side of `middle`, and it takes in all
 // that's within `rim` pixels of the core.
@@ -11,6 +15,13 @@ pub fn Patch.placed(self, at: Spot, scale: F64) -> Patch {
 }
 
 pub fn Patch.has(self, pixel: Spot) -> Bool {
-  apart = pixel - @middle
-  max(apart.x.abs() - @half.x, 0.0).hypot(max(apart.y.abs() - @half.y, 0.0)) <= @rim
+  @distance_to(Area { from: pixel, to: pixel }) <= @rim
+}
+
+pub fn Patch.shows_in(self, area: Area) -> Bool { @distance_to(area) <= max(@rim - fringe, 0.0) }
+
+// It's measured from the core.
+fn Patch.distance_to(self, area: Area) -> F64 {
+  (before, past) = (area.from - (@middle + @half), @middle - @half - area.to)
+  max(max(before.x, past.x), 0.0).hypot(max(max(before.y, past.y), 0.0))
 }

@@ -3,8 +3,9 @@ import ../rules/atlas { Village }
 import ../rules/flight { Flight }
 import ../rules/geometry { Point }
 import ../rules/sky { reaches }
-import ./air { swirl_patch }
+import ./air { swirl_patch, trimming_patches }
 import ./camera { Camera, Spot }
+import ./clearing { Area }
 import ./marks { captions_of, village_patches }
 import ./patch { Patch }
 
@@ -13,8 +14,19 @@ const slack = 36.0
 
 pub type Target = village(Village) | thermal(Point) | open_country(bearing: F64)
 
-// A village or a swirl, as it's painted. A click on its picture or on its words chooses it.
-pub data Mark { target: Target, at: Spot, picture: List<Patch>, words: List<Patch> = [] }
+// A village or a swirl, as it's painted. A click on its picture or on its words chooses it. Its
+// trimmings only show that it's there.
+pub data Mark {
+  target: Target,
+  at: Spot,
+  picture: List<Patch>,
+  words: List<Patch> = [],
+  trimmings: List<Patch> = [],
+}
+
+fn Mark.shows_in(self, openings: [Area]) -> Bool {
+  (@picture + @words + @trimmings).any(patch => openings.any(area => patch.shows_in(area)))
+}
 
 fn Mark.has_picture_at(self, pixel: Spot) -> Bool { @picture.any(patch => patch.has(pixel)) }
 
@@ -35,6 +47,7 @@ pub fn marks_of(camera: Camera, flight: Flight, width_of: fn(Str, Str) -> F64) -
     target: :thermal(thermal.at),
     at: camera.show(thermal.at),
     picture: [swirl_patch(camera, thermal)],
+    trimmings: trimming_patches(camera, flight, thermal),
   })
 }
 
@@ -43,8 +56,19 @@ fn patch_of_words(middle: Spot, width: F64, height: F64) -> Patch {
   Patch { middle, half: Spot { x: width / 2.0, y: height / 2.0 - 3.0 }, rim: 4.0 }
 }
 
-pub fn target_at(camera: Camera, flight: Flight, marks: [Mark], pixel: Spot) -> Target {
-  mark_at(marks, pixel, slack * camera.sprite_size())?.target
+// `openings` are the parts of the canvas that can be seen.
+pub fn target_at(
+  camera: Camera,
+  flight: Flight,
+  marks: [Mark],
+  openings: [Area],
+  pixel: Spot,
+) -> Target {
+  claim result is :open_country(_)
+    or any mark in marks { identical(mark.target, result) and mark.shows_in(openings) }
+
+  showing = marks.filter(mark => mark.shows_in(openings))
+  mark_at(showing, pixel, slack * camera.sprite_size())?.target
     else :open_country(bearing_at(camera, flight, pixel))
 }
 

@@ -3,7 +3,7 @@ import browser
 import ../game
 import ../map/brush { label_width }
 import ../map/camera { Camera, Spot }
-import ../map/clearing { Area, Screen, near_view, whole_view }
+import ../map/clearing { Area, Screen, near_view, openings, whole_view }
 import ../map/pointing { Target, bearing_at, marks_of, target_at }
 import ../map/scene { new_scene }
 import ../rules/flight { Course }
@@ -86,9 +86,20 @@ fn drag(event: PointerEvent) {
 }
 
 fn target_under(view: Camera, pixel: Spot) -> Target {
-  pen = document.element("canvas#map").get_context("2d") else panic("the map has been painted")
+  canvas = document.element("canvas#map")
+  pen = canvas.get_context("2d") else panic("the map has been painted")
   marks = marks_of(view, game.current, (words, style) => label_width(pen, words, style))
-  target_at(view, game.current, marks, pixel)
+  target_at(view, game.current, marks, openings(view.size, covers_of(canvas)), pixel)
+}
+
+// What lies over the map and hides it. A passing notice doesn't.
+fn covers_of(canvas: HTMLCanvasElement) -> List<Area> {
+  map = canvas.get_bounding_client_rect()
+  document.query_selector_all(".instruments, #situation, .stage button").map(cover => {
+    box = cover.get_bounding_client_rect()
+    from = Spot { x: box.x - map.x, y: box.y - map.y }
+    Area { from, to: from + Spot { x: box.width, y: box.height } }
+  })
 }
 
 fn animate(canvas: HTMLCanvasElement) {

@@ -1,7 +1,7 @@
 import test_tabs { BrowserTab, css, wait }
 import ../helpers {
-  choose, click_map, click_row, fly_to_the_end, fly_until, height, paused_at_take_off, pixel, study_map,
-  take_off, text_of,
+  choose, click_map, click_row, fly_to_the_end, fly_until, height, paused_at_take_off, pixel,
+  study_map, take_off, text_of,
 }
 import ../rules/atlas { Place, all_places }
 

@@ -10,7 +10,12 @@ import ./presses { note_press }
 pub view Radio() {
   live calls_left = most_calls - game.current.journey.called.size
 
-  <dialog.Dialog class="radio" aria-label="The radio" on.close={game.close_radio()} on.pointerdown={note_press(event)}>
+  <dialog.Dialog
+    class="radio"
+    aria-label="The radio"
+    on.close={game.close_radio()}
+    on.pointerdown={note_press(event)}
+  >
     <h2>"The radio"</h2>
     <p id="battery" role="status">
       if @calls_left == 0 {
