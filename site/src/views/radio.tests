@@ -1,5 +1,5 @@
-import test_tabs { css, wait }
-import ../helpers { height, take_off, text_of }
+import test_tabs { BrowserTab, css, open_blank_tab, wait }
+import ../helpers { click_window, height, middle_of, take_off, text_of }
 
 with test_tabs
 
@@ -47,4 +47,40 @@ test "after three calls the battery is flat, even for someone who comes into ran
   wait(32s)
   tab.click("Radio")
   expect tab.is_disabled("Call a stranger")
+}
+
+fn on_touch_screen(across: Int, down: Int) -> BrowserTab {
+  tab = open_blank_tab()
+  tab.add_touch_screen()
+  tab.resize(across, down)
+  tab.visit("/?day=1")
+  tab.set_frame_rate(4)
+  tab.tap("Take off")
+  tab
+}
+
+// Whether all of something is inside the part of the radio that shows.
+fn is_in_view(tab: BrowserTab, selector: Str) -> Bool {
+  (radio, box) = (tab.bounding_box(css(".radio")), tab.bounding_box(css(selector)))
+  radio.y <= box.y and box.y + box.height <= radio.y + radio.height
+}
+
+test "on a small phone, the radio opens at its top, and Mother's answer stays in view" {
+  set_time_limit(120s)
+  (across, down) = each((844, 390), (568, 320), (320, 568))
+  tab = on_touch_screen(across, down)
+  tab.tap("Radio")
+  wait(1s)
+  expect is_in_view(tab, "#battery")
+  expect text_of(tab, "#battery") == "The battery will last for 3 more calls."
+
+  (x, y) = middle_of(tab, "Call Mother")
+  click_window(tab, x, y, by_finger: true)
+  expect is_in_view(tab, "[data-caller=mother] blockquote")
+  wait(1s)
+  click_window(tab, x, y, by_finger: true)
+  expect text_of(tab, "#battery") == "The battery will last for 2 more calls."
+
+  tab.tap("Call Old Benedek")
+  expect is_in_view(tab, "[data-caller=benedek] blockquote")
 }
