@@ -1,5 +1,5 @@
-import test_tabs { BrowserTab, css, open_blank_tab, wait }
-import ../helpers { click_window, height, middle_of, take_off, text_of }
+import test_tabs { BoundingBox, BrowserTab, css, open_blank_tab, wait }
+import ../helpers { click_window, fly_until, height, middle_of, take_off, text_of }
 
 with test_tabs
 
@@ -49,11 +49,11 @@ test "after three calls the battery is flat, even for someone who comes into ran
   expect tab.is_disabled("Call a stranger")
 }
 
-fn on_touch_screen(across: Int, down: Int) -> BrowserTab {
+fn on_touch_screen(across: Int, down: Int, day: Int = 1) -> BrowserTab {
   tab = open_blank_tab()
   tab.add_touch_screen()
   tab.resize(across, down)
-  tab.visit("/?day=1")
+  tab.visit("/?day={day}")
   tab.set_frame_rate(4)
   tab.tap("Take off")
   tab
@@ -83,4 +83,50 @@ test "on a small phone, the radio opens at its top, and Mother's answer stays in
 
   tab.tap("Call Old Benedek")
   expect is_in_view(tab, "[data-caller=benedek] blockquote")
+}
+
+// Opens the radio, scrolls a caller's button as far as half out of its top or its foot, and taps
+// what's left of it.
+fn expect_answer_in_view(tab: BrowserTab, caller: Caller, is_at_top: Bool) {
+  tab.press("r")
+  wait(500ms)
+  expect is_in_view(tab, ".radio h2") and is_in_view(tab, "#battery")
+
+  radio = tab.bounding_box(css(".radio"))
+  edge = if is_at_top { radio.y } else { radio.y + radio.height }
+  tab.scroll_by(css(".radio"), 0.0, middle_of(tab, "Call {caller.title}").1 - edge)
+  (x, middle) = middle_of(tab, "Call {caller.title}")
+  y = middle + if is_at_top { 10.0 } else { -10.0 }
+  click_window(tab, x, y, by_finger: true)
+  expect is_in_view(tab, "[data-caller={caller.name}] blockquote")
+
+  finger = BoundingBox { x: x - 20.0, y: y - 20.0, width: 40.0, height: 40.0 }
+  buttons = css(".radio li button")
+  expect tab.count(buttons) == 0 or not tab.bounding_boxes(buttons).any(it => it.overlaps(finger))
+
+  // The keyboard is still at the way out.
+  tab.press("enter")
+  expect tab.count(css(".radio")) == 0
+}
+
+test "in any window and from any scroll, an answer is in view, and no other Call is under the finger" {
+  set_time_limit(120s)
+  (across, down) = each((320, 568), (568, 320), (844, 390), (390, 664), (1384, 800))
+  tab = on_touch_screen(across, down)
+  is_at_top = each(true, false)
+  for caller in each([Caller.mother, :benedek], [Caller.benedek, :mother]) {
+    expect_answer_in_view(tab, caller, is_at_top)
+  }
+}
+
+test "so are the answers of those who come into range later, down to the battery's last call" {
+  set_time_limit(120s)
+  (across, down) = each((320, 568), (568, 320))
+  tab = on_touch_screen(across, down, day: 2)
+  for key in ["p", "h"] { tab.press(key) }
+  is_at_top = each(true, false)
+  for (caller, time) in [(Caller.tomas, "2:40 pm"), (:ilka, "3:40 pm"), (:stranger, "4:30 pm")] {
+    fly_until(tab, time)
+    expect_answer_in_view(tab, caller, is_at_top)
+  }
 }
