@@ -29,6 +29,11 @@ The sunlit circle is all that you can still glide to. Click a swirl to climb in 
 - If the first half of a double click or tap wasn't on the map, the map ignores the second. That's any press within half a second and 30 pixels of the first. Any other press works at once.
 - A press that starts on the instruments or the status line does nothing. The country beside them is the map, and a click goes through a passing notice. A drag that starts on the map ends when it's let go, even over them.
 
+## The radio
+
+- It opens at its top, with the battery's count in view.
+- After a call the whole answer is in view, and no other "Call" is where you pressed. That goes for any window from 320 by 568 or 568 by 320 up.
+
 ## Ways
 
 - A way is a chain of glides and climbs from where she is to a landing in a village. It uses only thermals that are on her map now, and needs no height to spare. A thermal that she has felt stays on her map until it dies.

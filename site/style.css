@@ -205,7 +205,7 @@ aside:has(> .memoir) h1 { color: var(--faded); font-size: 1rem; text-align: cent
 .who { display: grid; margin: 0; line-height: 1.25; }
 .who b::first-letter { text-transform: uppercase; }
 .static { color: var(--faded); line-height: 1.2; font-style: italic; text-align: end; }
-.radio blockquote { grid-column: 1 / 3; margin: 0; padding: 0.5rem 0.75rem; border: 0; border-radius: 0.4rem; background: var(--sunlight); color: inherit; font-style: italic; }
+.radio blockquote { grid-column: 1 / 3; margin: 0; padding: 0.5rem 0.75rem; border: 0; border-radius: 0.4rem; background: var(--sunlight); color: inherit; font-style: italic; scroll-margin-block: 0.6rem; }
 
 /* What she notices drifts over the top of the map, and never gets in the way of a click. */
 .notices { position: absolute; inset: 5rem 4rem auto; display: grid; gap: 0.3rem; justify-items: center; pointer-events: none; }

@@ -1,4 +1,5 @@
 // The radio. The afternoon stands still while it's open.
+import browser
 import widgets/dialog
 import ../game
 import ../rules/atlas { Caller }
@@ -10,7 +11,11 @@ import ./presses { note_press }
 pub view Radio() {
   live calls_left = most_calls - game.current.journey.called.size
 
+  // The focus starts at its foot, and on a small screen would take the view there too.
+  task open_at_top { Window.scroll("radio", 0, 0) }
+
   <dialog.Dialog
+    id="radio"
     class="radio"
     aria-label="The radio"
     on.close={game.close_radio()}
@@ -39,16 +44,13 @@ view CallerRow(caller: Caller) {
   <li data-caller={caller.name}>
     <p class="who"><b>{caller.title}</b><small>{call_to(caller).who}</small></p>
     if game.current.journey.called.has(caller) {
-      <blockquote role="status">"“{call_to(caller).says}”"</blockquote>
+      <blockquote id="answer-{caller.name}" role="status">"“{call_to(caller).says}”"</blockquote>
     } else if caller.is_heard_at(@here) {
       <button
         class="primary"
         aria-label="Call {caller.title}"
         disabled={not game.current.journey.can_call(caller)}
-        on.click={
-          game.call(caller)
-          Window.focus("close-radio")
-        }
+        on.click={call(caller)}
       >
         "Call"
       </button>
@@ -56,4 +58,12 @@ view CallerRow(caller: Caller) {
       <small class="static">"Out of range, "<br/>{describe_way(@here, caller.at())}</small>
     }
   </li>
+}
+
+// The answer opens below the button, which goes. Scrolling any further than it takes to show the
+// answer could bring the next caller's button under the finger.
+fn call(caller: Caller) {
+  game.call(caller)
+  document.element("button#close-radio").focus(prevent_scroll: true)
+  Window.scroll_into_view("answer-{caller.name}")
 }
