@@ -66,6 +66,13 @@ pub fn target_at(
 ) -> Target {
   claim result is :open_country(_)
     or any mark in marks { identical(mark.target, result) and mark.shows_in(openings) }
+  claim if any mark in marks { mark.shows_in(openings) and mark.has_picture_at(pixel) } {
+    any mark in marks {
+      identical(mark.target, result) and mark.has_picture_at(pixel)
+    }
+  } else if any mark in marks { mark.shows_in(openings) and mark.has_words_at(pixel) } {
+    any mark in marks { identical(mark.target, result) and mark.has_words_at(pixel) }
+  }
 
   showing = marks.filter(mark => mark.shows_in(openings))
   mark_at(showing, pixel, slack * camera.sprite_size())?.target
@@ -74,12 +81,6 @@ pub fn target_at(
 
 // A picture outranks words, and words outrank a near miss. Among equals, it's the nearest.
 fn mark_at(marks: [Mark], pixel: Spot, reach: F64) -> Mark? {
-  claim if any mark in marks { mark.has_picture_at(pixel) } {
-    result is some(chosen) and chosen.has_picture_at(pixel)
-  } else if any mark in marks { mark.has_words_at(pixel) } {
-    result is some(chosen) and chosen.has_words_at(pixel)
-  }
-
   nearest = marks.sorted_by(mark => pixels_apart(mark.at, pixel))
   if nearest.first_where(mark => mark.has_picture_at(pixel)) is some(mark) { return mark }
   if nearest.first_where(mark => mark.has_words_at(pixel)) is some(mark) { return mark }
