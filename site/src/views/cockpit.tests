@@ -1,7 +1,6 @@
 import test_tabs { BrowserTab, css, wait }
 import ../helpers {
-  choose, click_window, fly_to_the_end, is_steered, middle_of, paused_at_take_off,
-  settled_at_take_off, text_of,
+  choose, click_window, fly_to_the_end, middle_of, paused_at_take_off, settled_at_take_off, text_of,
 }
 
 with test_tabs
@@ -37,24 +36,27 @@ test "no press that starts on the instruments or the status line steers, and one
   tab.resize(across, down)
   tab.set_frame_rate(1)
   for panel in [".instruments", "#situation"] {
+    // No button would leave her making for this thermal, so a tap that strays onto one shows.
+    tab.press("t")
+    unsteered = text_of(tab, "#situation")
     wait(1s)
     box = tab.bounding_box(css(panel))
     (right, bottom) = (box.x + box.width, box.y + box.height)
     for (x, y) in [
       (box.x + 2.0, box.y + box.height / 2.0), (right - 2.0, box.y + box.height / 2.0),
-      (box.x + box.width / 2.0, box.y + 2.0), (box.x + box.width / 3.0, bottom - 2.0),
+      (box.x + box.width / 2.0, box.y + 2.0), (box.x + box.width / 3.0, bottom - 1.0),
     ] {
       for by_finger in [false, true] { click_window(tab, x, y, by_finger: by_finger) }
       tab.point_at(css("main"), x, y)
       tab.pointer_down()
       tab.point_at(css("canvas"), 150.0, 200.0)
       tab.pointer_up()
-      expect not is_steered(tab)
+      expect text_of(tab, "#situation") == unsteered
     }
 
     wait(1s)
     click_window(tab, box.x + 30.0, if panel == "#situation" { box.y - 2.0 } else { bottom + 2.0 })
-    expect is_steered(tab)
+    expect text_of(tab, "#situation") != unsteered
     tab.press("f")
   }
 }
