@@ -87,6 +87,9 @@ canvas.over-mark { cursor: pointer; }
   font-style: italic;
   text-align: center;
 }
+/* A phone's browser moves a tap to the nearest thing that answers to one. This rule makes the
+   status line such a thing, so a fingertip on it isn't given to the button below. */
+#situation:active { cursor: default; }
 #situation.urgent { background: #9a3420; }
 
 /* The notebook beside it. */
