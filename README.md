@@ -14,9 +14,9 @@ The sunlit circle is all that you can still glide to. Click a swirl to climb in 
 
 | Key | |
 |-|-|
-| C, F, ↑ | Circle, follow the storks, press on |
+| C, F, ↑ | Circle, follow the storks, press on. ↑ presses on even after a click in the notebook, and doesn't scroll it |
 | ← → | Turn |
-| T | Make for the thermal that's the shortest glide away, and again for the next |
+| T | Make for the next thermal, in order of the shortest glide. It goes on from whichever thermal she's making for, even one that you clicked. Behind the storks, on a way or with none chosen, it starts from the shortest |
 | R | The radio, whose battery lasts for three calls. Old Benedek marks every thermal on your map |
 | M, H, P | Whole map, hurry, pause |
 
@@ -27,7 +27,7 @@ The sunlit circle is all that you can still glide to. Click a swirl to climb in 
 - Any of the words at a village choose it, in both views: its name, its life, or "Somewhere with orchards". The cursor is a hand there. A click right on a swirl or a village outranks the words, and the words outrank a near miss.
 - A village or a swirl can be chosen on the map, even by a near miss, only while some of it or of its words shows. What's off the screen, or under the instruments, the status line or a button, doesn't show. A swirl's cloud and its height count as part of it. A village's glow and its hourglass don't, and nor does a sliver of 3 pixels or so at a mark's edge.
 - If the first half of a double click or tap wasn't on the map, the map ignores the second. That's any press within half a second and 30 pixels of the first. Any other press works at once.
-- A press that starts on the instruments or the status line does nothing. The country beside them is the map, and a click goes through a passing notice. A drag that starts on the map ends when it's let go, even over them.
+- A press that starts on the instruments or the status line does nothing, and a fingertip that overlaps the status line is on it. The country beside them is the map, and a click goes through a passing notice. A drag that starts on the map ends when it's let go, even over them.
 
 ## The radio
 
@@ -58,6 +58,7 @@ The sunlit circle is all that you can still glide to. Click a swirl to climb in 
 
 - On landing, the memoir goes on the shelf with its day. The browser keeps the latest for each of the 27 lives.
 - Each title opens its memoir, with its day and the same download. Reading one changes neither the shelf nor the day.
+- The download is the way to print a memoir whole. Printing the page can cut it off.
 - A title that was saved before the shelf kept memoirs still counts, and says that its memoir wasn't kept until she lives that life again.
 - If storage is full, the page says that the memoir couldn't be shelved, and none that's already there is lost. The memoir can still be downloaded.
 
@@ -65,7 +66,7 @@ The sunlit circle is all that you can still glide to. Click a swirl to climb in 
 
 Time passes in ticks, each of which is two seconds by her clock. Three gaps go for every rule:
 - The proofs are about her flight and the memoir's words. That the map, the instruments, the notebook, the status line, the download and the shelf show them is only tested.
-- The proofs start once a click or a key has been taken for a choice. Which ones are, and which village they choose, is only tested.
+- The proofs start once a click or a key has been taken for a choice. Which ones are is only tested, and so is what they choose, but for the rules about clicks below.
 - The proofs don't rule out a panic or an endless loop, in the page or in the pilots that they use.
 
 **A village shown as reachable can be reached with your present height under the displayed wind.**
@@ -108,6 +109,16 @@ Time passes in ticks, each of which is two seconds by her clock. Three gaps go f
 - Proved: just one line of the first paragraph has the words "meant to land" if there's such a village, and otherwise none has.
 - Only tested: that the rest of the memoir doesn't have them, by reading every tale, and the memoirs of 150 flights.
 
+**The map never steers her for a press that began on the instruments or the status line, or a double click that began off it.**
+- Only tested: by mouse and by finger, at each edge of both in three windows, and on each side of half a second and of 30 pixels.
+
+**A click on the map never chooses a village or a swirl of which nothing shows.**
+- Proved: whatever a click chooses has an outline that reaches into an open part of the canvas. Of those that do, one whose picture was clicked comes first, and then one whose words were.
+- Only tested: that the outlines fit what's painted, that the open parts are those that nothing lies over, and that a near miss counts. That's by clicking the ends of the painted words, and all round the marks that are hidden in twelve views.
+
+**When you make a call, you can read the answer without scrolling.**
+- Only tested: for all five callers in the two smallest windows, and for the first two in three more, with the button at the radio's top and at its foot.
+
 **Once the view has settled, no instrument or control covers a village in reach or a place within sight.** That goes for both views, in any window from 320 by 568 or 568 by 320 up. A passing notice may still lie over one.
 - Only tested: against the real instruments, status line and buttons in ten windows, from all over the map, and against drawn layouts.
 
@@ -135,6 +146,6 @@ The rest of the weather, the storks, the radio, the address, the drawing and the
 
 ## The code
 
-In site/src, rules/ has the flying and story/ the words, and neither has any vars or views. Start with rules/hope.stet, which decides when a place is lost, and rules/way.stet, which shows that it's never late. rules/wayfinder.stet finds the ways that the notebook offers, rules/timetable.stet flies them, and rules/outlook.stet says which are slipping away. Positions are in whole nanometers, and the wind is in centimeters a tick. map/ paints the canvas, and map/clearing.stet keeps the places out from under the controls. views/ has the markup, and game.stet holds the flight that's on the page.
+In site/src, rules/ has the flying and story/ the words, and neither has any vars or views. Start with rules/hope.stet, which decides when a place is lost, and rules/way.stet, which shows that it's never late. rules/wayfinder.stet finds the ways that the notebook offers, rules/timetable.stet flies them, and rules/outlook.stet says which are slipping away. Positions are in whole nanometers, and the wind is in centimeters a tick. map/ paints the canvas, map/clearing.stet keeps the places out from under the controls, and map/pointing.stet says what a click chooses. views/ has the markup, and game.stet holds the flight that's on the page.
 
 It uses Stet's look, icons, dialog, shortcuts and tooltips. It leaves out toasts, because one can't be taken back, and a flight's losses would be announced over the next flight. It leaves out extra/zoomable and extra/gestures, because the view follows her height and a drag steers. The list of villages has no columns to sort or filter, so it isn't a data_table.
