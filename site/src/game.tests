@@ -1,5 +1,6 @@
 import test_tabs { BrowserTab, css, wait }
 import ./helpers { come_down_in_a_field, open_page, text_of, wait_until }
+import ./helpers/flights { following_until }
 import ./rules/day { clock }
 
 with test_tabs
@@ -74,8 +75,7 @@ test "if she chooses High Teasel at 3:55 and touches nothing more, she lands the
 // Between them, these glides take up most of the afternoon.
 test "whenever she chooses a village in reach and touches nothing more, she lands there" {
   set_time_limit(120s)
-  var flight = Flight(Day(1))
-  for _ in 0..each(600, 1800, 3000, 4500, 5400, 6300) { flight.tick() }
+  var flight = following_until(1, each(600, 1800, 3000, 4500, 5400, 6300))
   village = Village.all
       .filter(it => flight.journey.prospect(it) == :in_reach)
       .max_by(it => flight.arrival_tick(it))

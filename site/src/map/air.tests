@@ -1,11 +1,6 @@
+import ../helpers/flights { fly, following_until }
 import ../rules/day { Day, tick_at }
 import ./camera { framing, reach_of, whole_map }
-
-fn following_until(day: Int, tick: Int) -> Flight {
-  var flight = Flight(Day(day))
-  for _ in 0..tick { flight.tick() }
-  flight
-}
 
 // At full size, her wings reach 25 pixels from her middle, and a stork's reach 11.
 fn touches_her(camera: Camera, flight: Flight, pose: Pose, bird: Bird) -> Bool {
@@ -31,7 +26,7 @@ fn crowding(camera: Camera, flight: Flight, birds: [Bird]) -> F64 {
 test "all afternoon and in any view, the storks show, keep off her, and leave her circle open" {
   var flight = Flight(Day(each(1..=12))), pose = Pose {}
   while flight.glider().is_flying() {
-    for _ in 0..15 { flight.tick() }
+    fly(edit flight, 15)
     pose.follow(flight, 0.5)
     reach = reach_of(flight.day.sky, flight.glider())
     for size in [xy(280.0, 320.0), xy(360.0, 406.0), xy(1000.0, 800.0)] {

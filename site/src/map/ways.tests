@@ -1,3 +1,4 @@
+import ../helpers/flights { fly }
 import ../rules/day { Day }
 import ../rules/outlook { outlook_of }
 import ../rules/sky { Thermal }
@@ -28,7 +29,7 @@ fn is_on_something(camera: Camera, known: [Thermal], spot: Spot) -> Bool {
 test "in any view, every way shows, and where there's room none touches a mark or a height" {
   var flight = Flight(Day(each(1..=5)))
   if each(false, true) { expect flight.call(:benedek) }
-  for _ in 0..each(0, 2100) { flight.tick() }
+  fly(edit flight, each(0, 2100))
   (reach, known) = (reach_of(flight.day.sky, flight.glider()), flight.known_thermals())
   for size in [xy(320.0, 329.0), xy(1000.0, 800.0), xy(1536.0, 1080.0)] {
     for camera in [whole_map(size), framing(reach, size)] {

@@ -1,17 +1,10 @@
 import math { pi }
 import random
+import ../helpers/flights { fly, fly_out, following_until }
 import ./atlas { home, point_at }
 import ./day { clock, tick_at }
 import ./journey { Prospect }
 import ./navigator { can_land_in, find_route }
-
-fn fly(edit flight: Flight, ticks: Int) {
-  for _ in 0..ticks { flight.tick() }
-}
-
-fn fly_out(edit flight: Flight) {
-  while flight.glider().is_flying() { flight.tick() }
-}
 
 test "following the storks takes her across the country" {
   // Day 5470 once left her at the storks' last thermal with no village in reach.
@@ -22,8 +15,7 @@ test "following the storks takes her across the country" {
 }
 
 test "she lands in any village that's in reach, when the forecast said" {
-  var flight = Flight(Day(each(1..=3)))
-  fly(edit flight, each(0, 1200, 2500, 4000, 5500))
+  var flight = following_until(each(1..=3), each(0, 1200, 2500, 4000, 5500))
   for village in Village.all.filter(it => flight.journey.prospect(it) == :in_reach) {
     var attempt = copy flight
     attempt.land_at(village)
@@ -78,8 +70,7 @@ test "a thermal with no cloud is known once the storks make for it, or Benedek h
 }
 
 test "a thermal that she has felt stays on her map until it dies" {
-  var flight = Flight(Day(20))
-  fly(edit flight, tick_at(14, 27))
+  var flight = following_until(20, tick_at(14, 27))
   before = flight.known_thermals()
   fly(edit flight, 30)
   felt = flight.felt_thermal() else panic("she feels nothing")
@@ -129,8 +120,7 @@ const whimsical_day = Day(3)
 
 // Rounding once kept Saint Orrin open until 4:07 pm, for a 901 m glide from a 900 m thermal.
 test "on day 220, Saint Orrin is mourned at the very tick when the last way there closes" {
-  var flight = Flight(Day(220))
-  fly(edit flight, 2857)
+  var flight = following_until(220, 2857)
   expect flight.journey.prospect(:saint_orrin) == :too_low and can_land_in(flight, :saint_orrin)
   flight.tick()
   expect flight.journey.prospect(:saint_orrin) == :lost
@@ -286,8 +276,7 @@ test "one tick toward a village counts, whether it's in reach, has a way, has no
     (0, Village.reedwater, Prospect.too_low, false),
     (40, home, Prospect.lost, false),
   )
-  var flight = Flight(Day(1))
-  fly(edit flight, tick_at(14, minute))
+  var flight = following_until(1, tick_at(14, minute))
   flight.land_at(village)
   expect flight.journey.prospect(village) == prospect and (flight.course is :fly(_)) == has_way
   expect flight.journey.meant_instead() is none

@@ -1,22 +1,13 @@
+import ../helpers/flights { over, repeat_move }
 import ./atlas { point_at }
-import ./glide { Wind }
 import ./sky { Thermal }
-
-// In this still air, a kilometer costs 40 meters.
-fn over(east: Int, south: Int, height: Size, thermals: List<Thermal> = []) -> Journey {
-  Journey(Sky { wind: Wind {}, thermals }, point_at(east, south), height)
-}
-
-fn fly(edit journey: Journey, move: Move, ticks: Int) {
-  for _ in 0..ticks { journey.advance(move) }
-}
 
 test "a village slips from reach as she sinks, and is mourned at that tick" {
   // Damson is 10 km away.
   var journey = over(62, 36, 410)
-  fly(edit journey, :circle, 10)
+  repeat_move(edit journey, :circle, 10)
   expect journey.prospect(:damson) == :in_reach
-  fly(edit journey, :circle, 50)
+  repeat_move(edit journey, :circle, 50)
   expect journey.prospect(:damson) == :lost
   expect journey.losses.filter(loss => loss.village == :damson)
     == [Loss { village: :damson, tick: 11 }]
@@ -26,22 +17,22 @@ test "a village isn't mourned while a thermal could bring it back, and a climb d
   var journey = over(62, 36, 100, thermals: [Thermal { at: point_at(62, 36), top: 450, dies: 900 }])
   expect journey.prospect(:damson) == :too_low
   expect journey.prospect(:nine_points) == :lost
-  fly(edit journey, :circle, 100)
+  repeat_move(edit journey, :circle, 100)
   expect journey.prospect(:damson) == :in_reach
 }
 
 test "landing in a village mourns the eleven others, and nothing changes after that" {
   var journey = over(62, 36, 400)
-  fly(edit journey, :toward(Village.damson.at()), 399)
+  repeat_move(edit journey, :toward(Village.damson.at()), 399)
   expect journey.settled_in() is none
-  fly(edit journey, :toward(Village.damson.at()), 5)
+  repeat_move(edit journey, :toward(Village.damson.at()), 5)
   expect journey.settled_in() == :damson
   expect journey.losses.size == 11 and journey.glider.tick == 400
 }
 
 test "landing in open country mourns all twelve" {
   var journey = over(62, 36, 20)
-  fly(edit journey, :descend, 4)
+  repeat_move(edit journey, :descend, 4)
   expect journey.settled_in() is none and journey.losses.size == 12
 }
 
@@ -49,7 +40,7 @@ test "she sees further from higher up, and remembers what she has seen" {
   // Damson is 14 km away.
   expect over(66, 36, 999).seen.is_empty()
   var journey = over(66, 36, 1000)
-  fly(edit journey, :descend, 200)
+  repeat_move(edit journey, :descend, 200)
   expect journey.seen == [Place.village(:damson)]
 }
 
@@ -68,7 +59,7 @@ test "she can call whoever is in range, once each, three times in all, and only 
 test "a fourth call finds the battery flat" {
   var journey = over(40, 36, 2000)
   expect journey.call(:mother) and journey.call(:tomas) and journey.call(:benedek)
-  fly(edit journey, :toward(point_at(75, 55)), 1700)
+  repeat_move(edit journey, :toward(point_at(75, 55)), 1700)
   expect Caller.ilka.is_heard_at(journey.glider.at) and journey.glider.is_flying()
   expect not journey.call(:ilka)
 }

@@ -1,5 +1,6 @@
 // A pilot for tests, who finds a way to a village by trying thermal after thermal. She works
 // forward from where she is, and shares nothing with hope.stet, which works backward.
+import ../helpers/flights { fly_out }
 import ./atlas { Village }
 import ./flight { Flight }
 import ./geometry { Point }
@@ -61,7 +62,7 @@ pub fn can_land_in(start: Flight, village: Village) -> Bool {
 
   climb_for(edit flight, village.at(), 0)
   flight.land_at(village)
-  while flight.glider().is_flying() { flight.tick() }
+  fly_out(edit flight)
   flight.journey.settled_in() == village
 }
 

@@ -1,37 +1,32 @@
 import random
+import ../helpers/flights { fly, following_until }
 import ./day { Day, clock, tick_at }
 import ./navigator { find_route }
 import ./sky { Sky }
-
-fn following_until(day: Int, hour: Int, minute: Int) -> Flight {
-  var flight = Flight(Day(day))
-  for _ in 0..tick_at(hour, minute) { flight.tick() }
-  flight
-}
 
 fn without_a_way(flight: Flight) -> List<Village> {
   outlook_of(flight).filter(it => it.prospect == :too_low and it.way is none).map(it => it.village)
 }
 
 test "on day 77, the storks show her a thermal that opens a way to eight more villages" {
-  expect without_a_way(following_until(77, 14, 0)).size == 8
-  later = following_until(77, 14, 40)
+  expect without_a_way(following_until(77, tick_at(14, 0))).size == 8
+  later = following_until(77, tick_at(14, 40))
   expect without_a_way(later) == [] and later.journey.losses.is_empty()
 }
 
 test "on day 20, the way home hangs on a thermal that she felt twelve minutes before" {
-  flight = following_until(20, 14, 40)
+  flight = following_until(20, tick_at(14, 40))
   home = outlook_of(flight)[Int(Village.alder_end)]
   expect flight.glider().height == 490 and clock(home.arrival) == "3:45 pm"
 
   (sky, glider) = (flight.day.sky, flight.glider())
-  felt = following_until(20, 14, 28).felt_thermal()
+  felt = following_until(20, tick_at(14, 28)).felt_thermal()
   others = flight.known_thermals().filter(it => it != felt)
   expect Survey(sky, others, glider).way_to(:alder_end) is none
 }
 
 test "whenever she chooses a village that shows a way, she's down there at the tick that's shown" {
-  flight = following_until(each(1, 20, 77, 4424), each(14, 15, 16), each(0, 25, 40))
+  flight = following_until(each(1, 20, 77, 4424), tick_at(each(14, 15, 16), each(0, 25, 40)))
   for standing in outlook_of(flight) {
     if standing.way is none {
       expect standing.arrival == flight.arrival_tick(standing.village)
@@ -66,9 +61,9 @@ fn slipping(flight: Flight) -> List<Village> {
 }
 
 test "on day 1, home is slipping away for the ten minutes before it's mourned" {
-  expect slipping(following_until(1, 14, 27)) == []
-  expect slipping(following_until(1, 14, 30)) == [Village.alder_end]
-  expect following_until(1, 14, 38).journey.losses.map(it => clock(it.tick)) == ["2:37 pm"]
+  expect slipping(following_until(1, tick_at(14, 27))) == []
+  expect slipping(following_until(1, tick_at(14, 30))) == [Village.alder_end]
+  expect following_until(1, tick_at(14, 38)).journey.losses.map(it => clock(it.tick)) == ["2:37 pm"]
 }
 
 test "if she'd be down in ten minutes, all is slipping away but the village that she'd be in" {
@@ -87,7 +82,7 @@ fn within_hope(flight: Flight) -> List<Village> {
 fn after_a_whim(seed: Int) -> Flight {
   var rng = random.new(seed), flight = Flight(Day(1 + rng.below(9999)))
   if rng.chance(0.3) { _ = flight.call(:benedek) }
-  for _ in 0..rng.below(6000) { flight.tick() }
+  fly(edit flight, rng.below(6000))
   match rng.below(5) {
     0 => flight.land_at(Village.all[rng.below(Village.all.size)])
     1 => flight.press_on(rng.float() * 6.28)
@@ -103,16 +98,14 @@ test "a village is slipping away just when ten more minutes would really leave i
   set_time_limit(120s)
   var flight = after_a_whim(each(1..=60))
   var ahead = copy flight
-  for _ in 0..300 { ahead.tick() }
+  fly(edit ahead, 300)
   while flight.glider().is_flying() {
     (now, then) = (within_hope(flight), within_hope(ahead))
     shown = outlook_of(flight).filter(it => it.prospect == :in_reach or it.way is not none)
     expect shown.map(it => it.village) == now
     expect slipping(flight) == now.filter(it => not then.has(it))
-    for _ in 0..47 {
-      flight.tick()
-      ahead.tick()
-    }
+    fly(edit flight, 47)
+    fly(edit ahead, 47)
   }
 }
 
@@ -120,7 +113,7 @@ test "at every tick of the ten minutes before it's mourned, a village has a warn
   set_time_limit(120s)
   var flight = after_a_whim(each(1..=12))
   var ahead = copy flight
-  for _ in 0..300 { ahead.tick() }
+  fly(edit ahead, 300)
   while flight.glider().is_flying() {
     doomed = ahead.journey.losses[flight.journey.losses.size..].map(it => it.village)
     if not doomed.is_empty() {
@@ -137,7 +130,7 @@ test "at every tick of the ten minutes before it's mourned, a village has a warn
 
 // The claims on these two cover only calls that return, so this shows that they do.
 test "the flights that the proofs use come to an end" {
-  flight = following_until(1, 14, 30)
+  flight = following_until(1, tick_at(14, 30))
   calls = Map.of([Caller.mother, :benedek], caller => (950 + 100 * Int(caller), caller))
   expect Village.all.all(
     it => lands_as_shown(flight, it, calls) and warns_in_time(flight, it, calls)

@@ -1,12 +1,8 @@
-import ../rules/atlas { all_places, point_at }
+import ../helpers/flights { over }
+import ../rules/atlas { all_places }
 import ../rules/day { Day }
-import ../rules/glide { Wind }
 import ../rules/hope { Lifelines }
 import ../rules/sky { Sky, Thermal }
-
-fn over(east: Int, south: Int, height: Size) -> Journey {
-  Journey(Sky { wind: Wind {}, thermals: [] }, point_at(east, south), height)
-}
 
 fn damson(journey: Journey, tick: Int) -> Future {
   future_in(journey, :damson, tick) else panic("she hasn't seen Damson")

@@ -1,4 +1,5 @@
 import random
+import ../helpers/flights { fly, fly_out, over, repeat_move }
 import ../rules/atlas { Caller, all_places, point_at }
 import ../rules/day { Day }
 import ../rules/flight { Flight }
@@ -8,7 +9,7 @@ import ../rules/sky { Glider, Sky }
 
 fn dropped_at(at: Point) -> Memoir {
   var journey = Journey(Sky { wind: Wind { x: 1000 }, thermals: [] }, at, 60)
-  for _ in 0..60 { journey.advance(:circle) }
+  repeat_move(edit journey, :circle, 60)
   memoir_of(journey)
 }
 
@@ -73,8 +74,8 @@ test "whatever the flight, the finished text names just the places that came wit
 }
 
 test "the memoir goes by the hour at which she touched down" {
-  var journey = Journey(Sky { wind: Wind {}, thermals: [] }, Village.damson.at(), 3150)
-  for _ in 0..3150 { journey.advance(:circle) }
+  var journey = over(52, 36, 3150)
+  repeat_move(edit journey, :circle, 3150)
   expect paragraph(memoir_of(journey).life)
     .starts_with("It was 3:45 pm. I landed in Damson after the picking")
 }
@@ -96,9 +97,9 @@ test "the memoir's own words don't mention a place loosely either" {
 
 test "a pilot who saw the horses and the wedding from afar doesn't say that she was over them" {
   // She never comes within 10 km of either.
-  (sight, at) = each((Sight.horses, point_at(23, 42)), (Sight.wedding, point_at(43, 27)))
-  var journey = Journey(Sky { wind: Wind {}, thermals: [] }, at, 600)
-  for _ in 0..600 { journey.advance(:circle) }
+  (sight, east, south) = each((Sight.horses, 23, 42), (Sight.wedding, 43, 27))
+  var journey = over(east, south, 600)
+  repeat_move(edit journey, :circle, 600)
   text = memoir_of(journey).text()
   expect text.contains(sight.title)
   expect not text.contains("My shadow") and not text.contains("passed over")
@@ -125,9 +126,9 @@ test "a village that she meant to land at is named only if she had seen it by th
   expect not flight.journey.has_seen(:village(:damson))
 
   flight.follow_storks()
-  for _ in 0..ticks_with_storks { flight.tick() }
+  fly(edit flight, ticks_with_storks)
   flight.circle()
-  while flight.glider().is_flying() { flight.tick() }
+  fly_out(edit flight)
   memoir = memoir_of(flight.journey)
   expect paragraph(memoir.flight)
     .ends_with("I never switched the radio on. For a while I meant to land at {ending}.")

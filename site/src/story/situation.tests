@@ -1,4 +1,5 @@
 import random
+import ../helpers/flights { fly, following_until }
 import ../rules/atlas { point_at }
 import ../rules/day { Day }
 import ../rules/glide { Wind }
@@ -10,7 +11,7 @@ fn bound_for(thermal: Thermal, ticks: Int) -> Situation {
   sky = Sky { wind: Wind {}, thermals: [thermal] }
   var flight = Flight(Day { number: 0, sky, flocks: [], clouds: [thermal.at] })
   flight.circle_at(thermal.at)
-  for _ in 0..ticks { flight.tick() }
+  fly(edit flight, ticks)
   situation_of(flight)
 }
 
@@ -49,8 +50,7 @@ test "a village that she hasn't seen isn't named" {
 }
 
 test "she isn't told to climb for a village that's been mourned" {
-  var flight = Flight(Day(1))
-  for _ in 0..1200 { flight.tick() }
+  var flight = following_until(1, 1200)
   flight.land_at(:alder_end)
   expect flight.journey.prospect(:alder_end) == :lost
   expect situation_of(flight) == urgent("You've lost Alder End for good, and you're sinking.")
@@ -94,12 +94,11 @@ test "however she flies, the line holds out a village just while there's a way t
 }
 
 test "a straggler isn't left waiting for storks that have gone" {
-  var flight = Flight(Day(4))
-  for _ in 0..400 { flight.tick() }
+  var flight = following_until(4, 400)
   flight.circle()
-  for _ in 0..2500 { flight.tick() }
+  fly(edit flight, 2500)
   flight.follow_storks()
-  for _ in 0..900 { flight.tick() }
+  fly(edit flight, 900)
 
   // They're over 45 km east of her, and their next thermal would die too soon after she got to it.
   expect flight.glider().at == point_at(23, 24)

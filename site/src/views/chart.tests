@@ -1,9 +1,10 @@
 import math { tau }
 import test_tabs { BoundingBox, BrowserTab, TestColor, css, wait }
 import ../helpers {
-  call_benedek, choose, click_row, click_window, fly_until, come_down_in_a_field, fly_to_the_end,
+  call_benedek, choose, click_row, click_window, come_down_in_a_field, fly_to_the_end, fly_until,
   height, open_page, settled_at_take_off, text_of, wait_until,
 }
+import ../helpers/flights { following_until }
 import ../map/camera { polar, reach_of, spot_of }
 import ../map/pointing { steer }
 import ../rules/atlas { Village, all_places, point_at }
@@ -18,8 +19,7 @@ with test_tabs
 
 // Follows the storks until a tick and pauses, both on the page and in a flight to compare it with.
 fn paused_at(day: Int, tick: Int, across: Int, down: Int) -> (BrowserTab, Flight) {
-  var flight = Flight(Day(day))
-  for _ in 0..tick { flight.tick() }
+  var flight = following_until(day, tick)
 
   tab = open_page("/?day={day}")
   tab.resize(across, down)
