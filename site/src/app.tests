@@ -1,8 +1,9 @@
 import test_tabs { BrowserTab, css, wait }
-import ./helpers {
-  call_benedek, click_map, click_row, fly_to_the_end, fly_until, paused_at_take_off, prospect_of,
-  height, open_day_one, pixel, point_at_map, study_map, take_off, text_of,
+import ./helpers/page {
+  call_benedek, click_at, click_row, color_of, fly_to_the_end, fly_until, height, hover_at,
+  on_whole_map, open_day, paused_at_take_off, prospect_of, study_map, take_off, text_of,
 }
+import ./map/brush { xy }
 import ./rules/day { Day }
 import ./story/situation { situation_of }
 import ./views/cockpit { commands }
@@ -10,9 +11,9 @@ import ./views/cockpit { commands }
 with test_tabs
 
 test "nothing happens until she takes off, whatever is clicked or pressed" {
-  tab = open_day_one()
+  tab = open_day(1)
   wait(1s)
-  click_map(tab, 90.0, 10.0)
+  click_at(tab, on_whole_map(90.0, 10.0))
   tab.press("c")
   wait(3s)
   expect tab.texts(css(".instruments dd")) == ["600 m", "2:00 pm", "13 km/h from the west"]
@@ -57,8 +58,7 @@ test "following the storks climbs to the top of their thermal" {
 }
 
 fn is_sunlit(tab: BrowserTab, east: F64, south: F64) -> Bool {
-  (x, y) = pixel(east, south)
-  color = tab.color_at(css("canvas"), x, y)
+  color = color_of(tab, on_whole_map(east, south))
   color.r > color.b + 30
 }
 
@@ -77,20 +77,19 @@ test "a click on the map makes for a thermal, a village or open country" {
   study_map(tab)
 
   // The thermal is 5,385 m off, at 32.2 m a tick. Home is 2,236 m upwind, at 17.8.
-  click_map(tab, 16.0, 39.0)
+  click_at(tab, on_whole_map(16.0, 39.0))
   expect text_of(tab, "#situation")
     == "Paused. Gliding to a thermal, with 432 m to spare. It rises until 3:50 pm."
-  click_map(tab, 9.0, 36.0)
+  click_at(tab, on_whole_map(9.0, 36.0))
   expect text_of(tab, "#situation")
     == "Paused. Gliding in to land at Alder End, with 474 m to spare."
-  click_map(tab, 11.0, 60.0)
+  click_at(tab, on_whole_map(11.0, 60.0))
   expect text_of(tab, "#situation") == "Paused. Pressing on."
 }
 
 fn is_on_track(tab: BrowserTab, east: F64, south: F64) -> Bool {
-  (x, y) = pixel(east, south)
   [-1.0, 0.0, 1.0].any(aside => {
-    color = tab.color_at(css("canvas"), x + aside, y)
+    color = color_of(tab, on_whole_map(east, south) + xy(aside, 0.0))
     color.r > color.g + 30
   })
 }
@@ -98,18 +97,18 @@ fn is_on_track(tab: BrowserTab, east: F64, south: F64) -> Bool {
 test "a drag steers her, and stops steering when it's let go" {
   tab = take_off()
   study_map(tab)
-  point_at_map(tab, 11.0, 20.0)
+  hover_at(tab, on_whole_map(11.0, 20.0))
   tab.pointer_down()
-  point_at_map(tab, 11.0, 60.0)
+  hover_at(tab, on_whole_map(11.0, 60.0))
   tab.pointer_up()
-  point_at_map(tab, 30.0, 37.0)
+  hover_at(tab, on_whole_map(30.0, 37.0))
   tab.click("Pause")
   wait(18s)
   expect is_on_track(tab, 11.0, 45.0) and not is_on_track(tab, 11.0, 29.0)
 }
 
 test "the page fits a phone" {
-  tab = open_day_one()
+  tab = open_day(1)
   tab.resize(360, 700)
   button = tab.bounding_box("Take off")
   expect button.y + button.height <= 700.0
@@ -131,15 +130,14 @@ test "an arrow key turns her a little at a time" {
 }
 
 test "the vane points the way that the wind blows" {
-  style = open_day_one().attribute(css(".vane"), "style") else ""
+  style = open_day(1).attribute(css(".vane"), "style") else ""
 
   // 1.07 south for 7.37 east is 8.26 degrees.
   expect style.contains("rotate: 8.26")
 }
 
 fn glows(tab: BrowserTab, east: F64, south: F64) -> Bool {
-  (x, y) = pixel(east, south)
-  color = tab.color_at(css("canvas"), x - 12.0, y - 8.0)
+  color = color_of(tab, on_whole_map(east, south) - xy(12.0, 8.0))
   color.r > color.b + 110
 }
 
@@ -163,19 +161,19 @@ test "once she has chosen a village, nothing that isn't steering changes her cou
   study_map(tab)
 
   // A drag that ends while the radio is open mustn't go on steering afterward.
-  point_at_map(tab, 11.0, 60.0)
+  hover_at(tab, on_whole_map(11.0, 60.0))
   tab.pointer_down()
   tab.press("r")
   tab.pointer_up()
   tab.press("escape")
 
   // Nor does a press on a village become a drag.
-  point_at_map(tab, 9.0, 36.0)
+  hover_at(tab, on_whole_map(9.0, 36.0))
   tab.pointer_down()
-  point_at_map(tab, 30.0, 60.0)
+  hover_at(tab, on_whole_map(30.0, 60.0))
   tab.pointer_up()
-  point_at_map(tab, 16.0, 39.0)
-  tab.click(css("[data-village=weir] > button"))
+  hover_at(tab, on_whole_map(16.0, 39.0))
+  click_row(tab, :weir)
   for key in ["m", "p", "r"] { tab.press(key) }
   tab.click("Call Mother")
   tab.press("escape")
@@ -187,10 +185,10 @@ test "once she has chosen a village, nothing that isn't steering changes her cou
 test "a choice that's made during a drag isn't undone by the hand that's still on the map" {
   tab = take_off()
   study_map(tab)
-  point_at_map(tab, 11.0, 60.0)
+  hover_at(tab, on_whole_map(11.0, 60.0))
   tab.pointer_down()
   tab.press("f")
-  point_at_map(tab, 11.2, 60.0)
+  hover_at(tab, on_whole_map(11.2, 60.0))
   tab.pointer_up()
   expect text_of(tab, "#situation") == "Paused. Following the storks to rising air."
 }
@@ -200,7 +198,7 @@ test "a drag that outlasts its flight doesn't steer the next one" {
   tab = take_off()
   tab.click("Hurry")
   wait(1s)
-  tab.point_at(css("canvas"), 100.0, 200.0)
+  hover_at(tab, xy(100.0, 200.0))
   tab.pointer_down()
   wait(8s)
 
@@ -209,12 +207,12 @@ test "a drag that outlasts its flight doesn't steer the next one" {
   tab.point_at(css("h1"), 10.0, 10.0)
   tab.pointer_up()
   study_map(tab)
-  point_at_map(tab, 11.0, 20.0)
+  hover_at(tab, on_whole_map(11.0, 20.0))
   expect text_of(tab, "#situation") == "Paused. Following the storks to rising air."
 
   // Nor does hovering turn her once she's pressing on, just past south.
   for _ in 0..8 { tab.press("right") }
-  point_at_map(tab, 11.0, 21.0)
+  hover_at(tab, on_whole_map(11.0, 21.0))
   tab.press("p")
   wait(18s)
   expect is_on_track(tab, 10.8, 45.0)
@@ -278,9 +276,7 @@ test "the keys go round just the thermals that can be clicked, whether or not Be
   tab = take_off()
   if each(false, true) {
     expect flight.call(:benedek)
-    tab.press("r")
-    tab.click("Call Old Benedek")
-    tab.press("escape")
+    call_benedek(tab)
   }
 
   var clicked = List<Text>(), keyed = List<Text>()
@@ -298,7 +294,7 @@ test "the keys go round just the thermals that can be clicked, whether or not Be
 
 // Day 11 has as long a forecast as any, "16 km/h from the north-west".
 fn flying_in_window(across: Int, down: Int) -> BrowserTab {
-  tab = open_day_one()
+  tab = open_day(1)
   tab.resize(across, down)
   tab.visit("/?day=11")
   tab.click("Take off")
@@ -337,7 +333,7 @@ fn bound_for_the_lamp() -> BrowserTab {
   tab = paused_at_take_off(1)
   tab.click("Whole map")
   wait(4s)
-  click_map(tab, 127.0, 17.0)
+  click_at(tab, on_whole_map(127.0, 17.0))
   tab
 }
 
@@ -345,21 +341,21 @@ test "the radio, pausing, hurrying, dragging and reading all leave her on her wa
   set_time_limit(120s)
   tab = bound_for_the_lamp()
   call_benedek(tab)
-  expect prospect_of(tab, "farthing_light") == "7 climbs, down at 4:58 pm"
+  expect prospect_of(tab, :farthing_light) == "7 climbs, down at 4:58 pm"
   fly_until(tab, "2:30 pm")
 
   // These start on open country, a thermal, another village and her own, and come back to the
   // start.
   for (east, south) in [(11.0, 60.0), (16.0, 39.0), (52.0, 36.0), (127.0, 17.0)] {
-    point_at_map(tab, east, south)
+    hover_at(tab, on_whole_map(east, south))
     tab.pointer_down()
-    point_at_map(tab, 70.0, 25.0)
-    point_at_map(tab, east, south)
+    hover_at(tab, on_whole_map(70.0, 25.0))
+    hover_at(tab, on_whole_map(east, south))
     tab.pointer_up()
     expect text_of(tab, "#situation").ends_with("Down at 4:58 pm.")
   }
 
-  click_row(tab, "weir")
+  click_row(tab, :weir)
   tab.click("How to fly")
   for key in ["m", "h", "p", "h", "p"] { tab.press(key) }
   expect fly_to_the_end(tab) == "Lighthouse keeper, 4:58 pm"
@@ -369,20 +365,20 @@ test "on a way, a click on the map still steers, even from a hand that shakes a 
   set_time_limit(120s)
   tab = bound_for_the_lamp()
   call_benedek(tab)
-  click_map(tab, 127.0, 17.0)
-  expect prospect_of(tab, "farthing_light") == "5 climbs, down at 4:50 pm"
-  click_map(tab, 52.0, 36.0)
+  click_at(tab, on_whole_map(127.0, 17.0))
+  expect prospect_of(tab, :farthing_light) == "5 climbs, down at 4:50 pm"
+  click_at(tab, on_whole_map(52.0, 36.0))
   expect text_of(tab, "#situation").ends_with("Down at 2:52 pm.")
-  point_at_map(tab, 11.0, 60.0)
+  hover_at(tab, on_whole_map(11.0, 60.0))
   tab.pointer_down()
-  point_at_map(tab, 11.5, 60.5)
+  hover_at(tab, on_whole_map(11.5, 60.5))
   tab.pointer_up()
   expect text_of(tab, "#situation") == "Paused. Pressing on."
 }
 
 test "on a way, a choice that's made while the map is pressed isn't undone by letting go" {
   tab = bound_for_the_lamp()
-  point_at_map(tab, 11.0, 60.0)
+  hover_at(tab, on_whole_map(11.0, 60.0))
   tab.pointer_down()
   tab.press("f")
   tab.pointer_up()

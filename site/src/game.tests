@@ -1,6 +1,6 @@
 import test_tabs { BrowserTab, css, wait }
-import ./helpers { come_down_in_a_field, open_page, text_of, wait_until }
 import ./helpers/flights { following_until }
+import ./helpers/page { choose, come_down, is_lit, open_day, open_page, text_of, wait_until }
 import ./rules/day { clock }
 
 with test_tabs
@@ -12,10 +12,10 @@ fn shelf_link(tab: BrowserTab) -> Text {
 
 test "after flying another day, a reload gives that day's weather, and Back doesn't give the old" {
   set_time_limit(120s)
-  tab = open_page("/?day=5")
+  tab = open_day(5)
   tab.visit("/?day=77")
   tab.click("Take off")
-  come_down_in_a_field(tab)
+  come_down(tab, :in_a_field)
   tab.click("Fly another day")
   (address, wind) = (tab.address(), text_of(tab, "#wind"))
   expect address != "/?day=77"
@@ -36,21 +36,21 @@ test "the address stays as typed until take-off, and from then on names the day 
   first_day = shelf_link(tab)
   tab.click("Take off")
   expect tab.address() == first_day
-  come_down_in_a_field(tab)
+  come_down(tab, :in_a_field)
   expect tab.address() == first_day
 
   tab.click(each("Fly this day again", "Fly another day"))
   at_take_off = tab.address()
-  come_down_in_a_field(tab)
+  come_down(tab, :in_a_field)
   expect at_take_off == shelf_link(tab)
 }
 
 test "no take-off adds a step to Back, or drops the rest of the address" {
   set_time_limit(120s)
-  tab = open_page("/?day=5")
+  tab = open_day(5)
   tab.visit("/?from=ilka&day=stork")
   tab.click("Take off")
-  come_down_in_a_field(tab)
+  come_down(tab, :in_a_field)
   tab.click("Fly another day")
   expect tab.address().contains("from=ilka") and not tab.address().contains("stork")
   tab.back()
@@ -59,11 +59,11 @@ test "no take-off adds a step to Back, or drops the rest of the address" {
 
 test "if she chooses High Teasel at 3:55 and touches nothing more, she lands there" {
   set_time_limit(120s)
-  tab = helpers.take_off()
+  tab = page.take_off()
   tab.click("Hurry")
   wait_until(tab, "3:55 pm")
-  tab.click(css("[data-village=high_teasel].in-reach > button"))
-  tab.click("Land here")
+  expect is_lit(tab, :high_teasel)
+  choose(tab, :high_teasel, by: "Land here")
   wait(8s)
   expect text_of(tab, ".memoir h2") == "Shepherd" and text_of(tab, "#time") == "4:16 pm"
 
@@ -81,11 +81,10 @@ test "whenever she chooses a village in reach and touches nothing more, she land
       .max_by(it => flight.arrival_tick(it))
     else panic("no village is in reach")
 
-  tab = helpers.take_off()
+  tab = page.take_off()
   tab.click("Hurry")
   wait_until(tab, clock(flight.glider().tick))
-  tab.click(css("[data-village={village.name}] > button"))
-  tab.click("Land here")
+  choose(tab, village, by: "Land here")
   wait(10s)
   expect text_of(tab, "#time") == clock(flight.arrival_tick(village))
   expect text_of(tab, ".life").contains(village.title) and tab.count(css(".memoir li")) == 11

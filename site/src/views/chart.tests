@@ -1,10 +1,11 @@
 import math { tau }
-import test_tabs { BoundingBox, BrowserTab, TestColor, css, wait }
-import ../helpers {
-  call_benedek, choose, click_row, click_window, come_down_in_a_field, fly_to_the_end, fly_until,
-  height, open_page, settled_at_take_off, text_of, wait_until,
-}
+import test_tabs { BoundingBox, BrowserTab, css, wait }
 import ../helpers/flights { following_until }
+import ../helpers/page {
+  call_benedek, choose, click_at, click_row, color_of, come_down, fly_to_the_end, fly_until, height,
+  open_day, settled_at_take_off, text_of, wait_until,
+}
+import ../map/brush { xy }
 import ../map/camera { polar, reach_of, spot_of }
 import ../map/pointing { steer }
 import ../rules/atlas { Village, all_places, point_at }
@@ -21,7 +22,7 @@ with test_tabs
 fn paused_at(day: Int, tick: Int, across: Int, down: Int) -> (BrowserTab, Flight) {
   var flight = following_until(day, tick)
 
-  tab = open_page("/?day={day}")
+  tab = open_day(day)
   tab.resize(across, down)
   tab.click("Take off")
   tab.click("Hurry")
@@ -77,15 +78,9 @@ fn find_clear(tab: BrowserTab, flight: Flight, village: Village, shows_whole_map
   expect is_clear(layout, camera, at)
 
   size = camera.sprite_size()
-  glow = tab.color_at(css("canvas"), at.x - 14.0 * size, at.y - 11.0 * size)
+  glow = color_of(tab, at - xy(14.0, 11.0) * size)
   expect glow.r > glow.b + 70
   at
-}
-
-fn click_at(tab: BrowserTab, at: Spot) {
-  tab.point_at(css("canvas"), at.x, at.y)
-  tab.pointer_down()
-  tab.pointer_up()
 }
 
 test "on day 77 at 2:40, both villages in reach are clear, and a click lands her in Saint Orrin" {
@@ -155,7 +150,7 @@ test "in any window, every village in reach and every place within sight is clea
     (1384, 800),
   )
 
-  tab = open_page("/?day=1")
+  tab = open_day(1)
   tab.resize(across, down)
   wait(3s)
   _ = find_clear(tab, Flight(Day(1)), :alder_end, false)
@@ -170,19 +165,18 @@ test "in any window, every village in reach and every place within sight is clea
     expect_clear_from_anywhere(layout, true, [1150])
   }
 
-  click_row(tab, "farthing_light")
-  tab.click("Fly there")
+  choose(tab, :farthing_light, by: "Fly there")
   expect_clear_from_anywhere(layout_of(tab), false, [600, 1150])
   expect_clear_from_anywhere(layout_of(tab), true, [1150])
 
   tab.press("p")
-  come_down_in_a_field(tab)
+  come_down(tab, :in_a_field)
   expect_clear_from_anywhere(layout_of(tab), true, [0])
 }
 
 // Nothing else that's in the air is as dark as a stork's wing.
 fn shows_stork(tab: BrowserTab, at: Spot) -> Bool {
-  color = tab.color_at(css("canvas"), at.x, at.y)
+  color = color_of(tab, at)
   max(color.r, max(color.g, color.b)) < 70
 }
 
@@ -234,8 +228,6 @@ test "however the storks wheel, none shows on a thermal's height or on the rim o
   }
 }
 
-fn color_of(tab: BrowserTab, at: Spot) -> TestColor { tab.color_at(css("canvas"), at.x, at.y) }
-
 // The least red along a few pixels from the middle of a glide. A way's blue has very little.
 fn least_red(tab: BrowserTab, from: Spot, to: Spot) -> Int {
   reds =
@@ -248,9 +240,8 @@ test "the map draws her way, and more faintly the opened village's, and both go 
   (across, down) = each((1384, 800), (360, 700))
   (tab, flight) = paused_at(1, tick_at(15, 10), across, down)
   tab.click("Whole map")
-  click_row(tab, "nine_points")
-  tab.click("Fly there")
-  click_row(tab, "weir")
+  choose(tab, :nine_points, by: "Fly there")
+  click_row(tab, :weir)
   wait(4s)
 
   // Each of the two has one climb.
@@ -267,7 +258,7 @@ test "the map draws her way, and more faintly the opened village's, and both go 
   edge = hers.1 + polar((hers.0 - hers.1).angle(), 8.5 * camera.sprite_size())
   expect color_of(tab, edge).r > 200
 
-  click_row(tab, "weir")
+  click_row(tab, :weir)
   tab.click("Circle")
   wait(1s)
   expect least_red(tab, hers.0, hers.1) > bold + 40
@@ -281,8 +272,7 @@ test "a village has an hourglass on the map just while it's slipping away" {
   wait(4s)
   expect Village.all.filter(it => has_hourglass(tab, it)) == [Village.weir, :saint_orrin]
 
-  click_row(tab, "weir")
-  tab.click("Fly there")
+  choose(tab, :weir, by: "Fly there")
   wait(1s)
   expect not has_hourglass(tab, :weir)
 }
@@ -303,11 +293,11 @@ test "a click on the name Alder End lands her there, in both views" {
   if each(false, true) {
     tab.press("m")
     wait(3s)
-    click_window(tab, 82.0, 344.0)
+    click_at(tab, xy(82.0, 344.0))
   } else {
-    click_window(tab, 192.0, 290.0)
+    click_at(tab, xy(192.0, 290.0))
     expect text_of(tab, "#situation") == "Paused. Pressing on."
-    click_window(tab, 192.0, 318.0)
+    click_at(tab, xy(192.0, 318.0))
   }
 
   expect fly_to_the_end(tab) == "Keeper of the shop, 2:06 pm"
@@ -317,7 +307,7 @@ test "a click on the word orchards sets her on the way there, and so does a near
   tab = settled_at_take_off()
   for (x, y) in [(905.0, 372.0), (930.0, 399.0)] {
     tab.press("f")
-    click_window(tab, x, y)
+    click_at(tab, xy(x, y))
     expect text_of(tab, "#situation").ends_with("Down at 2:52 pm.")
   }
 }
@@ -376,17 +366,17 @@ test "both ends of every line that's painted at a village show a hand, and choos
 test "a click on the fields below Press on doesn't choose a village that's off the screen" {
   set_time_limit(120s)
   tab = settled_at_take_off()
-  click_window(tab, 612.0, 794.0)
+  click_at(tab, xy(612.0, 794.0))
   expect text_of(tab, "#situation") == "Paused. Pressing on."
   fly_until(tab, "2:01 pm")
-  choose(tab, "alder_end")
+  choose(tab, :alder_end)
   expect fly_to_the_end(tab).starts_with("Keeper of the shop")
   expect not tab.has_text(css(".memoir"), "meant to land")
 }
 
 test "a village that's partly off the screen can still be chosen" {
   tab = settled_at_take_off()
-  click_window(tab, 528.0, 8.0)
+  click_at(tab, xy(528.0, 8.0))
   expect text_of(tab, "#situation").ends_with("Down at 2:50 pm.")
 }
 
@@ -450,7 +440,7 @@ test "no near miss chooses a village or a swirl that's off the screen, or under 
     (across, down) = [(320, 568), (568, 320), (360, 700), (844, 390)][day % 4]
     var flight = Flight(Day(day))
     expect flight.call(:benedek)
-    tab = open_page("/?day={day}")
+    tab = open_day(day)
     tab.resize(across, down)
     tab.click("Take off")
     tab.press("p")
@@ -464,7 +454,7 @@ test "no near miss chooses a village or a swirl that's off the screen, or under 
       for step in 0..12 {
         miss = hidden.at + polar(F64(step) * tau / 12.0, 34.0 * camera.sprite_size())
         if not is_open(layout, miss) { continue }
-        click_window(tab, miss.x.floor(), miss.y.floor())
+        click_at(tab, xy(miss.x.floor(), miss.y.floor()), on: "main")
         expect text_of(tab, "#situation") != "Paused. {situation_of(flight).words}"
         tab.press("f")
         if is_open(Layout { ..layout, covers: [] }, hidden.at) {

@@ -1,13 +1,15 @@
 import test_tabs { BrowserTab, css, wait }
-import ../helpers {
-  choose, click_window, fly_to_the_end, middle_of, paused_at_take_off, settled_at_take_off, text_of,
+import ../helpers/page {
+  choose, click_at, fly_to_the_end, hover_at, middle_of, paused_at_take_off, settled_at_take_off,
+  text_of,
 }
+import ../map/brush { xy }
 
 with test_tabs
 
 fn bound_for_damson() -> BrowserTab {
   tab = settled_at_take_off()
-  choose(tab, "damson")
+  choose(tab, :damson)
   tab
 }
 
@@ -15,8 +17,7 @@ test "a click on the clock, the height, the wind or the status line leaves her o
   set_time_limit(120s)
   tab = bound_for_damson()
   for part in ["#time", "#height", "#wind", "#situation"] {
-    (x, y) = middle_of(tab, css(part))
-    click_window(tab, x, y)
+    click_at(tab, middle_of(tab, css(part)), on: part)
   }
 
   expect fly_to_the_end(tab) == "Grower of plums, 2:52 pm"
@@ -24,7 +25,7 @@ test "a click on the clock, the height, the wind or the status line leaves her o
 
 test "the country beside the status line is still the map" {
   tab = bound_for_damson()
-  click_window(tab, 150.0, 716.0)
+  click_at(tab, xy(150.0, 716.0))
   expect text_of(tab, "#situation") == "Paused. Pressing on."
 }
 
@@ -46,16 +47,17 @@ test "no press that starts on the instruments or the status line steers, and one
       (box.x + 2.0, box.y + box.height / 2.0), (right - 2.0, box.y + box.height / 2.0),
       (box.x + box.width / 2.0, box.y + 2.0), (box.x + box.width / 3.0, bottom - 1.0),
     ] {
-      for by_finger in [false, true] { click_window(tab, x, y, by_finger: by_finger) }
+      for by_finger in [false, true] { click_at(tab, xy(x, y), on: panel, by_finger: by_finger) }
       tab.point_at(css("main"), x, y)
       tab.pointer_down()
-      tab.point_at(css("canvas"), 150.0, 200.0)
+      hover_at(tab, xy(150.0, 200.0))
       tab.pointer_up()
       expect text_of(tab, "#situation") == unsteered
     }
 
     wait(1s)
-    click_window(tab, box.x + 30.0, if panel == "#situation" { box.y - 2.0 } else { bottom + 2.0 })
+    beside = if panel == "#situation" { box.y - 2.0 } else { bottom + 2.0 }
+    click_at(tab, xy(box.x + 30.0, beside))
     expect text_of(tab, "#situation") != unsteered
     tab.press("f")
   }
@@ -64,7 +66,7 @@ test "no press that starts on the instruments or the status line steers, and one
 test "a drag that starts on the map ends when it's let go over the instruments or the status line" {
   (x, panel) = each((600.0, "#time"), (80.0, "#situation"))
   tab = settled_at_take_off()
-  tab.point_at(css("canvas"), x, 400.0)
+  hover_at(tab, xy(x, 400.0))
   tab.pointer_down()
   at_first = text_of(tab, ".villages")
   tab.point_at(css(panel), 20.0, 10.0)
@@ -72,6 +74,6 @@ test "a drag that starts on the map ends when it's let go over the instruments o
 
   // The notebook's warnings follow her bearing.
   as_let_go = text_of(tab, ".villages")
-  tab.point_at(css("canvas"), x, 400.0)
+  hover_at(tab, xy(x, 400.0))
   expect as_let_go != at_first and text_of(tab, ".villages") == as_let_go
 }

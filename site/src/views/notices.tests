@@ -1,5 +1,5 @@
 import test_tabs { css, wait }
-import ../helpers { click_window, middle_of, take_off, text_of }
+import ../helpers/page { click_at, middle_of, take_off, text_of }
 
 with test_tabs
 
@@ -29,8 +29,7 @@ test "a click goes through a notice to the map" {
   tab.click("Hurry")
   wait(6s)
   tab.press("p")
-  (x, y) = middle_of(tab, css(".notices p"))
   before = text_of(tab, "#situation")
-  click_window(tab, x, y)
+  click_at(tab, middle_of(tab, css(".notices p")))
   expect text_of(tab, "#situation") != before
 }

@@ -1,14 +1,20 @@
 import test_tabs { BrowserTab, css, wait }
-import ../helpers {
-  choose, click_window, fly_to_the_end, is_steered, middle_of, open_day_one, paused_at_take_off,
+import ../helpers/page {
+  choose, click_at, fly_to_the_end, hover_at, middle_of, open_day, paused_at_take_off,
   settled_at_take_off, text_of,
 }
+import ../map/brush { xy }
 
 with test_tabs
 
+// Whether anything has taken her from the storks, on their way to the first thermal.
+fn is_steered(tab: BrowserTab) -> Bool {
+  not text_of(tab, "#situation").ends_with("Following the storks to rising air.")
+}
+
 fn on_the_radio_bound_for_damson() -> BrowserTab {
   tab = settled_at_take_off()
-  choose(tab, "damson")
+  choose(tab, :damson)
   tab.click("Radio")
   wait(1s)
   tab
@@ -23,10 +29,10 @@ test "a double click on Back to the sky leaves her on her way" {
 
 test "but a click there a second later is a click on the map" {
   tab = on_the_radio_bound_for_damson()
-  click_window(tab, 860.0, 590.0)
+  click_at(tab, xy(860.0, 590.0), on: "#close-radio")
   expect tab.count(css(".radio")) == 0
   wait(1s)
-  click_window(tab, 860.0, 590.0)
+  click_at(tab, xy(860.0, 590.0))
   expect text_of(tab, "#situation") == "Paused. Pressing on."
 }
 
@@ -34,20 +40,20 @@ test "a double click or tap on Fly another day doesn't steer the new flight" {
   set_time_limit(120s)
   tab = paused_at_take_off(1)
   tab.resize(1280, 800)
-  choose(tab, "alder_end")
+  choose(tab, :alder_end)
   expect fly_to_the_end(tab) == "Keeper of the shop, 2:06 pm"
   wait(2s)
   if each(false, true) {
-    (x, y) = middle_of(tab, "Fly another day")
-    for _ in 0..2 { click_window(tab, x, y, by_finger: true) }
+    button = middle_of(tab, "Fly another day")
+    for _ in 0..2 { click_at(tab, button, on: "main", by_finger: true) }
   } else {
     tab.double_click("Fly another day")
   }
 
   expect text_of(tab, "#situation") == "Following the storks to rising air."
   wait(500ms)
-  for key in ["p", "h"] { tab.press(key) }
-  choose(tab, "alder_end")
+  tab.press("p")
+  choose(tab, :alder_end)
   expect fly_to_the_end(tab).starts_with("Keeper of the shop")
   expect not tab.has_text(css(".memoir"), "meant to land")
 }
@@ -73,9 +79,10 @@ test "after a press anywhere else, the map ignores just those within half a seco
   ] {
     if start.is_on_radio { tab.press("r") }
     wait(1s)
-    click_window(tab, start.x, start.y, by_finger: by_finger)
+    layer = if start.is_on_radio { "dialog" } else { "main" }
+    click_at(tab, xy(start.x, start.y), on: layer, by_finger: by_finger)
     wait(delay)
-    click_window(tab, start.x - aside, start.y, by_finger: by_finger)
+    click_at(tab, xy(start.x - aside, start.y), by_finger: by_finger)
     expect is_steered(tab) == steers
     tab.press("f")
   }
@@ -83,11 +90,11 @@ test "after a press anywhere else, the map ignores just those within half a seco
 
 test "a press on a button that's disabled is a first half too" {
   tab = settled_at_take_off()
-  choose(tab, "alder_end")
+  choose(tab, :alder_end)
   wait(1s)
   button = tab.bounding_box("On your way")
-  click_window(tab, button.x + 2.0, button.y + 15.0)
-  click_window(tab, button.x - 27.0, button.y + 15.0)
+  click_at(tab, xy(button.x + 2.0, button.y + 15.0), on: "aside")
+  click_at(tab, xy(button.x - 27.0, button.y + 15.0))
   expect button.x - 27.0 < 1000.0 and tab.is_disabled("On your way")
 }
 
@@ -95,31 +102,31 @@ test "a second half doesn't steer by being dragged, or by being clicked a third 
   tab = settled_at_take_off()
   tab.press("up")
   warnings = text_of(tab, ".tally")
-  click_window(tab, 1004.0, 400.0)
-  tab.point_at(css("canvas"), 990.0, 400.0)
+  click_at(tab, xy(1004.0, 400.0), on: "aside")
+  hover_at(tab, xy(990.0, 400.0))
   tab.pointer_down()
-  tab.point_at(css("canvas"), 100.0, 400.0)
+  hover_at(tab, xy(100.0, 400.0))
   tab.pointer_up()
   expect text_of(tab, ".tally") == warnings
 
   tab.press("f")
-  click_window(tab, 990.0, 400.0)
+  click_at(tab, xy(990.0, 400.0))
   expect not is_steered(tab)
 }
 
 test "on an upright tablet, where the map grows under Take off, a double tap only takes off" {
-  tab = open_day_one()
+  tab = open_day(1)
   tab.resize(700, 1100)
   wait(1s)
-  (_, y) = middle_of(tab, "Take off")
-  for _ in 0..2 { click_window(tab, 40.0, y, by_finger: true) }
+  y = middle_of(tab, "Take off").y
+  for _ in 0..2 { click_at(tab, xy(40.0, y), on: "main", by_finger: true) }
   expect tab.bounding_box(css("canvas")).height > y and not is_steered(tab)
 }
 
 test "both halves count when the first was on the map" {
   tab = settled_at_take_off()
   for _ in 0..2 {
-    click_window(tab, 600.0, 500.0)
+    click_at(tab, xy(600.0, 500.0))
     expect is_steered(tab)
     tab.press("f")
   }

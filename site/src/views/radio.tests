@@ -1,5 +1,8 @@
 import test_tabs { BoundingBox, BrowserTab, css, open_blank_tab, wait }
-import ../helpers { click_window, fly_until, height, middle_of, take_off, text_of }
+import ../helpers/page {
+  click_at, click_row, fly_until, height, is_in_view, middle_of, take_off, text_of,
+}
+import ../map/brush { xy }
 
 with test_tabs
 
@@ -15,7 +18,7 @@ test "she can call those in range, and is told where the others are" {
 
 test "a call uses the battery once, and changes a future" {
   tab = take_off()
-  tab.click(css("[data-village=alder_end] > button"))
+  click_row(tab, :alder_end)
   tab.press("r")
   tab.double_click("Call Mother")
   expect tab.has_text(css("[data-caller=mother] blockquote"), "Have you got your good socks?")
@@ -59,30 +62,24 @@ fn on_touch_screen(across: Int, down: Int, day: Int = 1) -> BrowserTab {
   tab
 }
 
-// Whether all of something is inside the part of the radio that shows.
-fn is_in_view(tab: BrowserTab, selector: Str) -> Bool {
-  (radio, box) = (tab.bounding_box(css(".radio")), tab.bounding_box(css(selector)))
-  radio.y <= box.y and box.y + box.height <= radio.y + radio.height
-}
-
 test "on a small phone, the radio opens at its top, and Mother's answer stays in view" {
   set_time_limit(120s)
   (across, down) = each((844, 390), (568, 320), (320, 568))
   tab = on_touch_screen(across, down)
   tab.tap("Radio")
   wait(1s)
-  expect is_in_view(tab, "#battery")
+  expect is_in_view(tab, "#battery", ".radio")
   expect text_of(tab, "#battery") == "The battery will last for 3 more calls."
 
-  (x, y) = middle_of(tab, "Call Mother")
-  click_window(tab, x, y, by_finger: true)
-  expect is_in_view(tab, "[data-caller=mother] blockquote")
+  finger = middle_of(tab, "Call Mother")
+  click_at(tab, finger, on: ".radio", by_finger: true)
+  expect is_in_view(tab, "[data-caller=mother] blockquote", ".radio")
   wait(1s)
-  click_window(tab, x, y, by_finger: true)
+  click_at(tab, finger, on: ".radio", by_finger: true)
   expect text_of(tab, "#battery") == "The battery will last for 2 more calls."
 
   tab.tap("Call Old Benedek")
-  expect is_in_view(tab, "[data-caller=benedek] blockquote")
+  expect is_in_view(tab, "[data-caller=benedek] blockquote", ".radio")
 }
 
 // Opens the radio, scrolls a caller's button as far as half out of its top or its foot, and taps
@@ -90,17 +87,16 @@ test "on a small phone, the radio opens at its top, and Mother's answer stays in
 fn expect_answer_in_view(tab: BrowserTab, caller: Caller, is_at_top: Bool) {
   tab.press("r")
   wait(500ms)
-  expect is_in_view(tab, ".radio h2") and is_in_view(tab, "#battery")
+  expect is_in_view(tab, ".radio h2", ".radio") and is_in_view(tab, "#battery", ".radio")
 
   radio = tab.bounding_box(css(".radio"))
   edge = if is_at_top { radio.y } else { radio.y + radio.height }
-  tab.scroll_by(css(".radio"), 0.0, middle_of(tab, "Call {caller.title}").1 - edge)
-  (x, middle) = middle_of(tab, "Call {caller.title}")
-  y = middle + if is_at_top { 10.0 } else { -10.0 }
-  click_window(tab, x, y, by_finger: true)
-  expect is_in_view(tab, "[data-caller={caller.name}] blockquote")
+  tab.scroll_by(css(".radio"), 0.0, middle_of(tab, "Call {caller.title}").y - edge)
+  at = middle_of(tab, "Call {caller.title}") + xy(0.0, if is_at_top { 10.0 } else { -10.0 })
+  click_at(tab, at, on: ".radio", by_finger: true)
+  expect is_in_view(tab, "[data-caller={caller.name}] blockquote", ".radio")
 
-  finger = BoundingBox { x: x - 20.0, y: y - 20.0, width: 40.0, height: 40.0 }
+  finger = BoundingBox { x: at.x - 20.0, y: at.y - 20.0, width: 40.0, height: 40.0 }
   buttons = css(".radio li button")
   expect tab.count(buttons) == 0 or not tab.bounding_boxes(buttons).any(it => it.overlaps(finger))
 
@@ -123,7 +119,7 @@ test "so are the answers of those who come into range later, down to the battery
   set_time_limit(120s)
   (across, down) = each((320, 568), (568, 320))
   tab = on_touch_screen(across, down, day: 2)
-  for key in ["p", "h"] { tab.press(key) }
+  tab.press("p")
   is_at_top = each(true, false)
   for (caller, time) in [(Caller.tomas, "2:40 pm"), (:ilka, "3:40 pm"), (:stranger, "4:30 pm")] {
     fly_until(tab, time)

@@ -1,27 +1,15 @@
-import test_tabs { BrowserTab, css, open_tab, role, wait }
-import ../helpers { come_down_in_a_field, open_day_one, open_page, take_off, text_of }
+import test_tabs { BrowserTab, css, open_tab, role }
+import ../helpers/page { Landing, choose, come_down, download, open_day, take_off, text_of }
 
 with test_tabs
 
-fn come_down(tab: BrowserTab, is_at_home: Bool) {
-  tab.click("Hurry")
-  if is_at_home {
-    tab.click(css("[data-village=alder_end] > button"))
-    tab.click("Land here")
-  } else {
-    tab.click("Circle")
-  }
-
-  wait(if is_at_home { 2s } else { 6s })
-}
-
 test "each life is shelved once, and is still there after a reload" {
   tab = take_off()
-  come_down(tab, true)
+  come_down(tab, :at_home)
   expect text_of(tab, "#lives") == "You have lived 1 of 27 lives: Keeper of the shop."
-  for is_at_home in [false, true] {
+  for landing in [Landing.in_a_field, :at_home] {
     tab.click("Fly this day again")
-    come_down(tab, is_at_home)
+    come_down(tab, landing)
   }
 
   tab.reload()
@@ -30,7 +18,7 @@ test "each life is shelved once, and is still there after a reload" {
 }
 
 test "the day's link gives its weather" {
-  tab = open_day_one()
+  tab = open_day(1)
   expect tab.count(css("#lives")) == 0
   expect tab.attribute(css(".shelf a"), "href") == "?day=1"
 }
@@ -46,12 +34,6 @@ fn words_in(tab: BrowserTab, part: Str) -> List<Text> {
   tab.texts(css("{part} > .memoir :is(h2, p, h3, li)"))
 }
 
-fn download_from(tab: BrowserTab, part: Str) -> (Text, List<u8>) {
-  tab.click(css("{part} button", text: "Keep the memoir"))
-  file = tab.downloads().last() else panic("nothing was downloaded")
-  (file.name, file.body)
-}
-
 fn all_stored(tab: BrowserTab) -> List<(Text, Text?)> {
   tab.stored_keys(:local).map(key => (key, tab.stored(:local, key)))
 }
@@ -59,8 +41,8 @@ fn all_stored(tab: BrowserTab) -> List<(Text, Text?)> {
 test "after a reload, a title opens the same words and the same file, with their day" {
   set_time_limit(120s)
   tab = take_off()
-  come_down(tab, true)
-  (words, file) = (words_in(tab, "aside"), download_from(tab, ".again"))
+  come_down(tab, :at_home)
+  (words, file) = (words_in(tab, "aside"), download(tab))
   expect words[0] == "Keeper of the shop" and words[3].starts_with("It was 2:06 pm.")
   expect tab.count(css(".memoir li.nameless")) == 11
 
@@ -68,7 +50,7 @@ test "after a reload, a title opens the same words and the same file, with their
   tab.click("Keeper of the shop")
   expect text_of(tab, "#flown") == "Flown on day 1"
   expect words_in(tab, "dialog") == words and tab.count(css(".memoir li.nameless")) == 11
-  expect download_from(tab, "dialog") == file and tab.downloads().size == 2
+  expect download(tab) == file and tab.downloads().size == 2
   tab.click("Close")
   expect tab.count(css("dialog")) == 0
   tab.click("Take off")
@@ -77,16 +59,15 @@ test "after a reload, a title opens the same words and the same file, with their
 
 test "living a life again replaces its memoir, and no other" {
   set_time_limit(120s)
-  tab = open_page("/?day=77")
-  tab.click("Take off")
-  come_down(tab, true)
+  tab = take_off(day: 77)
+  come_down(tab, :at_home)
   at_home = words_in(tab, "aside")
   tab.click("Fly this day again")
-  come_down_in_a_field(tab)
+  come_down(tab, :in_a_field)
 
   tab.visit("/?day=1")
   tab.click("Take off")
-  come_down_in_a_field(tab)
+  come_down(tab, :in_a_field)
   expect text_of(tab, "#lives")
     == "You have lived 2 of 27 lives: Keeper of the shop, The woman in the field."
   tab.click("The woman in the field")
@@ -103,13 +84,13 @@ test "living a life again replaces its memoir, and no other" {
 test "reading by the keyboard, before take-off or after landing, leaves everything as it was" {
   set_time_limit(120s)
   tab = take_off()
-  come_down(tab, true)
+  come_down(tab, :at_home)
   tab.visit("/?day=077")
   (across, down) = each((1384, 800), (320, 568))
   tab.resize(across, down)
   if each(false, true) {
     tab.click("Take off")
-    come_down_in_a_field(tab)
+    come_down(tab, :in_a_field)
   }
 
   tab.focus("Keeper of the shop")
@@ -128,25 +109,25 @@ test "reading by the keyboard, before take-off or after landing, leaves everythi
 
 test "a title from before memoirs were kept stays and counts, until she lives that life again" {
   set_time_limit(120s)
-  tab = open_day_one()
+  tab = open_day(1)
   tab.store(:local, "lives", `{"titles":["Miller"]}`)
   tab.reload()
   expect text_of(tab, "#lives") == "You have lived 1 of 27 lives: Miller (its memoir wasn't kept)."
   tab.click("Take off")
-  come_down(tab, true)
+  come_down(tab, :at_home)
   expect text_of(tab, "#lives")
     == "You have lived 2 of 27 lives: Miller (its memoir wasn't kept), Keeper of the shop."
 
   tab.store(:local, "lives", `{"titles":["The woman in the field","Miller"]}`)
   expect tab.has_text(css("#lives"), "The woman in the field (its memoir wasn't kept)")
   tab.click("Fly this day again")
-  come_down_in_a_field(tab)
+  come_down(tab, :in_a_field)
   expect text_of(tab, "#lives")
     == "You have lived 2 of 27 lives: The woman in the field, Miller (its memoir wasn't kept)."
 }
 
 test "a shelved memoir keeps its own words, though the page would no longer write them" {
-  tab = open_day_one()
+  tab = open_day(1)
   tab.store(:local, "lives", `{"titles":["Miller","Potter"]}`)
   tab.store(:local, "memoir/Potter", "\{damaged")
   tab.store(
@@ -160,16 +141,15 @@ test "a shelved memoir keeps its own words, though the page would no longer writ
   tab.click("Miller")
   expect words_in(tab, "dialog")
     == ["Miller", "A memoir", "Up.", "Down.", "Places I could have landed", "Alas."]
-  expect download_from(tab, "dialog").1 == "As it was.".bytes
+  expect download(tab).body == "As it was.".bytes
 }
 
 test "two tabs that are flying at once each add to the same shelf" {
   set_time_limit(120s)
   (first, second) = (take_off(), take_off())
-  first.click(css("[data-village=alder_end] > button"))
-  first.click("Land here")
+  choose(first, :alder_end, by: "Land here")
   first.click("Hurry")
-  come_down_in_a_field(second)
+  come_down(second, :in_a_field)
   for (reader, writer) in [(first, second), (second, first)] {
     expect text_of(reader, "#lives")
       == "You have lived 2 of 27 lives: Keeper of the shop, The woman in the field."
@@ -181,17 +161,17 @@ test "two tabs that are flying at once each add to the same shelf" {
 test "if storage is full, the page says so, the memoir downloads, and the shelf stays as it was" {
   set_time_limit(120s)
   tab = take_off()
-  come_down(tab, true)
+  come_down(tab, :at_home)
   kept = words_in(tab, "aside")
   expect not tab.has_text(css("aside"), "couldn't be shelved")
 
   // The second flight is a new life, or the same one in other weather.
   tab.set_storage_full(true)
   tab.click("Fly another day")
-  come_down(tab, each(false, true))
+  come_down(tab, each(Landing.all))
   expect tab.has_text(role(:alert), "This memoir couldn't be shelved")
   shown = words_in(tab, "aside")
-  expect shown != kept and download_from(tab, ".again").1.utf8_lossy().contains(shown[2])
+  expect shown != kept and download(tab).text().contains(shown[2])
 
   for _ in 0..2 {
     expect text_of(tab, "#lives") == "You have lived 1 of 27 lives: Keeper of the shop."
@@ -205,11 +185,11 @@ test "once there's room again, the next memoir is shelved, and nothing is said" 
   set_time_limit(120s)
   tab = take_off()
   tab.set_storage_full(true)
-  come_down(tab, true)
+  come_down(tab, :at_home)
   expect tab.has_text(css("aside"), "couldn't be shelved") and tab.count(css("#lives")) == 0
   tab.set_storage_full(false)
   tab.click("Fly this day again")
-  come_down_in_a_field(tab)
+  come_down(tab, :in_a_field)
   expect not tab.has_text(css("aside"), "couldn't be shelved")
   expect text_of(tab, "#lives") == "You have lived 1 of 27 lives: The woman in the field."
 }
