@@ -1,9 +1,47 @@
 import test_tabs { BrowserTab, css, wait }
 import ./helpers/flights { following_until }
-import ./helpers/page { choose, come_down, is_lit, open_day, open_page, text_of, wait_until }
+import ./helpers/page {
+  choose, come_down, height, is_lit, open_day, open_page, text_of, wait_until,
+}
 import ./rules/day { clock }
 
 with test_tabs
+
+test "a minute passes in a second, or four in a hurry, and none in a pause" {
+  tab = page.take_off()
+  tab.click("Circle")
+  wait(2s)
+  expect height(tab) == 540 and text_of(tab, "#time") == "2:02 pm"
+  expect text_of(tab, "#situation") == "There's no rising air here, and you're sinking."
+  tab.press("h")
+  wait(1s)
+  expect height(tab) == 420 and text_of(tab, "#time") == "2:06 pm"
+  tab.press("p")
+  wait(5s)
+  expect height(tab) == 420
+}
+
+test "she doesn't sink while the tab is hidden" {
+  tab = page.take_off()
+  tab.click("Circle")
+  wait(1s)
+  tab.hide()
+  wait(1m)
+  tab.show()
+  wait(250ms)
+
+  // The hidden minute counts as a quarter of a second, so that's 45 ticks in all.
+  expect height(tab) == 555
+}
+
+test "following the storks climbs to the top of their thermal" {
+  tab = page.take_off()
+  wait(8s)
+  expect text_of(tab, "#situation") == "Climbing with the storks, to 1050 m."
+  wait(6s)
+  expect text_of(tab, "#situation") == "At the top, waiting for the storks to move on."
+  expect height(tab) == 1050
+}
 
 // The address that the shelf gives for the day.
 fn shelf_link(tab: BrowserTab) -> Text {

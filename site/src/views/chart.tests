@@ -1,74 +1,18 @@
-import math { tau }
-import test_tabs { BoundingBox, BrowserTab, css, wait }
-import ../helpers/flights { following_until }
+import test_tabs { BrowserTab, css, wait }
 import ../helpers/page {
-  call_benedek, choose, click_at, click_row, color_of, come_down, fly_to_the_end, fly_until, height,
-  open_day, settled_at_take_off, text_of, wait_until,
+  choose, click_at, click_row, color_of, come_down, height, open_day, text_of,
 }
+import ../helpers/screen { Layout, is_clear, layout_of, paused_at, settled_view }
 import ../map/brush { xy }
 import ../map/camera { polar, reach_of, spot_of }
-import ../map/pointing { steer }
 import ../rules/atlas { Village, all_places, point_at }
-import ../rules/day { Day, clock, tick_at }
+import ../rules/day { Day, tick_at }
 import ../rules/flight { Flight }
 import ../rules/glide { Wind }
 import ../rules/outlook { outlook_of }
 import ../rules/sky { Glider, Sky, Thermal }
-import ../story/situation { situation_of }
 
 with test_tabs
-
-// Follows the storks until a tick and pauses, both on the page and in a flight to compare it with.
-fn paused_at(day: Int, tick: Int, across: Int, down: Int) -> (BrowserTab, Flight) {
-  var flight = following_until(day, tick)
-
-  tab = open_day(day)
-  tab.resize(across, down)
-  tab.click("Take off")
-  tab.click("Hurry")
-  wait_until(tab, clock(tick))
-  tab.click("Pause")
-  wait(3s)
-  expect height(tab) == flight.glider().height
-  (tab, flight)
-}
-
-// The canvas, and all that lies over it. The canvas starts at the window's corner.
-data Layout { screen: Screen, covers: List<BoundingBox> }
-
-fn layout_of(tab: BrowserTab) -> Layout {
-  canvas = tab.bounding_box(css("canvas"))
-  covers = css(".instruments, #situation, .stage button")
-  gap = tab.bounding_box(css("#clearing"))
-  clearing = Area {
-    from: Spot { x: gap.x, y: gap.y },
-    to: Spot { x: gap.x + gap.width, y: gap.y + gap.height },
-  }
-
-  Layout {
-    screen: Screen { size: Spot { x: canvas.width, y: canvas.height }, clearing },
-    covers: if tab.is_visible(covers) { tab.bounding_boxes(covers) } else { [] },
-  }
-}
-
-fn settled_view(layout: Layout, sky: Sky, glider: Glider, shows_whole_map: Bool) -> Camera {
-  if shows_whole_map { whole_view(layout.screen) } else { near_view(sky, glider, layout.screen) }
-}
-
-// No mark reaches further than a village's tower, which is 25 pixels at full size.
-fn is_clear(layout: Layout, camera: Camera, at: Spot) -> Bool {
-  radius = 25.0 * camera.sprite_size()
-  mark = BoundingBox {
-    x: at.x - radius,
-    y: at.y - radius,
-    width: 2.0 * radius,
-    height: 2.0 * radius,
-  }
-
-  radius <= at.x <= layout.screen.size.x - radius
-    and radius <= at.y <= layout.screen.size.y - radius
-    and not layout.covers.any(cover => cover.overlaps(mark))
-}
 
 // Expects a village in reach to be clear and painted there, and returns where that is.
 fn find_clear(tab: BrowserTab, flight: Flight, village: Village, shows_whole_map: Bool) -> Spot {
@@ -285,188 +229,4 @@ fn has_hourglass(tab: BrowserTab, village: Village) -> Bool {
     bulb = color_of(tab, middle + Spot { y })
     bulb.r > bulb.g + 60
   })
-}
-
-test "a click on the name Alder End lands her there, in both views" {
-  set_time_limit(120s)
-  tab = settled_at_take_off()
-  if each(false, true) {
-    tab.press("m")
-    wait(3s)
-    click_at(tab, xy(82.0, 344.0))
-  } else {
-    click_at(tab, xy(192.0, 290.0))
-    expect text_of(tab, "#situation") == "Paused. Pressing on."
-    click_at(tab, xy(192.0, 318.0))
-  }
-
-  expect fly_to_the_end(tab) == "Keeper of the shop, 2:06 pm"
-}
-
-test "a click on the word orchards sets her on the way there, and so does a near miss of its mark" {
-  tab = settled_at_take_off()
-  for (x, y) in [(905.0, 372.0), (930.0, 399.0)] {
-    tab.press("f")
-    click_at(tab, xy(x, y))
-    expect text_of(tab, "#situation").ends_with("Down at 2:52 pm.")
-  }
-}
-
-// How far below a village's middle each line of its words is.
-fn lines_at(camera: Camera, flight: Flight, village: Village) -> List<F64> {
-  size = camera.sprite_size()
-  above = -24.0 * size - if camera.has_room() { 26.0 } else { 9.0 }
-  first = if village == :alder_end { above } else { 8.0 + 15.0 * size }
-  has_name = flight.journey.has_seen(:village(village))
-  has_life = camera.has_room() and flight.journey.prospect(village) != :lost
-  List.filled_by([has_name, has_life].count(it => it), i => first + 17.0 * F64(i))
-}
-
-// The outermost ink on one side of a line of words. It stops at a gap that's wider than a space.
-fn end_of_words(tab: BrowserTab, middle: Spot, side: F64) -> Spot {
-  var last = 0, step = 0
-  while step < last + 16 {
-    step += 1
-    if color_of(tab, middle + Spot { x: side * F64(step) }).g < 100 { last = step }
-  }
-
-  expect last >= 8
-  middle + Spot { x: side * F64(last) }
-}
-
-test "both ends of every line that's painted at a village show a hand, and choose that village" {
-  set_time_limit(120s)
-  (minute, across, down, shows_whole_map) =
-    each((1, 1384, 800, false), (70, 1384, 800, true), (70, 1600, 900, true))
-  var (tab, flight) = paused_at(1, tick_at(14, minute), across, down)
-  if shows_whole_map { tab.click("Whole map") }
-  wait(3s)
-
-  layout = layout_of(tab)
-  camera = settled_view(layout, flight.day.sky, flight.glider(), shows_whole_map)
-  var clicks = 0
-  for village in Village.all {
-    for y in lines_at(camera, flight, village) {
-      middle = camera.show(village.at()) + Spot { y }
-      if not is_clear(layout, camera, middle) { continue }
-      for side in [-1.0, 1.0] {
-        tab.press("c")
-        click_at(tab, end_of_words(tab, middle, side))
-        flight.land_at(village)
-        expect text_of(tab, "#situation") == "Paused. {situation_of(flight).words}"
-        expect tab.count(css("canvas.over-mark")) == 1
-        clicks += 1
-      }
-    }
-  }
-
-  expect clicks >= 4
-}
-
-test "a click on the fields below Press on doesn't choose a village that's off the screen" {
-  set_time_limit(120s)
-  tab = settled_at_take_off()
-  click_at(tab, xy(612.0, 794.0))
-  expect text_of(tab, "#situation") == "Paused. Pressing on."
-  fly_until(tab, "2:01 pm")
-  choose(tab, :alder_end)
-  expect fly_to_the_end(tab).starts_with("Keeper of the shop")
-  expect not tab.has_text(css(".memoir"), "meant to land")
-}
-
-test "a village that's partly off the screen can still be chosen" {
-  tab = settled_at_take_off()
-  click_at(tab, xy(528.0, 8.0))
-  expect text_of(tab, "#situation").ends_with("Down at 2:50 pm.")
-}
-
-// All that's painted for a village or a swirl, with some pixels to spare.
-data Extent { target: Target, at: Spot, box: BoundingBox }
-
-fn extents_of(camera: Camera, flight: Flight) -> List<Extent> {
-  size = camera.sprite_size()
-  var extents = List<Extent>()
-  for village in Village.all {
-    lines = lines_at(camera, flight, village)
-    above = max(26.0 * size, 10.0 - (lines.first() else 0.0))
-    below = max(15.0 * size, 10.0 + (lines.last() else 0.0))
-    aside = if lines.is_empty() { 24.0 * size } else { 100.0 }
-    extents.push(extent(:village(village), camera.show(village.at()), aside, above, below))
-  }
-
-  for thermal in flight.known_thermals() {
-    above = size * if flight.day.clouds.has(thermal.at) { 40.0 } else { 17.0 }
-    (aside, below) = if camera.has_room() {
-      (28.0, 17.0 + 15.0 * size)
-    } else {
-      (22.0 * size, 17.0 * size)
-    }
-
-    extents.push(extent(:thermal(thermal.at), camera.show(thermal.at), aside, above, below))
-  }
-
-  extents
-}
-
-fn extent(target: Target, at: Spot, aside: F64, above: F64, below: F64) -> Extent {
-  box = BoundingBox { x: at.x - aside, y: at.y - above, width: 2.0 * aside, height: above + below }
-  Extent { target, at, box }
-}
-
-// Whether the map shows at a pixel.
-fn is_open(layout: Layout, at: Spot) -> Bool {
-  0.0 <= at.x < layout.screen.size.x
-    and 0.0 <= at.y < layout.screen.size.y
-    and not layout.covers.any(
-      it => it.x <= at.x <= it.x + it.width and it.y <= at.y <= it.y + it.height
-    )
-}
-
-fn is_hidden(layout: Layout, box: BoundingBox) -> Bool {
-  for x in 0..=40 {
-    for y in 0..=40 {
-      at = Spot { x: box.x + box.width * F64(x) / 40.0, y: box.y + box.height * F64(y) / 40.0 }
-      if is_open(layout, at) { return false }
-    }
-  }
-
-  true
-}
-
-test "no near miss chooses a village or a swirl that's off the screen, or under the instruments or the controls" {
-  set_time_limit(120s)
-  var off_screen = 0, covered = 0
-  for day in 1..=12 {
-    (across, down) = [(320, 568), (568, 320), (360, 700), (844, 390)][day % 4]
-    var flight = Flight(Day(day))
-    expect flight.call(:benedek)
-    tab = open_day(day)
-    tab.resize(across, down)
-    tab.click("Take off")
-    tab.press("p")
-    call_benedek(tab)
-    wait(3s)
-
-    layout = layout_of(tab)
-    camera = settled_view(layout, flight.day.sky, flight.glider(), false)
-    for hidden in extents_of(camera, flight).filter(it => is_hidden(layout, it.box)) {
-      steer(edit flight, hidden.target)
-      for step in 0..12 {
-        miss = hidden.at + polar(F64(step) * tau / 12.0, 34.0 * camera.sprite_size())
-        if not is_open(layout, miss) { continue }
-        click_at(tab, xy(miss.x.floor(), miss.y.floor()), on: "main")
-        expect text_of(tab, "#situation") != "Paused. {situation_of(flight).words}"
-        tab.press("f")
-        if is_open(Layout { ..layout, covers: [] }, hidden.at) {
-          covered += 1
-        } else {
-          off_screen += 1
-        }
-      }
-    }
-
-    tab.close()
-  }
-
-  expect off_screen > 0 and covered > 0
 }

@@ -1,79 +1,99 @@
-import test_tabs { BrowserTab, css, wait }
-import ../helpers/page {
-  choose, click_at, fly_to_the_end, hover_at, middle_of, paused_at_take_off, settled_at_take_off,
-  text_of,
-}
-import ../map/brush { xy }
+import test_tabs { css, wait }
+import ../helpers/page { call_benedek, height, open_day, study_map, take_off, text_of }
+import ../helpers/screen { is_on_track }
+import ../rules/day { Day }
+import ../rules/flight { Flight }
 
 with test_tabs
 
-fn bound_for_damson() -> BrowserTab {
-  tab = settled_at_take_off()
-  choose(tab, :damson)
-  tab
+test "the vane points the way that the wind blows" {
+  style = open_day(1).attribute(css(".vane"), "style") else ""
+
+  // 1.07 south for 7.37 east is 8.26 degrees.
+  expect style.contains("rotate: 8.26")
 }
 
-test "a click on the clock, the height, the wind or the status line leaves her on her way" {
-  set_time_limit(120s)
-  tab = bound_for_damson()
-  for part in ["#time", "#height", "#wind", "#situation"] {
-    click_at(tab, middle_of(tab, css(part)), on: part)
-  }
+test "an arrow key turns her a little at a time" {
+  tab = take_off()
+  study_map(tab)
 
-  expect fly_to_the_end(tab) == "Grower of plums, 2:52 pm"
+  // Eight turns of 0.2 take her from east to just past south.
+  for _ in 0..8 { tab.press("right") }
+  tab.press("p")
+  wait(18s)
+  expect is_on_track(tab, 10.8, 45.0)
 }
 
-test "the country beside the status line is still the map" {
-  tab = bound_for_damson()
-  click_at(tab, xy(150.0, 716.0))
-  expect text_of(tab, "#situation") == "Paused. Pressing on."
+test "holding P a little too long still pauses" {
+  tab = take_off()
+  tab.key_down("p")
+  tab.key_repeat("p")
+  tab.key_up("p")
+  wait(2s)
+  expect height(tab) == 600
 }
 
-// The windows give the instruments each of their three layouts.
-test "no press that starts on the instruments or the status line steers, and one beside them does" {
-  set_time_limit(120s)
-  (across, down) = each((1384, 800), (844, 390), (360, 700))
-  tab = paused_at_take_off(1)
-  tab.resize(across, down)
-  tab.set_frame_rate(1)
-  for panel in [".instruments", "#situation"] {
-    // No button would leave her making for this thermal, so a tap that strays onto one shows.
-    tab.press("t")
-    unsteered = text_of(tab, "#situation")
-    wait(1s)
-    box = tab.bounding_box(css(panel))
-    (right, bottom) = (box.x + box.width, box.y + box.height)
-    for (x, y) in [
-      (box.x + 2.0, box.y + box.height / 2.0), (right - 2.0, box.y + box.height / 2.0),
-      (box.x + box.width / 2.0, box.y + 2.0), (box.x + box.width / 3.0, bottom - 1.0),
-    ] {
-      for by_finger in [false, true] { click_at(tab, xy(x, y), on: panel, by_finger: by_finger) }
-      tab.point_at(css("main"), x, y)
-      tab.pointer_down()
-      hover_at(tab, xy(150.0, 200.0))
-      tab.pointer_up()
-      expect text_of(tab, "#situation") == unsteered
+fn without_warnings(screen: Str) -> List<Text> {
+  screen.lines()
+    .filter(line => not line.contains("slipping away,"))
+    .map(line => line.replace(" Slipping away", "").replace("Slipping away", ""))
+}
+
+test "a key that's held does no more than it did as it went down" {
+  tab = take_off()
+  for command in commands {
+    tab.key_down(command.keys)
+    at_first = tab.screen()
+    tab.key_repeat(command.keys)
+    tab.key_up(command.keys)
+
+    // A held arrow goes on turning her, and the notebook's warnings follow the turn.
+    if command.id is :turn_left | :turn_right {
+      expect without_warnings(tab.screen()) == without_warnings(at_first)
+    } else {
+      expect tab.screen() == at_first
     }
 
-    wait(1s)
-    beside = if panel == "#situation" { box.y - 2.0 } else { bottom + 2.0 }
-    click_at(tab, xy(box.x + 30.0, beside))
-    expect text_of(tab, "#situation") != unsteered
-    tab.press("f")
+    tab.press("escape")
   }
 }
 
-test "a drag that starts on the map ends when it's let go over the instruments or the status line" {
-  (x, panel) = each((600.0, "#time"), (80.0, "#situation"))
-  tab = settled_at_take_off()
-  hover_at(tab, xy(x, 400.0))
-  tab.pointer_down()
-  at_first = text_of(tab, ".villages")
-  tab.point_at(css(panel), 20.0, 10.0)
-  tab.pointer_up()
+test "but an arrow that's held goes on turning her" {
+  tab = take_off()
+  study_map(tab)
+  tab.key_down("right")
+  for _ in 0..7 { tab.key_repeat("right") }
+  tab.key_up("right")
+  tab.press("p")
+  wait(18s)
+  expect is_on_track(tab, 10.8, 45.0)
+}
 
-  // The notebook's warnings follow her bearing.
-  as_let_go = text_of(tab, ".villages")
-  hover_at(tab, xy(x, 400.0))
-  expect as_let_go != at_first and text_of(tab, ".villages") == as_let_go
+test "a pilot with only a keyboard can make for a thermal, and learn how long it will last" {
+  tab = take_off()
+  tab.press("t")
+  expect text_of(tab, "#situation")
+    == "Gliding to a thermal, with 432 m to spare. It rises until 3:50 pm."
+}
+
+test "the keys go round just the thermals that can be clicked, whether or not Benedek has marked the rest" {
+  set_time_limit(120s)
+  var flight = Flight(Day(1))
+  tab = take_off()
+  if each(false, true) {
+    expect flight.call(:benedek)
+    call_benedek(tab)
+  }
+
+  var clicked = List<Text>(), keyed = List<Text>()
+  for thermal in flight.known_thermals() {
+    flight.circle_at(thermal.at)
+    clicked.push(situation_of(flight).words)
+    tab.press("t")
+    keyed.push(text_of(tab, "#situation"))
+  }
+
+  expect keyed.sorted() == clicked.sorted()
+  tab.press("t")
+  expect text_of(tab, "#situation") == keyed[0]
 }

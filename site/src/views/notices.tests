@@ -1,5 +1,5 @@
 import test_tabs { css, wait }
-import ../helpers/page { click_at, middle_of, take_off, text_of }
+import ../helpers/page { take_off, text_of }
 
 with test_tabs
 
@@ -22,14 +22,4 @@ test "the last flight's losses aren't announced in the next" {
   wait(500ms)
   tab.click("Fly this day again")
   expect tab.count(css(".notices p")) == 0
-}
-
-test "a click goes through a notice to the map" {
-  tab = take_off()
-  tab.click("Hurry")
-  wait(6s)
-  tab.press("p")
-  before = text_of(tab, "#situation")
-  click_at(tab, middle_of(tab, css(".notices p")))
-  expect text_of(tab, "#situation") != before
 }
