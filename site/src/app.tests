@@ -1,6 +1,5 @@
 import test_tabs { BrowserTab, css, wait }
-import ./helpers/page { click_at, color_of, on_whole_map, open_day, study_map, take_off, text_of }
-import ./map/brush { xy }
+import ./helpers/page { click_at, on_whole_map, open_day, take_off, text_of }
 
 with test_tabs
 
@@ -15,21 +14,6 @@ test "nothing happens until she takes off, whatever is clicked or pressed" {
   expect text_of(tab, "#situation") == "Following the storks to rising air."
 }
 
-fn is_sunlit(tab: BrowserTab, east: F64, south: F64) -> Bool {
-  color = color_of(tab, on_whole_map(east, south))
-  color.r > color.b + 30
-}
-
-test "the sunlit circle is what she can glide to, carried downwind" {
-  tab = take_off()
-  study_map(tab)
-
-  // From (11, 37), 600 ticks take the air to (15.4, 37.6), and her 15 km further.
-  expect is_sunlit(tab, 29.4, 37.6) and not is_sunlit(tab, 31.4, 37.6)
-  expect is_sunlit(tab, 15.4, 51.6) and not is_sunlit(tab, 15.4, 53.6)
-  expect is_sunlit(tab, 15.4, 23.6) and not is_sunlit(tab, 15.4, 21.6)
-}
-
 test "the page fits a phone" {
   tab = open_day(1)
   tab.resize(360, 700)
@@ -39,21 +23,6 @@ test "the page fits a phone" {
   expect not tab.overflows_horizontally(css("html"))
   expect not tab.overflows_horizontally(css(".instruments"))
   expect tab.bounding_box("Circle").x >= 0.0
-}
-
-fn glows(tab: BrowserTab, east: F64, south: F64) -> Bool {
-  color = color_of(tab, on_whole_map(east, south) - xy(12.0, 8.0))
-  color.r > color.b + 110
-}
-
-test "a village glows on the map just while it's in reach" {
-  tab = take_off()
-  study_map(tab)
-  expect glows(tab, 9.0, 36.0) and not glows(tab, 52.0, 36.0)
-  tab.click("Pause")
-  tab.click("Hurry")
-  wait(16s)
-  expect not glows(tab, 9.0, 36.0) and glows(tab, 52.0, 36.0)
 }
 
 test "no run of clicks, keys and reloads breaks the page" {

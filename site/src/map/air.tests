@@ -1,4 +1,8 @@
+import test_tabs { BrowserTab, wait }
 import ../helpers/flights { fly, following_until }
+import ../helpers/page { color_of }
+import ../helpers/screen { layout_of, paused_at, settled_view }
+import ../rules/atlas { Village }
 import ../rules/day { Day, tick_at }
 import ./camera { framing, reach_of, whole_map }
 
@@ -38,6 +42,64 @@ test "all afternoon and in any view, the storks show, keep off her, and leave he
         // Any lower, and her circle is hardly wider than she is.
         if flight.glider().height >= 400 { expect crowding(camera, flight, birds) <= 0.2 }
       }
+    }
+  }
+}
+
+// On the page.
+
+// Nothing else that's in the air is as dark as a stork's wing.
+fn shows_stork(tab: BrowserTab, at: Spot) -> Bool {
+  color = color_of(tab, at)
+  max(color.r, max(color.g, color.b)) < 70
+}
+
+// Whether a stork shows anywhere in the figures below a thermal.
+fn hides_height(tab: BrowserTab, camera: Camera, thermal: Thermal) -> Bool {
+  middle = camera.show(thermal.at) + Spot { y: 9.0 + 15.0 * camera.sprite_size() }
+  for x in -16..=16 by 2 {
+    for y in -4..=4 by 2 {
+      if shows_stork(tab, middle + Spot { x: F64(x), y: F64(y) }) { return true }
+    }
+  }
+
+  false
+}
+
+test "on day 1 at 3:20, the storks don't hide the height of the thermal that they're making for"
+    with test_tabs {
+  set_time_limit(120s)
+  (tab, flight) = paused_at(1, tick_at(15, 20), 1384, 800)
+  camera = settled_view(layout_of(tab), flight.day.sky, flight.glider(), false)
+  expect not hides_height(tab, camera, flight.lead_of(0) else panic("she has lost the storks"))
+}
+
+test "however the storks wheel, none shows on a thermal's height or on the rim of her circle"
+    with test_tabs {
+  set_time_limit(120s)
+  (minute, across, down, shows_whole_map) =
+    each((10, 1384, 800, false), (85, 1384, 800, false), (80, 360, 700, true))
+  (tab, flight) = paused_at(1, tick_at(14, minute), across, down)
+  if shows_whole_map { tab.click("Whole map") }
+  wait(3s)
+
+  camera = settled_view(layout_of(tab), flight.day.sky, flight.glider(), shows_whole_map)
+  reach = reach_of(flight.day.sky, flight.glider())
+  in_reach =
+    flight.known_thermals().filter(it => flight.day.sky.is_in_reach(flight.glider(), it.at))
+  for _ in 0..6 {
+    wait(750ms)
+    if camera.has_room() {
+      expect not in_reach.any(thermal => hides_height(tab, camera, thermal))
+    }
+
+    for step in 0..126 {
+      rim = camera.pixel(reach.middle + polar(F64(step) / 20.0, reach.radius))
+
+      // Damson's name is inked just as dark.
+      below = rim - camera.show(Village.damson.at())
+      is_on_name = below.x.abs() < 32.0 and 8.0 < below.y < 26.0
+      expect is_on_name or not shows_stork(tab, rim)
     }
   }
 }

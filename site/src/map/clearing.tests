@@ -1,5 +1,11 @@
-import ../rules/atlas { point_at }
+import test_tabs { BrowserTab, css, wait }
+import ../helpers/page { choose, click_at, color_of, come_down, height, open_day, text_of }
+import ../helpers/screen { Layout, is_clear, layout_of, paused_at, settled_view }
+import ../rules/atlas { Village, point_at }
+import ../rules/day { Day, tick_at }
+import ../rules/flight { Flight }
 import ../rules/glide { Wind }
+import ./brush { xy }
 
 // Bars along the top, the right and the bottom leave a clearing of at least 120 pixels each way.
 fn screen_of(across: u16, down: u16, bars: (u8, u8, u8)) -> Screen {
@@ -90,4 +96,112 @@ test "a pixel is in an opening just when it's on the canvas and under no cover" 
       expect open.any(it => is_inside(pixel, it, 0.0)) == is_open
     }
   }
+}
+
+// On the page.
+
+// Expects a village in reach to be clear and painted there, and returns where that is.
+fn find_clear(tab: BrowserTab, flight: Flight, village: Village, shows_whole_map: Bool) -> Spot {
+  layout = layout_of(tab)
+  camera = settled_view(layout, flight.day.sky, flight.glider(), shows_whole_map)
+  at = camera.show(village.at())
+  expect is_clear(layout, camera, at)
+
+  size = camera.sprite_size()
+  glow = color_of(tab, at - xy(14.0, 11.0) * size)
+  expect glow.r > glow.b + 70
+  at
+}
+
+test "on day 77 at 2:40, both villages in reach are clear, and a click lands her in Saint Orrin"
+    with test_tabs {
+  set_time_limit(120s)
+  (across, down) = each((1384, 800), (360, 700))
+  (tab, flight) = paused_at(77, tick_at(14, 40), across, down)
+  expect height(tab) == 923
+  _ = find_clear(tab, flight, :damson, false)
+  click_at(tab, find_clear(tab, flight, :saint_orrin, false))
+  tab.click("Pause")
+  wait(9s)
+  expect text_of(tab, ".memoir h2") == "Tuner of bells"
+  expect text_of(tab, ".life")
+    .starts_with("It was 3:10 pm. They were pouring bronze when I reached Saint Orrin")
+}
+
+test "on a phone that's on its side, a click makes for either village in reach, in both views"
+    with test_tabs {
+  set_time_limit(120s)
+  (tab, flight) = paused_at(1, tick_at(15, 0), 740, 360)
+  expect height(tab) == 1128
+  for shows_whole_map in [false, true] {
+    for village in [Village.damson, :saint_orrin] {
+      click_at(tab, find_clear(tab, flight, village, shows_whole_map))
+      expect tab.has_text(css("[data-village={village.name}]"), "On your way")
+      wait(3s)
+    }
+
+    tab.click("Whole map")
+    wait(3s)
+  }
+}
+
+// Tries her all over the country, at every sort of height and in the strongest winds.
+fn expect_clear_from_anywhere(layout: Layout, shows_whole_map: Bool, heights: [Int]) {
+  for wind in [Wind { x: 750, y: -600 }, Wind { x: 750, y: 600 }, Wind { x: 250 }] {
+    sky = Sky { wind, thermals: [] }
+    for east in 0..=140 by 7 {
+      for south in 0..=80 by 8 {
+        for meters in heights {
+          glider = Glider { at: point_at(east, south), height: meters }
+          camera = settled_view(layout, sky, glider, shows_whole_map)
+          for place in all_places() {
+            distance = (spot_of(place.at()) - spot_of(glider.at)).length()
+            is_needed = distance <= 6.0 + 0.008 * F64(meters)
+              or (place is :village(_) and sky.is_in_reach(glider, place.at()))
+            if is_needed { expect is_clear(layout, camera, camera.show(place.at())) }
+          }
+        }
+      }
+    }
+  }
+}
+
+// The windows are the smallest, and those on each side of the style sheet's breakpoints.
+test "in any window, every village in reach and every place within sight is clear" with test_tabs {
+  set_time_limit(120s)
+  (across, down) = each(
+    (320, 568),
+    (360, 700),
+    (568, 320),
+    (760, 320),
+    (760, 1024),
+    (761, 320),
+    (761, 1024),
+    (1100, 400),
+    (1101, 320),
+    (1384, 800),
+  )
+
+  tab = open_day(1)
+  tab.resize(across, down)
+  wait(3s)
+  _ = find_clear(tab, Flight(Day(1)), :alder_end, false)
+
+  // The status line takes more room for a thermal than for the storks, and most for a way.
+  tab.click("Take off")
+  tab.press("p")
+  for key in ["f", "t"] {
+    tab.press(key)
+    layout = layout_of(tab)
+    expect_clear_from_anywhere(layout, false, [1, 600, 900, 1150])
+    expect_clear_from_anywhere(layout, true, [1150])
+  }
+
+  choose(tab, :farthing_light, by: "Fly there")
+  expect_clear_from_anywhere(layout_of(tab), false, [600, 1150])
+  expect_clear_from_anywhere(layout_of(tab), true, [1150])
+
+  tab.press("p")
+  come_down(tab, :in_a_field)
+  expect_clear_from_anywhere(layout_of(tab), true, [0])
 }

@@ -1,8 +1,12 @@
+import test_tabs { BrowserTab, wait }
 import ../helpers/flights { fly }
-import ../rules/day { Day }
+import ../helpers/page { choose, click_row, color_of }
+import ../helpers/screen { layout_of, paused_at }
+import ../rules/day { Day, tick_at }
 import ../rules/outlook { outlook_of }
 import ../rules/sky { Thermal }
 import ./camera { framing, reach_of, whole_map }
+import ./clearing { whole_view }
 
 fn gap_at(x: F64, y: F64) -> Gap { Gap { middle: xy(x, y), radius: 5.0 } }
 
@@ -46,4 +50,44 @@ test "in any view, every way shows, and where there's room none touches a mark o
       }
     }
   }
+}
+
+// On the page.
+
+// The least red along a few pixels from the middle of a glide. A way's blue has very little.
+fn least_red(tab: BrowserTab, from: Spot, to: Spot) -> Int {
+  reds =
+    List.filled_by(10, i => color_of(tab, (from + to) / 2.0 + polar((to - from).angle(), F64(i))).r)
+  reds.min() else panic("there are ten")
+}
+
+test "the map draws her way, and more faintly the opened village's, and both go under the marks"
+    with test_tabs {
+  set_time_limit(120s)
+  (across, down) = each((1384, 800), (360, 700))
+  (tab, flight) = paused_at(1, tick_at(15, 10), across, down)
+  tab.click("Whole map")
+  choose(tab, :nine_points, by: "Fly there")
+  click_row(tab, :weir)
+  wait(4s)
+
+  // Each of the two has one climb.
+  camera = whole_view(layout_of(tab).screen)
+  [hers, opened] = [Village.nine_points, :weir].map(village => {
+    way = outlook_of(flight)[Int(village)].way else panic("it has no way")
+    (camera.show(way.legs[0].end.at), camera.show(village.at()))
+  }) else panic("there are two")
+
+  (bold, faint) = (least_red(tab, hers.0, hers.1), least_red(tab, opened.0, opened.1))
+  expect bold < 60 and bold < faint
+
+  // This is the paper of an unseen village's mark, on the side that her way comes in from.
+  edge = hers.1 + polar((hers.0 - hers.1).angle(), 8.5 * camera.sprite_size())
+  expect color_of(tab, edge).r > 200
+
+  click_row(tab, :weir)
+  tab.click("Circle")
+  wait(1s)
+  expect least_red(tab, hers.0, hers.1) > bold + 40
+  expect least_red(tab, opened.0, opened.1) > faint + 15
 }
