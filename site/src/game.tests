@@ -83,6 +83,14 @@ test "the address stays as typed until take-off, and from then on names the day 
   expect at_take_off == shelf_link(tab)
 }
 
+test "the address can ask for the last day, 9999" {
+  tab = open_day(9999)
+  expect text_of(tab, "#wind") == "13 km/h from the north-west"
+  tab.click("Take off")
+  expect tab.address() == "/?day=9999"
+  expect text_of(tab, ".tally") == "12 open, 0 slipping away, 0 gone"
+}
+
 test "no take-off adds a step to Back, or drops the rest of the address" {
   set_time_limit(120s)
   tab = open_day(5)

@@ -34,6 +34,27 @@ test "a click on the map makes for a thermal, a village or open country" {
   expect text_of(tab, "#situation") == "Paused. Pressing on."
 }
 
+test "a swirl, its cloud and its height all choose its thermal, and T goes on from there" {
+  tab = settled_at_take_off()
+  click_at(tab, each(xy(704.0, 452.0), xy(704.0, 423.0), xy(703.0, 480.0)))
+  expect text_of(tab, "#situation") == "Paused. You're 334 m too low for that thermal."
+  tab.press("t")
+  expect text_of(tab, "#situation") == "Paused. You're 508 m too low for that thermal."
+
+  // Behind the storks, it starts again from the shortest glide.
+  for key in ["f", "t"] { tab.press(key) }
+  expect text_of(tab, "#situation")
+    .starts_with("Paused. Gliding to a thermal, with 432 m to spare.")
+}
+
+test "a right click doesn't steer, and a violet glint is open country" {
+  tab = settled_at_take_off()
+  tab.right_click(css("canvas"))
+  expect text_of(tab, "#situation") == "Paused. Following the storks to rising air."
+  click_at(tab, xy(576.0, 229.0))
+  expect text_of(tab, "#situation") == "Paused. Pressing on."
+}
+
 test "a click on the name Alder End lands her there, in both views" {
   set_time_limit(120s)
   tab = settled_at_take_off()
