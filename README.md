@@ -146,6 +146,6 @@ The rest of the weather, the storks, the radio, the address, the drawing and the
 
 ## The code
 
-In site/src, rules/ has the flying and story/ the words, and neither has any vars or views. Start with rules/hope.stet, which decides when a place is lost, and rules/way.stet, which shows that it's never late. rules/wayfinder.stet finds the ways that the notebook offers, rules/timetable.stet flies them, and rules/outlook.stet says which are slipping away. Positions are in whole nanometers, and the wind is in centimeters a tick. map/ paints the canvas, map/clearing.stet keeps the places out from under the controls, and map/pointing.stet says what a click chooses. views/ has the markup, and game.stet holds the flight that's on the page.
+In site/src, rules/ has the flying and story/ the words, and neither has any vars or views. Start with rules/hope.stet, which decides when a place is lost, and rules/best_pilot.stet, which shows that it's never late. rules/wayfinder.stet finds the ways that the notebook offers, rules/timetable.stet flies them, and rules/outlook.stet says which are slipping away. Positions are in whole nanometers, and the wind is in centimeters a tick. map/ paints the canvas, map/clearing.stet keeps the places out from under the controls, and map/pointing.stet says what a click chooses. views/ has the markup, and game.stet holds the flight that's on the page.
 
 It uses Stet's look, icons, dialog, shortcuts and tooltips. It leaves out toasts, because one can't be taken back, and a flight's losses would be announced over the next flight. It leaves out extra/zoomable and extra/gestures, because the view follows her height and a drag steers. The list of villages has no columns to sort or filter, so it isn't a data_table.

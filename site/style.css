@@ -140,8 +140,8 @@ aside:has(.preface) h1 { margin-top: 1rem; font-size: 2.9rem; }
 .villages li > button::before { content: ""; order: 1; width: 100%; }
 .villages .slipping { font-size: 0.8rem; white-space: nowrap; }
 .villages .slipping svg { margin-right: 0.15rem; }
-.way, .prospect { order: 2; color: var(--faded); }
-.way { font-size: 0.8rem; }
+.whereabouts, .prospect { order: 2; color: var(--faded); }
+.whereabouts { font-size: 0.8rem; }
 .prospect { font-size: 0.85rem; font-style: italic; }
 .in-reach .prospect { color: #7d4300; font-weight: bold; }
 
@@ -210,7 +210,7 @@ aside:has(> .memoir) h1 { color: var(--faded); font-size: 1rem; text-align: cent
 .static { color: var(--faded); line-height: 1.2; font-style: italic; text-align: end; }
 .radio blockquote { grid-column: 1 / 3; margin: 0; padding: 0.5rem 0.75rem; border: 0; border-radius: 0.4rem; background: var(--sunlight); color: inherit; font-style: italic; scroll-margin-block: 0.6rem; }
 
-/* What she notices drifts over the top of the map, and never gets in the way of a click. */
+/* What she notices drifts over the top of the map, and never stops a click. */
 .notices { position: absolute; inset: 5rem 4rem auto; display: grid; gap: 0.3rem; justify-items: center; pointer-events: none; }
 .notices p {
   margin: 0;

@@ -55,7 +55,7 @@ fn keep_on_map(middle: F64, half_view: F64, length: F64) -> F64 {
   middle.clamp(inset, length - inset)
 }
 
-// Moves part of the way to another view.
+// Moves toward another view, by a part of the difference.
 pub fn Camera.eased_to(self, goal: Camera, part: F64) -> Camera {
   Camera {
     middle: @middle + (goal.middle - @middle) * part,

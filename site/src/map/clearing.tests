@@ -7,7 +7,7 @@ import ../rules/flight { Flight }
 import ../rules/glide { Wind }
 import ./brush { xy }
 
-// Bars along the top, the right and the bottom leave a clearing of at least 120 pixels each way.
+// Bars along the top, the right and the bottom leave a clearing of at least 120 by 120 pixels.
 fn screen_of(across: u16, down: u16, bars: (u8, u8, u8)) -> Screen {
   from = Spot { y: F64(bars.0) }
   to = from + Spot { x: 120.0 + F64(across % 2000), y: 120.0 + F64(down % 1200) }

@@ -91,7 +91,7 @@ fn paint_fields(pen: Pen, edit rng: Rng) {
 }
 
 fn paint_farm(pen: Pen, at: Spot, edit rng: Rng) {
-  // Neighboring farms lie the same way, as if they followed the slope.
+  // Neighboring farms lie at the same angle, as if they followed the slope.
   angle = (at.x / 17.0).sin() + (at.y / 11.0).cos() * 0.6
   along = polar(angle, 1.4 + 1.6 * rng.float())
   var corner = at - along / 2.0

@@ -2,13 +2,13 @@
 import math
 import random
 import ./atlas { Village, all_places, home, point_at }
+import ./best_pilot { is_clear_cut, leaves_no_doubt }
 import ./geometry { Point, centimeter, kilometer }
 import ./glide { Wind }
 import ./ground { ground_at }
 import ./journey { Journey }
 import ./sky { Sky, Thermal }
 import ./storks { Flock, plan_flock }
-import ./way { is_clear_cut, leaves_no_doubt }
 
 const release_height = 600
 const seconds_per_tick = 2
@@ -108,7 +108,7 @@ pub spec fn is_forecast(text: [u8]) -> Bool {
   any point in compass { unnumbered(text) == " km/h from the " + point }
 }
 
-pub spec fn is_way(text: [u8]) -> Bool {
+pub spec fn are_whereabouts(text: [u8]) -> Bool {
   text == "right here" or any point in compass {
     unnumbered(text) == " m " + point or unnumbered(text) == " km " + point
   }
@@ -135,8 +135,8 @@ pub fn describe_wind(wind: Wind) -> Text {
 }
 
 // Where one point is from another, such as "12 km north-east" or "300 m south".
-pub fn describe_way(from: Point, to: Point) -> Text {
-  claim is_way(result)
+pub fn describe_whereabouts(from: Point, to: Point) -> Text {
+  claim are_whereabouts(result)
 
   if from == to { return "right here" }
   meters = max(from.meters_to(to), 1)

@@ -12,12 +12,12 @@ expect describe_wind(Wind { x: 1000 }) == "18 km/h from the west"
 expect describe_wind(Wind { x: 600, y: 800 }) == "18 km/h from the north-west"
 expect describe_wind(Wind { y: -500 }) == "9 km/h from the south"
 
-expect describe_way(point_at(10, 10), point_at(13, 6)) == "5 km north-east"
-expect describe_way(Point {}, Point { y: 300 * meter }) == "300 m south"
-expect describe_way(Point {}, Point { x: -999 * meter }) == "999 m west"
-expect describe_way(Point {}, Point { x: -1000 * meter }) == "1 km west"
-expect describe_way(Point {}, Point { y: -2500 * meter }) == "3 km north"
-expect describe_way(Point {}, Point {}) == "right here"
+expect describe_whereabouts(point_at(10, 10), point_at(13, 6)) == "5 km north-east"
+expect describe_whereabouts(Point {}, Point { y: 300 * meter }) == "300 m south"
+expect describe_whereabouts(Point {}, Point { x: -999 * meter }) == "999 m west"
+expect describe_whereabouts(Point {}, Point { x: -1000 * meter }) == "1 km west"
+expect describe_whereabouts(Point {}, Point { y: -2500 * meter }) == "3 km north"
+expect describe_whereabouts(Point {}, Point {}) == "right here"
 
 test "a day's number decides its weather" {
   expect Day(7) == Day(7)
@@ -37,7 +37,7 @@ fn villages_missed(number: Int) -> List<Village> {
   Village.all.filter(village => not can_land_in(flight, village))
 }
 
-test "a pilot who finds her own way from take-off lands in each of the twelve villages" {
+test "a pilot who finds her own route from take-off lands in each of the twelve villages" {
   // The last seven once began with Saint Orrin or Weir a meter beyond any thermal's top.
   expect villages_missed(each(1, 2, 3, 4, 5, 6, 746, 1127, 4424, 5511, 6817, 6945, 8038)) == []
 }

@@ -1,5 +1,6 @@
 // The pilot's choices, and how each turns into a move for every tick.
 import ./atlas { Caller, Village, map_height, map_width }
+import ./best_pilot { stand_apart }
 import ./day { Day }
 import ./geometry { Point, kilometer }
 import ./journey { Journey }
@@ -8,7 +9,6 @@ import ./sky {
 }
 import ./storks { has_shown }
 import ./timetable { Way, is_on, stays_on }
-import ./way { stand_apart }
 import ./wayfinder { Survey, uses_only }
 
 // She can feel a thermal from this far away, and find its core.
@@ -331,7 +331,7 @@ pub fn Flight.next_thermal(self) -> Thermal? {
   known[(chosen + 1) % known.size]
 }
 
-// When she'd be down in a village if she made for it now, with just enough climbing on the way.
+// When she'd be down in a village if she made for it now, with just enough climbing to get there.
 pub fn Flight.arrival_tick(self, village: Village) -> Int {
   glider = @glider()
   cost = @day.sky.cost(glider.at, village.at())

@@ -119,7 +119,7 @@ test "however she flies, nothing mourned comes back and each other village is mo
 const whimsical_day = Day(3)
 
 // Rounding once kept Saint Orrin open until 4:07 pm, for a 901 m glide from a 900 m thermal.
-test "on day 220, Saint Orrin is mourned at the very tick when the last way there closes" {
+test "on day 220, Saint Orrin is mourned at the very tick when the last route there closes" {
   var flight = following_until(220, 2857)
   expect flight.journey.prospect(:saint_orrin) == :too_low and can_land_in(flight, :saint_orrin)
   flight.tick()
@@ -160,7 +160,7 @@ test "on real days, she could still have landed in each village one tick before 
   }
 }
 
-test "a call on the way down doesn't disturb a landing" {
+test "a call during the final glide doesn't disturb a landing" {
   flight = Flight(Day(1))
   calls = Map.of([Caller.mother, :benedek], caller => (50 + 100 * Int(caller), caller))
   expect settles_as_promised(flight, home, calls)

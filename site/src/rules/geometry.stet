@@ -1,7 +1,7 @@
 // Points on the map, and the facts about circles that the proofs of gliding rest on.
 // Everything is in whole nanometers, so that no rule depends on how a float is rounded. They're
 // that fine because each step is rounded to one, and a village can't be given up while all the
-// rounding on the way could still add up to a tick of gliding.
+// rounding of a glide could still add up to a tick of gliding.
 
 pub const centimeter = 10_000_000
 pub const meter = 100 * centimeter

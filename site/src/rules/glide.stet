@@ -136,7 +136,7 @@ proof fn shares_fit(x: Int, y: Int, ticks: Int, step_x: Int, step_y: Int) {
   claim is_within(step_x, step_y, top_speed)
   claim is_within(x - step_x, y - step_y, (ticks - 1) * cruising_speed)
 
-  // Without its rounding, which is at most a nanometer each way, the step is at cruising speed.
+  // Without its rounding, which is at most a nanometer on each axis, the step is at cruising speed.
   spec extra_x = step_x.clamp(-1, 1)
   spec extra_y = step_y.clamp(-1, 1)
   lengths_scale(x, y, cruising_speed, step_x - extra_x, step_y - extra_y, 1, ticks)

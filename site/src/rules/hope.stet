@@ -1,6 +1,6 @@
 // Whether any rising air that's left could still bring her to a place.
 //
-// She could chain thermals in countless ways, but one number sums up her position in the race
+// There are countless chains of thermals, but one number sums up her position in the race
 // against their dying. Her *lag* is the height that she'd have if she had climbed all day, less the
 // height that she does have. Climbing leaves it as it is, and everything else adds to it. So for
 // each thermal there's a *deadline*: the greatest lag with which she can arrive there and still get
@@ -107,7 +107,7 @@ pub spec fn catches(
 
 spec fn meets(lag: Int, deadline: Int?) -> Bool { deadline is some(latest) and lag <= latest }
 
-// Whether every deadline allows for each way of leaving its thermal.
+// Whether every deadline allows for each glide that leaves its thermal.
 pub spec fn are_generous(sky: Sky, lines: Lifelines) -> Bool {
   lines.deadlines.size == sky.thermals.size and every i in 0..sky.thermals.size {
     allows_for_goal(sky, lines, sky.thermals[i], lines.deadlines[i])
@@ -141,7 +141,7 @@ spec fn allows_for_hop(
   }
 }
 
-// Whether no deadline is later than some one way of leaving its thermal allows.
+// Whether no deadline is later than some one glide from its thermal allows.
 pub spec fn are_earned(sky: Sky, lines: Lifelines) -> Bool {
   lines.deadlines.size == sky.thermals.size
     and every i in 0..sky.thermals.size { is_earned(sky, lines, i, lines.deadlines[i]) }

@@ -1,10 +1,10 @@
 // One flight, and all that the pilot will remember of it.
 import ./atlas { Caller, Place, Village, all_places }
+import ./best_pilot { fly_for, hope_gives_a_chance, is_clear_cut, is_sure_from }
 import ./geometry { Point, is_within, kilometer, meter }
 import ./hope { Lifelines, are_earned, are_generous, is_cut_off, stays_cut_off }
 import ./sky { Glider, Move, Sky, is_lawful, reaches }
 import ./timetable { Way, is_on, way_is_hope }
-import ./way { fly_for, hope_has_a_way, is_clear_cut, is_sure_from }
 
 // The radio's battery lasts for this many calls.
 pub const most_calls = 3
@@ -162,7 +162,7 @@ pub fn Journey.can_get_to(self, village: Village, extra_height: Size = 0) -> Boo
 
   lines = @lifelines[Int(village)]
   start = Glider { ..@glider, height: @glider.height + extra_height }
-  proof if is_open { hope_has_a_way(@sky, lines, @glider, start) }
+  proof if is_open { hope_gives_a_chance(@sky, lines, @glider, start) }
   @sky.is_in_reach(fly_for(@sky, lines, start), village.at())
 }
 

@@ -1,4 +1,4 @@
-// A pilot for tests, who finds a way to a village by trying thermal after thermal. She works
+// A pilot for tests, who finds a route to a village by trying thermal after thermal. She works
 // forward from where she is, and shares nothing with hope.stet, which works backward.
 import ../helpers/flights { fly_out }
 import ./atlas { Village }
@@ -6,7 +6,7 @@ import ./flight { Flight }
 import ./geometry { Point }
 import ./sky { Glider, Sky, Thermal }
 
-// The thermals to climb in on the way to a goal, in order. It's none if there's no way there.
+// The thermals to climb in to get to a goal, in order. It's none if she can't get there.
 pub fn find_route(sky: Sky, glider: Glider, goal: Point) -> List<Thermal>? {
   var visits: List<Visit> = [Visit { glider, route: [] }]
   var best = Map<Point, Int>(), next = 0

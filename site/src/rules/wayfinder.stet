@@ -1,8 +1,8 @@
 // Finds the quickest way to each village, by the thermals that she knows of.
 //
 // Climbing leaves her lag as it is (see hope.stet), and with less lag she's at every height sooner.
-// So the best way into a thermal is the one with the least lag, wherever she's going afterward, and
-// one search for shortest paths serves all twelve villages.
+// So the best trail into a thermal is the one with the least lag, wherever she's going afterward,
+// and one search for shortest paths serves all twelve villages.
 import ./atlas { Village }
 import ./geometry { Point }
 import ./glide { cruising_speed }
@@ -58,7 +58,7 @@ pub fn Survey.new(sky: Sky, take known: List<Thermal>, start: Glider) -> Survey 
   Survey { sky, known, start, footholds }
 }
 
-// The best way into each known thermal that she can get to, from the least lag to the most.
+// The best trail into each known thermal that she can get to, from the least lag to the most.
 fn find_footholds(sky: Sky, known: [Thermal], glider: Glider) -> List<Foothold> {
   proved require every thermal in known { sky.thermals.has(thermal) }
   claim every foothold in result { is_firm(sky, known, glider, foothold) }
@@ -87,7 +87,7 @@ fn find_footholds(sky: Sky, known: [Thermal], glider: Glider) -> List<Foothold> 
   }
 }
 
-// Keeps the better of two ways into the same thermal.
+// Keeps the better of two trails into the same thermal.
 fn offer(edit waiting: List<Foothold>, take arrival: Foothold) {
   if waiting.any(it => it.thermal == arrival.thermal and it.lag() <= arrival.lag()) { return }
   waiting.retain(it => it.thermal != arrival.thermal)

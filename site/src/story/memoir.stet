@@ -1,6 +1,6 @@
 // The memoir that she writes, long after she has landed.
 import ../rules/atlas { Caller, Place, Sight, Village, home }
-import ../rules/day { clock, describe_way, describe_wind }
+import ../rules/day { clock, describe_whereabouts, describe_wind }
 import ../rules/geometry { Point }
 import ../rules/glide { Wind }
 import ../rules/ground { Ground, ground_at }
@@ -10,7 +10,7 @@ import ./future { Future, future_in, is_honest, lament_for }
 import ./line { Line, is_discreet, spelled }
 import ./wording {
   blocks_join, forecast_names_nothing, names_only, names_stop_after_of, names_stop_at,
-  numbers_name_nothing, sentences_join, way_names_nothing,
+  numbers_name_nothing, sentences_join, whereabouts_name_nothing,
 }
 
 pub data Memoir { title: Text, flight: List<Line>, life: List<Line>, laments: List<Line> }
@@ -227,12 +227,12 @@ fn bearing_line(how: Str, village: Village, here: Point) -> Line {
   proved require names_only(how, []) and not how.bytes.has('@')
   claim is_discreet(result) and result.place == Place.village(village)
 
-  way = describe_way(village.at(), here)
-  spec before = how + [','] + (" " + way + " of ")
-  proof way_names_nothing(way)
+  whereabouts = describe_whereabouts(village.at(), here)
+  spec before = how + [','] + (" " + whereabouts + " of ")
+  proof whereabouts_name_nothing(whereabouts)
   proof names_stop_after_of(before, village)
   proof cut_join(before, '@', ".")
-  Line { words: "{how}, {way} of @.", place: Place.village(village) }
+  Line { words: "{how}, {whereabouts} of @.", place: Place.village(village) }
 }
 
 table open_title(ground: Ground) -> Str {

@@ -82,7 +82,7 @@ fn has_route(flight: Flight, village: Village) -> Bool {
   find_route(flight.day.sky, flight.glider(), village.at()) is not none
 }
 
-test "however she flies, the line holds out a village just while there's a way to it" {
+test "however she flies, the line holds out a village just while she could still get there" {
   fly_restlessly(each(1..=60), flight => {
     words = situation_of(flight).words
     if flight.course is :land(village) {

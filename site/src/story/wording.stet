@@ -1,6 +1,6 @@
 // Which places a text names, and why putting texts together never names another by accident.
 import ../rules/atlas { Place, Village, all_places }
-import ../rules/day { compass, is_forecast, is_way, unnumbered }
+import ../rules/day { are_whereabouts, compass, is_forecast, unnumbered }
 
 // Whether every place whose name is anywhere in the text is one of these.
 pub spec fn names_only(text: [u8], places: [Place]) -> Bool {
@@ -123,22 +123,22 @@ pub proof fn forecast_names_nothing(forecast: [u8]) {
   numbers_name_nothing("The wind was " + forecast, [])
 }
 
-pub proof fn way_names_nothing(way: [u8]) {
-  require is_way(way)
-  claim names_only(" " + way + " of ", []) and not way.has('@')
+pub proof fn whereabouts_name_nothing(text: [u8]) {
+  require are_whereabouts(text)
+  claim names_only(" " + text + " of ", []) and not text.has('@')
 
-  if way == "right here" {
+  if text == "right here" {
     prove names_only(" right here of ", [])
   } else {
     prove every i in 0..8 {
-      if unnumbered(way) == " m " + compass[i] or unnumbered(way) == " km " + compass[i] {
-        names_only(" " + unnumbered(way) + " of ", []) and not unnumbered(way).has('@')
+      if unnumbered(text) == " m " + compass[i] or unnumbered(text) == " km " + compass[i] {
+        names_only(" " + unnumbered(text) + " of ", []) and not unnumbered(text).has('@')
       }
     } by {
       compass_names_nothing(i)
     }
 
-    numbers_name_nothing(" " + way + " of ", [])
+    numbers_name_nothing(" " + text + " of ", [])
   }
 }
 

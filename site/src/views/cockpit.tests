@@ -9,7 +9,7 @@ import ../rules/flight { Flight }
 
 with test_tabs
 
-test "the vane points the way that the wind blows" {
+test "the vane points where the wind blows" {
   style = open_day(1).attribute(css(".vane"), "style") else ""
 
   // 1.07 south for 7.37 east is 8.26 degrees.

@@ -26,7 +26,7 @@ test "a village that's shown in reach is landed in, and the memoir tells the fut
   expect not tab.has_text(css("body"), "Honeyford")
 }
 
-test "she can change her mind on the way down" {
+test "she can change her mind as she spirals down" {
   tab = take_off()
   choose(tab, :alder_end, by: "Land here")
   wait(4500ms)

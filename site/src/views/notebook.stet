@@ -2,7 +2,7 @@
 import icons { Icon }
 import ../game
 import ../rules/atlas { Village }
-import ../rules/day { clock, describe_way }
+import ../rules/day { clock, describe_whereabouts }
 import ../rules/outlook { Standing }
 import ../story/future { Future, future_in, lament_for, late_tick }
 import ../story/tales { tale_of }
@@ -63,7 +63,9 @@ view VillageRow(standing: Standing) {
       if standing.is_slipping {
         <span class="slipping"><Icon name={icons.hourglass}/>"Slipping away"</span>
       }
-      <span class="way">{describe_way(game.current.glider().at, village.at())}</span>
+      <span class="whereabouts">
+        {describe_whereabouts(game.current.glider().at, village.at())}
+      </span>
       <span class="prospect">{describe_prospect(standing, game.current.glider().tick)}</span>
     </button>
     if @is_open {

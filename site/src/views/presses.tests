@@ -462,7 +462,7 @@ test "a click goes through a notice to the map" {
 
 // Double clicks.
 
-// Whether anything has taken her from the storks, on their way to the first thermal.
+// Whether anything has taken her from following the storks to the first thermal.
 fn is_steered(tab: BrowserTab) -> Bool {
   not text_of(tab, "#situation").ends_with("Following the storks to rising air.")
 }

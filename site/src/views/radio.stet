@@ -3,7 +3,7 @@ import browser
 import widgets/dialog
 import ../game
 import ../rules/atlas { Caller }
-import ../rules/day { describe_way }
+import ../rules/day { describe_whereabouts }
 import ../rules/journey { most_calls }
 import ../story/calls { call_to }
 import ./presses { note_press }
@@ -55,7 +55,7 @@ view CallerRow(caller: Caller) {
         "Call"
       </button>
     } else {
-      <small class="static">"Out of range, "<br/>{describe_way(@here, caller.at())}</small>
+      <small class="static">"Out of range, "<br/>{describe_whereabouts(@here, caller.at())}</small>
     }
   </li>
 }

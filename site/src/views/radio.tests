@@ -100,7 +100,7 @@ fn expect_answer_in_view(tab: BrowserTab, caller: Caller, is_at_top: Bool) {
   buttons = css(".radio li button")
   expect tab.count(buttons) == 0 or not tab.bounding_boxes(buttons).any(it => it.overlaps(finger))
 
-  // The keyboard is still at the way out.
+  // "Back to the sky" still has the focus.
   tab.press("enter")
   expect tab.count(css(".radio")) == 0
 }

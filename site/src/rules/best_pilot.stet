@@ -1,7 +1,7 @@
-// Why no place is given up late: until it's lost, there's a way there that she can really fly.
+// Why no place is given up late: until it's lost, a pilot who knows every thermal can get there.
 //
-// hope.stet shows that no way is overlooked, by allowing for a glider at top speed. This file shows
-// that none is imagined, by flying one at cruising speed. The page itself never flies it.
+// hope.stet shows that no chance is overlooked, by allowing for a glider at top speed. This file
+// shows that none is imagined, by flying one at cruising speed. The page itself never flies her.
 import ./geometry { Point }
 import ./glide { Wind, cruising_speed, longer_is_enough, one_more_tick_is_enough, spans, top_speed }
 import ./hope {
@@ -71,22 +71,25 @@ pub fn stand_apart(thermals: [Thermal]) -> Bool {
 }
 
 // Whether she can glide to the goal, or to a thermal by its deadline, with no help from rounding.
-pub spec fn has_a_way(sky: Sky, lines: Lifelines, glider: Glider) -> Bool {
+pub spec fn has_a_chance(sky: Sky, lines: Lifelines, glider: Glider) -> Bool {
   reaches(sky, glider, lines.goal) or any i in 0..sky.thermals.size {
     any n: Int { catches(sky, lines, cruising_speed, glider, i, n) }
   }
 }
 
-// A place that isn't lost has a way to it, unless rounding decides her first glide. That can cost
-// her a tick, which 4 m of height make up for.
-pub proof fn hope_has_a_way(sky: Sky, lines: Lifelines, glider: Glider, higher: Glider) {
+// She has a chance at any place that isn't lost, unless rounding decides her first glide. That can
+// cost her a tick, which 4 m of height make up for.
+pub proof fn hope_gives_a_chance(sky: Sky, lines: Lifelines, glider: Glider, higher: Glider) {
   require lines.deadlines.size == sky.thermals.size and not is_cut_off(sky, lines, glider)
-  claim if is_sure_from(sky, glider.at, glider.height, lines.goal) { has_a_way(sky, lines, glider) }
+  claim if is_sure_from(sky, glider.at, glider.height, lines.goal) {
+    has_a_chance(sky, lines, glider)
+  }
+
   claim if glider.height <= 1_000_000
       and higher.at == glider.at
       and higher.tick == glider.tick
       and higher.height == glider.height + 4 {
-    has_a_way(sky, lines, higher)
+    has_a_chance(sky, lines, higher)
   }
 
   if glider.height <= 1_000_000
@@ -110,30 +113,30 @@ pub proof fn hope_has_a_way(sky: Sky, lines: Lifelines, glider: Glider, higher: 
 // Flies by the deadlines until the goal is in reach, or she's down.
 pub fn fly_for(sky: Sky, lines: Lifelines, start: Glider) -> Glider {
   proved require are_earned(sky, lines)
-  claim if is_clear_cut(sky, lines.goal) and has_a_way(sky, lines, start) {
+  claim if is_clear_cut(sky, lines.goal) and has_a_chance(sky, lines, start) {
     reaches(sky, result, lines.goal)
   }
 
   var glider = start
   while glider.is_flying() and not sky.is_in_reach(glider, lines.goal) {
-    invariant if is_clear_cut(sky, lines.goal) and has_a_way(sky, lines, start) {
-      has_a_way(sky, lines, glider)
+    invariant if is_clear_cut(sky, lines.goal) and has_a_chance(sky, lines, start) {
+      has_a_chance(sky, lines, glider)
     }
 
-    glider = keep_to_way(sky, lines, glider)
+    glider = keep_the_chance(sky, lines, glider)
   }
 
   glider
 }
 
 // For one tick, she makes for any thermal whose deadline she can meet, or else climbs where she is.
-fn keep_to_way(sky: Sky, lines: Lifelines, glider: Glider) -> Glider {
+fn keep_the_chance(sky: Sky, lines: Lifelines, glider: Glider) -> Glider {
   proved require are_earned(sky, lines)
     and glider.height > 0
     and not reaches(sky, glider, lines.goal)
   claim is_lawful(sky, glider, result)
-  claim if is_clear_cut(sky, lines.goal) and has_a_way(sky, lines, glider) {
-    has_a_way(sky, lines, result)
+  claim if is_clear_cut(sky, lines.goal) and has_a_chance(sky, lines, glider) {
+    has_a_chance(sky, lines, result)
   }
 
   lag = climb_rate * glider.tick - glider.height
@@ -153,11 +156,11 @@ fn keep_to_way(sky: Sky, lines: Lifelines, glider: Glider) -> Glider {
   prove every i in 0..sky.thermals.size {
     every n: Int {
       if is_clear_cut(sky, lines.goal) and catches(sky, lines, cruising_speed, glider, i, n) {
-        has_a_way(sky, lines, higher)
+        has_a_chance(sky, lines, higher)
       }
     }
   } by {
-    climbing_keeps_the_way(sky, lines, glider, higher, i)
+    climbing_keeps_the_chance(sky, lines, glider, higher, i)
   }
 
   higher
@@ -173,7 +176,13 @@ spec fn has_nowhere_to_go(sky: Sky, lines: Lifelines, glider: Glider, count: Int
 }
 
 // The deadline of the thermal that she's in was earned by some glide, which she's only too low for.
-proof fn climbing_keeps_the_way(sky: Sky, lines: Lifelines, before: Glider, after: Glider, i: Int) {
+proof fn climbing_keeps_the_chance(
+  sky: Sky,
+  lines: Lifelines,
+  before: Glider,
+  after: Glider,
+  i: Int,
+) {
   require are_earned(sky, lines) and is_clear_cut(sky, lines.goal) and 0 <= i < sky.thermals.size
   require has_nowhere_to_go(sky, lines, before, sky.thermals.size)
     and not reaches(sky, before, lines.goal)
@@ -184,12 +193,12 @@ proof fn climbing_keeps_the_way(sky: Sky, lines: Lifelines, before: Glider, afte
       and after.height == min(before.height + climb_rate, sky.thermals[i].top)
   }
 
-  claim has_a_way(sky, lines, after)
+  claim has_a_chance(sky, lines, after)
 
   spec thermal = sky.thermals[i]
   spec deadline = lines.deadlines[i] else 0
   prove every ticks: Int {
-    if leaves_for_goal(sky, lines, thermal, ticks, deadline) { has_a_way(sky, lines, after) }
+    if leaves_for_goal(sky, lines, thermal, ticks, deadline) { has_a_chance(sky, lines, after) }
   } by {
     if ticks <= before.height {
       longer_is_enough(sky.wind, cruising_speed, thermal.at, lines.goal, ticks, before.height)
@@ -203,7 +212,7 @@ proof fn climbing_keeps_the_way(sky: Sky, lines: Lifelines, before: Glider, afte
   prove every next in 0..sky.thermals.size {
     every ticks: Int {
       if next != i and leaves_for_hop(sky, lines, thermal, next, ticks, deadline) {
-        has_a_way(sky, lines, after)
+        has_a_chance(sky, lines, after)
       }
     }
   } by {
