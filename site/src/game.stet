@@ -1,7 +1,8 @@
 // The flight that's on the page, and the passing of its time.
 import browser
 import router
-import ./map/pointing { Target, steer, veer }
+import ./map/marks { Target }
+import ./map/pointing { steer, veer }
 import ./rules/atlas { Caller, Village }
 import ./rules/day { Day }
 import ./rules/flight { Flight }

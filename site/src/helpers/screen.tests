@@ -2,8 +2,8 @@
 // map's.
 import test_tabs { BoundingBox, BrowserTab, css, wait }
 import ../map/brush { xy }
-import ../map/camera { Camera, Spot }
-import ../map/clearing { Area, Screen, near_view, whole_view }
+import ../map/camera { Area, Camera, Spot }
+import ../map/clearing { Screen, near_view, whole_view }
 import ../rules/day { clock }
 import ../rules/flight { Flight }
 import ../rules/sky { Glider, Sky }

@@ -5,9 +5,8 @@ import ../rules/flight { Flight }
 import ../rules/glide { Wind }
 import ../rules/sky { Thermal }
 import ../rules/storks { Flock }
-import ./brush { Pen, dashed_line, line, placed, stroke, tag, xy }
+import ./brush { Pen, dashed_line, line, placed, tag, xy }
 import ./camera { Camera, Spot, polar, spot_of }
-import ./patch { Patch }
 import ./sprites
 
 // A thermal fades over its last ten minutes.
@@ -94,7 +93,7 @@ pub fn draw_thermals(pen: Pen, camera: Camera, flight: Flight, time: F64) {
   pen.global_alpha = 1
 }
 
-fn cloud_spot(camera: Camera, thermal: Thermal) -> Spot {
+pub fn cloud_spot(camera: Camera, thermal: Thermal) -> Spot {
   camera.show(thermal.at) + xy(0.0, -24.0 * camera.sprite_size())
 }
 
@@ -103,26 +102,7 @@ pub fn height_spot(camera: Camera, thermal: Thermal) -> Spot {
   camera.show(thermal.at) + xy(0.0, 9.0 + 15.0 * camera.sprite_size())
 }
 
-// The disc that a swirl sweeps as it turns.
-pub fn swirl_patch(camera: Camera, thermal: Thermal) -> Patch {
-  Patch { middle: camera.show(thermal.at), rim: 15.0 * camera.sprite_size() }
-}
-
-// The room that a swirl's cloud and its height take, if it has them.
-pub fn trimming_patches(camera: Camera, flight: Flight, thermal: Thermal) -> List<Patch> {
-  var patches = List<Patch>()
-  if flight.day.clouds.has(thermal.at) {
-    cloud = Patch { middle: xy(-1.5, -2.0), half: xy(10.0, 1.5), rim: 9.5 }
-    patches.push(cloud.placed(cloud_spot(camera, thermal), camera.sprite_size()))
-  }
-
-  if camera.has_room() {
-    patches.push(Patch { middle: height_spot(camera, thermal), half: xy(14.0, 0.0), rim: 7.0 })
-  }
-
-  patches
-}
-
+// room.stet has the room that this takes, with its cloud and its height.
 fn swirl(pen: Pen) {
   for arm in 0..3 {
     curve = List.filled_by(10, i => polar(F64(arm) * tau / 3.0 - F64(i) * 0.3, 2.0 + F64(i) * 1.4))

@@ -20,6 +20,9 @@ pub fn Spot.angle(self) -> F64 { @y.atan2(@x) }
 
 pub fn polar(angle: F64, length: F64) -> Spot { Spot { x: angle.cos(), y: angle.sin() } * length }
 
+// A rectangle of pixels, by its top left and bottom right corners.
+pub data Area { from: Spot, to: Spot }
+
 pub fn kilometers(nanometers: Int) -> F64 { F64(nanometers) / F64(kilometer) }
 
 pub fn spot_of(point: Point) -> Spot { Spot { x: kilometers(point.x), y: kilometers(point.y) } }

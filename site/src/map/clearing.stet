@@ -2,13 +2,11 @@
 import ../rules/atlas { Place, all_places, map_height, map_width }
 import ../rules/journey { sight_range }
 import ../rules/sky { Glider, Sky }
-import ./camera { Camera, Spot, framing, margin, reach_of, spot_of, whole_map }
+import ./camera { Area, Camera, Spot, framing, margin, reach_of, spot_of, whole_map }
+import ./room { within_margins }
 
 // The fewest pixels to a kilometer. Only a window that's too small to fly in would ask for less.
 const least_scale = 0.5
-
-// A rectangle of pixels, by its top left and bottom right corners.
-pub data Area { from: Spot, to: Spot }
 
 // The canvas, and the part of it that's clear of the instruments and the controls.
 pub data Screen { size: Spot, clearing: Area }
@@ -52,10 +50,8 @@ fn nearest_between(spot: Spot, low: Spot, high: Spot) -> Spot {
 // Widens and moves a view no further than it takes to have the marks in the clearing, and the
 // corners still on the canvas.
 fn uncover(camera: Camera, screen: Screen, marks: [Spot], corners: [Spot]) -> Camera {
-  // That's room for a mark's picture, and for the words below it. Widening only makes them smaller.
-  picture = Spot { x: 28.0, y: 28.0 } * camera.sprite_size()
-  words = Spot { y: if camera.has_room() { 22.0 } else { 8.0 } }
-  clearing = Area { from: screen.clearing.from + picture, to: screen.clearing.to - picture - words }
+  // Widening only makes the marks smaller, so these margins will still be enough.
+  clearing = within_margins(camera, screen.clearing)
   pins = marks.map(spot => Pin { spot, within: clearing })
     + corners.map(spot => Pin { spot, within: Area { from: Spot {}, to: screen.size } })
 
@@ -89,18 +85,19 @@ fn closest_scale(pins: [Pin]) -> F64 {
 // The parts of a canvas that none of the covers lies over.
 pub fn openings(size: Spot, covers: [Area]) -> List<Area> {
   var areas: List<Area> = [Area { from: Spot {}, to: size }]
-  for cover in covers { areas = areas.flat_map(area => area.without(cover)) }
+  for cover in covers { areas = areas.flat_map(area => without(area, cover)) }
   areas
 }
 
-// What's left above a cover, below it, and to each side.
-fn Area.without(self, cover: Area) -> List<Area> {
-  (near, far) = (nearest_between(cover.from, @from, @to), nearest_between(cover.to, @from, @to))
-  if near.x >= far.x or near.y >= far.y { return [self] }
+// What's left of an area above a cover, below it, and to each side.
+fn without(area: Area, cover: Area) -> List<Area> {
+  near = nearest_between(cover.from, area.from, area.to)
+  far = nearest_between(cover.to, area.from, area.to)
+  if near.x >= far.x or near.y >= far.y { return [area] }
   [
-    Area { from: @from, to: Spot { x: @to.x, y: near.y } },
-    Area { from: Spot { x: @from.x, y: far.y }, to: @to },
-    Area { from: Spot { x: @from.x, y: near.y }, to: Spot { x: near.x, y: far.y } },
-    Area { from: Spot { x: far.x, y: near.y }, to: Spot { x: @to.x, y: far.y } },
+    Area { from: area.from, to: Spot { x: area.to.x, y: near.y } },
+    Area { from: Spot { x: area.from.x, y: far.y }, to: area.to },
+    Area { from: Spot { x: area.from.x, y: near.y }, to: Spot { x: near.x, y: far.y } },
+    Area { from: Spot { x: far.x, y: near.y }, to: Spot { x: area.to.x, y: far.y } },
   ].filter(part => part.from.x < part.to.x and part.from.y < part.to.y)
 }

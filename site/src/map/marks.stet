@@ -1,16 +1,60 @@
-// What's marked on the ground: the villages and the sights.
+// What's marked on the map. This says what a click can choose there, and paints the villages and
+// the sights. air.stet paints the swirls.
 import browser
 import ../rules/atlas { Sight, Village, home }
+import ../rules/flight { Flight }
+import ../rules/geometry { Point }
 import ../rules/journey { Journey, Prospect }
 import ../story/future { future_in }
 import ../story/tales { tale_of }
 import ./brush { Pen, disc, glow, gold, ink, label, line, paper, placed, polygon, ring, xy }
-import ./camera { Camera, Spot }
+import ./camera { Area, Camera, Spot }
 import ./patch { Patch }
+import ./room { patch_of_words, swirl_patch, trimming_patches, village_patches }
 import ./sprites
 
 const faded = "#6f6c6b"
 const rust = "#9a3420"
+
+// What a click can choose: the village or the thermal that a mark stands for, or neither.
+pub type Target = village(Village) | thermal(Point) | open_country(bearing: F64)
+
+// A village or a swirl, as it's painted. A click on its picture or on its words chooses it. Its
+// trimmings only show that it's there.
+pub data Mark {
+  target: Target,
+  at: Spot,
+  picture: List<Patch>,
+  words: List<Patch> = [],
+  trimmings: List<Patch> = [],
+}
+
+pub fn Mark.shows_in(self, openings: [Area]) -> Bool {
+  (@picture + @words + @trimmings).any(patch => openings.any(area => patch.shows_in(area)))
+}
+
+pub fn Mark.has_picture_at(self, pixel: Spot) -> Bool { @picture.any(patch => patch.has(pixel)) }
+
+pub fn Mark.has_words_at(self, pixel: Spot) -> Bool { @words.any(patch => patch.has(pixel)) }
+
+// `width_of` measures words in a style, which takes a browser.
+pub fn marks_of(camera: Camera, flight: Flight, width_of: fn(Str, Str) -> F64) -> List<Mark> {
+  villages = Village.all.map(village => Mark {
+    target: :village(village),
+    at: camera.show(village.at()),
+    picture: village_patches(camera, flight.journey, village),
+    words: captions_of(camera, flight.journey, village).map(caption => {
+      patch_of_words(caption.at, width_of(caption.words, caption.style()), F64(caption.height))
+    }),
+  })
+
+  villages + flight.known_thermals().map(thermal => Mark {
+    target: :thermal(thermal.at),
+    at: camera.show(thermal.at),
+    picture: [swirl_patch(camera, thermal)],
+    trimmings: trimming_patches(camera, flight, thermal),
+  })
+}
 
 pub fn mark_places(pen: Pen, camera: Camera, journey: Journey, time: F64) {
   for sight in Sight.all { mark_sight(pen, camera, journey, sight, time) }
@@ -51,21 +95,6 @@ fn mark_village(pen: Pen, camera: Camera, journey: Journey, village: Village, ti
       label(pen, caption.words, caption.at, caption.style(), "#7d3018")
     }
   }
-}
-
-// The room that a village's picture takes: its houses and its tower, or the ring of one that's
-// unseen.
-pub fn village_patches(camera: Camera, journey: Journey, village: Village) -> List<Patch> {
-  parts: List<Patch> = if journey.has_seen(:village(village)) {
-    [
-      Patch { middle: xy(0.0, 2.0), half: xy(11.0, 0.0), rim: 11.0 },
-      Patch { middle: xy(0.0, -12.0), half: xy(0.0, 8.0), rim: 5.0 },
-    ]
-  } else {
-    [Patch { middle: Spot {}, rim: 14.0 }]
-  }
-
-  parts.map(part => part.placed(camera.show(village.at()), camera.sprite_size()))
 }
 
 // A line of words at a village, which is its name, its life or a rumor. `height` is its font's.

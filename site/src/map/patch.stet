@@ -1,6 +1,5 @@
-// The room that something takes up on the screen.
-import ./camera { Spot }
-import ./clearing { Area }
+// The shape that a click goes by. room.stet gives each mark its patches.
+import ./camera { Area, Spot }
 
 // A patch is only roughly the shape of what's painted, so this many pixels of its rim may be blank.
 const fringe = 3.0

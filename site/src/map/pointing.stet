@@ -1,60 +1,11 @@
 // What a point on the screen means to someone who clicks there.
-import ../rules/atlas { Village }
 import ../rules/flight { Flight }
-import ../rules/geometry { Point }
 import ../rules/sky { reaches }
-import ./air { swirl_patch, trimming_patches }
-import ./camera { Camera, Spot }
-import ./clearing { Area }
-import ./marks { captions_of, village_patches }
-import ./patch { Patch }
+import ./camera { Area, Camera, Spot }
+import ./marks { Mark, Target }
 
 // How many pixels a click may miss a mark by.
 const slack = 36.0
-
-pub type Target = village(Village) | thermal(Point) | open_country(bearing: F64)
-
-// A village or a swirl, as it's painted. A click on its picture or on its words chooses it. Its
-// trimmings only show that it's there.
-pub data Mark {
-  target: Target,
-  at: Spot,
-  picture: List<Patch>,
-  words: List<Patch> = [],
-  trimmings: List<Patch> = [],
-}
-
-fn Mark.shows_in(self, openings: [Area]) -> Bool {
-  (@picture + @words + @trimmings).any(patch => openings.any(area => patch.shows_in(area)))
-}
-
-fn Mark.has_picture_at(self, pixel: Spot) -> Bool { @picture.any(patch => patch.has(pixel)) }
-
-fn Mark.has_words_at(self, pixel: Spot) -> Bool { @words.any(patch => patch.has(pixel)) }
-
-// `width_of` measures words in a style, which takes a browser.
-pub fn marks_of(camera: Camera, flight: Flight, width_of: fn(Str, Str) -> F64) -> List<Mark> {
-  villages = Village.all.map(village => Mark {
-    target: :village(village),
-    at: camera.show(village.at()),
-    picture: village_patches(camera, flight.journey, village),
-    words: captions_of(camera, flight.journey, village).map(caption => {
-      patch_of_words(caption.at, width_of(caption.words, caption.style()), F64(caption.height))
-    }),
-  })
-
-  villages + flight.known_thermals().map(thermal => Mark {
-    target: :thermal(thermal.at),
-    at: camera.show(thermal.at),
-    picture: [swirl_patch(camera, thermal)],
-    trimmings: trimming_patches(camera, flight, thermal),
-  })
-}
-
-// The rim takes in the line through a lost name, and the gap between a name and the life below it.
-fn patch_of_words(middle: Spot, width: F64, height: F64) -> Patch {
-  Patch { middle, half: Spot { x: width / 2.0, y: height / 2.0 - 3.0 }, rim: 4.0 }
-}
 
 // `openings` are the parts of the canvas that can be seen.
 pub fn target_at(

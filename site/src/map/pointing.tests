@@ -1,5 +1,8 @@
+import ../rules/atlas { Village }
 import ../rules/day { Day }
 import ./camera { framing, reach_of, whole_map }
+import ./marks { captions_of, marks_of }
+import ./room { patch_of_words }
 
 // This stands in for the browser, with letters that are all 7 pixels wide.
 fn marks_in(camera: Camera, flight: Flight) -> List<Mark> {

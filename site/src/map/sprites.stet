@@ -1,4 +1,5 @@
 // The little pictures on the map. Each is drawn in pixels round the origin, and a flyer faces east.
+// room.stet has the room that a place or a cloud takes, which has to follow its size.
 import browser
 import math { tau }
 import ../rules/atlas { Sight }

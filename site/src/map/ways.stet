@@ -1,18 +1,15 @@
 // Draws a way leg by leg. It's painted before the marks and the heights, and leaves a gap for each.
 import math { pi }
-import ../rules/atlas { Village, all_places }
+import ../rules/atlas { Village }
 import ../rules/flight { Flight }
 import ../rules/outlook { Standing }
 import ../rules/timetable { Way }
-import ./air { height_spot }
-import ./brush { Pen, dashed_line, line, paper, xy }
+import ./brush { Pen, dashed_line, line, paper }
 import ./camera { Camera, Spot, polar }
+import ./room { Gap, gaps_in }
 
 // The length of each side of the arrow that ends a leg. The gaps leave room for it.
 const barb = 5.0
-
-// A part of the screen that no way is drawn in.
-data Gap { middle: Spot, radius: F64 }
 
 data Stroke { from: Spot, to: Spot }
 
@@ -56,7 +53,7 @@ fn draw_leg(pen: Pen, strokes: [Stroke], is_hers: Bool) {
 
 // The strokes of each glide that's still to be flown.
 fn legs_on_screen(camera: Camera, flight: Flight, way: Way) -> List<List<Stroke>> {
-  gaps = gaps_in(camera, flight)
+  gaps = gaps_in(camera, flight, barb)
   var from = camera.show(flight.glider().at), legs = List<List<Stroke>>()
   for leg in way.legs_left(flight.glider().tick) {
     to = camera.show(leg.end.at)
@@ -65,24 +62,6 @@ fn legs_on_screen(camera: Camera, flight: Flight, way: Way) -> List<List<Stroke>
   }
 
   legs
-}
-
-fn gaps_in(camera: Camera, flight: Flight) -> List<Gap> {
-  // On a phone's whole map the gaps would leave no line, so there it mostly runs under the marks.
-  (size, widest) = (camera.sprite_size(), 3.5 * camera.scale)
-  radius = min(25.0 * size + barb, widest)
-  var gaps = all_places().map(place => Gap { middle: camera.show(place.at()), radius })
-  for thermal in flight.known_thermals() {
-    gaps.push(Gap { middle: camera.show(thermal.at), radius: min(15.0 * size + barb, widest) })
-    if not camera.has_room() { continue }
-
-    // Three discs cover the slip that its height is written on.
-    for aside in [-15.0, 0.0, 15.0] {
-      gaps.push(Gap { middle: height_spot(camera, thermal) + xy(aside, 0.0), radius: 10.0 + barb })
-    }
-  }
-
-  gaps
 }
 
 // What's left of a straight line once the gaps are taken out.

@@ -2,9 +2,10 @@
 import browser
 import ../game
 import ../map/brush { label_width }
-import ../map/camera { Camera, Spot }
-import ../map/clearing { Area, Screen, near_view, openings, whole_view }
-import ../map/pointing { Target, bearing_at, marks_of, target_at }
+import ../map/camera { Area, Camera, Spot }
+import ../map/clearing { Screen, near_view, openings, whole_view }
+import ../map/marks { Target, marks_of }
+import ../map/pointing { bearing_at, target_at }
 import ../map/scene { new_scene }
 import ../rules/flight { Course }
 import ./presses { began_off_map }

@@ -9,7 +9,8 @@ import ../helpers/page {
 import ../helpers/screen { Layout, is_clear, is_on_track, layout_of, paused_at, settled_view }
 import ../map/brush { xy }
 import ../map/camera { Camera, polar }
-import ../map/pointing { Target, steer }
+import ../map/marks { Target }
+import ../map/pointing { steer }
 import ../rules/atlas { Village }
 import ../rules/day { Day, tick_at }
 import ../rules/flight { Flight }
