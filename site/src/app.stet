@@ -21,8 +21,11 @@ claim never uses Flight.circle_at except [game.head_for, game.run]
 claim never uses Flight.press_on except [game.head_for, game.run, pointing.veer]
 claim never uses Flight.circle except [game.run]
 claim never uses Flight.follow_storks except [game.run]
-claim never uses game.head_for except [chart.press, chart.release, notebook.LandButton]
-claim never uses pointing.veer except [chart.drag]
+claim never uses game.head_for except [presses.press, presses.release, notebook.LandButton]
+claim never uses pointing.veer except [presses.drag]
+claim never uses presses.press except [Chart]
+claim never uses presses.drag except [Chart]
+claim never uses presses.release except [Chart]
 claim never uses game.run except [press_key, cockpit.Controls, cockpit.Toggles]
 claim never uses game.fly_again except [Epilogue]
 
