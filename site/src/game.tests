@@ -3,7 +3,7 @@ import ./helpers/flights { following_until }
 import ./helpers/page {
   choose, come_down, height, is_lit, open_day, open_page, text_of, wait_until,
 }
-import ./rules/day { clock }
+import ./story/figures { clock }
 
 with test_tabs
 

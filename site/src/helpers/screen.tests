@@ -4,9 +4,9 @@ import test_tabs { BoundingBox, BrowserTab, css, wait }
 import ../map/brush { xy }
 import ../map/camera { Area, Camera, Spot }
 import ../map/clearing { Screen, near_view, whole_view }
-import ../rules/day { clock }
 import ../rules/flight { Flight }
 import ../rules/sky { Glider, Sky }
+import ../story/figures { clock }
 import ./flights { following_until }
 import ./page { color_of, height, on_whole_map, open_day, wait_until }
 

@@ -3,7 +3,8 @@ import ../helpers/flights { fly, following_until }
 import ../helpers/page { color_of }
 import ../helpers/screen { layout_of, paused_at, settled_view }
 import ../rules/atlas { Village }
-import ../rules/day { Day, tick_at }
+import ../rules/day { Day }
+import ../rules/ticks { tick_at }
 import ./camera { framing, reach_of, whole_map }
 
 // At full size, her wings reach 25 pixels from her middle, and a stork's reach 11.

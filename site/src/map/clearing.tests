@@ -2,9 +2,10 @@ import test_tabs { BrowserTab, css, wait }
 import ../helpers/page { choose, click_at, color_of, come_down, height, open_day, text_of }
 import ../helpers/screen { Layout, is_clear, layout_of, paused_at, settled_view }
 import ../rules/atlas { Village, point_at }
-import ../rules/day { Day, tick_at }
+import ../rules/day { Day }
 import ../rules/flight { Flight }
 import ../rules/glide { Wind }
+import ../rules/ticks { tick_at }
 import ./brush { xy }
 
 // Bars along the top, the right and the bottom leave a clearing of at least 120 by 120 pixels.

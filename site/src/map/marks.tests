@@ -1,7 +1,7 @@
 import test_tabs { BrowserTab, wait }
 import ../helpers/page { choose, color_of, on_whole_map, study_map, take_off }
 import ../helpers/screen { layout_of, paused_at }
-import ../rules/day { tick_at }
+import ../rules/ticks { tick_at }
 import ./clearing { whole_view }
 
 with test_tabs

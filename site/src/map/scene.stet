@@ -2,9 +2,9 @@
 import browser
 import math { tau }
 import ../rules/atlas { Village, map_height, map_width }
-import ../rules/day { tick_at }
 import ../rules/flight { Flight }
 import ../rules/outlook { Standing }
+import ../rules/ticks { tick_at }
 import ./air { Pose }
 import ./brush { Pen, dashed_line, gold, line, paper, ring, xy }
 import ./camera { Camera, Spot, reach_of }

@@ -3,9 +3,10 @@ import ../helpers/flights { fly }
 import ../helpers/page { choose, click_row, color_of }
 import ../helpers/screen { layout_of, paused_at }
 import ../rules/atlas { all_places }
-import ../rules/day { Day, tick_at }
+import ../rules/day { Day }
 import ../rules/outlook { outlook_of }
 import ../rules/sky { Thermal }
+import ../rules/ticks { tick_at }
 import ./brush { xy }
 import ./camera { framing, reach_of, whole_map }
 import ./clearing { whole_view }

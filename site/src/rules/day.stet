@@ -1,9 +1,8 @@
 // A day's weather and storks, which follow from its number.
-import math
 import random
 import ./atlas { Village, all_places, home, point_at }
 import ./best_pilot { is_clear_cut, leaves_no_doubt }
-import ./geometry { Point, centimeter, kilometer }
+import ./geometry { Point, kilometer }
 import ./glide { Wind }
 import ./ground { ground_at }
 import ./journey { Journey }
@@ -11,8 +10,6 @@ import ./sky { Sky, Thermal }
 import ./storks { Flock, plan_flock }
 
 const release_height = 600
-const seconds_per_tick = 2
-const start_hour = 14
 
 // The thermal at the edge of the home airfield, where the first flock is waiting.
 const first_thermal = Thermal { at: point_at(16, 39), top: 1050, dies: 3300 }
@@ -94,70 +91,4 @@ fn plan_flocks(edit rng: random.Rng, sky: Sky) -> List<Flock> {
 fn ends_well(sky: Sky, flock: Flock) -> Bool {
   last = flock.last_stop().thermal
   last.at.x >= 108 * kilometer and Village.all.any(it => sky.cost(last.at, it.at()) <= last.top)
-}
-
-// The tick at which the clock shows this time.
-pub fn tick_at(hour: Int, minute: Int) -> Int {
-  ((hour - start_hour) * 60 + minute) * 60 / seconds_per_tick
-}
-
-// What's left of a text once its numbers are taken out. The memoir's proofs go by this.
-pub spec fn unnumbered(text: [u8]) -> [u8] { text.filter(c => not ('0' <= c <= '9')) }
-
-pub spec fn is_forecast(text: [u8]) -> Bool {
-  any point in compass { unnumbered(text) == " km/h from the " + point }
-}
-
-pub spec fn are_whereabouts(text: [u8]) -> Bool {
-  text == "right here" or any point in compass {
-    unnumbered(text) == " m " + point or unnumbered(text) == " km " + point
-  }
-}
-
-// The time of day at a tick, such as "3:05 pm".
-pub fn clock(tick: Int) -> Text {
-  require tick >= 0
-  claim unnumbered(result) == ": pm"
-
-  minutes = start_hour * 60 + tick * seconds_per_tick / 60
-  "{minutes / 60 - 12}:{(minutes % 60).zero_pad(2)} pm"
-}
-
-// The wind as a forecast gives it, such as "11 km/h from the north-west".
-pub fn describe_wind(wind: Wind) -> Text {
-  claim is_forecast(result)
-
-  speed =
-    F64(wind.x).hypot(F64(wind.y)) / F64(kilometer / centimeter) * 3600.0 / F64(seconds_per_tick)
-  (figure, direction) = (speed.round().to_int_clamped(0, 999), compass_point(-wind.x, -wind.y))
-  proof figure_drops_out(figure, " km/h from the ", direction)
-  "{figure} km/h from the {direction}"
-}
-
-// Where one point is from another, such as "12 km north-east" or "300 m south".
-pub fn describe_whereabouts(from: Point, to: Point) -> Text {
-  claim are_whereabouts(result)
-
-  if from == to { return "right here" }
-  meters = max(from.meters_to(to), 1)
-  direction = compass_point(to.x - from.x, to.y - from.y)
-  (figure, unit) = if meters < 1000 { (meters, " m ") } else { ((meters + 500) / 1000, " km ") }
-  proof figure_drops_out(figure, unit, direction)
-  "{figure}{unit}{direction}"
-}
-
-pub const compass: List<Text> = [
-  "east", "south-east", "south", "south-west", "west", "north-west", "north", "north-east",
-]
-
-fn compass_point(x: Int, y: Int) -> Text {
-  claim compass.has(result) and unnumbered(result) == result
-
-  eighths = (F64(y).atan2(F64(x)) / math.tau * 8.0).round().to_int_clamped(-4, 4)
-  compass[eighths.floor_mod(8)]
-}
-
-proof fn figure_drops_out(figure: Int, unit: Str, direction: Str) {
-  require figure >= 0 and unnumbered(unit) == unit and unnumbered(direction) == direction
-  claim unnumbered("{figure}{unit}{direction}") == unit + direction
 }

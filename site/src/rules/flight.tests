@@ -1,10 +1,11 @@
 import math { pi }
 import random
 import ../helpers/flights { fly, fly_out, following_until }
+import ../story/figures { clock }
 import ./atlas { home, point_at }
-import ./day { clock, tick_at }
 import ./journey { Prospect }
 import ./navigator { can_land_in, find_route }
+import ./ticks { tick_at }
 
 test "following the storks takes her across the country" {
   // Day 5470 once left her at the storks' last thermal with no village in reach.

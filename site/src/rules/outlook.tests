@@ -1,8 +1,10 @@
 import random
 import ../helpers/flights { fly, following_until }
-import ./day { Day, clock, tick_at }
+import ../story/figures { clock }
+import ./day { Day }
 import ./navigator { find_route }
 import ./sky { Sky }
+import ./ticks { tick_at }
 
 fn without_a_way(flight: Flight) -> List<Village> {
   outlook_of(flight).filter(it => it.prospect == :too_low and it.way is none).map(it => it.village)

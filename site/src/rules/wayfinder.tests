@@ -1,5 +1,6 @@
 import random
-import ./day { Day, clock }
+import ../story/figures { clock }
+import ./day { Day }
 import ./flight { Flight }
 import ./geometry { kilometer }
 import ./glide { Wind }

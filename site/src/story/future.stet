@@ -1,7 +1,7 @@
 // What a village would be to her, given how she got there, and what it is once it's lost.
 import ../rules/atlas { Place, Village }
-import ../rules/day { tick_at }
 import ../rules/journey { Journey }
+import ../rules/ticks { tick_at }
 import ./line { Line, is_discreet }
 import ./proofreading { tales_are_discreet }
 import ./tales { tale_of }

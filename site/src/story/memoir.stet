@@ -1,16 +1,17 @@
 // The memoir that she writes, long after she has landed.
 import ../rules/atlas { Caller, Place, Sight, Village, home }
-import ../rules/day { clock, describe_whereabouts, describe_wind }
 import ../rules/geometry { Point }
 import ../rules/glide { Wind }
 import ../rules/ground { Ground, ground_at }
 import ../rules/journey { Journey }
 import ./calls { call_to }
+import ./figures {
+  clock, describe_whereabouts, describe_wind, forecast_names_nothing, whereabouts_name_nothing,
+}
 import ./future { Future, future_in, is_honest, lament_for }
 import ./line { Line, is_discreet, spelled }
 import ./wording {
-  blocks_join, forecast_names_nothing, names_only, names_stop_after_of, names_stop_at,
-  numbers_name_nothing, sentences_join, whereabouts_name_nothing,
+  blocks_join, names_only, names_stop_after_of, names_stop_at, numbers_name_nothing, sentences_join,
 }
 
 pub data Memoir { title: Text, flight: List<Line>, life: List<Line>, laments: List<Line> }

@@ -1,10 +1,10 @@
 // One line that tells the pilot how she's doing.
 import ../rules/atlas { Village }
-import ../rules/day { clock }
 import ../rules/flight { Flight }
 import ../rules/geometry { Point }
 import ../rules/sky { Thermal }
 import ../rules/timetable { Way }
+import ./figures { clock }
 
 // `is_urgent` means that she'll come down in open country unless she does something else.
 pub data Situation { words: Text, is_urgent: Bool = false }

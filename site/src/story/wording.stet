@@ -1,6 +1,5 @@
 // Which places a text names, and why putting texts together never names another by accident.
 import ../rules/atlas { Place, Village, all_places }
-import ../rules/day { are_whereabouts, compass, is_forecast, unnumbered }
 
 // Whether every place whose name is anywhere in the text is one of these.
 pub spec fn names_only(text: [u8], places: [Place]) -> Bool {
@@ -49,6 +48,14 @@ proof fn sentence_goes_on(a: [u8], gap: u8, b: [u8], places: [Place]) {
     and names_only(a, places)
     and names_only(b, places)
   claim names_only(a + [gap] + b, places)
+}
+
+// What's left of a text once its numbers are taken out.
+pub spec fn unnumbered(text: [u8]) -> [u8] { text.filter(c => not ('0' <= c <= '9')) }
+
+pub proof fn figure_drops_out(figure: Int, unit: Str, direction: Str) {
+  require figure >= 0 and unnumbered(unit) == unit and unnumbered(direction) == direction
+  claim unnumbered("{figure}{unit}{direction}") == unit + direction
 }
 
 // No name has a digit in it, so a text names no more than it would without its numbers.
@@ -106,46 +113,4 @@ proof fn found_beside_of(a: [u8], b: [u8], name: [u8]) {
     and 'A' <= b[0] <= 'Z'
   require has_no_capital_after_of(name)
   claim if (a + b).contains(name) { a.contains(name) or b.contains(name) }
-}
-
-pub proof fn forecast_names_nothing(forecast: [u8]) {
-  require is_forecast(forecast)
-  claim names_only("The wind was " + forecast, [])
-
-  prove every i in 0..8 {
-    if unnumbered(forecast) == " km/h from the " + compass[i] {
-      names_only("The wind was " + unnumbered(forecast), [])
-    }
-  } by {
-    compass_names_nothing(i)
-  }
-
-  numbers_name_nothing("The wind was " + forecast, [])
-}
-
-pub proof fn whereabouts_name_nothing(text: [u8]) {
-  require are_whereabouts(text)
-  claim names_only(" " + text + " of ", []) and not text.has('@')
-
-  if text == "right here" {
-    prove names_only(" right here of ", [])
-  } else {
-    prove every i in 0..8 {
-      if unnumbered(text) == " m " + compass[i] or unnumbered(text) == " km " + compass[i] {
-        names_only(" " + unnumbered(text) + " of ", []) and not unnumbered(text).has('@')
-      }
-    } by {
-      compass_names_nothing(i)
-    }
-
-    numbers_name_nothing(" " + text + " of ", [])
-  }
-}
-
-proof fn compass_names_nothing(i: Int) {
-  require 0 <= i < 8
-  claim names_only("The wind was " + (" km/h from the " + compass[i]), [])
-  claim names_only(" " + (" m " + compass[i]) + " of ", [])
-  claim names_only(" " + (" km " + compass[i]) + " of ", [])
-  claim not compass[i].bytes.has('@')
 }

@@ -4,7 +4,7 @@ import math
 import widgets/shortcuts
 import ../game { Command }
 import ../rules/atlas { Caller }
-import ../rules/day { clock, describe_wind }
+import ../story/figures { clock, describe_wind }
 import ../story/situation { situation_of }
 
 pub const commands: List<shortcuts.Command<Command>> = [

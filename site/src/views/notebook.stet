@@ -2,8 +2,8 @@
 import icons { Icon }
 import ../game
 import ../rules/atlas { Village }
-import ../rules/day { clock, describe_whereabouts }
 import ../rules/outlook { Standing }
+import ../story/figures { clock, describe_whereabouts }
 import ../story/future { Future, future_in, lament_for, late_tick }
 import ../story/tales { tale_of }
 import ./preface { Guide }

@@ -12,8 +12,9 @@ import ../map/camera { Camera, polar }
 import ../map/marks { Target }
 import ../map/pointing { steer }
 import ../rules/atlas { Village }
-import ../rules/day { Day, tick_at }
+import ../rules/day { Day }
 import ../rules/flight { Flight }
+import ../rules/ticks { tick_at }
 import ../story/situation { situation_of }
 
 with test_tabs

@@ -3,9 +3,9 @@ import browser
 import widgets/dialog
 import ../game
 import ../rules/atlas { Caller }
-import ../rules/day { describe_whereabouts }
 import ../rules/journey { most_calls }
 import ../story/calls { call_to }
+import ../story/figures { describe_whereabouts }
 import ./presses { note_press }
 
 pub view Radio() {

@@ -1,0 +1,1 @@
+expect tick_at(15, 5) == 1950
