@@ -3,6 +3,7 @@ import ./helpers/flights { following_until }
 import ./helpers/page {
   choose, come_down, height, is_lit, open_day, open_page, text_of, wait_until,
 }
+import ./rules/foresight { arrival_tick }
 import ./story/figures { clock }
 
 with test_tabs
@@ -124,7 +125,7 @@ test "whenever she chooses a village in reach and touches nothing more, she land
   var flight = following_until(1, each(600, 1800, 3000, 4500, 5400, 6300))
   village = Village.all
       .filter(it => flight.journey.prospect(it) == :in_reach)
-      .max_by(it => flight.arrival_tick(it))
+      .max_by(it => arrival_tick(flight, it))
     else panic("no village is in reach")
 
   tab = page.take_off()
@@ -132,6 +133,6 @@ test "whenever she chooses a village in reach and touches nothing more, she land
   wait_until(tab, clock(flight.glider().tick))
   choose(tab, village, by: "Land here")
   wait(10s)
-  expect text_of(tab, "#time") == clock(flight.arrival_tick(village))
+  expect text_of(tab, "#time") == clock(arrival_tick(flight, village))
   expect text_of(tab, ".life").contains(village.title) and tab.count(css(".memoir li")) == 11
 }

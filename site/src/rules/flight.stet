@@ -1,18 +1,15 @@
 // The pilot's choices, and how each turns into a move for every tick.
-import ./atlas { Caller, Village, map_height, map_width }
+import ./atlas { Caller, Village }
+import ./bearings { bearing_to, edge_along }
 import ./best_pilot { stand_apart }
+import ./charting { charted_thermals, feel_around, felt_thermal, is_charted }
 import ./day { Day }
-import ./geometry { Point, kilometer }
+import ./geometry { Point }
 import ./journey { Journey }
-import ./sky {
-  Glider, Move, Sky, Thermal, are_apart, braking_rate, climb_rate, only_here_is_in_reach, reaches,
-}
+import ./sky { Glider, Move, Thermal, are_apart, reaches }
 import ./storks { has_shown }
 import ./timetable { Way, is_on, stays_on }
 import ./wayfinder { Survey, uses_only }
-
-// She can feel a thermal from this far away, and find its core.
-const feeling_range = 3 * kilometer
 
 // Her track is kept as one point for so many ticks.
 const track_spacing = 8
@@ -20,7 +17,7 @@ const track_spacing = 8
 pub type Course = press_on(Point) | circle(Point) | follow(flock: Int) | land(Village) | fly(Way)
 
 // Her move for the next tick. It goes by nothing that she has seen, felt or been told.
-fn Course.move(self, day: Day, glider: Glider) -> Move {
+pub fn Course.move(self, day: Day, glider: Glider) -> Move {
   destination = @destination(day, glider)
   match self {
     :fly(way) => way.move(glider.tick)
@@ -66,7 +63,7 @@ pub type Flight {
   pub readonly bearing: F64 = 0.0,
   pub readonly track: List<Point>,
   // The thermals that she has come near enough to feel.
-  felt: List<Thermal>,
+  pub readonly felt: List<Thermal>,
 }
   claim @journey.sky == @day.sky and are_apart(@day.sky.thermals)
   // If she's flying a way, she's where its timetable has her, and its thermals are on her map.
@@ -175,7 +172,9 @@ pub fn Flight.follow_storks(edit self) {
 }
 
 // Circles in the thermal that she can feel, or else where she is.
-pub fn Flight.circle(edit self) { @course = :circle(@felt_thermal()?.at else @glider().at) }
+pub fn Flight.circle(edit self) {
+  @course = :circle(felt_thermal(@day.sky, @glider())?.at else @glider().at)
+}
 
 pub fn Flight.circle_at(edit self, point: Point) {
   claim @course == :circle(point)
@@ -212,33 +211,6 @@ pub fn Flight.land_at(edit self, village: Village) {
   @course = if ways.min_by(it => it.lands()) is some(way) { :fly(way) } else { :land(village) }
 }
 
-pub fn Flight.survey(self) -> Survey { Survey(@day.sky, @known_thermals(), @glider()) }
-
-// The whole promise, from the choice to the ground: if she chooses a village that's shown in reach,
-// and then does nothing but talk on the radio, she's down in it within a tick for each meter of her
-// height. `calls` says whom she tries at which tick. The page doesn't call this.
-pub fn settles_as_promised(start: Flight, village: Village, calls: Map<Int, Caller>) -> Bool {
-  claim if start.journey.prospect(village) == :in_reach { result }
-
-  spec is_in_reach = reaches(start.journey.sky, start.journey.glider, village.at())
-  var flight = copy start
-  flight.land_at(village)
-  for left in reverse 0..start.glider().height {
-    // Neither a call nor a tick changes her course.
-    invariant if is_in_reach {
-      flight.course == :land(village)
-        and reaches(flight.journey.sky, flight.journey.glider, village.at())
-        and flight.journey.glider.height <= left
-    }
-
-    if calls.get(flight.glider().tick) is some(caller) { _ = flight.call(caller) }
-    flight.tick()
-  }
-
-  proof only_here_is_in_reach(flight.journey.sky, flight.journey.glider, village.at())
-  flight.journey.settled_in() == village
-}
-
 // Flies straight on in a direction, as far as the edge of the map.
 pub fn Flight.press_on(edit self, bearing: F64) {
   @bearing = bearing
@@ -247,113 +219,15 @@ pub fn Flight.press_on(edit self, bearing: F64) {
 
 pub fn Flight.call(edit self, caller: Caller) -> Bool { @journey.call(caller) }
 
-pub fn Flight.felt_thermal(self) -> Thermal? {
-  glider = @glider()
-  @day.sky.thermals.first_where(
-    it => it.is_alive(glider.tick) and it.at.is_near(glider.at, feeling_range)
-  )
+pub fn Flight.known_thermals(self) -> List<Thermal> {
+  charted_thermals(@day, @journey.called, @felt, @glider().tick)
 }
 
-fn feel_around(edit felt: List<Thermal>, sky: Sky, glider: Glider) {
-  claim every thermal in old felt { felt.has(thermal) }
-
-  felt.append(
-    sky.thermals.filter(it => it.at.is_near(glider.at, feeling_range) and not felt.has(it))
-  )
-}
-
-pub fn Flight.known_thermals(self) -> List<Thermal> { @known_at(@glider().tick, @felt) }
-
-// The living thermals that she knows of: by a cloud, by the storks, by feel, or from Benedek.
-fn Flight.known_at(self, tick: Int, felt: [Thermal]) -> List<Thermal> {
-  claim every thermal: Thermal {
-    result.has(thermal)
-      == (@day.sky.thermals.has(thermal)
-        and tick < thermal.dies
-        and is_charted(@day, @journey.called, felt, tick, thermal))
-  }
-
-  @day.sky.thermals.filter(thermal => {
-    thermal.is_alive(tick)
-      and (@day.clouds.has(thermal.at)
-        or @day.flocks.any(flock => flock.shows(thermal, tick))
-        or felt.has(thermal)
-        or @journey.called.has(:benedek))
-  })
-}
-
-// Whether something has given a thermal away by this tick.
-spec fn is_charted(
-  day: Day,
-  called: [Caller],
-  felt: [Thermal],
-  tick: Int,
-  thermal: Thermal,
-) -> Bool {
-  day.clouds.has(thermal.at)
-    or felt.has(thermal)
-    or called.has(:benedek)
-    or any flock in day.flocks { has_shown(flock, thermal, tick) }
-}
-
-// Her survey after so many ticks if nothing were touched, with the thermals on her map by then.
-// It leaves out what she'd see and mourn, which makes it quick enough for every frame.
-pub fn Flight.foresee(self, ticks: Size) -> Survey {
-  claim result.sky == @day.sky and result.start == @path_ahead(ticks)[ticks]
-
-  path = @path_ahead(ticks)
-  var felt = copy @felt
-  for glider in path { feel_around(edit felt, @day.sky, glider) }
-  Survey(@day.sky, @known_at(path[ticks].tick, felt), path[ticks])
-}
-
-// Where she is now, and where she'd be after each of so many ticks on this course.
-pub fn Flight.path_ahead(self, ticks: Size) -> List<Glider> {
-  claim result.size == ticks + 1 and result[0] == @journey.glider
-  claim every i in 0..ticks {
-    result[i + 1] == @day.sky.fly(result[i], @course.move(@day, result[i]))
-  }
-
-  var path: List<Glider> = [@glider()]
-  for done in 0..ticks {
-    invariant path.size == done + 1 and path[0] == @journey.glider
-
-    path.push(@day.sky.fly(path[done], @course.move(@day, path[done])))
-  }
-
-  path
-}
+pub fn Flight.survey(self) -> Survey { Survey(@day.sky, @known_thermals(), @glider()) }
 
 // The thermal that's cheapest to glide to, or the next cheapest after the one that she has chosen.
 pub fn Flight.next_thermal(self) -> Thermal? {
   known = @known_thermals().sorted_by(it => @day.sky.cost(@glider().at, it.at))
   chosen = known.find_where(it => @course == :circle(it.at)) else return known.first()
   known[(chosen + 1) % known.size]
-}
-
-// When she'd be down in a village if she made for it now, with just enough climbing to get there.
-pub fn Flight.arrival_tick(self, village: Village) -> Int {
-  glider = @glider()
-  cost = @day.sky.cost(glider.at, village.at())
-  spare = glider.height - cost
-  glider.tick
-    + cost
-    + if spare >= 0 { spare.ceil_div(braking_rate) } else { (-spare).ceil_div(climb_rate) }
-}
-
-pub fn bearing_to(from: Point, to: Point) -> F64 { F64(to.y - from.y).atan2(F64(to.x - from.x)) }
-
-fn edge_along(from: Point, bearing: F64) -> Point {
-  (width, height) = (map_width * kilometer, map_height * kilometer)
-  (across, down) = (bearing.cos(), bearing.sin())
-  length = min(room(from.x, across, width), room(from.y, down, height))
-  Point {
-    x: (F64(from.x) + across * length).round().to_int_clamped(0, width),
-    y: (F64(from.y) + down * length).round().to_int_clamped(0, height),
-  }
-}
-
-// How far she can go before one coordinate, which changes at this rate, leaves 0 to `limit`.
-fn room(coordinate: Int, rate: F64, limit: Int) -> F64 {
-  F64(if rate >= 0.0 { limit - coordinate } else { coordinate }) / max(rate.abs(), 1.0e-9)
 }

@@ -3,6 +3,8 @@ import random
 import ../helpers/flights { fly, fly_out, following_until }
 import ../story/figures { clock }
 import ./atlas { home, point_at }
+import ./foresight { arrival_tick }
+import ./geometry { kilometer }
 import ./journey { Prospect }
 import ./navigator { can_land_in, find_route }
 import ./ticks { tick_at }
@@ -22,7 +24,7 @@ test "she lands in any village that's in reach, when the forecast said" {
     attempt.land_at(village)
     fly_out(edit attempt)
     expect attempt.journey.settled_in() == village
-    expect attempt.glider().tick == flight.arrival_tick(village)
+    expect attempt.glider().tick == arrival_tick(flight, village)
   }
 }
 
@@ -74,7 +76,7 @@ test "a thermal that she has felt stays on her map until it dies" {
   var flight = following_until(20, tick_at(14, 27))
   before = flight.known_thermals()
   fly(edit flight, 30)
-  felt = flight.felt_thermal() else panic("she feels nothing")
+  felt = felt_thermal(flight.day.sky, flight.glider()) else panic("she feels nothing")
   expect felt.top == 850 and not before.has(felt) and not flight.day.clouds.has(felt.at)
   expect not flight.day.flocks.any(flock => flock.stops.any(stop => stop.thermal == felt))
 
@@ -161,13 +163,6 @@ test "on real days, she could still have landed in each village one tick before 
   }
 }
 
-test "a call during the final glide doesn't disturb a landing" {
-  flight = Flight(Day(1))
-  calls = Map.of([Caller.mother, :benedek], caller => (50 + 100 * Int(caller), caller))
-  expect settles_as_promised(flight, home, calls)
-  expect not settles_as_promised(flight, :damson, calls)
-}
-
 fn way_flown(flight: Flight) -> Way {
   :fly(way) = flight.course else panic("she isn't on a way")
   way
@@ -241,7 +236,7 @@ fn ways_missed(number: Int) -> List<Village> {
   Village.all.filter(village => {
     var attempt = copy flight
     attempt.land_at(village)
-    lands = attempt.course.way_to(village)?.lands() else attempt.arrival_tick(village)
+    lands = attempt.course.way_to(village)?.lands() else arrival_tick(attempt, village)
     fly_out(edit attempt)
     attempt.journey.settled_in() != village or attempt.glider().tick != lands
   })

@@ -1,7 +1,9 @@
 // How she stands with each village, which is what the notebook and the map show.
 import ./atlas { Caller, Village }
 import ./flight { Flight }
+import ./foresight { arrival_tick, foresee, path_ahead }
 import ./journey { Prospect, way_means_open }
+import ./sky { only_here_is_in_reach, reaches }
 import ./timetable { Way, lands_on_time }
 import ./wayfinder { Survey }
 
@@ -24,7 +26,7 @@ pub fn outlook_of(flight: Flight) -> List<Standing> {
   claim result.size == Village.all.size
   claim every village: Village {
     result[Int(village)]
-      == standing_of(flight, flight.survey(), flight.foresee(warning_ticks), village)
+      == standing_of(flight, flight.survey(), foresee(flight, warning_ticks), village)
   }
 
   // A way never uses a thermal that isn't on her map.
@@ -38,7 +40,7 @@ pub fn outlook_of(flight: Flight) -> List<Standing> {
     }
   }
 
-  (now, later) = (flight.survey(), flight.foresee(warning_ticks))
+  (now, later) = (flight.survey(), foresee(flight, warning_ticks))
   Village.all.map(village => standing_of(flight, now, later, village))
 }
 
@@ -54,14 +56,40 @@ fn standing_of(flight: Flight, now: Survey, later: Survey, village: Village) -> 
   is_slipping = (prospect == :in_reach or way is not none)
     and not sky.is_in_reach(later.start, village.at())
     and later.way_to(village) is none
-  arrival = way?.lands() else flight.arrival_tick(village)
+  arrival = way?.lands() else arrival_tick(flight, village)
   Standing { village, prospect, way, arrival, is_slipping }
 }
 
-// The whole promise of a way: if she chooses a village that shows one, and then does nothing but
-// talk on the radio, she's down in it at the tick that's shown. If she was on that way already, a
-// quicker one may land her sooner. `calls` says whom she tries at which tick. The page doesn't call
-// this.
+// The page calls none of the three that follow. Each flies a whole promise, for the prover. `calls`
+// says whom she tries on the radio at which tick.
+
+// The promise of reach: if she chooses a village that's shown in reach, and then does nothing but
+// talk on the radio, she's down in it within a tick for each meter of her height.
+pub fn settles_as_promised(start: Flight, village: Village, calls: Map<Int, Caller>) -> Bool {
+  claim if start.journey.prospect(village) == :in_reach { result }
+
+  spec is_in_reach = reaches(start.journey.sky, start.journey.glider, village.at())
+  var flight = copy start
+  flight.land_at(village)
+  for left in reverse 0..start.glider().height {
+    // Neither a call nor a tick changes her course.
+    invariant if is_in_reach {
+      flight.course == :land(village)
+        and reaches(flight.journey.sky, flight.journey.glider, village.at())
+        and flight.journey.glider.height <= left
+    }
+
+    if calls.get(flight.glider().tick) is some(caller) { _ = flight.call(caller) }
+    flight.tick()
+  }
+
+  proof only_here_is_in_reach(flight.journey.sky, flight.journey.glider, village.at())
+  flight.journey.settled_in() == village
+}
+
+// The promise of a way: if she chooses a village that shows one, and then does nothing but talk on
+// the radio, she's down in it at the tick that's shown. If she was on that way already, a quicker
+// one may land her sooner.
 pub fn lands_as_shown(start: Flight, village: Village, calls: Map<Int, Caller>) -> Bool {
   claim result
 
@@ -85,13 +113,13 @@ pub fn lands_as_shown(start: Flight, village: Village, calls: Map<Int, Caller>) 
     and (down == shown.arrival or (was_on_it and down < shown.arrival))
 }
 
-// The whole promise of the warning: a village that's mourned within ten minutes, with no steering
-// meanwhile, is slipping away now or has no way. The page doesn't call this either.
+// The promise of the warning: a village that's mourned within ten minutes, with no steering
+// meanwhile, is slipping away now or has no way.
 pub fn warns_in_time(start: Flight, village: Village, calls: Map<Int, Caller>) -> Bool {
   claim result
 
   shown = outlook_of(start)[Int(village)]
-  (path, later) = (start.path_ahead(warning_ticks), start.foresee(warning_ticks))
+  (path, later) = (path_ahead(start, warning_ticks), foresee(start, warning_ticks))
   var flight = copy start
 
   // That's ten minutes of two-second ticks, whatever `warning_ticks` says.

@@ -1,6 +1,7 @@
 import random
 import ../helpers/flights { fly, following_until }
 import ../story/figures { clock }
+import ./charting { felt_thermal }
 import ./day { Day }
 import ./navigator { find_route }
 import ./sky { Sky }
@@ -22,7 +23,7 @@ test "on day 20, the way home hangs on a thermal that she felt twelve minutes be
   expect flight.glider().height == 490 and clock(home.arrival) == "3:45 pm"
 
   (sky, glider) = (flight.day.sky, flight.glider())
-  felt = following_until(20, tick_at(14, 28)).felt_thermal()
+  felt = felt_thermal(sky, following_until(20, tick_at(14, 28)).glider())
   others = flight.known_thermals().filter(it => it != felt)
   expect Survey(sky, others, glider).way_to(:alder_end) is none
 }
@@ -31,7 +32,7 @@ test "whenever she chooses a village that shows a way, she's down there at the t
   flight = following_until(each(1, 20, 77, 4424), tick_at(each(14, 15, 16), each(0, 25, 40)))
   for standing in outlook_of(flight) {
     if standing.way is none {
-      expect standing.arrival == flight.arrival_tick(standing.village)
+      expect standing.arrival == arrival_tick(flight, standing.village)
       continue
     }
 
@@ -137,4 +138,11 @@ test "the flights that the proofs use come to an end" {
   expect Village.all.all(
     it => lands_as_shown(flight, it, calls) and warns_in_time(flight, it, calls)
   )
+}
+
+test "a call during the final glide doesn't disturb a landing" {
+  flight = Flight(Day(1))
+  calls = Map.of([Caller.mother, :benedek], caller => (50 + 100 * Int(caller), caller))
+  expect settles_as_promised(flight, :alder_end, calls)
+  expect not settles_as_promised(flight, :damson, calls)
 }
