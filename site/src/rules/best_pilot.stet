@@ -5,10 +5,9 @@
 import ./geometry { Point }
 import ./glide { Wind, cruising_speed, longer_is_enough, one_more_tick_is_enough, spans, top_speed }
 import ./hope {
-  Lifelines, are_earned, catches, is_cut_off, is_earned, lag_per_tick, leaves_for_goal,
-  leaves_for_hop,
+  Lifelines, are_earned, catches, is_cut_off, lag_per_tick, leaves_for_goal, leaves_for_hop,
 }
-import ./sky { Glider, Sky, Thermal, climb_rate, is_lawful, reaches }
+import ./sky { Glider, Sky, are_apart, climb_rate, is_lawful, reaches, stand_apart }
 
 // Whether rounding makes no difference to the cost of a glide, from this height or below.
 spec fn is_sure(wind: Wind, from: Point, height: Int, to: Point) -> Bool {
@@ -27,10 +26,8 @@ pub spec fn is_sure_from(sky: Sky, from: Point, height: Int, goal: Point) -> Boo
 
 // Whether it's so from the top of every thermal, and no two of them stand in the same place.
 pub spec fn is_clear_cut(sky: Sky, goal: Point) -> Bool {
-  every i, thermal in sky.thermals {
-    is_sure_from(sky, thermal.at, thermal.top, goal)
-      and every j, other in sky.thermals { i == j or other.at != thermal.at }
-  }
+  are_apart(sky.thermals)
+    and every thermal in sky.thermals { is_sure_from(sky, thermal.at, thermal.top, goal) }
 }
 
 // Checks all of that for some goals, and for a glider that's about to set out.
@@ -56,18 +53,6 @@ fn are_sure(wind: Wind, from: Point, height: Int, ends: [Point]) -> Bool {
     to => wind.ticks_within(top_speed, from, to, height)
       == wind.ticks_within(cruising_speed, from, to, height)
   )
-}
-
-pub fn stand_apart(thermals: [Thermal]) -> Bool {
-  claim result == every i, thermal in thermals {
-    every j, other in thermals { i == j or other.at != thermal.at }
-  }
-
-  for i, thermal in thermals {
-    if thermals[..i].any(other => other.at == thermal.at) { return false }
-  }
-
-  true
 }
 
 // Whether she can glide to the goal, or to a thermal by its deadline, with no help from rounding.

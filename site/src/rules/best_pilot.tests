@@ -1,4 +1,5 @@
 import ./geometry { kilometer }
+import ./sky { Thermal }
 
 const start = Glider { at: Point {}, height: 900 }
 const exact = Point { x: 10 * kilometer }

@@ -1,15 +1,14 @@
 // The pilot's choices, and how each turns into a move for every tick.
 import ./atlas { Caller, Village }
 import ./bearings { bearing_to, edge_along }
-import ./best_pilot { stand_apart }
 import ./charting { charted_thermals, feel_around, felt_thermal, is_charted }
 import ./day { Day }
 import ./geometry { Point }
 import ./journey { Journey }
-import ./sky { Glider, Move, Thermal, are_apart, reaches }
+import ./sky { Glider, Move, Thermal, are_apart, reaches, stand_apart }
 import ./storks { has_shown }
 import ./timetable { Way, is_on, stays_on }
-import ./wayfinder { Survey, uses_only }
+import ./wayfinder { Survey }
 
 // Her track is kept as one point for so many ticks.
 const track_spacing = 8

@@ -55,7 +55,8 @@ fn somewhere(edit rng: random.Rng) -> Point {
   Point { x: rng.between(0, 30 * kilometer), y: rng.between(0, 15 * kilometer) }
 }
 
-// The proofs show that nothing is given up too soon. This shows that nothing is given up late.
+// It's proved that nothing is given up too soon, or late. This holds both against really flying,
+// which would show a slip in what those claims say.
 test "a place is lost just when no order of thermals can be flown to it" {
   var rng = random.new(each(0..400))
   wind = Wind { x: rng.between(-1000, 1000), y: rng.between(-1000, 1000) }

@@ -3,7 +3,7 @@ import ./atlas { Caller, Place, Village, all_places }
 import ./best_pilot { fly_for, hope_gives_a_chance, is_clear_cut, is_sure_from }
 import ./geometry { Point, is_within, kilometer, meter }
 import ./hope { Lifelines, are_earned, are_generous, is_cut_off, stays_cut_off }
-import ./sky { Glider, Move, Sky, is_lawful, reaches }
+import ./sky { Glider, Move, Sky, reaches }
 import ./timetable { Way, is_on, way_is_hope }
 
 // The radio's battery lasts for this many calls.

@@ -31,6 +31,16 @@ pub spec fn are_apart(thermals: [Thermal]) -> Bool {
   }
 }
 
+pub fn stand_apart(thermals: [Thermal]) -> Bool {
+  claim result == are_apart(thermals)
+
+  for i, thermal in thermals {
+    if thermals[..i].any(other => other.at == thermal.at) { return false }
+  }
+
+  true
+}
+
 pub spec fn reaches(sky: Sky, glider: Glider, point: Point) -> Bool {
   spans(sky.wind, cruising_speed, glider.at, point, glider.height)
 }

@@ -93,8 +93,8 @@ fn soonest(sky: Sky, glider: Glider, goal: Point, unused: [Thermal]) -> Int? {
   landings.filter_map(it => it).min()
 }
 
-// Flies a way, and expects each leg to end as its timetable says, and each climb as the ticket
-// does.
+// Flies a way, and expects each leg to end as its timetable says, and each climb to go on until
+// she's within 2 m of the top, the thermal dies or the village is in reach.
 fn expect_flown(sky: Sky, known: [Thermal], start: Glider, way: Way) {
   var glider = start
   for leg in way.legs {

@@ -14,6 +14,12 @@ pub spec fn is_honest(journey: Journey, line: Line) -> Bool {
 
 pub data Future { title: Text, arrival: Line, work: Line, company: Line }
 
+pub spec fn has_honest_lines(journey: Journey, future: Future) -> Bool {
+  is_honest(journey, future.arrival)
+    and is_honest(journey, future.work)
+    and is_honest(journey, future.company)
+}
+
 pub fn late_tick(village: Village) -> Int {
   (hour, minute) = tale_of(village).late_from
   tick_at(hour, minute)
@@ -22,11 +28,7 @@ pub fn late_tick(village: Village) -> Int {
 // The life that she'd have if she came down at this tick. It's none until she has seen the village.
 pub fn future_in(journey: Journey, village: Village, tick: Int) -> Future? {
   claim (result is not none) == journey.seen.has(:village(village))
-  claim if result is some(future) {
-    is_honest(journey, future.arrival)
-      and is_honest(journey, future.work)
-      and is_honest(journey, future.company)
-  }
+  claim if result is some(future) { has_honest_lines(journey, future) }
 
   // The title names no place, and hints at a sight only if she has seen it.
   claim if result is some(future) {

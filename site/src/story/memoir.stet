@@ -8,7 +8,7 @@ import ./calls { call_to }
 import ./figures {
   clock, describe_whereabouts, describe_wind, forecast_names_nothing, whereabouts_name_nothing,
 }
-import ./future { Future, future_in, is_honest, lament_for }
+import ./future { Future, future_in, has_honest_lines, is_honest, lament_for }
 import ./line { Line, is_discreet, spelled }
 import ./wording {
   blocks_join, names_only, names_stop_after_of, names_stop_at, numbers_name_nothing, sentences_join,
@@ -164,9 +164,7 @@ fn meant_line(village: Village, is_seen: Bool) -> Line {
 }
 
 fn life_of(journey: Journey) -> Future {
-  claim is_honest(journey, result.arrival)
-    and is_honest(journey, result.work)
-    and is_honest(journey, result.company)
+  claim has_honest_lines(journey, result)
   claim names_only(result.title, [])
 
   village = journey.settled_in() else return life_in_the_open(journey)
@@ -176,9 +174,7 @@ fn life_of(journey: Journey) -> Future {
 
 // She settles wherever she lands, even if there's nothing there.
 fn life_in_the_open(journey: Journey) -> Future {
-  claim is_honest(journey, result.arrival)
-    and is_honest(journey, result.work)
-    and is_honest(journey, result.company)
+  claim has_honest_lines(journey, result)
   claim names_only(result.title, [])
 
   ground = ground_at(journey.glider.at)
