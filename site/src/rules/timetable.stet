@@ -77,11 +77,8 @@ pub proof fn stays_on(sky: Sky, glider: Glider, way: Way) {
     if is_on_leg(sky, glider, way.legs, i) { is_on(sky, next, way) }
   } by {
     if is_on_leg(sky, glider, way.legs, i) {
-      prove way.leg_at(glider.tick) == way.legs[i]
       keeps_to_leg(sky, glider, way.legs[i])
-      if next != way.legs[i].end {
-        prove is_on_leg(sky, next, way.legs, i)
-      } else if i + 1 < way.legs.size {
+      if next == way.legs[i].end and i + 1 < way.legs.size {
         // Where one leg ends, the next begins.
         prove is_on_leg(sky, next, way.legs, i + 1)
       }

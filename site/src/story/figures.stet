@@ -79,9 +79,7 @@ pub proof fn whereabouts_name_nothing(text: [u8]) {
   require are_whereabouts(text)
   claim names_only(" " + text + " of ", []) and not text.has('@')
 
-  if text == "right here" {
-    prove names_only(" right here of ", [])
-  } else {
+  if text != "right here" {
     prove every i in 0..8 {
       if unnumbered(text) == " m " + compass[i] or unnumbered(text) == " km " + compass[i] {
         names_only(" " + unnumbered(text) + " of ", []) and not unnumbered(text).has('@')
