@@ -1,5 +1,7 @@
 import test_tabs { BrowserTab, css, wait }
-import ./helpers/page { click_at, on_whole_map, open_day, take_off, text_of }
+import ./helpers/page {
+  choose, click_at, fly_to_the_end, on_whole_map, open_day, prospect_of, take_off, text_of,
+}
 
 with test_tabs
 
@@ -12,6 +14,22 @@ test "nothing happens until she takes off, whatever is clicked or pressed" {
   expect tab.texts(css(".instruments dd")) == ["600 m", "2:00 pm", "13 km/h from the west"]
   tab.click("Take off")
   expect text_of(tab, "#situation") == "Following the storks to rising air."
+}
+
+// README.md gives this flight, so keep the two alike.
+test "a first flight, to Damson on day 1, goes as shown even if the pause comes a little late" {
+  set_time_limit(120s)
+  tab = take_off()
+  wait(each(0s, 10s))
+  tab.press("p")
+  expect text_of(tab, "[data-village=damson] .name") == "Somewhere with orchards"
+  expect prospect_of(tab, :damson) == "2 climbs, down at 2:52 pm"
+  choose(tab, :damson, by: "Fly there")
+  expect text_of(tab, "#situation").ends_with("Down at 2:52 pm.")
+  expect fly_to_the_end(tab) == "Grower of plums, 2:52 pm"
+  expect text_of(tab, ".life")
+    .starts_with("It was 2:52 pm. The pickers were still up their ladders in Damson")
+  expect tab.count(css(".memoir li")) == 11
 }
 
 test "the page fits a phone" {
